@@ -1,0 +1,15 @@
+// Who may do what. One server holds one team's data, and every member may read all of it.
+import json { Json }
+import server/http
+
+// Each role includes those above it. Accounts store the rank, so don't renumber these.
+pub table Role | rank: Int {
+  editor       | 0
+  steward      | 1
+  admin        | 2
+}
+
+pub Role is Json
+
+pub type Member = http.SignedIn<Text>
+pub type Admin = http.Staff<Text>
