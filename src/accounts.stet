@@ -1,15 +1,23 @@
-// The team's accounts. The first administrator comes from the server's settings.
-import server/http { Anyone, NoLimit, Request, Response }
+// The team's accounts. The first administrator comes from the server's settings, and adds the rest.
+import json { Json }
+import server/account { Password }
+import server/http { Anyone, Created, NoLimit, Reply, Request, Response }
 import server/members
 import server/verbs { Verbs }
-import ./access { Member }
+import ./access { Admin, Member, Role }
 import ./state { database }
 
 pub fn add_routes(edit router: http.Router<Text>) {
   router.write("POST /logout", log_out)
+  router.read("GET /members", list_members)
+  router.write("DELETE /members/:id", disable_member)
 
   // These hash a password, so they get a longer time limit.
-  router.with(members.slow, group => { group.write("POST /login", log_in) })
+  router.with(members.slow, group => {
+    group.write("POST /login", log_in)
+    group.write("POST /members", add_member)
+    group.write("POST /password", change_password)
+  })
 }
 
 // server/members limits the rate of this itself.
@@ -19,4 +27,49 @@ fn log_in(_: Anyone<NoLimit>, request: Request) -> Response {
 
 fn log_out(caller: Member, request: Request) -> Response {
   members.log_out(request, caller, database)
+}
+
+data MemberView is Json { id: Text, name: Text, role: Role, is_disabled: Bool = false }
+data MemberList is Json { members: List<MemberView> }
+
+fn list_members(_: Member) -> MemberList {
+  MemberList {
+    members: database.members().list().items.map(member => {
+      role = Role.all.first_where(role => role.rank == member.role)
+        else panic("every account was given one of the roles")
+      MemberView { id: member.id, name: member.name, role, is_disabled: member.disabled }
+    }),
+  }
+}
+
+data NewMember is Json { name: Text, password: Text, role: Role }
+
+fn add_member(caller: Admin, request: Request, new: NewMember) -> Response {
+  hash = members.hash_password(new.password, database)
+  database.write(request, caller, (_, tx) => {
+    member = members.add_account(edit tx, new.name, hash, database)
+    members.set_role(edit tx, member.id, new.role.rank, members.as_staff(caller), database)
+    Created(MemberView { id: member.id, name: member.name, role: new.role }).respond()
+  })
+}
+
+// The account is kept, so that the answers that they gave still have a name.
+fn disable_member(caller: Admin, request: Request, id: Str) -> Response {
+  database.write(request, caller, (_, tx) => {
+    members.disable(edit tx, id, members.as_staff(caller), database)
+    http.empty(204)
+  })
+}
+
+data PasswordChange is Json { old_password: Password, new_password: Password }
+
+fn change_password(caller: Member, request: Request, change: PasswordChange) -> Response {
+  members.new_password(
+    request,
+    caller,
+    change.old_password,
+    change.new_password,
+    database,
+    (_, member) => member.to_response(),
+  )
 }

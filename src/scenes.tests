@@ -1,5 +1,6 @@
 // Helpers for the tests that run the real server on a simulated network, disk and clock.
-import server/scenarios { TestClient, anonymous, as_user }
+import json
+import server/scenarios { Reply, TestClient, anonymous, as_user }
 import ./main
 
 pub fn with_server(scene: fn()) {
@@ -9,4 +10,18 @@ pub fn with_server(scene: fn()) {
 pub fn log_in(name: Str) -> TestClient {
   as_user(name)
     .with_login(anonymous().post("/login", "name={name}&password={name}+password", :form))
+}
+
+pub fn add_member(admin: TestClient, name: Str, role: Str) -> Reply {
+  body = json.object().put("name", name).put("password", "{name} password").put("role", role)
+  admin.post("/members", body.finish())
+}
+
+pub data Team { admin: TestClient, steward: TestClient, editor: TestClient }
+
+pub fn new_team() -> Team {
+  admin = log_in("root")
+  expect add_member(admin, "sue", "steward").status() == 201
+  expect add_member(admin, "ed", "editor").status() == 201
+  Team { admin, steward: log_in("sue"), editor: log_in("ed") }
 }
