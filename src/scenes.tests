@@ -25,3 +25,28 @@ pub fn new_team() -> Team {
   expect add_member(admin, "ed", "editor").status() == 201
   Team { admin, steward: log_in("sue"), editor: log_in("ed") }
 }
+
+// Makes the table "jobs", whose field "due" has these texts, and returns the records' ids.
+pub fn Team.fill(self, texts: [Str]) -> List<Text> {
+  expect @admin.post("/tables", `{"name":"jobs"}`).status() == 201
+  expect @admin.post("/tables/jobs/fields", `{"name":"due"}`).status() == 201
+  @add(texts)
+}
+
+data Ids is json.Json { ids: List<Text> }
+
+fn due_text(text: Str) -> Text { `{"due":{"text":` + json.quote(text) + `}}` }
+
+pub fn Team.add(self, texts: [Str]) -> List<Text> {
+  records = texts.map(text => due_text(text)).join(",")
+  json.decode<Ids>(@editor.post("/tables/jobs/records", `{"records":[` + records + `]}`).body).ids
+}
+
+pub fn Team.retype(self, id: Str, text: Str) -> Reply {
+  @editor.patch("/tables/jobs/records/{id}", `{"values":` + due_text(text) + `}`)
+}
+
+// Returns a record's values as JSON.
+pub fn Team.values(self, id: Str) -> Text {
+  @editor.get("/tables/jobs/records/{id}").json_at("values")
+}

@@ -1,0 +1,118 @@
+// The routes for records.
+import error
+import json { Json }
+import server/http { Created, Reply, Request, Response }
+import server/verbs { Verbs }
+import ./access { Member }
+import ./paging { Listing, Wanted, listing }
+import ./state { Cell, database, Record, State }
+import ./tables
+
+// Other writers wait for a change, so one request adds at most this many records, and values.
+const max_import = 1_000
+
+pub fn add_routes(edit router: http.Router<Text>) {
+  router.read("GET /tables/:table/records", list_records)
+  router.write("POST /tables/:table/records", add_records)
+  router.read("GET /tables/:table/records/:id", show_record)
+  router.write("PATCH /tables/:table/records/:id", edit_record)
+  router.write("DELETE /tables/:table/records/:id", delete_record)
+}
+
+type FreeText = Text where it.size <= 10_000
+
+// A value as clients send and see it, such as {"text":"March 4"}.
+type Entry = text(FreeText)
+
+// By field. A null empties the field.
+type Edits = Map<Text, Entry?>
+
+data RecordView is Json { id: Text, values: Map<Text, Entry> }
+
+fn view(state: State, table: Str, id: Str) -> RecordView {
+  var values = Map<Text, Entry>()
+  for (_, field) in state.fields.all().under(table).keys() {
+    cell = state.cells.get((table, field, id)) else continue
+    values[field] = :text(cell.text)
+  }
+
+  RecordView { id, values }
+}
+
+fn check_exists(state: State, table: Str, id: Str) {
+  if not state.records.has((table, id)) { fail error.not_found() }
+}
+
+fn apply(edit state: State, table: Str, id: Str, edits: Edits) {
+  for field, entry in edits {
+    _ = error.check_field(field, state.fields.get((table, field)), "isn't a field of this table")
+    match entry {
+      some(:text(text)) => state.cells.put((table, field, id), Cell { text })
+      none => state.cells.remove((table, field, id))
+    }
+  }
+}
+
+fn list_records(_: Member, request: Request, table: Str, wanted: Wanted) -> Listing<RecordView> {
+  database.read(request, state => {
+    tables.check_exists(state, table)
+    rows = state.records.all().under(table)
+    listing(rows.page(wanted.from, wanted.limit, ((_, id), _) => view(state, table, id)))
+  })
+}
+
+fn show_record(_: Member, request: Request, table: Str, id: Str) -> RecordView {
+  database.read(request, state => {
+    check_exists(state, table, id)
+    view(state, table, id)
+  })
+}
+
+data NewRecords is Json { records: List<Edits> }
+data NewIds is Json { ids: List<Text> }
+
+fn add_records(caller: Member, request: Request, table: Str, new: NewRecords) -> Response {
+  if new.records.size > max_import or new.records.sum(edits => edits.size) > max_import {
+    fail error.new(413, "Send at most {max_import} records, and as many values, at a time.")
+  }
+
+  database.write(request, caller, (state, tx) => {
+    tables.check_exists(state, table)
+    var ids = List<Text>()
+    for edits in new.records {
+      id = tx.new_id()
+      state.records.insert((table, id), Record { created: tx.now })
+      apply(edit state, table, id, edits)
+      ids.push(id)
+    }
+
+    Created(NewIds { ids }).respond()
+  })
+}
+
+data RecordChange is Json { values: Edits }
+
+fn edit_record(
+  caller: Member,
+  request: Request,
+  table: Str,
+  id: Str,
+  change: RecordChange,
+) -> Response {
+  database.write(request, caller, (state, _) => {
+    check_exists(state, table, id)
+    apply(edit state, table, id, change.values)
+    http.json_of(200, view(state, table, id))
+  })
+}
+
+fn delete_record(caller: Member, request: Request, table: Str, id: Str) -> Response {
+  database.write(request, caller, (state, _) => {
+    check_exists(state, table, id)
+    var emptied = Edits()
+    for (_, field) in state.fields.all().under(table).keys() { emptied[field] = none }
+    apply(edit state, table, id, emptied)
+    state.records.remove((table, id))
+    http.empty(204)
+  })
+}
