@@ -1,0 +1,31 @@
+// The readings that a text can have, and the rule for when nobody has to choose among them.
+import ./amount { Amount, Places }
+import ./value { Value }
+
+// A way to read a text.
+pub type Reading = decimal_point | decimal_comma
+
+// What a text says when it's read in one way. Only `exact` can do without a person.
+pub type Meaning =
+  | exact(Value)
+  | guess(Value)  // such as an amount with another currency's sign
+  | too_precise(Amount, Places)
+
+pub data Candidate { reading: Reading, meaning: Meaning }
+
+// True if there's a reading, and every reading gives just this value.
+pub spec fn all_mean(candidates: [Candidate], value: Value) -> Bool {
+  candidates.size > 0 and every candidate in candidates { candidate.meaning == :exact(value) }
+}
+
+// Returns the value that a text has however it's read, if there is one.
+pub fn sole_value(candidates: [Candidate]) -> Value? {
+  claim if result is some(value) { all_mean(candidates, value) }
+  claim every value: Value {
+    if all_mean(candidates, value) { result == value }
+  }
+
+  first = try candidates.first()
+  :exact(value) = first.meaning else return none
+  if candidates.all(candidate => candidate.meaning == first.meaning) { value } else { none }
+}

@@ -1,0 +1,86 @@
+import /src/candidate { sole_value }
+
+// Lists the readings of a text for a field of dollars and cents. A guess ends with ?, and an amount
+// that has too many places with !.
+fn read(text: Str) -> Text {
+  found = candidates(text, AmountType { places: 2, currency: ["$", "USD", "Rs"] })
+  if sole_value(found) is some(:amount(amount)) { return amount.text() }
+  found
+    .map(candidate => match candidate.meaning {
+      :exact(:amount(amount)) => amount.text()
+      :guess(:amount(amount)) => "{amount.text()}?"
+      :too_precise(amount, _) => "{amount.text()}!"
+    })
+    .join(" or ")
+}
+
+test "an amount with one reading" {
+  expect read(each("1234.5", "1,234.50", "1.234,5", "1 234,50", "1'234.500", " $1,234.50 usd\n"))
+    == "1234.50"
+  expect read(each("-$5", "$-5", "−5", "USD -5", "-005")) == "-5.00"
+  expect read(each(".5", "$.50", "+0,5", "0,500")) == "0.50"
+  expect read("1,234,567") == "1234567.00"
+  expect read("98765432109876543210987654321.01") == "98765432109876543210987654321.01"
+}
+
+test "a mark before three digits has two readings" {
+  expect read("1,250") == "1250.00 or 1.25"
+  expect read("1.000") == "1.00 or 1000.00"
+  expect read("1.234") == "1.234! or 1234.00"
+}
+
+test "brackets, another currency and extra places need a person" {
+  expect read("($1,234.50)") == "-1234.50?"
+  expect read("1.234,50 €") == "1234.50?"
+  expect read("0.125") == "0.125!"
+}
+
+test "nothing is made of what may not be one plain amount" {
+  expect read(
+    each(
+      "",
+      "TBD",
+      ".",
+      "5k",
+      "5%",
+      "1e3",
+      "10-20",
+      "5 or 6",
+      "1,23,456",
+      "1.2.3",
+      "1,234.5,6",
+      "12 34",
+      "5.",
+      "5-",
+      "--5",
+      "-$-5",
+      "- 5",
+      "(-5)",
+      "(5",
+      "USD-5",
+      "Rs.500",
+      "Rs. 500",
+      "5½",
+      "1٣",
+    )
+  ) == ""
+}
+
+type Style = plain | english | german | french
+
+test "a formatted amount is among its own readings" (cents: Int, style: Style) {
+  (separator, mark) = match style {
+    :plain => ("", ".")
+    :english => (",", ".")
+    :german => (".", ",")
+    :french => ("\u{202f}", ",")
+  }
+
+  sign = if cents < 0 { "-" } else { "" }
+  (whole, fraction) = ((cents / 100).abs(), (cents % 100).abs().zero_pad(2))
+  written = whole.with_commas().replace(",", separator)
+  expect read("{sign}{written}{mark}{fraction}") == "{sign}{whole}.{fraction}"
+  expect read(written).split_text(" or ").has("{whole}.00")
+}
+
+test "any text is read without a panic" (text: Text) { _ = read(text) }
