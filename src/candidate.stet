@@ -3,12 +3,17 @@ import ./amount { Amount, Places }
 import ./value { Value }
 
 // A way to read a text.
-pub type Reading = decimal_point | decimal_comma
+pub type Reading = month_first | day_first | year_first | decimal_point | decimal_comma
+
+pub type ShortYear = Int where 0 <= it <= 99
+pub data DayOfYear { month: Int, day: Int }
 
 // What a text says when it's read in one way. Only `exact` can do without a person.
 pub type Meaning =
   | exact(Value)
   | guess(Value)  // such as an amount with another currency's sign
+  | short_year(ShortYear, DayOfYear)
+  | no_year(DayOfYear)
   | too_precise(Amount, Places)
 
 pub data Candidate { reading: Reading, meaning: Meaning }

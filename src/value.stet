@@ -1,7 +1,8 @@
 // The types that a text field can be converted to, and their values.
+import time
 import ./amount { Amount, Places }
 
-pub type Value = amount(Amount)
+pub type Value = date(time.Date) | amount(Amount)
 
 const number_characters = ascii_set("0123456789.,+-() ")
 

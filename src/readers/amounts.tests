@@ -10,6 +10,7 @@ fn read(text: Str) -> Text {
       :exact(:amount(amount)) => amount.text()
       :guess(:amount(amount)) => "{amount.text()}?"
       :too_precise(amount, _) => "{amount.text()}!"
+      else => panic("that isn't an amount")
     })
     .join(" or ")
 }

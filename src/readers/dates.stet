@@ -1,0 +1,120 @@
+// Reads dates as people write them, such as 3/4/21, March 4 and 4th of March, 2021.
+import time
+import /src/candidate { Candidate, DayOfYear, Meaning, Reading, ShortYear, sole_value }
+import /src/words
+
+const month_names: List<Text> = [
+  "january", "february", "march", "april", "may", "june",
+  "july", "august", "september", "october", "november", "december",
+]
+
+const separators = ascii_set(" /-.,'")
+const leap_year = 2000
+
+// One of a date's two or three parts. `small` has one or two digits, and `year` has four.
+type Part = small(Int, digits: Int) | year(Int) | ordinal(Int) | month_name(Int)
+
+// Returns every valid reading of the text.
+pub fn candidates(text: Str) -> List<Candidate> {
+  normalized = words.normalized(text)
+  if normalized.size == 8 and normalized.bytes.all(byte => byte.is_digit()) {
+    return unseparated(normalized)
+  }
+
+  readings_of(parts(normalized) else return [])
+}
+
+// Eight digits have the year at one end or the other.
+fn unseparated(digits: Str) -> List<Candidate> {
+  year_last = parts("{digits[..2]} {digits[2..4]} {digits[4..]}") else []
+  year_first = parts("{digits[..4]} {digits[4..6]} {digits[6..]}") else []
+  readings_of(year_last) + readings_of(year_first)
+}
+
+fn readings_of(parts: [Part]) -> List<Candidate> {
+  var found = List<Candidate>()
+  match parts {
+    [first, second] => {
+      add(edit found, :month_first, meaning(none, month: first, day: second))
+      add(edit found, :day_first, meaning(none, month: second, day: first))
+    }
+    [first, second, third] => {
+      add(edit found, :month_first, meaning(third, month: first, day: second))
+      add(edit found, :day_first, meaning(third, month: second, day: first))
+      add(edit found, :year_first, meaning(first, month: second, day: third))
+    }
+    else => {}
+  }
+
+  found
+}
+
+fn add(edit found: List<Candidate>, reading: Reading, meaning: Meaning?) {
+  if meaning is some(valid) { found.push(Candidate { reading, meaning: valid }) }
+}
+
+// Returns none if no year has such a day, or a part can't play its role.
+fn meaning(year: Part?, month: Part, day: Part) -> Meaning? {
+  :small(month_number, _) | :month_name(month_number) = month else return none
+  :small(day_number, _) | :ordinal(day_number) = day else return none
+  day_of_year = DayOfYear { month: month_number, day: day_number }
+  match year {
+    some(:year(full)) => :exact(:date(try time.Date.of(full, month_number, day_number)))
+    some(:small(short, 2)) => {
+      // The 2000s have every leap day that the 1900s have.
+      _ = try time.Date.of(2000 + short, month_number, day_number)
+      :short_year(try ShortYear.of(short), day_of_year)
+    }
+    some(_) => none
+    none => {
+      _ = try time.Date.of(leap_year, month_number, day_number)
+      :no_year(day_of_year)
+    }
+  }
+}
+
+// Returns none if the text has anything else in it, since that may change what it means.
+fn parts(normalized: Str) -> List<Part>? {
+  runs = words.runs(normalized.trim_suffix("."))
+  var found = List<Part>()
+  for at, run in runs {
+    match run.kind {
+      :digits => found.push(try number(run.text))
+      :letters if is_ordinal_suffix(run.text) and at > 0 and runs[at - 1].kind == :digits => {
+        :small(day, _) = try found.pop() else return none
+        found.push(:ordinal(day))
+      }
+      :letters if run.text == "of" and found.last() is some(:ordinal(_)) => {}
+      :letters => found.push(:month_name(try month_number(run.text)))
+      :other => {
+        is_between = 0 < at < runs.size - 1
+        if not is_between or not run.text.bytes.all(byte => separators.has(byte)) { return none }
+      }
+    }
+  }
+
+  found
+}
+
+fn number(digits: Str) -> Part? {
+  value = try digits.to_int()
+  if digits.size <= 2 { return :small(value, digits.size) }
+  if digits.size == 4 and value >= 1000 { :year(value) } else { none }
+}
+
+pub fn is_ordinal_suffix(word: Str) -> Bool { word is "st" | "nd" | "rd" | "th" }
+
+// Takes a month's name in lower case, whole or shortened.
+pub fn month_number(word: Str) -> Int? {
+  if word == "sept" { return 9 }
+  (try month_names.find_where(name => word == name or word == name[..3])) + 1
+}
+
+// A date that's valid with its first two numbers either way round is never taken for granted.
+pub proof fn swappable_dates_are_doubtful(first: Int, second: Int, year: Int, sizes: (Int, Int)) {
+  require first != second
+  require time.Date.of(year, first, second) is not none,
+    time.Date.of(year, second, first) is not none
+  claim sole_value(readings_of([:small(first, sizes.0), :small(second, sizes.1), :year(year)]))
+    is none
+}

@@ -1,0 +1,92 @@
+// Returns the text's sole date, or else its readings, with ? for the digits that it doesn't give.
+fn read(text: Str) -> Text {
+  found = candidates(text)
+  if sole_value(found) is some(:date(date)) { return "{date}" }
+  found
+    .map(candidate => match candidate.meaning {
+      :exact(:date(date)) => "{date}"
+      :short_year(year, day) => "??{year.zero_pad(2)}-{day.month.zero_pad(2)}-{day.day.zero_pad(2)}"
+      :no_year(day) => "????-{day.month.zero_pad(2)}-{day.day.zero_pad(2)}"
+      else => panic("that isn't a date")
+    })
+    .join(" or ")
+}
+
+test "a date with one reading" {
+  expect read(
+    each(
+      "2021-03-04",
+      "2021/3/4",
+      "20210304",
+      "March 4, 2021",
+      " 4 MAR. 2021.",
+      "4th of March 2021",
+      "04Mar2021",
+    )
+  ) == "2021-03-04"
+  expect read(each("25/12/2021", "12-25-2021", "25.12.2021", "12252021")) == "2021-12-25"
+  expect read("4/4/2021") == "2021-04-04"
+}
+
+test "a date with several readings" {
+  expect read(each("3/4/2021", "03042021")) == "2021-03-04 or 2021-04-03"
+  expect read("3/4/21") == "??21-03-04 or ??21-04-03"
+  expect read("01/02/03") == "??03-01-02 or ??03-02-01 or ??01-02-03"
+  expect read("25/12/21") == "??21-12-25 or ??25-12-21"
+}
+
+test "a century or a year is never made up" {
+  expect read("March 4") == "????-03-04"
+  expect read("Sept 4 '21") == "??21-09-04"
+  expect read("2/29") == "????-02-29"
+  expect read("2/29/00") == "??00-02-29"
+}
+
+test "nothing is made of what may not be one plain date" {
+  expect read(
+    each(
+      "",
+      "TBD",
+      "March",
+      "March 2021",
+      "2021",
+      "2/30/2021",
+      "2/29/1900",
+      "13/13/2021",
+      "3/4/0021",
+      "3/4/5",
+      "3/4/20211",
+      "2021-03-04?",
+      "2021-03-04-",
+      "before 2021-03-04",
+      "2021-03-04 10:00",
+      "3-4 March 2021",
+      "marc 4 2021",
+      "99999999999999999999",
+    )
+  ) == ""
+}
+
+fn has_day(year: Int, month: Int, day: Int) -> Bool {
+  is_leap = year % 4 == 0 and (year % 100 != 0 or year % 400 == 0)
+  lengths = [31, if is_leap { 29 } else { 28 }, 31, 30, 31, 30, 31, 31, 30, 31, 30, 31]
+  1 <= month <= 12 and 1 <= day <= lengths[month - 1]
+}
+
+test "two numbers and a year convert by themselves just when they make one date" {
+  year = each(1900, 2000, 2021, 2024)
+  for first in 0..=32 {
+    for second in 0..=32 {
+      var dates = List<Text>()
+      for (month, day) in [(first, second), (second, first)] {
+        if has_day(year, month, day) {
+          dates.push_unique("{year}-{month.zero_pad(2)}-{day.zero_pad(2)}")
+        }
+      }
+
+      expect read("{first}/{second}/{year}") == dates.join(" or ")
+    }
+  }
+}
+
+test "any text is read without a panic" (text: Text) { _ = read(text) }
