@@ -3,7 +3,13 @@ import ./amount { Amount, Places }
 import ./value { Value }
 
 // A way to read a text.
-pub type Reading = month_first | day_first | year_first | decimal_point | decimal_comma
+pub type Reading =
+  | month_first
+  | day_first
+  | year_first
+  | decimal_point
+  | decimal_comma
+  | option_name
 
 pub type ShortYear = Int where 0 <= it <= 99
 pub data DayOfYear { month: Int, day: Int }
@@ -11,7 +17,7 @@ pub data DayOfYear { month: Int, day: Int }
 // What a text says when it's read in one way. Only `exact` can do without a person.
 pub type Meaning =
   | exact(Value)
-  | guess(Value)  // such as an amount with another currency's sign
+  | guess(Value)  // such as a misspelled option, or an amount in another currency
   | short_year(ShortYear, DayOfYear)
   | no_year(DayOfYear)
   | too_precise(Amount, Places)

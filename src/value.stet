@@ -1,8 +1,14 @@
 // The types that a text field can be converted to, and their values.
+import json { Json }
 import time
 import ./amount { Amount, Places }
+import ./words
 
-pub type Value = date(time.Date) | amount(Amount)
+pub type Value = date(time.Date) | amount(Amount) | choice(Text)
+
+// In JSON, as in {"type":"amount","places":2}.
+pub type Target = date | amount(AmountType) | choice(ChoiceType)
+pub Target is Json { tag = :member("type") }
 
 const number_characters = ascii_set("0123456789.,+-() ")
 
@@ -15,3 +21,16 @@ pub type CurrencySigns = List<CurrencySign> where it.size <= 10
 
 // `currency` is the ways in which people write the field's own currency.
 pub data AmountType { places: Places, currency: CurrencySigns = [] }
+
+pub type Label = Text
+  where it.size <= 100 and not words.normalized(it).is_empty(),
+    "must have 1 to 100 bytes, and not be blank"
+
+pub type Labels = List<Label> where 1 <= it.size <= 200
+
+pub data ChoiceType { options: Labels }
+
+// Options that differ only in case or spacing would give a text two exact readings.
+pub fn ChoiceType.has_distinct_options(self) -> Bool {
+  Set.of(@options.map(option => words.normalized(option))).size == @options.size
+}

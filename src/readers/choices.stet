@@ -1,0 +1,44 @@
+// Reads a text as one of a fixed list of options.
+import /src/candidate { Candidate }
+import /src/value { ChoiceType }
+import /src/words
+
+const max_guesses = 5
+
+// Returns the option that the text names, apart from case and spacing, or else the likeliest ones.
+pub fn candidates(text: Str, wanted: ChoiceType) -> List<Candidate> {
+  typed = words.normalized(text)
+  var named = List<Candidate>(), guesses = List<Candidate>()
+  for option in wanted.options {
+    name = words.normalized(option)
+    if name == typed {
+      named.push(Candidate { reading: :option_name, meaning: :exact(:choice(option)) })
+    } else if guesses.size < max_guesses and resembles(typed, name) {
+      guesses.push(Candidate { reading: :option_name, meaning: :guess(:choice(option)) })
+    }
+  }
+
+  if named.is_empty() { guesses } else { named }
+}
+
+fn resembles(typed: Str, name: Str) -> Bool {
+  name.starts_with(typed)
+    or typed.starts_with(name)
+    or (typed.size >= 3 and is_one_slip_apart(typed, name))
+}
+
+// A slip adds, drops or replaces a byte, or swaps two neighbors.
+fn is_one_slip_apart(a: [u8], b: [u8]) -> Bool {
+  var at = 0
+  while at < a.size and at < b.size and a[at] == b[at] { at += 1 }
+  (left, right) = (a[at..], b[at..])
+  if left.is_empty() or right.is_empty() { return left.size + right.size == 1 }
+  left[1..] == right
+    or left == right[1..]
+    or left[1..] == right[1..]
+    or (left.size >= 2
+      and right.size >= 2
+      and left[0] == right[1]
+      and left[1] == right[0]
+      and left[2..] == right[2..])
+}

@@ -1,0 +1,28 @@
+// Lists the readings of a text. A guess ends with ?.
+fn read(text: Str) -> Text {
+  wanted = ChoiceType { options: ["Open", "On hold", "Closed", "Closed early", "Écarté"] }
+  candidates(text, wanted)
+    .map(candidate => match candidate.meaning {
+      :exact(:choice(option)) => option
+      :guess(:choice(option)) => "{option}?"
+      else => panic("that isn't a choice")
+    })
+    .join(" or ")
+}
+
+test "case, spacing and how an accent was typed don't matter" {
+  expect read(" ON\t hold ") == "On hold"
+  expect read("closed") == "Closed"
+  expect read("e\u{301}carté") == "Écarté"
+}
+
+test "a near miss is only a guess" {
+  expect read(each("opne", "opn", "opeen", "oben", "open!", "open again")) == "Open?"
+  expect read("clos") == "Closed? or Closed early?"
+  expect read(each("TBD", "not open", "oxxn")) == ""
+}
+
+test "options have to differ in more than case and spacing" {
+  expect not ChoiceType { options: ["On hold", "on  HOLD"] }.has_distinct_options()
+  expect ChoiceType { options: ["On hold", "Onhold"] }.has_distinct_options()
+}
