@@ -1,0 +1,76 @@
+// What a steward can say about a group of texts, and what that makes of each one.
+import json { Json }
+import time
+import ./candidate { Candidate, Meaning, Reading }
+import ./value { Value }
+
+pub type CenturyStart = Int where 1900 <= it <= 2000
+pub type Year = Int where 1000 <= it <= 9999
+
+// A reading, along with whatever the texts leave unsaid.
+pub data Instruction is Json {
+  reading: Reading,
+  years_from: CenturyStart? = none,  // the first of the 100 years that two digits may stand for
+  year: Year? = none,  // for dates that have none
+  round: Bool = false,  // lets an amount lose the places that the field has no room for
+}
+
+pub type Answer = read(Instruction) | set(Value) | blank
+
+pub data Decision { answer: Answer, by: Text, at: Moment }
+
+// The field of an instruction that a text can't be read without.
+pub type Need = nothing | years_from | year | round
+
+pub fn need_of(meaning: Meaning) -> Need {
+  match meaning {
+    :exact(_) | :guess(_) => :nothing
+    :short_year(_, _) => :years_from
+    :no_year(_) => :year
+    :too_precise(_, _) => :round
+  }
+}
+
+pub fn Instruction.meets(self, need: Need) -> Bool {
+  match need {
+    :nothing => true
+    :years_from => @years_from is not none
+    :year => @year is not none
+    :round => @round
+  }
+}
+
+// No value means that the field is left empty.
+pub data Result { value: Value?, is_rounded: Bool = false }
+
+// Returns none if the answer doesn't fit a text that has these readings.
+pub fn Answer.applied_to(self, candidates: [Candidate]) -> Result? {
+  match self {
+    :blank => Result { value: none }
+    :set(value) => Result { value }
+    :read(instruction) => {
+      candidate = try candidates.first_where(candidate => candidate.reading == instruction.reading)
+      instruction.complete(candidate.meaning)
+    }
+  }
+}
+
+fn Instruction.complete(self, meaning: Meaning) -> Result? {
+  // An amount is only rounded if the steward asked for that, and the result then says so.
+  claim if meaning is :too_precise(_, _) and result is some(made) { @round and made.is_rounded }
+  claim if meaning is :exact(value) | :guess(value) { result == Result { value } }
+
+  match meaning {
+    :exact(value) | :guess(value) => Result { value }
+    :short_year(short, day) => {
+      first = try @years_from
+      year = first + (short - first).floor_mod(100)
+      Result { value: :date(try time.Date.of(year, day.month, day.day)) }
+    }
+    :no_year(day) => Result { value: :date(try time.Date.of(try @year, day.month, day.day)) }
+    :too_precise(amount, places) => {
+      if not @round { return none }
+      Result { value: :amount(amount.rounded(places)), is_rounded: true }
+    }
+  }
+}

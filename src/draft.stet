@@ -1,0 +1,98 @@
+// What a conversion makes of one record's text. Only this module can make or change a Draft.
+import unicode
+import server/store
+import ./answer { Decision, Result }
+import ./candidate { Candidate, sole_value }
+import ./readers/amounts
+import ./readers/choices
+import ./readers/dates
+import ./value { Target, Value }
+
+pub type Scope = group | record
+
+pub type Outcome =
+  | open   // a question for a steward
+  | blank  // The text is only spaces.
+  | certain(Value)
+  | chosen(Result, Decision, Scope)
+
+pub type Draft {
+  pub readonly original: Text,
+  pub readonly group: Text,
+  pub readonly candidates: List<Candidate>,
+  pub readonly outcome: Outcome,
+}
+  // A text is only converted without a person if all of its readings give the same value.
+  claim if @outcome is :certain(value) { sole_value(@candidates) == value }
+
+pub Draft is store.Row
+pub Draft is Equal
+
+fn readings(text: Str, target: Target) -> List<Candidate> {
+  match target {
+    :date => dates.candidates(text)
+    :amount(wanted) => amounts.candidates(text, wanted)
+    :choice(wanted) => choices.candidates(text, wanted)
+  }
+}
+
+// Reads a text that nobody has answered for yet.
+pub fn Draft.new(text: Str, target: Target, group: Str) -> Draft {
+  claim result.original == text
+  claim result.outcome is not :chosen(_, _, _)
+
+  if unicode.trim(text).is_empty() {
+    return Draft { original: text, group, candidates: [], outcome: :blank }
+  }
+
+  candidates = readings(text, target)
+  outcome: Outcome = if sole_value(candidates) is some(value) { :certain(value) } else { :open }
+  Draft { original: text, group, candidates, outcome }
+}
+
+// Applies the first of its group's decisions that fits, in place of any that it followed before. A
+// text with just one reading, or an answer of its own, stays as it is.
+pub fn Draft.follow(edit self, decisions: [Decision]) {
+  claim @original == old @original and @candidates == old @candidates and @group == old @group
+  claim @outcome == old @outcome
+    or @outcome is :open
+    or (@outcome is :chosen(made, decision, :group)
+      and decisions.has(decision)
+      and decision.answer.applied_to(@candidates) == made)
+
+  if @outcome is not (:open | :chosen(_, _, :group)) { return }
+  @outcome = :open
+  for decision in decisions {
+    made = decision.answer.applied_to(@candidates) else continue
+    @outcome = :chosen(made, decision, :group)
+    return
+  }
+}
+
+// Applies a decision about this record alone. Returns false if it doesn't fit.
+pub fn Draft.settle(edit self, decision: Decision) -> Bool {
+  claim @original == old @original and @candidates == old @candidates and @group == old @group
+
+  made = decision.answer.applied_to(@candidates) else return false
+  @outcome = :chosen(made, decision, :record)
+  true
+}
+
+// Returns none for an open question, as well as for a field that's left empty.
+pub fn Draft.value(self) -> Value? {
+  match @outcome {
+    :open | :blank => none
+    :certain(value) => value
+    :chosen(made, _, _) => made.value
+  }
+}
+
+pub type Status = open | automatic | answered
+
+pub fn Draft.status(self) -> Status {
+  match @outcome {
+    :open => :open
+    :blank | :certain(_) => :automatic
+    :chosen(_, _, _) => :answered
+  }
+}
