@@ -11,6 +11,7 @@ import server/members
 import server/saved_state
 import ./access { Role }
 import ./accounts
+import ./conversions
 import ./records
 import ./state { database }
 import ./tables
@@ -19,6 +20,7 @@ fn add_routes(edit router: http.Router<Text>) {
   accounts.add_routes(edit router)
   tables.add_routes(edit router)
   records.add_routes(edit router)
+  conversions.add_routes(edit router)
   router.health("/healthz", () => true)
 }
 

@@ -4,8 +4,10 @@ import json { Json }
 import server/http { Created, Reply, Request, Response }
 import server/verbs { Verbs }
 import ./access { Member }
+import ./converter
+import ./entry { Entry }
 import ./paging { Listing, Wanted, listing }
-import ./state { Cell, database, Record, State }
+import ./state { database, Record, State }
 import ./tables
 
 // Other writers wait for a change, so one request adds at most this many records, and values.
@@ -19,11 +21,6 @@ pub fn add_routes(edit router: http.Router<Text>) {
   router.write("DELETE /tables/:table/records/:id", delete_record)
 }
 
-type FreeText = Text where it.size <= 10_000
-
-// A value as clients send and see it, such as {"text":"March 4"}.
-type Entry = text(FreeText)
-
 // By field. A null empties the field.
 type Edits = Map<Text, Entry?>
 
@@ -32,8 +29,7 @@ data RecordView is Json { id: Text, values: Map<Text, Entry> }
 fn view(state: State, table: Str, id: Str) -> RecordView {
   var values = Map<Text, Entry>()
   for (_, field) in state.fields.all().under(table).keys() {
-    cell = state.cells.get((table, field, id)) else continue
-    values[field] = :text(cell.text)
+    values[field] = converter.entry(state, table, field, id) else continue
   }
 
   RecordView { id, values }
@@ -43,13 +39,10 @@ fn check_exists(state: State, table: Str, id: Str) {
   if not state.records.has((table, id)) { fail error.not_found() }
 }
 
-fn apply(edit state: State, table: Str, id: Str, edits: Edits) {
+fn apply(edit state: State, table: Str, id: Str, edits: Edits, now: Moment) {
   for field, entry in edits {
     _ = error.check_field(field, state.fields.get((table, field)), "isn't a field of this table")
-    match entry {
-      some(:text(text)) => state.cells.put((table, field, id), Cell { text })
-      none => state.cells.remove((table, field, id))
-    }
+    converter.set_entry(edit state, table, field, id, entry, now)
   }
 }
 
@@ -82,7 +75,7 @@ fn add_records(caller: Member, request: Request, table: Str, new: NewRecords) ->
     for edits in new.records {
       id = tx.new_id()
       state.records.insert((table, id), Record { created: tx.now })
-      apply(edit state, table, id, edits)
+      apply(edit state, table, id, edits, tx.now)
       ids.push(id)
     }
 
@@ -99,19 +92,19 @@ fn edit_record(
   id: Str,
   change: RecordChange,
 ) -> Response {
-  database.write(request, caller, (state, _) => {
+  database.write(request, caller, (state, tx) => {
     check_exists(state, table, id)
-    apply(edit state, table, id, change.values)
+    apply(edit state, table, id, change.values, tx.now)
     http.json_of(200, view(state, table, id))
   })
 }
 
 fn delete_record(caller: Member, request: Request, table: Str, id: Str) -> Response {
-  database.write(request, caller, (state, _) => {
+  database.write(request, caller, (state, tx) => {
     check_exists(state, table, id)
     var emptied = Edits()
     for (_, field) in state.fields.all().under(table).keys() { emptied[field] = none }
-    apply(edit state, table, id, emptied)
+    apply(edit state, table, id, emptied, tx.now)
     state.records.remove((table, id))
     http.empty(204)
   })

@@ -50,3 +50,22 @@ pub fn Team.retype(self, id: Str, text: Str) -> Reply {
 pub fn Team.values(self, id: Str) -> Text {
   @editor.get("/tables/jobs/records/{id}").json_at("values")
 }
+
+pub const to_date = `{"type":"date"}`
+pub const to_cents = `{"type":"amount","places":2,"currency":["$"]}`
+pub const to_status = `{"type":"choice","options":["Open","Closed"]}`
+
+pub fn Team.ask_to_convert(self, target: Str) -> Reply {
+  @admin.post("/tables/jobs/fields/due/conversions", `{"to":` + target + `}`)
+}
+
+// Starts a conversion of "due", and returns its path.
+pub fn Team.convert(self, target: Str) -> Text {
+  "/conversions/{@ask_to_convert(target).text_at("id")}"
+}
+
+pub fn Team.stage(self, conversion: Str) -> Text { @editor.get(conversion).text_at("stage") }
+
+pub fn Team.enter(self, id: Str, entry: Str) -> Reply {
+  @editor.patch("/tables/jobs/records/{id}", `{"values":{"due":` + entry + `}}`)
+}

@@ -2,6 +2,8 @@
 import server/saved_state { Tx }
 import server/store
 import ./access { Role }
+import ./draft { Draft, Status }
+import ./value { Target, Value }
 
 const name_characters = ascii_set("abcdefghijklmnopqrstuvwxyz0123456789_-")
 
@@ -12,28 +14,87 @@ pub type Name = Text
 
 pub data Table { created: Moment }
 
-pub data Field {}
+// A field is text, unless its conversion has switched.
+pub data Field { conversion: Text? = none }
+
 pub data Record { created: Moment }
 
-// What one record holds in one field. A record with nothing there has no cell.
-pub data Cell { text: Text }
+// What one record holds in one field. A record with nothing there has no cell. A conversion never
+// edits a cell: once it has switched, the cell's value is looked up in its draft.
+pub data Cell { text: Text, typed: Typed? = none }
+
+// A value that was entered after this conversion switched. The cell's text is its standard form.
+pub data Typed { conversion: Text, value: Value }
+
+pub type Stage = open | switched
+
+pub data Conversion {
+  table: Text,
+  field: Text,
+  target: Target,
+  stage: Stage = :open,
+  started_by: Text,
+  started_at: Moment,
+  switched_at: Moment? = none,
+}
+
+// Each key begins with the conversion's id.
+pub data DraftIndexes { status: store.Index<(Text, Text)> }
+
+pub DraftIndexes is store.Indexes<(Text, Text), Draft> {
+  fn add_keys(edit self, key: (Text, Text), draft: Draft) {
+    @status.add((key.0, draft.status().name))
+  }
+}
+
+// Work that goes through a conversion's records a batch at a time. `after` is the last one done.
+pub data Pass { after: Text = "", due: Moment }
+
+pub data PassIndexes { due: store.Due }
+
+pub PassIndexes is store.Indexes<Text, Pass> {
+  fn add_keys(edit self, _key: Text, pass: Pass) { @due.add(pass.due) }
+}
 
 pub data State {
   tables: store.Table<Text, Table> = store.Table(),
   fields: store.Table<(Text, Text), Field> = store.Table(),      // by table and name
   records: store.Table<(Text, Text), Record> = store.Table(),    // by table and id
   cells: store.Table<(Text, Text, Text), Cell> = store.Table(),  // by table, field and record
+  conversions: store.Table<Text, Conversion> = store.Table(),
+
+  // By conversion and record.
+  drafts: store.Table<(Text, Text), Draft, store.InMemory, DraftIndexes> = store.Table(),
+
+  // By conversion.
+  passes: store.Table<Text, Pass, store.InMemory, PassIndexes> = store.Table(),
 }
 
 pub State is store.Tables
 
 pub const database = saved_state.Database<State>.new()
 
+// Returns the field's conversion and its id, if it has one that's at this stage.
+pub fn State.conversion_of(self, table: Str, field: Str, stage: Stage) -> (Text, Conversion)? {
+  id = try @fields.get((table, field))?.conversion
+  conversion = @conversion(id)
+  if conversion.stage == stage { (id, conversion) } else { none }
+}
+
+// For an id that was read from another row.
+pub fn State.conversion(self, id: Str) -> Conversion {
+  @conversions.get(id) else panic("a conversion is never removed")
+}
+
+pub fn State.count_drafts(self, id: Str, status: Status) -> Int {
+  @drafts.count_by(it => it.status, (id, status.name))
+}
+
 pub State is saved_state.Stored {
   keeps_members = true
 
   fn rules(before: State, after: State, edit tx: Tx) {
-    State { tables, fields, records: _, cells } = after
+    State { tables, fields, records: _, cells, conversions: _, drafts: _, passes: _ } = after
     is_admin = tx.role >= Role.admin.rank
 
     tx.guard_rule(

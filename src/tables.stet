@@ -16,11 +16,23 @@ pub fn add_routes(edit router: http.Router<Text>) {
   router.write("POST /tables/:table/fields", add_field)
 }
 
-data FieldView is Json { name: Text }
+data FieldView { name: Text, type_name: Text, conversion: Text? }
+FieldView is Json { type_name as "type" }
+
 data TableView is Json { name: Text, fields: List<FieldView>, records: Int }
 
 fn view(state: State, table: Str) -> TableView {
-  fields = state.fields.all().under(table).keys().map(((_, name)) => FieldView { name })
+  fields = state.fields.all().under(table).to_list().map((((_, name), field)) => {
+    switched = state.conversion_of(table, name, :switched)
+    type_name: Str = if switched is some((_, conversion)) {
+      conversion.target.type_name()
+    } else {
+      "text"
+    }
+
+    FieldView { name, type_name, conversion: field.conversion }
+  })
+
   TableView { name: table, fields, records: state.records.count_under(table) }
 }
 

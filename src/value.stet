@@ -10,6 +10,14 @@ pub type Value = date(time.Date) | amount(Amount) | choice(Text)
 pub type Target = date | amount(AmountType) | choice(ChoiceType)
 pub Target is Json { tag = :member("type") }
 
+pub fn Target.type_name(self) -> Str {
+  match self {
+    :date => "date"
+    :amount(_) => "amount"
+    :choice(_) => "choice"
+  }
+}
+
 const number_characters = ascii_set("0123456789.,+-() ")
 
 // Such as $ or USD. It can't be mistaken for part of a number.

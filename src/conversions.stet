@@ -1,0 +1,92 @@
+// The routes that start a conversion and follow it.
+import error
+import json { Json }
+import server/http { Created, Reply, Request, Response }
+import server/jobs
+import server/saved_state { Tx }
+import server/verbs { Verbs }
+import ./access { Admin, Member }
+import ./converter
+import ./state { Conversion, database, Stage, State }
+import ./value { Target }
+
+pub fn add_routes(edit router: http.Router<Text>) {
+  router.write("POST /tables/:table/fields/:field/conversions", start_conversion)
+  router.read("GET /conversions/:id", show_conversion)
+  router.background(
+    () => jobs.when_due(database, state => state.passes.times(it => it.due), advance)
+  )
+}
+
+fn advance(edit state: State, edit tx: Tx, id: Str) { converter.advance(edit state, id, tx.now) }
+
+data ConversionView is Json {
+  id: Text,
+  table: Text,
+  field: Text,
+  to: Target,
+  stage: Stage,
+  is_working: Bool,  // The counts are still changing.
+  open: Int,
+  automatic: Int,
+  answered: Int,
+  started_by: Text,
+  started_at: Moment,
+  switched_at: Moment?,
+}
+
+fn view(state: State, id: Str) -> ConversionView {
+  conversion = error.found(state.conversions.get(id))
+  ConversionView {
+    id,
+    table: conversion.table,
+    field: conversion.field,
+    to: conversion.target,
+    stage: conversion.stage,
+    is_working: state.passes.has(id),
+    open: state.count_drafts(id, :open),
+    automatic: state.count_drafts(id, :automatic),
+    answered: state.count_drafts(id, :answered),
+    started_by: conversion.started_by,
+    started_at: conversion.started_at,
+    switched_at: conversion.switched_at,
+  }
+}
+
+data NewConversion is Json { to: Target }
+
+fn start_conversion(
+  caller: Admin,
+  request: Request,
+  table: Str,
+  field: Str,
+  new: NewConversion,
+) -> Response {
+  if new.to is :choice(wanted) and not wanted.has_distinct_options() {
+    fail error.bad_request(
+      "Options have to differ in more than case and spacing.",
+      code: "same_options",
+    )
+  }
+
+  database.write(request, caller, (state, tx) => {
+    id = tx.new_id()
+    conversion = Conversion {
+      table,
+      field,
+      target: new.to,
+      started_by: tx.user_id,
+      started_at: tx.now,
+    }
+
+    converter.start(edit state, id, conversion)
+
+    // The first batch is all that a small field needs.
+    converter.advance(edit state, id, tx.now)
+    Created(view(state, id)).respond()
+  })
+}
+
+fn show_conversion(_: Member, request: Request, id: Str) -> ConversionView {
+  database.read(request, state => view(state, id))
+}

@@ -1,0 +1,72 @@
+import server/scenarios { becomes_true }
+import ./scenes { new_team, to_cents, to_date, to_status, with_server }
+
+test "a field with no questions switches at once, and then takes only its new type" with scenarios {
+  with_server(() => {
+    team = new_team()
+    ids = team.fill(["$1,234.5", " "])
+    expect team.enter(ids[0], `{"amount":"1"}`).text_at("error") == "wrong_type"
+    expect team.stage(team.convert(to_cents)) == "switched"
+    expect team.editor.get("/tables/jobs").text_at("fields.0.type") == "amount"
+    expect ids.map(id => team.values(id)) == [`{"due":{"amount":"1234.50"}}`, `{}`]
+
+    expect team.retype(ids[0], "1.25").text_at("error") == "wrong_type"
+    expect team.enter(ids[0], `{"amount":"1,25"}`).text_at("error") == "bad_amount"
+    expect team.enter(ids[0], `{"amount":"1.255"}`).text_at("error") == "too_precise"
+    expect team.enter(ids[1], `{"amount":"-7"}`).json_at("values") == `{"due":{"amount":"-7.00"}}`
+    expect team.ask_to_convert(to_date).text_at("error") == "not_text"
+  })
+}
+
+test "edits are converted again, and the last question's going switches the field" with scenarios {
+  with_server(() => {
+    team = new_team()
+    ids = team.fill(["3/4/21", "2021-01-01", "TBD"])
+    conversion = team.convert(to_date)
+    expect team.editor.get(conversion).int_at("open") == 2
+    expect team.values(ids[1]) == `{"due":{"text":"2021-01-01"}}`
+
+    added = team.add(["soon"])[0]
+    _ = team.retype(ids[0], "March 4, 2021")
+    _ = team.retype(ids[1], "2022-02-02")
+    _ = team.editor.delete("/tables/jobs/records/{ids[2]}")
+    expect team.stage(conversion) == "open"
+    expect team.enter(added, "null").status() == 200
+    expect team.stage(conversion) == "switched"
+    expect team.values(ids[0]) == `{"due":{"date":"2021-03-04"}}`
+    expect team.values(ids[1]) == `{"due":{"date":"2022-02-02"}}`
+  })
+}
+
+test "a large field is read in the background" with scenarios {
+  with_server(() => {
+    team = new_team()
+    ids = team.fill(List.filled(2 * converter.batch_size + 1, "open"))
+    started = team.ask_to_convert(to_status)
+    expect started.text_at("stage") == "open" and started.json_at("is_working") == "true"
+    expect becomes_true(10s, () => team.stage("/conversions/{started.text_at("id")}") == "switched")
+    expect team.values(ids[ids.size - 1]) == `{"due":{"choice":"Open"}}`
+    expect team.enter(ids[0], `{"choice":"open"}`).text_at("error") == "bad_choice"
+  })
+}
+
+test "a conversion needs an administrator, a field and a sound target" with scenarios {
+  with_server(() => {
+    team = new_team()
+    expect team.ask_to_convert(to_date).status() == 404
+    _ = team.fill(["TBD"])
+    expect team.steward.post("/tables/jobs/fields/due/conversions", `{"to":{"type":"date"}}`)
+        .status()
+      == 403
+    for target in [
+      `{"type":"choice","options":["a","A"]}`,
+      `{"type":"choice","options":[" "]}`,
+      `{"type":"amount","places":-1}`,
+    ] {
+      expect team.ask_to_convert(target).status() == 400
+    }
+
+    expect team.ask_to_convert(to_date).status() == 201
+    expect team.ask_to_convert(to_date).status() == 409
+  })
+}

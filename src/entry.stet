@@ -1,0 +1,71 @@
+// A value as clients send and see it, such as {"text":"March 4"} or {"amount":"12.50"}.
+//
+// It always names its type, so text from a client that hasn't heard of a switch is refused, and
+// isn't taken for a date or an amount. An amount is in quotes, so that no JSON reader rounds it.
+import error
+import json { Json }
+import time
+import ./amount { Amount }
+import ./value { Target, Value }
+
+pub type Entry = text(Text) | date(time.Date) | amount(Text) | choice(Text)
+pub Entry is Json
+
+pub fn Entry.of(value: Value) -> Entry {
+  match value {
+    :date(date) => :date(date)
+    :amount(amount) => :amount(amount.text())
+    :choice(option) => :choice(option)
+  }
+}
+
+pub fn Entry.as_text(self) -> Text {
+  match self {
+    :text(text) | :amount(text) | :choice(text) => text
+    :date(date) => "{date}"
+  }
+}
+
+const max_size = 10_000
+
+fn check_size(text: Str) {
+  if text.size > max_size {
+    fail error.bad_request("A value has at most {max_size} bytes.", code: "too_long")
+  }
+}
+
+fn wrong_type() -> error.Error {
+  error.conflict("The field has another type.", code: "wrong_type")
+}
+
+// Fails unless this suits a text field.
+pub fn Entry.to_text(self) -> Text {
+  :text(text) = self else fail wrong_type()
+  check_size(text)
+  text
+}
+
+// Fails unless this suits a field of the target's type.
+pub fn Entry.to_value(self, target: Target) -> Value {
+  match (self, target) {
+    (:date(date), :date) => :date(date)
+    (:amount(text), :amount(wanted)) => {
+      check_size(text)
+      written = Amount.read(text)
+        else fail error.bad_request("Write an amount like -1234.50.", code: "bad_amount")
+      fitted = written.with_places(wanted.places) else fail error.bad_request(
+        "The field has {wanted.places} decimal places.",
+        code: "too_precise",
+      )
+      :amount(fitted)
+    }
+    (:choice(option), :choice(wanted)) => {
+      if not wanted.options.has(option) {
+        fail error.bad_request("That isn't one of the options.", code: "bad_choice")
+      }
+
+      :choice(option)
+    }
+    else => fail wrong_type()
+  }
+}
