@@ -94,7 +94,7 @@ pub State is saved_state.Stored {
   keeps_members = true
 
   fn rules(before: State, after: State, edit tx: Tx) {
-    State { tables, fields, records: _, cells, conversions: _, drafts: _, passes: _ } = after
+    State { tables, fields, records: _, cells, conversions, drafts, passes } = after
     is_admin = tx.role >= Role.admin.rank
 
     tx.guard_rule(
@@ -112,5 +112,36 @@ pub State is saved_state.Stored {
       "only a person changes what a record holds",
       cells.all_changes(before.cells, (_, _, _) => tx.user_id != ""),
     )
+
+    edits_are_drafted = cells.all_changes(before.cells, ((table, field, record), _, cell) => {
+      (id, _) = before.conversion_of(table, field, :open) else return true
+      drafts.get((id, record))?.original == cell?.text
+    })
+
+    tx.guard_rule("an edit during a conversion is converted again", edits_are_drafted)
+
+    drafts_match = drafts.all_changes(before.drafts, ((id, record), _, draft) => {
+      conversion = conversions.get(id) else return false
+      draft?.original == cells.get((conversion.table, conversion.field, record))?.text
+    })
+
+    tx.guard_rule("a draft is of its record's present text", drafts_match)
+
+    originals_are_kept = drafts.all_changes(before.drafts, ((id, _), _, _) => {
+      before.conversions.get(id)?.switched_at is none
+    })
+
+    tx.guard_rule("the originals never change after the switch", originals_are_kept)
+
+    // With the rules above, equal counts mean that every cell has a draft of its present text.
+    switches_when_ready = conversions.all_changes(before.conversions, (id, earlier, later) => {
+      conversion = later else return false
+      if conversion.stage != :switched or earlier?.stage == :switched { return true }
+      after.count_drafts(id, :open) == 0
+        and not passes.has(id)
+        and drafts.count_under(id) == cells.count_under((conversion.table, conversion.field))
+    })
+
+    tx.guard_rule("a field switches with every record, and no question", switches_when_ready)
   }
 }
