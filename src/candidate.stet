@@ -1,4 +1,5 @@
 // The readings that a text can have, and the rule for when nobody has to choose among them.
+import json { Json }
 import ./amount { Amount, Places }
 import ./value { Value }
 
@@ -10,6 +11,8 @@ pub type Reading =
   | decimal_point
   | decimal_comma
   | option_name
+
+pub Reading is Json
 
 pub type ShortYear = Int where 0 <= it <= 99
 pub data DayOfYear { month: Int, day: Int }

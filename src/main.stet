@@ -12,6 +12,7 @@ import server/saved_state
 import ./access { Role }
 import ./accounts
 import ./conversions
+import ./originals
 import ./records
 import ./state { database }
 import ./tables
@@ -21,6 +22,7 @@ fn add_routes(edit router: http.Router<Text>) {
   tables.add_routes(edit router)
   records.add_routes(edit router)
   conversions.add_routes(edit router)
+  originals.add_routes(edit router)
   router.health("/healthz", () => true)
 }
 

@@ -38,12 +38,19 @@ pub data Conversion {
   switched_at: Moment? = none,
 }
 
-// Each key begins with the conversion's id.
-pub data DraftIndexes { status: store.Index<(Text, Text)> }
+// Each key begins with the conversion's id. Statuses go by their names.
+pub data DraftIndexes {
+  status: store.Index<(Text, Text)>,
+  group: store.Index<(Text, Text)>,
+  group_status: store.Index<(Text, Text, Text)>,
+}
 
 pub DraftIndexes is store.Indexes<(Text, Text), Draft> {
   fn add_keys(edit self, key: (Text, Text), draft: Draft) {
-    @status.add((key.0, draft.status().name))
+    (id, status) = (key.0, draft.status().name)
+    @status.add((id, status))
+    @group.add((id, draft.group))
+    @group_status.add((id, draft.group, status))
   }
 }
 
