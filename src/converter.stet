@@ -6,8 +6,8 @@
 import error
 import ./draft { Draft }
 import ./entry { Entry }
-import ./shape
-import ./state { Cell, Conversion, Field, Pass, State, Typed }
+import ./shape { group_id, shape_of }
+import ./state { Cell, Conversion, Field, Group, Pass, State, Typed }
 import ./value { Target }
 
 pub type BatchSize = Int where it >= 1
@@ -54,7 +54,9 @@ fn cell_for(state: State, table: Str, field: Str, sent: Entry) -> Cell {
 }
 
 fn put_draft(edit state: State, id: Str, target: Target, record: Str, text: Str) {
-  group = shape.group_id(shape.shape_of(text, target))
+  shape = shape_of(text, target)
+  group = group_id(shape)
+  if not state.groups.has((id, group)) { state.groups.insert((id, group), Group { shape }) }
   state.drafts.put((id, record), Draft(text, target, group))
 }
 

@@ -6,6 +6,7 @@ import error
 import json { Json }
 import time
 import ./amount { Amount }
+import ./answer { Answer, Instruction }
 import ./value { Target, Value }
 
 pub type Entry = text(Text) | date(time.Date) | amount(Text) | choice(Text)
@@ -67,5 +68,17 @@ pub fn Entry.to_value(self, target: Target) -> Value {
       :choice(option)
     }
     else => fail wrong_type()
+  }
+}
+
+// An answer as clients send and see it.
+pub type AnswerEntry = read(Instruction) | set(Entry) | blank
+pub AnswerEntry is Json
+
+pub fn AnswerEntry.of(answer: Answer) -> AnswerEntry {
+  match answer {
+    :read(instruction) => :read(instruction)
+    :set(value) => :set(Entry.of(value))
+    :blank => :blank
   }
 }

@@ -12,6 +12,7 @@ import server/saved_state
 import ./access { Role }
 import ./accounts
 import ./conversions
+import ./groups
 import ./originals
 import ./records
 import ./state { database }
@@ -22,6 +23,7 @@ fn add_routes(edit router: http.Router<Text>) {
   tables.add_routes(edit router)
   records.add_routes(edit router)
   conversions.add_routes(edit router)
+  groups.add_routes(edit router)
   originals.add_routes(edit router)
   router.health("/healthz", () => true)
 }

@@ -2,6 +2,7 @@
 import json
 import server/scenarios { Reply, TestClient, anonymous, as_user }
 import ./main
+import ./shape { group_id }
 
 pub fn with_server(scene: fn()) {
   scenarios.run(main.main, settings: ["ADMIN_NAME=root", "ADMIN_PASSWORD=root password"], scene)
@@ -69,3 +70,5 @@ pub fn Team.stage(self, conversion: Str) -> Text { @editor.get(conversion).text_
 pub fn Team.enter(self, id: Str, entry: Str) -> Reply {
   @editor.patch("/tables/jobs/records/{id}", `{"values":{"due":` + entry + `}}`)
 }
+
+pub fn group_path(conversion: Str, shape: Str) -> Text { "{conversion}/groups/{group_id(shape)}" }

@@ -2,6 +2,7 @@
 import server/saved_state { Tx }
 import server/store
 import ./access { Role }
+import ./answer { need_of }
 import ./draft { Draft, Status }
 import ./value { Target, Value }
 
@@ -38,11 +39,12 @@ pub data Conversion {
   switched_at: Moment? = none,
 }
 
-// Each key begins with the conversion's id. Statuses go by their names.
+// Each key begins with the conversion's id. Statuses, readings and needs go by their names.
 pub data DraftIndexes {
   status: store.Index<(Text, Text)>,
   group: store.Index<(Text, Text)>,
   group_status: store.Index<(Text, Text, Text)>,
+  reading: store.Index<(Text, Text, Text, Text, Text)>,  // then group, reading, status and need
 }
 
 pub DraftIndexes is store.Indexes<(Text, Text), Draft> {
@@ -51,8 +53,16 @@ pub DraftIndexes is store.Indexes<(Text, Text), Draft> {
     @status.add((id, status))
     @group.add((id, draft.group))
     @group_status.add((id, draft.group, status))
+    for candidate in draft.candidates {
+      @reading.add(
+        (id, draft.group, candidate.reading.name, status, need_of(candidate.meaning).name)
+      )
+    }
   }
 }
+
+// A conversion's texts that have one shape.
+pub data Group { shape: Text }
 
 // Work that goes through a conversion's records a batch at a time. `after` is the last one done.
 pub data Pass { after: Text = "", due: Moment }
@@ -72,6 +82,9 @@ pub data State {
 
   // By conversion and record.
   drafts: store.Table<(Text, Text), Draft, store.InMemory, DraftIndexes> = store.Table(),
+
+  // By conversion and group.
+  groups: store.Table<(Text, Text), Group> = store.Table(),
 
   // By conversion.
   passes: store.Table<Text, Pass, store.InMemory, PassIndexes> = store.Table(),
@@ -97,11 +110,15 @@ pub fn State.count_drafts(self, id: Str, status: Status) -> Int {
   @drafts.count_by(it => it.status, (id, status.name))
 }
 
+pub fn State.count_in_group(self, id: Str, group: Str, status: Status) -> Int {
+  @drafts.count_by(it => it.group_status, (id, group, status.name))
+}
+
 pub State is saved_state.Stored {
   keeps_members = true
 
   fn rules(before: State, after: State, edit tx: Tx) {
-    State { tables, fields, records: _, cells, conversions, drafts, passes } = after
+    State { tables, fields, records: _, cells, conversions, drafts, groups: _, passes } = after
     is_admin = tx.role >= Role.admin.rank
 
     tx.guard_rule(

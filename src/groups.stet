@@ -1,0 +1,71 @@
+// The routes for a conversion's groups.
+import error
+import json { Json }
+import server/http { Request }
+import server/verbs { Verbs }
+import ./access { Member }
+import ./draft { Status }
+import ./entry { AnswerEntry }
+import ./paging { Listing, PageSize, listing }
+import ./proposal { Tally }
+import ./state { database, Group, State }
+
+const max_examples = 3
+
+pub fn add_routes(edit router: http.Router<Text>) {
+  router.read("GET /conversions/:id/groups", list_groups)
+  router.read("GET /conversions/:id/groups/:group", show_group)
+}
+
+data GroupView is Json {
+  id: Text,
+  shape: Text,
+  open: Int,
+  automatic: Int,
+  answered: Int,
+  examples: List<Text>,  // Open questions come first.
+  readings: List<Tally>,
+  proposal: AnswerEntry?,
+}
+
+fn view(state: State, id: Str, group_id: Str, group: Group) -> GroupView {
+  var examples = List<Text>()
+  for status in Status.all {
+    rows = state.drafts.all_with_key(it => it.group_status, (id, group_id, status.name))
+    for row in rows.limit(max_examples - examples.size) {
+      examples.push_unique(row.value().original)
+    }
+  }
+
+  GroupView {
+    id: group_id,
+    shape: group.shape,
+    open: state.count_in_group(id, group_id, :open),
+    automatic: state.count_in_group(id, group_id, :automatic),
+    answered: state.count_in_group(id, group_id, :answered),
+    examples,
+    readings: proposal.tallies(state, id, group_id),
+    proposal: proposal.propose(state, id, group_id, group.shape).map(AnswerEntry.of),
+  }
+}
+
+data Wanted is http.Query { status: Status?, from: Text = "", limit: PageSize = 100 }
+
+// Lists the groups that have a record, or one with the status that's asked for.
+fn list_groups(_: Member, request: Request, id: Str, wanted: Wanted) -> Listing<GroupView> {
+  statuses = Status.all.filter(status => wanted.status is none or wanted.status == status)
+  database.read(request, state => {
+    _ = error.found(state.conversions.get(id))
+    listing(state.groups.all().under(id).page(wanted.from, wanted.limit, ((_, group_id), group) => {
+      if statuses.all(status => state.count_in_group(id, group_id, status) == 0) { return none }
+      view(state, id, group_id, group)
+    }))
+  })
+}
+
+fn show_group(_: Member, request: Request, id: Str, group: Str) -> GroupView {
+  database.read(
+    request,
+    state => view(state, id, group, error.found(state.groups.get((id, group)))),
+  )
+}
