@@ -1,6 +1,7 @@
 // Who may do what. One server holds one team's data, and every member may read all of it.
 import json { Json }
 import server/http
+import server/verbs
 
 // Each role includes those above it. Accounts store the rank, so don't renumber these.
 pub table Role | rank: Int {
@@ -12,4 +13,5 @@ pub table Role | rank: Int {
 pub Role is Json
 
 pub type Member = http.SignedIn<Text>
+pub type Steward = verbs.HasRole<Text, 1>
 pub type Admin = http.Staff<Text>

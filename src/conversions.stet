@@ -7,7 +7,7 @@ import server/saved_state { Tx }
 import server/verbs { Verbs }
 import ./access { Admin, Member }
 import ./converter
-import ./state { Conversion, database, Stage, State }
+import ./state { Conversion, database, Stage, State, whole_field }
 import ./value { Target }
 
 pub fn add_routes(edit router: http.Router<Text>) {
@@ -18,7 +18,9 @@ pub fn add_routes(edit router: http.Router<Text>) {
   )
 }
 
-fn advance(edit state: State, edit tx: Tx, id: Str) { converter.advance(edit state, id, tx.now) }
+fn advance(edit state: State, edit tx: Tx, pass: (Text, Text)) {
+  converter.advance(edit state, pass.0, pass.1, tx.now)
+}
 
 data ConversionView is Json {
   id: Text,
@@ -43,7 +45,7 @@ fn view(state: State, id: Str) -> ConversionView {
     field: conversion.field,
     to: conversion.target,
     stage: conversion.stage,
-    is_working: state.passes.has(id),
+    is_working: state.is_working(id),
     open: state.count_drafts(id, :open),
     automatic: state.count_drafts(id, :automatic),
     answered: state.count_drafts(id, :answered),
@@ -82,7 +84,7 @@ fn start_conversion(
     converter.start(edit state, id, conversion)
 
     // The first batch is all that a small field needs.
-    converter.advance(edit state, id, tx.now)
+    converter.advance(edit state, id, whole_field, tx.now)
     Created(view(state, id)).respond()
   })
 }

@@ -4,10 +4,11 @@
 // there at the start, and an edit drafts its own cell in the same change. So the switch has nothing
 // to copy or catch up on, and only changes the conversion's stage.
 import error
-import ./draft { Draft }
+import ./answer { Answer, Decision, Need }
+import ./draft { Draft, Status }
 import ./entry { Entry }
-import ./shape { group_id, shape_of }
-import ./state { Cell, Conversion, Field, Group, Pass, State, Typed }
+import ./shape { group_id, is_one_text, shape_of }
+import ./state { Cell, Conversion, Field, Group, Pass, State, Typed, whole_field }
 import ./value { Target }
 
 pub type BatchSize = Int where it >= 1
@@ -57,7 +58,9 @@ fn put_draft(edit state: State, id: Str, target: Target, record: Str, text: Str)
   shape = shape_of(text, target)
   group = group_id(shape)
   if not state.groups.has((id, group)) { state.groups.insert((id, group), Group { shape }) }
-  state.drafts.put((id, record), Draft(text, target, group))
+  var draft = Draft(text, target, group)
+  draft.follow(state.group(id, group).decisions)
+  state.drafts.put((id, record), draft)
 }
 
 // Opens a conversion. Its pass is then due.
@@ -69,17 +72,22 @@ pub fn start(edit state: State, id: Str, conversion: Conversion) {
 
   state.conversions.insert(id, conversion)
   state.fields.put(key, Field { conversion: id })
-  state.passes.insert(id, Pass { due: conversion.started_at })
+  state.passes.insert((id, whole_field), Pass { due: conversion.started_at })
 }
 
 // Does the next batch of a pass.
-pub fn advance(edit state: State, id: Str, now: Moment, batch: BatchSize = batch_size) {
-  pass = state.passes.get(id) else panic("only a pass that's there is advanced")
-  done = scan(edit state, id, pass.after, batch)
-  if done.size == batch {
-    state.passes.put(id, Pass { after: done[batch - 1], due: max(pass.due, now) + 1ms })
+pub fn advance(edit state: State, id: Str, group: Str, now: Moment, batch: BatchSize = batch_size) {
+  pass = state.passes.get((id, group)) else panic("only a pass that's there is advanced")
+  done = if group == whole_field {
+    scan(edit state, id, pass.after, batch)
   } else {
-    state.passes.remove(id)
+    review(edit state, id, group, pass.after, batch)
+  }
+
+  if done.size == batch {
+    state.passes.put((id, group), Pass { after: done[batch - 1], due: max(pass.due, now) + 1ms })
+  } else {
+    state.passes.remove((id, group))
     switch_if_ready(edit state, id, now)
   }
 }
@@ -97,9 +105,82 @@ fn scan(edit state: State, id: Str, after: Str, batch: BatchSize) -> List<Text> 
   cells.map((((_, _, record), _)) => record)
 }
 
+// Brings a group's next drafts into line with its decisions, and returns their records.
+fn review(edit state: State, id: Str, group: Str, after: Str, batch: BatchSize) -> List<Text> {
+  decisions = state.group(id, group).decisions
+  keys =
+    state.drafts.all_with_key(it => it.group, (id, group)).after((id, after)).limit(batch).keys()
+  for key in keys {
+    draft = state.drafts.get(key) else panic("the index has just listed it")
+    var reviewed = copy draft
+    reviewed.follow(decisions)
+    if reviewed != draft { state.drafts.put(key, reviewed) }
+  }
+
+  keys.map(((_, record)) => record)
+}
+
+// Fails unless the conversion can still be changed.
+pub fn open_conversion(state: State, id: Str) -> Conversion {
+  conversion = error.found(state.conversions.get(id))
+  if conversion.stage != :open {
+    fail error.conflict("The conversion is {conversion.stage}.", code: "not_open")
+  }
+
+  conversion
+}
+
+// Adds an answer for the group's open questions, and those that later edits bring. The group's pass
+// is then due.
+pub fn answer_group(edit state: State, id: Str, group: Str, decision: Decision) {
+  _ = open_conversion(state, id)
+  found = error.found(state.groups.get((id, group)))
+  if decision.answer is not :read(_) and not is_one_text(found.shape) {
+    fail error.conflict(
+      "This group's texts differ. Give it a reading, or answer for its records.",
+      code: "mixed_group",
+    )
+  }
+
+  // Until then, questions that an earlier answer settles would still look open.
+  if state.passes.has((id, group)) {
+    fail error.conflict("The group's last answer is still being applied.", code: "busy")
+  }
+
+  if not settles_something(state, id, group, decision.answer) {
+    fail error.conflict("That settles none of the group's open questions.", code: "settles_nothing")
+  }
+
+  set_decisions(edit state, id, group, found.decisions + [decision], decision.at)
+}
+
+// Takes back a group's answers. The group's pass is then due.
+pub fn reopen_group(edit state: State, id: Str, group: Str, now: Moment) {
+  _ = open_conversion(state, id)
+  set_decisions(edit state, id, group, [], now)
+}
+
+fn set_decisions(edit state: State, id: Str, group: Str, decisions: [Decision], now: Moment) {
+  found = error.found(state.groups.get((id, group)))
+  state.groups.put((id, group), Group { ..found, decisions })
+  state.passes.put((id, group), Pass { due: now })
+}
+
+fn settles_something(state: State, id: Str, group: Str, answer: Answer) -> Bool {
+  :read(instruction) = answer else return state.count_in_group(id, group, :open) > 0
+
+  // The first row of each walk fits, unless it's a leap day.
+  Need.all.filter(need => instruction.meets(need)).any(need => {
+    key = (id, group, instruction.reading.name, Status.open.name, need.name)
+    state.drafts
+      .all_with_key(it => it.reading, key)
+      .any(row => answer.applied_to(row.value().candidates) is not none)
+  })
+}
+
 // Call this after anything that may have removed the last question.
 fn switch_if_ready(edit state: State, id: Str, now: Moment) {
-  if state.passes.has(id) or state.count_drafts(id, :open) > 0 { return }
+  if state.is_working(id) or state.count_drafts(id, :open) > 0 { return }
   state.conversions.put(id, Conversion {
     ..state.conversion(id),
     stage: :switched,

@@ -82,3 +82,15 @@ pub fn AnswerEntry.of(answer: Answer) -> AnswerEntry {
     :blank => :blank
   }
 }
+
+// Fails unless this suits a conversion to the target.
+pub fn AnswerEntry.to_answer(self, target: Target) -> Answer {
+  match self {
+    // A text may resemble several options, so a reading wouldn't say which is meant.
+    :read(_) if target is :choice(_) =>
+      fail error.bad_request("Set one of the options.", code: "bad_answer")
+    :read(instruction) => :read(instruction)
+    :set(entry) => :set(entry.to_value(target))
+    :blank => :blank
+  }
+}

@@ -1,9 +1,11 @@
 // The routes for a conversion's groups.
 import error
 import json { Json }
-import server/http { Request }
+import server/http { Request, Response }
 import server/verbs { Verbs }
-import ./access { Member }
+import ./access { Member, Steward }
+import ./answer { Decision }
+import ./converter
 import ./draft { Status }
 import ./entry { AnswerEntry }
 import ./paging { Listing, PageSize, listing }
@@ -15,7 +17,11 @@ const max_examples = 3
 pub fn add_routes(edit router: http.Router<Text>) {
   router.read("GET /conversions/:id/groups", list_groups)
   router.read("GET /conversions/:id/groups/:group", show_group)
+  router.write("POST /conversions/:id/groups/:group/answers", answer_group)
+  router.write("DELETE /conversions/:id/groups/:group/answers", reopen_group)
 }
+
+data DecisionView is Json { answer: AnswerEntry, by: Text, at: Moment }
 
 data GroupView is Json {
   id: Text,
@@ -26,6 +32,7 @@ data GroupView is Json {
   examples: List<Text>,  // Open questions come first.
   readings: List<Tally>,
   proposal: AnswerEntry?,
+  answers: List<DecisionView>,
 }
 
 fn view(state: State, id: Str, group_id: Str, group: Group) -> GroupView {
@@ -46,6 +53,11 @@ fn view(state: State, id: Str, group_id: Str, group: Group) -> GroupView {
     examples,
     readings: proposal.tallies(state, id, group_id),
     proposal: proposal.propose(state, id, group_id, group.shape).map(AnswerEntry.of),
+    answers: group.decisions.map(it => DecisionView {
+      answer: AnswerEntry.of(it.answer),
+      by: it.by,
+      at: it.at,
+    }),
   }
 }
 
@@ -68,4 +80,29 @@ fn show_group(_: Member, request: Request, id: Str, group: Str) -> GroupView {
     request,
     state => view(state, id, group, error.found(state.groups.get((id, group)))),
   )
+}
+
+data NewAnswer is Json { answer: AnswerEntry }
+
+fn answer_group(
+  steward: Steward,
+  request: Request,
+  id: Str,
+  group: Str,
+  new: NewAnswer,
+) -> Response {
+  database.write(request, steward.caller, (state, tx) => {
+    answer = new.answer.to_answer(converter.open_conversion(state, id).target)
+    converter.answer_group(edit state, id, group, Decision { answer, by: tx.user_id, at: tx.now })
+    converter.advance(edit state, id, group, tx.now)
+    http.json_of(200, view(state, id, group, state.group(id, group)))
+  })
+}
+
+fn reopen_group(steward: Steward, request: Request, id: Str, group: Str) -> Response {
+  database.write(request, steward.caller, (state, tx) => {
+    converter.reopen_group(edit state, id, group, tx.now)
+    converter.advance(edit state, id, group, tx.now)
+    http.json_of(200, view(state, id, group, state.group(id, group)))
+  })
 }

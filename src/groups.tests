@@ -1,5 +1,8 @@
-import server/scenarios
-import ./scenes { group_path, new_team, to_cents, to_date, to_status, with_server }
+import tasks
+import server/scenarios { wait }
+import ./scenes {
+  blank, day_first, group_path, month_first, new_team, to_cents, to_date, to_status, with_server,
+}
 
 test "values are grouped by shape, and the clear ones guide the proposal" with scenarios {
   with_server(() => {
@@ -45,5 +48,103 @@ test "a misspelled option gets the likeliest one proposed" with scenarios {
     _ = team.fill(["clsoed"])
     group = team.editor.get(group_path(team.convert(to_status), "clsoed"))
     expect group.int_at("open") == 1 and group.json_at("proposal") == `{"set":{"choice":"Closed"}}`
+  })
+}
+
+test "answers settle what they fit, later edits too, and the last one switches the field"
+    with scenarios {
+  with_server(() => {
+    team = new_team()
+    ids = team.fill(["3/4/21", "25/12/98", "TBD"])
+    conversion = team.convert(to_date)
+    answered = team.answer(conversion, "N/N/N", month_first)
+    expect answered.int_at("open") == 1 and answered.text_at("proposal.read.reading") == "day_first"
+    expect team.answer(conversion, "N/N/N", month_first).text_at("error") == "settles_nothing"
+    expect team.answer(conversion, "N/N/N", day_first).int_at("open") == 0
+
+    added = team.add(["5/6/22"])
+    expect team.stage(conversion) == "open"
+    expect team.answer(conversion, "tbd", blank).status() == 200
+    expect team.stage(conversion) == "switched"
+    expect (ids + added).map(id => team.values(id)) == [
+      `{"due":{"date":"2021-03-04"}}`,
+      `{"due":{"date":"1998-12-25"}}`,
+      `{}`,
+      `{"due":{"date":"2022-05-06"}}`,
+    ]
+    expect team.steward.delete("{group_path(conversion, "tbd")}/answers").text_at("error")
+      == "not_open"
+  })
+}
+
+test "an answer has to come from a steward, and suit the group" with scenarios {
+  with_server(() => {
+    team = new_team()
+    _ = team.fill(["Feb 29", "TBD"])
+    conversion = team.convert(to_date)
+    expect team.editor.post("{group_path(conversion, "tbd")}/answers", `{"answer":"blank"}`)
+        .status()
+      == 403
+    expect team.answer(conversion, "soon", blank).status() == 404
+    expect team.answer(conversion, "tbd", `{"set":{"amount":"1"}}`).text_at("error") == "wrong_type"
+    expect team.answer(conversion, "MONTH N", blank).text_at("error") == "mixed_group"
+    for answer in [month_first, `{"read":{"reading":"month_first","year":2021}}`] {
+      expect team.answer(conversion, "MONTH N", answer).text_at("error") == "settles_nothing"
+    }
+
+    expect team.answer(conversion, "MONTH N", `{"read":{"reading":"month_first","year":2020}}`)
+        .int_at("open")
+      == 0
+  })
+}
+
+test "a rounded amount is marked, and names who asked for that" with scenarios {
+  with_server(() => {
+    team = new_team()
+    ids = team.fill(["1.255", "1.250"])
+    conversion = team.convert(to_cents)
+    expect team.answer(conversion, "N.N", `{"read":{"reading":"decimal_point","round":true}}`)
+        .status()
+      == 200
+    rounded = team.editor.get("{conversion}/records/{ids[0]}")
+    expect rounded.text_at("value.amount") == "1.26" and rounded.json_at("is_rounded") == "true"
+    expect rounded.text_at("answered_by") == team.editor.get("/members").text_at("members.1.id")
+    expect team.editor.get("{conversion}/records/{ids[1]}").json_at("is_rounded") == "false"
+  })
+}
+
+test "a large group's answer is applied in the background, and can be taken back" with scenarios {
+  with_server(() => {
+    team = new_team()
+    ids = team.fill(List.filled(2 * converter.batch_size + 1, "3/4/21") + ["TBD"])
+    conversion = team.convert(to_date)
+    wait(1s)
+    expect team.answer(conversion, "N/N/N", month_first).int_at("answered") == converter.batch_size
+    expect team.steward.delete("{group_path(conversion, "N/N/N")}/answers").status() == 200
+    wait(1s)
+    expect team.editor.get(conversion).int_at("open") == ids.size
+
+    _ = team.answer(conversion, "tbd", blank)
+    _ = team.answer(conversion, "N/N/N", day_first)
+    wait(1s)
+    expect team.values(ids[ids.size - 2]) == `{"due":{"date":"2021-04-03"}}`
+  })
+}
+
+test "when two stewards disagree at once, one is told" with scenarios {
+  with_server(() => {
+    team = new_team()
+    ids = team.fill(["3/4/21", "TBD"])
+    conversion = team.convert(to_date)
+    statuses = simulate(
+      only: [],
+      () => tasks.map(
+        [month_first, day_first],
+        answer => team.answer(conversion, "N/N/N", answer).status(),
+      ),
+    )
+    expect statuses.sorted() == [200, 409]
+    expect team.editor.get("{conversion}/records/{ids[0]}").text_at("value.date")
+      == if statuses[0] == 200 { "2021-03-04" } else { "2021-04-03" }
   })
 }

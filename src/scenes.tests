@@ -72,3 +72,11 @@ pub fn Team.enter(self, id: Str, entry: Str) -> Reply {
 }
 
 pub fn group_path(conversion: Str, shape: Str) -> Text { "{conversion}/groups/{group_id(shape)}" }
+
+pub const month_first = `{"read":{"reading":"month_first","years_from":1950}}`
+pub const day_first = `{"read":{"reading":"day_first","years_from":1950}}`
+pub const blank = `"blank"`
+
+pub fn Team.answer(self, conversion: Str, shape: Str, answer: Str) -> Reply {
+  @steward.post("{group_path(conversion, shape)}/answers", `{"answer":` + answer + `}`)
+}

@@ -2,7 +2,7 @@
 import server/saved_state { Tx }
 import server/store
 import ./access { Role }
-import ./answer { need_of }
+import ./answer { Decision, need_of }
 import ./draft { Draft, Status }
 import ./value { Target, Value }
 
@@ -61,16 +61,20 @@ pub DraftIndexes is store.Indexes<(Text, Text), Draft> {
   }
 }
 
-// A conversion's texts that have one shape.
-pub data Group { shape: Text }
+// A conversion's texts that have one shape. Each follows the first decision that fits it.
+pub data Group { shape: Text, decisions: List<Decision> = [] }
 
-// Work that goes through a conversion's records a batch at a time. `after` is the last one done.
+// Work that goes through a group's records, or the whole field's, a batch at a time. `after` is the
+// last one done.
 pub data Pass { after: Text = "", due: Moment }
+
+// Stands in a pass's key where a group's id would.
+pub const whole_field = ""
 
 pub data PassIndexes { due: store.Due }
 
-pub PassIndexes is store.Indexes<Text, Pass> {
-  fn add_keys(edit self, _key: Text, pass: Pass) { @due.add(pass.due) }
+pub PassIndexes is store.Indexes<(Text, Text), Pass> {
+  fn add_keys(edit self, _key: (Text, Text), pass: Pass) { @due.add(pass.due) }
 }
 
 pub data State {
@@ -85,9 +89,7 @@ pub data State {
 
   // By conversion and group.
   groups: store.Table<(Text, Text), Group> = store.Table(),
-
-  // By conversion.
-  passes: store.Table<Text, Pass, store.InMemory, PassIndexes> = store.Table(),
+  passes: store.Table<(Text, Text), Pass, store.InMemory, PassIndexes> = store.Table(),
 }
 
 pub State is store.Tables
@@ -106,6 +108,13 @@ pub fn State.conversion(self, id: Str) -> Conversion {
   @conversions.get(id) else panic("a conversion is never removed")
 }
 
+// For a group that a draft or a pass names.
+pub fn State.group(self, id: Str, group: Str) -> Group {
+  @groups.get((id, group)) else panic("a group is kept as long as its drafts are")
+}
+
+pub fn State.is_working(self, id: Str) -> Bool { @passes.count_under(id) > 0 }
+
 pub fn State.count_drafts(self, id: Str, status: Status) -> Int {
   @drafts.count_by(it => it.status, (id, status.name))
 }
@@ -118,7 +127,7 @@ pub State is saved_state.Stored {
   keeps_members = true
 
   fn rules(before: State, after: State, edit tx: Tx) {
-    State { tables, fields, records: _, cells, conversions, drafts, groups: _, passes } = after
+    State { tables, fields, records: _, cells, conversions, drafts, groups, passes: _ } = after
     is_admin = tx.role >= Role.admin.rank
 
     tx.guard_rule(
@@ -162,10 +171,31 @@ pub State is saved_state.Stored {
       conversion = later else return false
       if conversion.stage != :switched or earlier?.stage == :switched { return true }
       after.count_drafts(id, :open) == 0
-        and not passes.has(id)
+        and not after.is_working(id)
         and drafts.count_under(id) == cells.count_under((conversion.table, conversion.field))
     })
 
     tx.guard_rule("a field switches with every record, and no question", switches_when_ready)
+
+    is_steward = tx.role >= Role.steward.rank
+    stewards_decide = groups.all_changes(before.groups, (_, earlier, later) => {
+      (old_decisions, new_decisions) = (earlier?.decisions else [], later?.decisions else [])
+      new_decisions == old_decisions
+        or (is_steward and new_decisions.all(it => it.by == tx.user_id or old_decisions.has(it)))
+    })
+
+    tx.guard_rule("only a steward answers for a group, in their own name", stewards_decide)
+
+    choices_are_real = drafts.all_changes(before.drafts, ((id, _), _, later) => {
+      draft = later else return true
+      match draft.outcome {
+        :open | :blank | :certain(_) => true
+        :chosen(_, decision, :group) =>
+          groups.get((id, draft.group)) is some(group) and group.decisions.has(decision)
+        :chosen(_, decision, :record) => is_steward and decision.by == tx.user_id
+      }
+    })
+
+    tx.guard_rule("a doubtful value is only converted by a steward's choice", choices_are_real)
   }
 }

@@ -1,6 +1,7 @@
 // These break each rule in `State.rules` on purpose. The routes never do, so nothing else would
 // notice if a rule were weakened or removed.
 import ./converter
+import ./shape { group_id }
 
 const now = Moment.epoch()
 
@@ -18,7 +19,7 @@ fn converting(text: Str) -> State {
   }
 
   converter.start(edit state, "c", conversion)
-  converter.advance(edit state, "c", now)
+  converter.advance(edit state, "c", whole_field, now)
   state
 }
 
@@ -75,4 +76,21 @@ test "a switch can't leave a question or a record behind" {
   var unread = converting("TBD")
   unread.drafts.remove(("c", "r"))
   expect refusal(unread, :admin, force_switch) == rule
+}
+
+test "a choice has to be a steward's own" {
+  (open, group) = (converting("TBD"), group_id("tbd"))
+  decision = Decision { answer: :blank, by: "steward", at: now }
+  for role in Role.all {
+    expect refusal(open, role, state => converter.answer_group(edit state, "c", group, decision))
+      == if role == :steward { "" } else { "only a steward answers for a group, in their own name" }
+  }
+
+  var followed = Draft("TBD", :date, group), settled = Draft("TBD", :date, group)
+  followed.follow([decision])
+  expect settled.settle(decision)
+  rule = "a doubtful value is only converted by a steward's choice"
+  expect refusal(open, :steward, state => state.drafts.put(("c", "r"), followed)) == rule
+  expect refusal(open, each(none, :editor, :admin), state => state.drafts.put(("c", "r"), settled))
+    == rule
 }
