@@ -178,6 +178,30 @@ fn settles_something(state: State, id: Str, group: Str, answer: Answer) -> Bool 
   })
 }
 
+// `text` is what the steward saw in the record.
+pub data RecordDecision { record: Text, text: Text, decision: Decision }
+
+// Each decision stands until its record's text changes, whatever is decided for its group.
+pub fn answer_records(edit state: State, id: Str, decisions: [RecordDecision], now: Moment) {
+  _ = open_conversion(state, id)
+  for at, wanted in decisions {
+    key = (id, wanted.record)
+    var draft = state.drafts.get(key) else fail edited_since(at)
+    if draft.original != wanted.text { fail edited_since(at) }
+    if not draft.settle(wanted.decision) {
+      fail error.conflict("answers[{at}] doesn't fit its record's text.", code: "settles_nothing")
+    }
+
+    state.drafts.put(key, draft)
+  }
+
+  switch_if_ready(edit state, id, now)
+}
+
+fn edited_since(at: Int) -> error.Error {
+  error.conflict("The record of answers[{at}] doesn't hold that text.", code: "stale")
+}
+
 // Call this after anything that may have removed the last question.
 fn switch_if_ready(edit state: State, id: Str, now: Moment) {
   if state.is_working(id) or state.count_drafts(id, :open) > 0 { return }

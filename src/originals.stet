@@ -1,19 +1,21 @@
 // The routes for a conversion's records: each one's original text, and what becomes of it.
 import error
 import json { Json }
-import server/http { Request }
+import server/http { Request, Response }
 import server/verbs { Verbs }
-import ./access { Member }
-import ./answer { Need, need_of }
+import ./access { Member, Steward }
+import ./answer { Decision, Need, need_of }
 import ./candidate { Candidate, Reading }
+import ./converter { RecordDecision }
 import ./draft { Draft, Status }
-import ./entry { Entry }
+import ./entry { AnswerEntry, Entry }
 import ./paging { Listing, PageSize, listing }
 import ./state { database }
 
 pub fn add_routes(edit router: http.Router<Text>) {
   router.read("GET /conversions/:id/records", list_drafts)
   router.read("GET /conversions/:id/records/:record", show_draft)
+  router.write("POST /conversions/:id/answers", answer_records)
 }
 
 // A reading has a `value`, or else `needs` something to give one.
@@ -34,7 +36,7 @@ fn candidate_view(candidate: Candidate) -> CandidateView {
   }
 }
 
-pub data DraftView is Json {
+data DraftView is Json {
   record: Text,
   original: Text,
   group: Text,
@@ -45,7 +47,7 @@ pub data DraftView is Json {
   answered_by: Text? = none,
 }
 
-pub fn view(record: Str, draft: Draft) -> DraftView {
+fn view(record: Str, draft: Draft) -> DraftView {
   var shown = DraftView {
     record,
     original: draft.original,
@@ -87,4 +89,22 @@ fn list_drafts(_: Member, request: Request, id: Str, wanted: Wanted) -> Listing<
 
 fn show_draft(_: Member, request: Request, id: Str, record: Str) -> DraftView {
   database.read(request, state => view(record, error.found(state.drafts.get((id, record)))))
+}
+
+data RecordAnswer is Json { record: Text, text: Text, answer: AnswerEntry }
+type RecordAnswers = List<RecordAnswer> where it.size <= 1_000
+data NewAnswers is Json { answers: RecordAnswers }
+
+// Saves all of the answers, or none.
+fn answer_records(steward: Steward, request: Request, id: Str, new: NewAnswers) -> Response {
+  database.write(request, steward.caller, (state, tx) => {
+    target = converter.open_conversion(state, id).target
+    decisions = new.answers.map(sent => {
+      decision = Decision { answer: sent.answer.to_answer(target), by: tx.user_id, at: tx.now }
+      RecordDecision { record: sent.record, text: sent.text, decision }
+    })
+
+    converter.answer_records(edit state, id, decisions, tx.now)
+    http.empty(204)
+  })
 }

@@ -1,5 +1,5 @@
 import server/scenarios { power_loss, start }
-import ./scenes { new_team, to_date, with_server }
+import ./scenes { blank, day_first, month_first, new_team, to_cents, to_date, with_server }
 
 test "each record shows its readings, and can be found by status and group" with scenarios {
   with_server(() => {
@@ -40,5 +40,47 @@ test "originals outlast the switch, later edits, their records and a power loss"
     for at, id in ids {
       expect team.editor.get("{conversion}/records/{id}").text_at("original") == texts[at]
     }
+  })
+}
+
+test "a record's own answer comes before its group's, and ends when its text changes"
+    with scenarios {
+  with_server(() => {
+    team = new_team()
+    ids = team.fill(["3/4/21", "3/4/21", "Q3 2021"])
+    conversion = team.convert(to_date)
+    own = [(ids[0][..], "3/4/21", day_first), (ids[1][..], "3/4/21", day_first)]
+    expect team.answer_records(conversion, own).status() == 204
+    _ = team.retype(ids[0], "3/4/21")
+    _ = team.retype(ids[1], "5/6/21")
+    expect team.answer(conversion, "N/N/N", month_first).status() == 200
+    expect team.answer_records(conversion, [(ids[2], "Q3 2021", `{"set":{"date":"2021-07-01"}}`)])
+        .status()
+      == 204
+    expect ids.map(id => team.values(id)) == [
+      `{"due":{"date":"2021-04-03"}}`,
+      `{"due":{"date":"2021-05-06"}}`,
+      `{"due":{"date":"2021-07-01"}}`,
+    ]
+  })
+}
+
+test "one stale or unfit answer refuses them all" with scenarios {
+  with_server(() => {
+    team = new_team()
+    ids = team.fill(["5k", "about 9"])
+    conversion = team.convert(to_cents)
+    _ = team.retype(ids[1], "about 10")
+    for (text, answer, refusal) in [
+      ("about 9", blank, "stale"),
+      ("about 10", `{"read":{"reading":"decimal_point"}}`, "settles_nothing"),
+      ("about 10", `{"set":{"amount":"10.001"}}`, "too_precise"),
+    ] {
+      reply = team.answer_records(conversion, [(ids[0], "5k", blank), (ids[1], text, answer)])
+      expect reply.text_at("error") == refusal
+    }
+
+    expect team.editor.post("{conversion}/answers", `{"answers":[]}`).status() == 403
+    expect team.editor.get(conversion).int_at("open") == 2
   })
 }

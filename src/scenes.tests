@@ -80,3 +80,12 @@ pub const blank = `"blank"`
 pub fn Team.answer(self, conversion: Str, shape: Str, answer: Str) -> Reply {
   @steward.post("{group_path(conversion, shape)}/answers", `{"answer":` + answer + `}`)
 }
+
+// Each answer is a record's id, the text that was seen in it, and the answer's JSON.
+pub fn Team.answer_records(self, conversion: Str, answers: [(Str, Str, Str)]) -> Reply {
+  items = answers.map(((record, text, answer)) => {
+    `{"record":` + json.quote(record) + `,"text":` + json.quote(text) + `,"answer":` + answer + `}`
+  })
+
+  @steward.post("{conversion}/answers", `{"answers":[` + items.join(",") + `]}`)
+}
