@@ -1,4 +1,4 @@
-// The routes that start a conversion and follow it.
+// The routes that start a conversion, follow it and end it.
 import error
 import json { Json }
 import server/http { Created, Reply, Request, Response }
@@ -7,12 +7,16 @@ import server/saved_state { Tx }
 import server/verbs { Verbs }
 import ./access { Admin, Member }
 import ./converter
+import ./paging { Listing, Wanted, listing }
 import ./state { Conversion, database, Stage, State, whole_field }
 import ./value { Target }
 
 pub fn add_routes(edit router: http.Router<Text>) {
   router.write("POST /tables/:table/fields/:field/conversions", start_conversion)
+  router.read("GET /conversions", list_conversions)
   router.read("GET /conversions/:id", show_conversion)
+  router.write("POST /conversions/:id/cancel", cancel_conversion)
+  router.write("POST /conversions/:id/undo", undo_conversion)
   router.background(
     () => jobs.when_due(database, state => state.passes.times(it => it.due), advance)
   )
@@ -91,4 +95,27 @@ fn start_conversion(
 
 fn show_conversion(_: Member, request: Request, id: Str) -> ConversionView {
   database.read(request, state => view(state, id))
+}
+
+// The newest come first.
+fn list_conversions(_: Member, request: Request, wanted: Wanted) -> Listing<ConversionView> {
+  database.read(request, state => {
+    listing(
+      state.conversions.all().reversed().page(wanted.from, wanted.limit, (id, _) => view(state, id))
+    )
+  })
+}
+
+fn cancel_conversion(caller: Admin, request: Request, id: Str) -> Response {
+  database.write(request, caller, (state, tx) => {
+    converter.cancel(edit state, id, tx.now)
+    http.json_of(200, view(state, id))
+  })
+}
+
+fn undo_conversion(caller: Admin, request: Request, id: Str) -> Response {
+  database.write(request, caller, (state, _) => {
+    converter.undo(edit state, id)
+    http.json_of(200, view(state, id))
+  })
 }

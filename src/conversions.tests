@@ -70,3 +70,40 @@ test "a conversion needs an administrator, a field and a sound target" with scen
     expect team.ask_to_convert(to_date).status() == 409
   })
 }
+
+test "a canceled conversion leaves the text alone, and another can start at once" with scenarios {
+  with_server(() => {
+    team = new_team()
+    ids = team.fill(List.filled(2 * converter.batch_size + 1, "1.5"))
+    canceled = team.convert(to_date)
+    expect team.steward.post("{canceled}/cancel", "").status() == 403
+    expect team.admin.post("{canceled}/undo", "").text_at("error") == "not_switched"
+    expect team.admin.post("{canceled}/cancel", "").text_at("stage") == "canceled"
+    expect team.values(ids[0]) == `{"due":{"text":"1.5"}}`
+
+    second = team.convert(to_cents)
+    expect becomes_true(10s, () => team.stage(second) == "switched")
+    expect becomes_true(10s, () => team.editor.get(canceled).json_at("is_working") == "false")
+    expect team.editor.get("{canceled}/records").int_at("items.size") == 0
+    expect team.admin.post("{second}/cancel", "").text_at("error") == "not_open"
+    expect team.editor.get("/conversions").text_at("items.1.stage") == "canceled"
+  })
+}
+
+test "undoing a switch brings back the originals, and keeps the edits made since" with scenarios {
+  with_server(() => {
+    team = new_team()
+    ids = team.fill([" $1,234.5", "2", "\t"])
+    conversion = team.convert(to_cents)
+    _ = team.enter(ids[0], `{"amount":"1234.5"}`)  // This is the value that it has already.
+    _ = team.enter(ids[1], `{"amount":"3"}`)
+    expect team.steward.post("{conversion}/undo", "").status() == 403
+    expect team.admin.post("{conversion}/undo", "").text_at("stage") == "undone"
+    expect ids.map(id => team.values(id))
+      == [`{"due":{"text":" $1,234.5"}}`, `{"due":{"text":"3.00"}}`, `{"due":{"text":"\t"}}`]
+
+    _ = team.convert(`{"type":"amount","places":1,"currency":["$"]}`)
+    expect team.values(ids[1]) == `{"due":{"amount":"3.0"}}`
+    expect team.editor.get("{conversion}/records/{ids[1]}").text_at("original") == "2"
+  })
+}

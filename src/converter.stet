@@ -78,6 +78,17 @@ pub fn start(edit state: State, id: Str, conversion: Conversion) {
 // Does the next batch of a pass.
 pub fn advance(edit state: State, id: Str, group: Str, now: Moment, batch: BatchSize = batch_size) {
   pass = state.passes.get((id, group)) else panic("only a pass that's there is advanced")
+  next_due = max(pass.due, now) + 1ms
+  if state.conversion(id).stage == :canceled {
+    if discard(edit state, id, batch) {
+      state.passes.remove((id, group))
+    } else {
+      state.passes.put((id, group), Pass { due: next_due })
+    }
+
+    return
+  }
+
   done = if group == whole_field {
     scan(edit state, id, pass.after, batch)
   } else {
@@ -85,7 +96,7 @@ pub fn advance(edit state: State, id: Str, group: Str, now: Moment, batch: Batch
   }
 
   if done.size == batch {
-    state.passes.put((id, group), Pass { after: done[batch - 1], due: max(pass.due, now) + 1ms })
+    state.passes.put((id, group), Pass { after: done[batch - 1], due: next_due })
   } else {
     state.passes.remove((id, group))
     switch_if_ready(edit state, id, now)
@@ -118,6 +129,12 @@ fn review(edit state: State, id: Str, group: Str, after: Str, batch: BatchSize) 
   }
 
   keys.map(((_, record)) => record)
+}
+
+// Removes some of a canceled conversion's rows, and returns true if none are left.
+fn discard(edit state: State, id: Str, batch: BatchSize) -> Bool {
+  state.drafts.remove_range(:under(id), batch).size < batch
+    and state.groups.remove_range(:under(id), batch).size < batch
 }
 
 // Fails unless the conversion can still be changed.
@@ -210,4 +227,27 @@ fn switch_if_ready(edit state: State, id: Str, now: Moment) {
     stage: :switched,
     switched_at: now,
   })
+}
+
+// Gives up an open conversion. Its drafts and answers are discarded in the background.
+pub fn cancel(edit state: State, id: Str, now: Moment) {
+  return_to_text(edit state, id, Conversion { ..open_conversion(state, id), stage: :canceled })
+  _ = state.passes.remove_range(:under(id))
+  state.passes.insert((id, whole_field), Pass { due: now })
+}
+
+// Makes a switched field text again. Each cell still has its original, or else the standard form of
+// a value that was entered since.
+pub fn undo(edit state: State, id: Str) {
+  conversion = error.found(state.conversions.get(id))
+  if conversion.stage != :switched {
+    fail error.conflict("The conversion is {conversion.stage}.", code: "not_switched")
+  }
+
+  return_to_text(edit state, id, Conversion { ..conversion, stage: :undone })
+}
+
+fn return_to_text(edit state: State, id: Str, ended: Conversion) {
+  state.conversions.put(id, ended)
+  state.fields.put((ended.table, ended.field), Field {})
 }

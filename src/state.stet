@@ -15,7 +15,7 @@ pub type Name = Text
 
 pub data Table { created: Moment }
 
-// A field is text, unless its conversion has switched.
+// A field is text, unless its conversion has switched. It forgets one that's canceled or undone.
 pub data Field { conversion: Text? = none }
 
 pub data Record { created: Moment }
@@ -27,7 +27,8 @@ pub data Cell { text: Text, typed: Typed? = none }
 // A value that was entered after this conversion switched. The cell's text is its standard form.
 pub data Typed { conversion: Text, value: Value }
 
-pub type Stage = open | switched
+// An open conversion is switched or canceled, and a switched one may be undone.
+pub type Stage = open | switched | canceled | undone
 
 pub data Conversion {
   table: Text,
@@ -155,6 +156,7 @@ pub State is saved_state.Stored {
 
     drafts_match = drafts.all_changes(before.drafts, ((id, record), _, draft) => {
       conversion = conversions.get(id) else return false
+      if conversion.stage == :canceled { return draft is none }
       draft?.original == cells.get((conversion.table, conversion.field, record))?.text
     })
 
@@ -178,7 +180,8 @@ pub State is saved_state.Stored {
     tx.guard_rule("a field switches with every record, and no question", switches_when_ready)
 
     is_steward = tx.role >= Role.steward.rank
-    stewards_decide = groups.all_changes(before.groups, (_, earlier, later) => {
+    stewards_decide = groups.all_changes(before.groups, ((id, _), earlier, later) => {
+      if later is none { return conversions.get(id)?.stage == :canceled }
       (old_decisions, new_decisions) = (earlier?.decisions else [], later?.decisions else [])
       new_decisions == old_decisions
         or (is_steward and new_decisions.all(it => it.by == tx.user_id or old_decisions.has(it)))
