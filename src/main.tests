@@ -1,0 +1,134 @@
+// Tests of the whole server under races, faults and requests that nobody planned.
+import json
+import tasks
+import server/access_test { Customer }
+import server/request_search
+import server/scenarios { becomes_true, wait }
+import ./converter { batch_size }
+import ./scenes {
+  Team, blank, day_first, group_path, log_in, month_first, new_team, to_date, with_server,
+}
+
+test "edits that race with the last answer are in the switch, or are refused" with scenarios {
+  with_server(() => {
+    team = new_team()
+    ids = team.fill(["2020-01-01", "2020-01-02", "3/4/21"])
+    conversion = team.convert(to_date)
+    replies = simulate(only: [], () => tasks.map_index(3, at => match at {
+      0 => team.retype(ids[0], "5/6/22")
+      1 => team.retype(ids[1], "July 8, 2023")
+      else => team.answer(conversion, "N/N/N", month_first)
+    }))
+
+    expect replies[2].status() == 200 and team.stage(conversion) == "switched"
+    for at, (edited, unedited) in [("2022-05-06", "2020-01-01"), ("2023-07-08", "2020-01-02")] {
+      is_saved = replies[at].status() == 200
+      expect is_saved or replies[at].text_at("error") == "wrong_type"
+      expect team.values(ids[at]) == date_values(if is_saved { edited } else { unedited })
+    }
+  })
+}
+
+fn date_values(date: Str) -> Text { `{"due":{"date":"` + date + `"}}` }
+
+// A client that repeats a request sends it under the same key.
+fn Team.keyed(self, key: Str) -> Team {
+  Team {
+    admin: @admin.with_header("idempotency-key", key),
+    steward: @steward.with_header("idempotency-key", key),
+    editor: @editor.with_header("idempotency-key", key),
+  }
+}
+
+test "whatever fails, a conversion carries on, and keeps an acknowledged edit" with scenarios {
+  set_time_limit(5m)
+  with_server(() => {
+    team = new_team()
+    ids = team.fill(List.filled(batch_size + 1, "3/4/21"))
+    edited = simulate(() => {
+      _ = team.keyed("start").ask_to_convert(to_date)
+      reply = team.retype(ids[0], "5/6/22")
+      wait(1s)
+      reply
+    })
+
+    conversion = team.keyed("start").convert(to_date)
+    is_edited = team.values(ids[0]) == `{"due":{"text":"5/6/22"}}`
+    expect is_edited or edited.end is not :status(200)
+    expect team.answer(conversion, "N/N/N", day_first).status() == 200
+    expect becomes_true(2m, () => team.stage(conversion) == "switched")
+    expect team.values(ids[0]) == date_values(if is_edited { "2022-06-05" } else { "2021-04-03" })
+    expect team.editor.get(conversion).int_at("answered") == ids.size
+  })
+}
+
+test "whatever fails, an answer reaches its whole group" with scenarios {
+  set_time_limit(5m)
+  with_server(() => {
+    team = new_team()
+    ids = team.fill(List.filled(batch_size + 1, "3/4/21"))
+    conversion = team.convert(to_date)
+    wait(1s)
+    simulate(() => {
+      _ = team.keyed("answer").answer(conversion, "N/N/N", day_first)
+      wait(1s)
+    })
+
+    expect team.keyed("answer").answer(conversion, "N/N/N", day_first).status() == 200
+    expect becomes_true(2m, () => team.stage(conversion) == "switched")
+    expect team.values(ids[batch_size]) == date_values("2021-04-03")
+  })
+}
+
+// Takes a table through every route, and leaves a conversion open. Everyone is in the one team.
+fn set_up(name: Str) -> Customer {
+  admin = log_in("root")
+  for role in ["steward", "editor", "spare"] {
+    _ = scenes.add_member(admin, "{name}-{role}", if role == "spare" { "editor" } else { role })
+  }
+
+  (steward, editor, spare) =
+    (log_in("{name}-steward"), log_in("{name}-editor"), log_in("{name}-spare"))
+  _ = spare.post(
+    "/password",
+    json.object()
+      .put("old_password", "{name}-spare password")
+      .put("new_password", "{name} has another")
+      .finish(),
+  )
+
+  table = "/tables/{name}"
+  _ = admin.post("/tables", json.object().put("name", name).finish())
+  _ = admin.post("{table}/fields", `{"name":"due"}`)
+  convert = "{table}/fields/due/conversions"
+  undone = admin.post(convert, `{"to":{"type":"amount","places":2}}`).text_at("id")
+  _ = admin.post("/conversions/{undone}/undo", "")
+  added =
+    editor.post("{table}/records", `{"records":[{"due":{"text":"3/4/21"}},{"due":{"text":"TBD"}}]}`)
+  canceled = admin.post(convert, `{"to":{"type":"choice","options":["TBD"]}}`).text_at("id")
+  _ = admin.post("/conversions/{canceled}/cancel", "")
+
+  started = admin.post(convert, `{"to":{"type":"date"}}`)
+  conversion = "/conversions/{started.text_at("id")}"
+  team = Team { admin, steward, editor }
+  _ = team.answer(conversion, "N/N/N", month_first)
+  _ = steward.delete("{group_path(conversion, "N/N/N")}/answers")
+  _ = team.answer_records(conversion, [(added.text_at("ids.1"), "TBD", blank)])
+  _ = editor.patch("{table}/records/{added.text_at("ids.1")}", `{"values":{"due":{"text":"soon"}}}`)
+
+  for_admins = "POST DELETE /members/* /tables /tables/:table/fields/* /conversions/:id/cancel /conversions/:id/undo"
+  Customer {
+    people: [admin, steward, editor],
+    refused: [(steward, for_admins), (editor, for_admins), (editor, "POST DELETE /conversions/*")],
+  }
+}
+
+test "each route keeps out strangers, and the roles that it isn't for" with scenarios {
+  set_time_limit(5m)
+  access_test.run(with_server, set_up, [:shared("/*")])
+}
+
+test "no sequence of requests breaks a rule" (seed: request_search.Seed) with scenarios {
+  set_time_limit(5m)
+  request_search.run(with_server, seed, set_up)
+}
