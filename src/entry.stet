@@ -61,7 +61,7 @@ pub fn Entry.to_value(self, target: Target) -> Value {
       :amount(fitted)
     }
     (:choice(option), :choice(wanted)) => {
-      if not wanted.options.has(option) {
+      if not wanted.options.any(label => label.shown == option) {
         fail error.bad_request("That isn't one of the options.", code: "bad_choice")
       }
 

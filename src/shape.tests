@@ -1,4 +1,5 @@
-import ./value { AmountType, ChoiceType }
+import json
+import ./value { AmountType }
 
 test "dates that are written alike have one shape" {
   expect shape_of(each("3/4/21", " 12/25/98\n"), :date) == "N/N/N"
@@ -16,5 +17,6 @@ test "an amount's shape keeps its marks and its currency" {
 test "what people type is never taken for a placeholder" {
   expect is_one_text(shape_of(each("N/N/N", "MONTH", "TBD"), :date))
   expect not is_one_text(shape_of(each("Q3", "May"), :date))
-  expect shape_of("Tier  1", :choice(ChoiceType { options: ["Gold"] })) == "tier 1"
+  expect shape_of("Tier  1", json.decode<Target>(`{"type":"choice","options":["Gold"]}`))
+    == "tier 1"
 }

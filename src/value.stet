@@ -30,9 +30,23 @@ pub type CurrencySigns = List<CurrencySign> where it.size <= 10
 // `currency` is the ways in which people write the field's own currency.
 pub data AmountType { places: Places, currency: CurrencySigns = [] }
 
-pub type Label = Text
-  where it.size <= 100 and not words.normalized(it).is_empty(),
-    "must have 1 to 100 bytes, and not be blank"
+// An option's name. `key` is its normalized text, which every record is compared with.
+pub type Label { pub readonly shown: Text, pub readonly key: Text }
+
+pub Label is Shown {
+  fn text(self) -> Text { @shown }
+}
+
+pub Label is FromText {
+  misfit = "must have 1 to 100 bytes, and not be blank"
+
+  fn read(text: Str) -> Label? {
+    key = words.normalized(text)
+    if text.size > 100 or key.is_empty() { none } else { Label { shown: text, key } }
+  }
+}
+
+pub Label is Equal
 
 pub type Labels = List<Label> where 1 <= it.size <= 200
 
@@ -40,5 +54,5 @@ pub data ChoiceType { options: Labels }
 
 // Options that differ only in case or spacing would give a text two exact readings.
 pub fn ChoiceType.has_distinct_options(self) -> Bool {
-  Set.of(@options.map(option => words.normalized(option))).size == @options.size
+  Set.of(@options.map(option => option.key)).size == @options.size
 }

@@ -10,11 +10,10 @@ pub fn candidates(text: Str, wanted: ChoiceType) -> List<Candidate> {
   typed = words.normalized(text)
   var named = List<Candidate>(), guesses = List<Candidate>()
   for option in wanted.options {
-    name = words.normalized(option)
-    if name == typed {
-      named.push(Candidate { reading: :option_name, meaning: :exact(:choice(option)) })
-    } else if guesses.size < max_guesses and resembles(typed, name) {
-      guesses.push(Candidate { reading: :option_name, meaning: :guess(:choice(option)) })
+    if option.key == typed {
+      named.push(Candidate { reading: :option_name, meaning: :exact(:choice(option.shown)) })
+    } else if guesses.size < max_guesses and resembles(typed, option.key) {
+      guesses.push(Candidate { reading: :option_name, meaning: :guess(:choice(option.shown)) })
     }
   }
 

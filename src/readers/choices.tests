@@ -1,6 +1,12 @@
+import /src/value { Label }
+
+fn choice_of(names: [Str]) -> ChoiceType {
+  ChoiceType { options: names.map(name => Label.read(name) else panic("that isn't a label")) }
+}
+
 // Lists the readings of a text. A guess ends with ?.
 fn read(text: Str) -> Text {
-  wanted = ChoiceType { options: ["Open", "On hold", "Closed", "Closed early", "Écarté"] }
+  wanted = choice_of(["Open", "On hold", "Closed", "Closed early", "Écarté"])
   candidates(text, wanted)
     .map(candidate => match candidate.meaning {
       :exact(:choice(option)) => option
@@ -23,6 +29,6 @@ test "a near miss is only a guess" {
 }
 
 test "options have to differ in more than case and spacing" {
-  expect not ChoiceType { options: ["On hold", "on  HOLD"] }.has_distinct_options()
-  expect ChoiceType { options: ["On hold", "Onhold"] }.has_distinct_options()
+  expect not choice_of(["On hold", "on  HOLD"]).has_distinct_options()
+  expect choice_of(["On hold", "Onhold"]).has_distinct_options()
 }
