@@ -45,6 +45,18 @@ pub data Result { value: Value?, is_rounded: Bool = false }
 
 // Returns none if the answer doesn't fit a text that has these readings.
 pub fn Answer.applied_to(self, candidates: [Candidate]) -> Result? {
+  // An amount that a reading gives is that reading's own, unless the steward asked for rounding,
+  // and the result says that it's rounded.
+  claim if self is :read(instruction)
+      and result is some(made)
+      and made.value is some(:amount(amount)) {
+    (instruction.round and made.is_rounded) or any candidate in candidates {
+      candidate.reading == instruction.reading
+        and (candidate.meaning == :exact(:amount(amount))
+          or candidate.meaning == :guess(:amount(amount)))
+    }
+  }
+
   match self {
     :blank => Result { value: none }
     :set(value) => Result { value }

@@ -40,6 +40,13 @@ fn readings(text: Str, target: Target) -> List<Candidate> {
 pub fn Draft.new(text: Str, target: Target, group: Str) -> Draft {
   claim result.original == text
   claim result.outcome is not :chosen(_, _, _)
+  claim if unicode.trim(text).is_empty() {
+    result.outcome is :blank
+  } else {
+    result.candidates == readings(text, target)
+      and result.outcome is not :blank
+      and (result.outcome is :open) == (sole_value(result.candidates) is none)
+  }
 
   if unicode.trim(text).is_empty() {
     return Draft { original: text, group, candidates: [], outcome: :blank }

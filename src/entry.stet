@@ -48,6 +48,10 @@ pub fn Entry.to_text(self) -> Text {
 
 // Fails unless this suits a field of the target's type.
 pub fn Entry.to_value(self, target: Target) -> Value {
+  claim if succeeds and self is :amount(text) {
+    result is :amount(saved) and Amount.read(text) is some(sent) and saved.has_digits_of(sent)
+  }
+
   match (self, target) {
     (:date(date), :date) => :date(date)
     (:amount(text), :amount(wanted)) => {

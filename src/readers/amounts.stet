@@ -14,8 +14,25 @@ const group_separators: List<Text> = [" ", "\u{a0}", "\u{202f}", "'", "’"]
 
 type Mark = u8 where it == '.' or it == ','
 
+// True if the amount has each of the text's digits, in the place that this decimal mark gives it.
+// Only zeros at either end may differ.
+spec fn has_every_digit(amount: Amount, text: Str, mark: Mark) -> Bool {
+  amount.has_digits_of(as_written(text, mark, false))
+}
+
+spec fn loses_no_digit(candidate: Candidate, text: Str) -> Bool {
+  mark: Mark = if candidate.reading == :decimal_point { '.' } else { ',' }
+  match candidate.meaning {
+    :exact(:amount(amount)) | :guess(:amount(amount)) | :too_precise(amount, _) =>
+      has_every_digit(amount, text, mark)
+    else => false
+  }
+}
+
 // Returns every valid reading of the text.
 pub fn candidates(text: Str, wanted: AmountType) -> List<Candidate> {
+  claim every candidate in result { loses_no_digit(candidate, text) }
+
   layout = split(text, wanted) else return []
   var found = List<Candidate>()
   if is_number(layout.number, '.') {
@@ -37,6 +54,11 @@ fn meaning(text: Str, mark: Mark, layout: Layout, wanted: AmountType) -> Meaning
 }
 
 fn as_written(text: Str, mark: Mark, is_negative: Bool) -> Amount {
+  // Every digit is there in order, and those after the mark are the fraction.
+  claim result.whole + result.fraction == text.bytes.filter(byte => byte.is_digit())
+  claim result.fraction.size
+    == text.bytes[(text.bytes.find(mark) else text.size)..].count(byte => byte.is_digit())
+
   at = text.bytes.find_or_end(mark)
   Amount {
     is_negative,
