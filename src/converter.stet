@@ -27,6 +27,17 @@ pub fn entry(state: State, table: Str, field: Str, record: Str) -> Entry? {
 
 // Edits a record's field, or with none empties it. Fails if the entry doesn't suit the field.
 pub fn set_entry(edit state: State, table: Str, field: Str, record: Str, new: Entry?, now: Moment) {
+  // While a conversion is open, an edit leaves the record with a draft of just the text that was
+  // sent.
+  claim if succeeds and (old state).conversion_of(table, field, :open) is some((id, _)) {
+    if new is some(:text(text)) and (old state).cells.row((table, field, record))?.text != text {
+      state.cells.row((table, field, record))?.text == text
+        and state.drafts.row((id, record))?.original == text
+    } else if new is none {
+      state.drafts.row((id, record)) is none
+    }
+  }
+
   key = (table, field, record)
   if new is some(sent) {
     cell = cell_for(state, table, field, sent)
@@ -55,6 +66,9 @@ fn cell_for(state: State, table: Str, field: Str, sent: Entry) -> Cell {
 }
 
 fn put_draft(edit state: State, id: Str, target: Target, record: Str, text: Str) {
+  claim state.drafts.row((id, record))?.original == text
+  claim identical(state.cells, old state.cells)
+
   shape = shape_of(text, target)
   group = group_id(shape)
   if not state.groups.has((id, group)) { state.groups.insert((id, group), Group { shape }) }
