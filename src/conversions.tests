@@ -95,8 +95,12 @@ test "undoing a switch brings back the originals, and keeps the edits made since
     team = new_team()
     ids = team.fill([" $1,234.5", "2", "\t"])
     conversion = team.convert(to_cents)
-    _ = team.enter(ids[0], `{"amount":"1234.5"}`)  // This is the value that it has already.
     _ = team.enter(ids[1], `{"amount":"3"}`)
+
+    // These save what the records show already.
+    _ = team.enter(ids[0], `{"amount":"1234.5"}`)
+    _ = team.enter(ids[2], "null")
+
     expect team.steward.post("{conversion}/undo", "").status() == 403
     expect team.admin.post("{conversion}/undo", "").text_at("stage") == "undone"
     expect ids.map(id => team.values(id))

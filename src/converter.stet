@@ -30,27 +30,31 @@ pub fn set_entry(edit state: State, table: Str, field: Str, record: Str, new: En
   // While a conversion is open, an edit leaves the record with a draft of just the text that was
   // sent.
   claim if succeeds and (old state).conversion_of(table, field, :open) is some((id, _)) {
-    if new is some(:text(text)) and (old state).cells.row((table, field, record))?.text != text {
+    earlier = (old state).cells.row((table, field, record))?.text
+    if new is some(:text(text)) and earlier != text {
       state.cells.row((table, field, record))?.text == text
         and state.drafts.row((id, record))?.original == text
-    } else if new is none {
+    } else if new is none and earlier is not none {
       state.drafts.row((id, record)) is none
     }
   }
 
-  key = (table, field, record)
-  if new is some(sent) {
-    cell = cell_for(state, table, field, sent)
+  cell: Cell? = if new is some(sent) { cell_for(state, table, field, sent) } else { none }
 
-    // Saving what's already there mustn't cost the record its original text, or a steward's answer.
-    if entry(state, table, field, record)?.as_text() == cell.text { return }
-    state.cells.put(key, cell)
-  } else {
-    state.cells.remove(key)
+  // Saving what's already there mustn't cost the record its original text, or a steward's answer.
+  if entry(state, table, field, record)?.as_text() == cell?.text { return }
+  set_cell(edit state, table, field, record, cell, now)
+}
+
+// Every change to a cell goes through here, so that an open conversion sees it.
+pub fn set_cell(edit state: State, table: Str, field: Str, record: Str, new: Cell?, now: Moment) {
+  match new {
+    some(cell) => state.cells.put((table, field, record), cell)
+    none => state.cells.remove((table, field, record))
   }
 
   (id, conversion) = state.conversion_of(table, field, :open) else return
-  match state.cells.get(key) {
+  match new {
     some(cell) => put_draft(edit state, id, conversion.target, record, cell.text)
     none => state.drafts.remove((id, record))
   }

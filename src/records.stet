@@ -102,9 +102,10 @@ fn edit_record(
 fn delete_record(caller: Member, request: Request, table: Str, id: Str) -> Response {
   database.write(request, caller, (state, tx) => {
     check_exists(state, table, id)
-    var emptied = Edits()
-    for (_, field) in state.fields.all().under(table).keys() { emptied[field] = none }
-    apply(edit state, table, id, emptied, tx.now)
+    for (_, field) in state.fields.all().under(table).keys() {
+      converter.set_cell(edit state, table, field, id, none, tx.now)
+    }
+
     state.records.remove((table, id))
     http.empty(204)
   })
