@@ -19,12 +19,13 @@ pub type Answer = read(Instruction) | set(Value) | blank
 
 pub data Decision { answer: Answer, by: Text, at: Moment }
 
-// The field of an instruction that a text can't be read without.
-pub type Need = nothing | years_from | year | round
+// What a text can't be read without: a steward's say-so, or one of an instruction's fields.
+pub type Need = nothing | confirmation | years_from | year | round
 
 pub fn need_of(meaning: Meaning) -> Need {
   match meaning {
-    :exact(_) | :guess(_) => :nothing
+    :exact(_) => :nothing
+    :guess(_) => :confirmation
     :short_year(_, _) => :years_from
     :no_year(_) => :year
     :too_precise(_, _) => :round
@@ -33,7 +34,7 @@ pub fn need_of(meaning: Meaning) -> Need {
 
 pub fn Instruction.meets(self, need: Need) -> Bool {
   match need {
-    :nothing => true
+    :nothing | :confirmation => true
     :years_from => @years_from is not none
     :year => @year is not none
     :round => @round

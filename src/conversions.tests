@@ -10,7 +10,8 @@ test "a field with no questions switches at once, and then takes only its new ty
     expect team.editor.get("/tables/jobs").text_at("fields.0.type") == "amount"
     expect ids.map(id => team.values(id)) == [`{"due":{"amount":"1234.50"}}`, `{}`]
 
-    expect team.retype(ids[0], "1.25").text_at("error") == "wrong_type"
+    late = team.retype(ids[0], "1.25")
+    expect late.text_at("error") == "wrong_type" and late.text_at("field") == "due"
     expect team.enter(ids[0], `{"amount":"1,25"}`).text_at("error") == "bad_amount"
     expect team.enter(ids[0], `{"amount":"1.255"}`).text_at("error") == "too_precise"
     expect team.enter(ids[1], `{"amount":"-7"}`).json_at("values") == `{"due":{"amount":"-7.00"}}`

@@ -148,3 +148,15 @@ test "when two stewards disagree at once, one is told" with scenarios {
       == if statuses[0] == 200 { "2021-03-04" } else { "2021-04-03" }
   })
 }
+
+test "another currency needs confirming, for each way that it's written" with scenarios {
+  with_server(() => {
+    team = new_team()
+    _ = team.fill(["€5", "£6", "$7"])
+    conversion = team.convert(to_cents)
+    euros = team.editor.get(group_path(conversion, "€N"))
+    expect euros.json_at("readings.0.needs") == `["confirmation"]`
+    expect team.answer(conversion, "€N", euros.json_at("proposal")).int_at("answered") == 1
+    expect team.editor.get(conversion).int_at("open") == 1
+  })
+}

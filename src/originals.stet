@@ -18,21 +18,14 @@ pub fn add_routes(edit router: http.Router<Text>) {
   router.write("POST /conversions/:id/answers", answer_records)
 }
 
-// A reading has a `value`, or else `needs` something to give one.
 data CandidateView is Json { reading: Reading, value: Entry?, needs: Need? }
 
 fn candidate_view(candidate: Candidate) -> CandidateView {
-  match candidate.meaning {
-    :exact(value) | :guess(value) => CandidateView {
-      reading: candidate.reading,
-      value: Entry.of(value),
-      needs: none,
-    }
-    else => CandidateView {
-      reading: candidate.reading,
-      value: none,
-      needs: need_of(candidate.meaning),
-    }
+  need = need_of(candidate.meaning)
+  CandidateView {
+    reading: candidate.reading,
+    value: if candidate.meaning is :exact(value) | :guess(value) { Entry.of(value) } else { none },
+    needs: if need == :nothing { none } else { need },
   }
 }
 

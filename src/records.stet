@@ -42,7 +42,9 @@ fn check_exists(state: State, table: Str, id: Str) {
 fn apply(edit state: State, table: Str, id: Str, edits: Edits, now: Moment) {
   for field, entry in edits {
     _ = error.check_field(field, state.fields.get((table, field)), "isn't a field of this table")
-    converter.set_entry(edit state, table, field, id, entry, now)
+    converter.set_entry(edit state, table, field, id, entry, now) catch e {
+      fail error.with_field(e, field)
+    }
   }
 }
 
