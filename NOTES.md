@@ -18,3 +18,40 @@
 5. A field doesn't switch while a question remains.
 6. Only an administrator starts or stops a conversion, and only a steward or an administrator
    answers its questions.
+
+## Other rules
+Reading
+- A date is read month first, day first, or year, month and day. Year, day and month isn't a
+  reading, so 2021-03-04 needs nobody. Month names are English, and a full year is 1000 to 9999.
+- A text with anything besides one date or amount, such as a time, a weekday, `k` or `%`, has no
+  reading, and is a question. So is a month and a year with no day.
+- An amount may use a point or a comma as its decimal mark, and have thousands in groups of three.
+  So 1,250 is a question, and 1,25 isn't. Brackets (read as negative), and the sign of a currency
+  that isn't the field's own, need confirming. Nothing is exchanged between currencies.
+- Rounding takes halves away from zero, and is never proposed. Nor is a missing year.
+- A choice needs nobody only if it's an option apart from case and spacing. Near misses are proposed.
+- A text that's empty or only spaces becomes an empty field without a question.
+- A group is proposed the reading that fits most of its texts, with month first and the decimal
+  point winning ties. One with no reading is proposed `blank` if it's a placeholder such as TBD, and
+  otherwise has no proposal.
+
+Answering
+- A group's answer has to settle at least one open question. What it doesn't fit stays open for
+  another answer, and each text follows the first that fits. It never changes a text with one reading.
+- A group takes `set` or `blank` only if its texts are the same apart from case and spacing.
+- A record's own answer comes before its group's or its sole reading. It lasts until its text changes
+  or another replaces it.
+- Answers can't be changed after the switch. Edit the record, or undo the conversion.
+
+Switching
+- People see and edit text until the switch. After it, an amount with too many places is refused.
+- A conversion's originals are kept for good, even if their records are edited or deleted.
+- Undoing a switch restores the originals, except where a value was entered or emptied since. Such a
+  value becomes text in its standard form.
+- Canceling discards the answers. A target can't be changed, other than by starting again.
+
+Limits and accounts
+- A value has up to 10,000 bytes, a table 100 fields, an amount 30 decimal places, and a choice 200
+  options of 100 bytes. A request has up to 2 MB, and 1,000 records, values or answers.
+- One server holds one team's data, all of which every member may read.
+- An administrator chooses a member's first password, and can't disable another administrator.
