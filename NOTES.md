@@ -33,7 +33,7 @@ Reading
 - A text that's empty or only spaces becomes an empty field without a question.
 - A group is proposed the reading that fits most of its texts, with month first and the decimal
   point winning ties. One with no reading is proposed `blank` if it's a placeholder such as TBD, and
-  otherwise has no proposal.
+  otherwise has no proposal. Nor has a group whose questions have all been answered.
 
 Answering
 - A group's answer has to settle at least one open question. What it doesn't fit stays open for

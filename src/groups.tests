@@ -60,7 +60,8 @@ test "answers settle what they fit, later edits too, and the last one switches t
     answered = team.answer(conversion, "N/N/N", month_first)
     expect answered.int_at("open") == 1 and answered.text_at("proposal.read.reading") == "day_first"
     expect team.answer(conversion, "N/N/N", month_first).text_at("error") == "settles_nothing"
-    expect team.answer(conversion, "N/N/N", day_first).int_at("open") == 0
+    settled = team.answer(conversion, "N/N/N", day_first)
+    expect settled.int_at("open") == 0 and not settled.contains("proposal")
 
     added = team.add(["5/6/22"])
     expect team.stage(conversion) == "open"

@@ -33,6 +33,8 @@ pub fn tallies(state: State, id: Str, group: Str) -> List<Tally> {
 // missing year, and any rounding, for the steward to add.
 pub fn propose(state: State, id: Str, group: Str, shape: Str) -> Answer? {
   has_questions = state.count_in_group(id, group, :open) > 0
+  if not has_questions and state.count_in_group(id, group, :answered) > 0 { return none }
+
   useful = tallies(state, id, group).filter(tally => tally.open > 0 or not has_questions)
   if useful.min_by(tally => -tally.fits) is some(best) {
     years_from: CenturyStart? = if best.needs.has(:years_from) { usual_years_from } else { none }
