@@ -44,8 +44,35 @@ pub fn Instruction.meets(self, need: Need) -> Bool {
 // No value means that the field is left empty.
 pub data Result { value: Value?, is_rounded: Bool = false }
 
+// True if this is what the text means, with what it leaves unsaid taken from the instruction.
+spec fn Instruction.gives(self, meaning: Meaning, made: Result) -> Bool {
+  match meaning {
+    :exact(value) | :guess(value) => made == Result { value }
+    :short_year(short, day) => made.value is some(:date(date))
+      and (date.month, date.day) == (day.month, day.day)
+      and date.year % 100 == short
+      and @years_from is some(first)
+      and first <= date.year < first + 100
+    :no_year(day) => made.value is some(:date(date))
+      and (date.month, date.day) == (day.month, day.day)
+      and @year == date.year
+    :too_precise(amount, places) =>
+      @round and made.is_rounded and made.value == :amount(amount.rounded(places))
+  }
+}
+
 // Returns none if the answer doesn't fit a text that has these readings.
 pub fn Answer.applied_to(self, candidates: [Candidate]) -> Result? {
+  claim match self {
+    :blank => result == Result { value: none }
+    :set(value) => result == Result { value }
+    :read(instruction) => if result is some(made) {
+      any candidate in candidates {
+        candidate.reading == instruction.reading and instruction.gives(candidate.meaning, made)
+      }
+    }
+  }
+
   // An amount that a reading gives is that reading's own, unless the steward asked for rounding,
   // and the result says that it's rounded.
   claim if self is :read(instruction)
@@ -72,6 +99,7 @@ fn Instruction.complete(self, meaning: Meaning) -> Result? {
   // An amount is only rounded if the steward asked for that, and the result then says so.
   claim if meaning is :too_precise(_, _) and result is some(made) { @round and made.is_rounded }
   claim if meaning is :exact(value) | :guess(value) { result == Result { value } }
+  claim if result is some(made) { @gives(meaning, made) }
 
   match meaning {
     :exact(value) | :guess(value) => Result { value }

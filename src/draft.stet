@@ -2,7 +2,7 @@
 import unicode
 import server/store
 import ./answer { Decision, Result }
-import ./candidate { Candidate, sole_value }
+import ./candidate { Candidate, all_mean, sole_value }
 import ./readers/amounts
 import ./readers/choices
 import ./readers/dates
@@ -38,7 +38,7 @@ fn readings(text: Str, target: Target) -> List<Candidate> {
 
 // Reads a text that nobody has answered for yet.
 pub fn Draft.new(text: Str, target: Target, group: Str) -> Draft {
-  claim result.original == text
+  claim result.original == text and result.group == group
   claim result.outcome is not :chosen(_, _, _)
   claim if unicode.trim(text).is_empty() {
     result.outcome is :blank
@@ -57,15 +57,25 @@ pub fn Draft.new(text: Str, target: Target, group: Str) -> Draft {
   Draft { original: text, group, candidates, outcome }
 }
 
+// True if the outcome is what the first decision that fits makes of the text, or is a question if
+// none fits.
+pub spec fn Draft.follows(self, decisions: [Decision]) -> Bool {
+  match decisions.first_where(decision => decision.answer.applied_to(@candidates) is not none) {
+    some(first) => @outcome is :chosen(made, decision, :group)
+      and decision == first
+      and first.answer.applied_to(@candidates) == made
+    none => @outcome is :open
+  }
+}
+
 // Applies the first of its group's decisions that fits, in place of any that it followed before. A
 // text with just one reading, or an answer of its own, stays as it is.
 pub fn Draft.follow(edit self, decisions: [Decision]) {
   claim @original == old @original and @candidates == old @candidates and @group == old @group
-  claim @outcome == old @outcome
-    or @outcome is :open
-    or (@outcome is :chosen(made, decision, :group)
-      and decisions.has(decision)
-      and decision.answer.applied_to(@candidates) == made)
+  claim match old @outcome {
+    :blank | :certain(_) | :chosen(_, _, :record) => @outcome == old @outcome
+    :open | :chosen(_, _, :group) => @follows(decisions)
+  }
 
   if @outcome is not (:open | :chosen(_, _, :group)) { return }
   @outcome = :open
@@ -79,6 +89,14 @@ pub fn Draft.follow(edit self, decisions: [Decision]) {
 // Applies a decision about this record alone. Returns false if it doesn't fit.
 pub fn Draft.settle(edit self, decision: Decision) -> Bool {
   claim @original == old @original and @candidates == old @candidates and @group == old @group
+  claim match decision.answer.applied_to(@candidates) {
+    some(made) => result and @outcome == :chosen(made, decision, :record)
+    none => not result and @outcome == old @outcome
+  }
+
+  // What a steward types for a record is what it gets.
+  claim if decision.answer is :set(value) { result and @value() == value }
+  claim if decision.answer is :blank { result and @value() is none and @status() == :answered }
 
   made = decision.answer.applied_to(@candidates) else return false
   @outcome = :chosen(made, decision, :record)
@@ -87,6 +105,16 @@ pub fn Draft.settle(edit self, decision: Decision) -> Bool {
 
 // Returns none for an open question, as well as for a field that's left empty.
 pub fn Draft.value(self) -> Value? {
+  claim if @outcome is :chosen(made, _, _) {
+    result == made.value
+  } else if result is some(value) {
+    all_mean(@candidates, value)
+  } else {
+    @outcome is :open | :blank
+  }
+
+  claim if @outcome is :open | :blank { result is none }
+
   match @outcome {
     :open | :blank => none
     :certain(value) => value
@@ -97,6 +125,8 @@ pub fn Draft.value(self) -> Value? {
 pub type Status = open | automatic | answered
 
 pub fn Draft.status(self) -> Status {
+  claim (result == :open) == (@outcome is :open)
+
   match @outcome {
     :open => :open
     :blank | :certain(_) => :automatic
