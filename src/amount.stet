@@ -1,4 +1,5 @@
 // An exact amount. It's kept as its digits, so no size overflows and nothing is rounded in passing.
+part proofs/amount
 
 pub type Digits = List<u8> where it.all(byte => byte.is_digit())
 pub type Places = Int where 0 <= it <= 30
@@ -19,12 +20,29 @@ pub spec fn Amount.has_digits_of(self, other: Amount) -> Bool {
   every power: Int { @digit(power) == other.digit(power) }
 }
 
+pub spec fn Amount.is_zero(self) -> Bool {
+  (every digit in @whole { digit == '0' }) and every digit in @fraction { digit == '0' }
+}
+
+// True if it has the other's sign, except that zero has none.
+pub spec fn Amount.has_sign_of(self, other: Amount) -> Bool {
+  @is_negative == (other.is_negative and not @is_zero())
+}
+
+// How many whole units of this decimal place it has, without its sign. 1.256 has 125 of the second.
+pub spec fn Amount.units(self, places: Int) -> Int {
+  decreases places
+
+  if places <= 0 { return value_of_digits(@whole, 10) }
+  @units(places - 1) * 10 + (Int(@digit(-places)) - '0')
+}
+
 // Returns the same number with exactly this many decimal places, and no leading zeros. Returns none
 // if that would drop a digit other than 0.
 pub fn Amount.with_places(self, places: Places) -> Amount? {
   claim (result is none) == any at in places..@fraction.size { @fraction[at] != '0' }
   claim if result is some(fitted) {
-    fitted.has_digits_of(self) and fitted.fraction.size == places
+    fitted.has_digits_of(self) and fitted.has_sign_of(self) and fitted.fraction.size == places
   }
 
   if @fraction.size > places and @fraction[places..].any(digit => digit != '0') { return none }
@@ -32,34 +50,66 @@ pub fn Amount.with_places(self, places: Places) -> Amount? {
 }
 
 fn Amount.cut_to(self, places: Places) -> Amount {
+  claim result.units(places) == @units(places)
+  claim result.has_sign_of(self) and result.fraction.size == places
+  claim every power: Int { power < -places or result.digit(power) == @digit(power) }
+
   whole = copy @whole[(@whole.find_where(digit => digit != '0') else @whole.size)..]
   var fraction: List<u8> = copy @fraction.first_items(places)
   fraction.grow_to(places, '0')
   is_zero = whole.is_empty() and fraction.all(digit => digit == '0')
-  Amount { is_negative: @is_negative and not is_zero, whole, fraction }
+  cut = Amount { is_negative: @is_negative and not is_zero, whole, fraction }
+  proof leading_zeros_add_nothing(@whole, @whole.size - cut.whole.size)
+  proof same_digits_same_units(cut, self, places)
+  cut
 }
 
 // Halves go away from zero.
 pub fn Amount.rounded(self, places: Places) -> Amount {
+  claim result.units(places) == (@units(places + 1) + 5) / 10
+  claim result.has_sign_of(self) and result.fraction.size == places
+
   if not (@fraction.get(places) is some(next) and next >= '5') { return @cut_to(places) }
 
   // The leading 0 takes a carry out of the first digit.
   var digits = concat(["0", @whole, @fraction[..places]])
+  spec uncarried = digits
+  proof units_ignore_the_mark(self, places)
+  proof leading_zeros_add_nothing(digits, 1)
+  prove digits[1..] == @whole + @fraction[..places]
   for at in reverse 0..digits.size {
+    invariant at > 0 and digits.size == uncarried.size
+    invariant every left in 0..at { digits[left] == uncarried[left] }
+    invariant every right in at..digits.size { uncarried[right] == '9' and digits[right] == '0' }
+
     if digits[at] != '9' {
       digits[at] += 1
+      proof carrying_adds_one(uncarried, digits, at)
       break
     }
 
     digits[at] = '0'
   }
 
+  spec carried = digits
+  prove value_of_digits(carried, 10) == @units(places) + 1
   fraction = digits.split_off(digits.size - places)
-  Amount { is_negative: @is_negative, whole: digits, fraction }.cut_to(places)
+  raised = Amount { is_negative: @is_negative, whole: digits, fraction }
+  prove raised.whole + raised.fraction[..places] == carried
+  proof units_ignore_the_mark(raised, places)
+  raised.cut_to(places)
+}
+
+// The sign, these digits, and then any fraction after a point.
+spec fn Amount.spelled(self, whole: [u8]) -> [u8] {
+  sign: [u8] = if @is_negative { ['-'] } else { [] }
+  if @fraction.is_empty() { sign + whole } else { sign + whole + ['.'] + @fraction }
 }
 
 // Writes the standard form, as in -1234.50.
 pub fn Amount.text(self) -> Text {
+  claim result.bytes == @spelled(if @whole.is_empty() { "0".bytes } else { @whole })
+
   sign = if @is_negative { "-" } else { "" }
   zero = if @whole.is_empty() { "0" } else { "" }
   point = if @fraction.is_empty() { "" } else { "." }
@@ -68,6 +118,16 @@ pub fn Amount.text(self) -> Text {
 
 // Reads the standard form, and no other.
 pub fn Amount.read(text: Str) -> Amount? {
+  claim if result is some(amount) {
+    not amount.whole.is_empty() and text.bytes == amount.spelled(amount.whole)
+  }
+
+  claim every amount: Amount {
+    if not amount.whole.is_empty() and text.bytes == amount.spelled(amount.whole) {
+      result == amount
+    }
+  }
+
   (whole, fraction) = text.trim_prefix("-").cut('.')
   if whole.is_empty() or fraction == "" { return none }
   Amount {
@@ -75,4 +135,11 @@ pub fn Amount.read(text: Str) -> Amount? {
     whole: try Digits.of(copy whole.bytes),
     fraction: try Digits.of(copy (fraction else "").bytes),
   }
+}
+
+// A client that sends back the amount that it was shown sends the same number.
+pub proof fn standard_form_reads_back(amount: Amount) {
+  claim Amount.read(amount.text()) is some(again)
+    and again.has_digits_of(amount)
+    and again.is_negative == amount.is_negative
 }

@@ -13,6 +13,12 @@ pub type Entry = text(Text) | date(time.Date) | amount(Text) | choice(Text)
 pub Entry is Json
 
 pub fn Entry.of(value: Value) -> Entry {
+  claim match value {
+    :date(date) => result == :date(date)
+    :amount(amount) => result is :amount(text) and text == amount.text()
+    :choice(option) => result == :choice(option)
+  }
+
   match value {
     :date(date) => :date(date)
     :amount(amount) => :amount(amount.text())
@@ -49,8 +55,14 @@ pub fn Entry.to_text(self) -> Text {
 // Fails unless this suits a field of the target's type.
 pub fn Entry.to_value(self, target: Target) -> Value {
   claim if succeeds and self is :amount(text) {
-    result is :amount(saved) and Amount.read(text) is some(sent) and saved.has_digits_of(sent)
+    result is :amount(saved)
+      and Amount.read(text) is some(sent)
+      and saved.has_digits_of(sent)
+      and saved.has_sign_of(sent)
   }
+
+  claim if succeeds and self is :date(date) { result == :date(date) }
+  claim if succeeds and self is :choice(option) { result == :choice(option) }
 
   match (self, target) {
     (:date(date), :date) => :date(date)
@@ -89,6 +101,14 @@ pub fn AnswerEntry.of(answer: Answer) -> AnswerEntry {
 
 // Fails unless this suits a conversion to the target.
 pub fn AnswerEntry.to_answer(self, target: Target) -> Answer {
+  claim if succeeds {
+    match self {
+      :read(instruction) => result == :read(instruction)
+      :set(entry) => entry.to_value(target) returns value and result == :set(value)
+      :blank => result is :blank
+    }
+  }
+
   match self {
     // A text may resemble several options, so a reading wouldn't say which is meant.
     :read(_) if target is :choice(_) =>
