@@ -1,7 +1,9 @@
 // Reads amounts as people write them, such as $1,234.50, 1.234,50 € and (12).
+part proofs/amounts
+
 import unicode
 import /src/amount { Amount }
-import /src/candidate { Candidate, Meaning }
+import /src/candidate { Candidate, Meaning, sole_value }
 import /src/value { AmountType }
 
 // Any other word beside a number, such as k or %, may change its size, and makes it unreadable.
@@ -29,9 +31,34 @@ spec fn loses_no_digit(candidate: Candidate, text: Str) -> Bool {
   }
 }
 
+spec fn is_numeric(byte: u8) -> Bool { byte is '0'..='9' | '.' | ',' }
+
+// The text's digits, points and commas.
+spec fn bare(text: [u8]) -> [u8] { text.filter(byte => is_numeric(byte)) }
+
+// True of a number like 1,250 or 125.000, whose mark may be for decimals or for thousands.
+spec fn has_doubtful_mark(number: [u8]) -> Bool {
+  5 <= number.size <= 7 and number[0] != '0' and every at, byte in number {
+    if at == number.size - 4 { byte is '.' | ',' } else { byte.is_digit() }
+  }
+}
+
+spec fn has_both_readings(found: [Candidate]) -> Bool {
+  found.size == 2 and found[0].reading == :decimal_point and found[1].reading == :decimal_comma
+}
+
 // Returns every valid reading of the text.
 pub fn candidates(text: Str, wanted: AmountType) -> List<Candidate> {
   claim every candidate in result { loses_no_digit(candidate, text) }
+
+  // Whatever is around a number like 1,250, it never has just one of its readings.
+  claim if has_doubtful_mark(bare(text)) { result.is_empty() or has_both_readings(result) }
+  claim if has_doubtful_mark(text) { has_both_readings(result) }
+
+  // So nobody's amount is made a thousand times too large or too small without being asked.
+  claim if has_doubtful_mark(bare(text)) { sole_value(result) is none } by {
+    doubtful_readings_differ(text)
+  }
 
   layout = split(text, wanted) else return []
   var found = List<Candidate>()
@@ -71,33 +98,61 @@ fn as_written(text: Str, mark: Mark, is_negative: Bool) -> Amount {
 data Layout { number: Str, is_negative: Bool, is_guess: Bool }
 
 fn split(text: Str, wanted: AmountType) -> Layout? {
-  trimmed = unicode.trim(text)
+  claim if result is some(layout) { bare(layout.number) == bare(text) }
+  claim if has_doubtful_mark(text) { result?.number == text }
+
+  trimmed = trim(text)
   bracketed = trimmed.strip_prefix("(")?.strip_suffix(")")
   inner = bracketed else trimmed
   start = try inner.bytes.find_where(byte => byte is '0'..='9' | '.' | ',')
   end = (try inner.bytes.find_last_where(byte => byte.is_digit())) + 1
   (prefix, number, suffix) = (inner[..start], inner[start..end], inner[end..])
+  prove bare(inner) == bare(text)
+  prove inner == prefix + number + suffix
+  prove bare(prefix).is_empty()
+  prove bare(inner) == bare(number) + bare(suffix)
+  prove if has_doubtful_mark(text) { inner == text and prefix == "" and suffix == "" }
   if has_unclear_punctuation(prefix, number) { return none }
 
   (sign, before) = cut_sign(prefix)
   if sign is not none and bracketed is not none { return none }
 
-  // Brackets usually mean a negative amount, but may just be an aside.
-  var is_guess = bracketed is not none
-  for currency in [unicode.trim(before), unicode.trim(suffix)] {
-    if currency.is_empty() or wanted.currency.any(own => own.equals_no_case_ascii(currency)) {
-      continue
-    }
+  is_foreign_before = try is_foreign(before, wanted)
+  is_foreign_after = try is_foreign(suffix, wanted)
 
-    if not known_currencies.any(known => known.equals_no_case_ascii(currency)) { return none }
-    is_guess = true
+  // Brackets usually mean a negative amount, but may just be an aside.
+  is_guess = bracketed is not none or is_foreign_before or is_foreign_after
+  Layout { number, is_negative: sign == :minus or bracketed is not none, is_guess }
+}
+
+// Says whether what's beside a number is another currency. Returns none if it isn't a currency, or
+// just spaces.
+fn is_foreign(beside: Str, wanted: AmountType) -> Bool? {
+  claim if result is not none { bare(beside).is_empty() }
+  claim if beside == "" { result is not none }
+
+  currency = trim(beside)
+  if currency.is_empty() or wanted.currency.any(own => own.equals_no_case_ascii(currency)) {
+    prove every byte in currency.bytes { not is_numeric(byte) }
+    return false
   }
 
-  Layout { number, is_negative: sign == :minus or bracketed is not none, is_guess }
+  if not known_currencies.any(known => known.equals_no_case_ascii(currency)) { return none }
+  prove every byte in currency.bytes { not is_numeric(byte) }
+  true
+}
+
+fn trim(text: Str) -> Str {
+  claim bare(result) == bare(text)
+  claim if has_doubtful_mark(text) { result == text }
+
+  unicode.trim(text)
 }
 
 // The dot in Rs.500 isn't a decimal point, and the dashes in USD-5 and - 5 may not be signs.
 fn has_unclear_punctuation(prefix: Str, number: Str) -> Bool {
+  claim if prefix == "" { not result }
+
   characters = prefix.char_list() + [Char(number[0])]
   for at in 1..characters.size {
     (left, right) = (characters[at - 1], characters[at])
@@ -124,8 +179,25 @@ fn cut_sign(prefix: Str) -> (Sign?, Str) {
 }
 
 fn is_number(number: Str, mark: Mark) -> Bool {
+  claim if has_doubtful_mark(number) { result }
+  claim if result and has_doubtful_mark(bare(number)) { bare(number) == number }
+
   (whole, fraction) = number.cut(mark)
   if not is_digits(fraction else "") { return false }
+  prove if fraction is some(digits) { bare(number) == bare(whole) + [mark] + digits }
+  prove if has_doubtful_mark(bare(number)) and fraction is not none { bare(whole).size <= 3 }
+  prove if has_doubtful_mark(bare(number)) and fraction is none {
+    bare(number).has(if mark == '.' { ',' } else { '.' })
+  }
+
+  prove if has_doubtful_mark(bare(number)) and fraction is none {
+    whole.bytes.has(if mark == '.' { ',' } else { '.' })
+  }
+
+  prove every separator in group_separators {
+    not separator.bytes.has('.') and not separator.bytes.has(',')
+  }
+
   is_digits(whole)
     or is_grouped(whole, if mark == '.' { "," } else { "." })
     or group_separators.any(separator => is_grouped(whole, separator))
@@ -134,10 +206,22 @@ fn is_number(number: Str, mark: Mark) -> Bool {
 fn is_digits(text: Str) -> Bool { text.bytes.all(byte => byte.is_digit()) }
 
 fn is_grouped(whole: Str, separator: Str) -> Bool {
+  claim if result {
+    every byte in whole.bytes { byte.is_digit() or separator.bytes.has(byte) }
+  }
+
+  claim if result { bare(whole).size >= 4 }
+  claim if has_doubtful_mark(whole) and separator.bytes == [whole[whole.size - 4]] { result }
+
   (first, rest) = whole.cut_text(separator)
   groups = rest else return false
-  1 <= first.size <= 3
-    and is_digits(first)
-    and not first.starts_with("0")
-    and groups.split_text(separator).all(group => group.size == 3 and is_digits(group))
+  if not (1 <= first.size <= 3 and is_digits(first)) or first.starts_with("0") { return false }
+  if not groups.split_text(separator).all(group => group.size == 3 and is_digits(group)) {
+    return false
+  }
+
+  proof parts_cover_the_text(groups, separator)
+  prove bare(first) == first
+  prove bare(whole) == bare(first) + bare(separator) + bare(groups)
+  true
 }

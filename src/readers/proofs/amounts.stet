@@ -1,0 +1,74 @@
+// Lemmas about the pieces that an amount's text is cut into.
+part of amounts
+
+proof fn bare_joins(left: [u8], right: [u8]) {
+  claim bare(left + right) == bare(left) + bare(right)
+}
+
+proof fn bare_has_the_digits(text: [u8]) {
+  claim text.filter(byte => byte.is_digit()) == bare(text).filter(byte => byte.is_digit())
+  decreases text.size
+
+  if text.size > 0 {
+    (start, last) = (text[..text.size - 1], text[text.size - 1])
+    bare_has_the_digits(start)
+    prove text == start + [last]
+    bare_joins(start, [last])
+  }
+}
+
+proof fn parts_cover_the_text(text: [u8], separator: [u8]) {
+  require every part in text.text_parts(separator) {
+    every byte in part { byte.is_digit() }
+  }
+
+  claim every byte in text { byte.is_digit() or separator.has(byte) }
+  claim text.text_parts(separator)[0].size <= bare(text).size
+  decreases text.size
+
+  at = first_split_index(text, separator, 0)
+  if separator.size > 0 and at >= 0 {
+    rest = text[at + separator.size..]
+    prove text.text_parts(separator) == [text[..at]] + rest.text_parts(separator)
+    prove every part in rest.text_parts(separator) { text.text_parts(separator).has(part) }
+    parts_cover_the_text(rest, separator)
+    prove text == text[..at] + separator + rest
+    prove text.text_parts(separator)[0] == text[..at]
+    prove bare(text[..at]) == text[..at]
+    bare_joins(text[..at], separator + rest)
+  } else {
+    prove text.text_parts(separator)[0] == text
+    prove bare(text) == text
+  }
+}
+
+// The mark's two readings differ in the thousands, or in a higher place.
+proof fn doubtful_readings_differ(text: Str) {
+  require has_doubtful_mark(bare(text))
+  claim not as_written(text, '.', false).has_digits_of(as_written(text, ',', false))
+
+  number = bare(text)
+  at = number.size - 4
+  mark: Mark = if number[at] == '.' { '.' } else { ',' }
+  other: Mark = if number[at] == '.' { ',' } else { '.' }
+  (small, large) = (as_written(text, mark, false), as_written(text, other, false))
+  prove not number.has(other)
+  prove not text.bytes.has(other)
+  prove large.fraction.size == 0
+  bare_has_the_digits(text)
+  prove number[0].is_digit()
+  prove number.filter(byte => byte.is_digit()).first() == number[0]
+  prove large.whole.first() == number[0]
+  found = text.bytes.find(mark) else 0
+  prove number.has(mark) and text.bytes.has(mark)
+  prove text.bytes == text.bytes[..found] + text.bytes[found..]
+  bare_joins(text.bytes[..found], text.bytes[found..])
+  prove not bare(text.bytes[..found]).has(mark)
+  prove bare(text.bytes[..found]).size <= at
+  prove bare(text.bytes[found..]).has(number[at + 1])
+  prove text.bytes[found..].has(number[at + 1]) and number[at + 1].is_digit()
+  prove text.bytes[found..].count(byte => byte.is_digit()) > 0
+  prove small.fraction.size > 0
+  prove small.whole.size < large.whole.size
+  prove small.digit(large.whole.size - 1) != large.digit(large.whole.size - 1)
+}
