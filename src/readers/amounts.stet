@@ -31,6 +31,33 @@ spec fn loses_no_digit(candidate: Candidate, text: Str) -> Bool {
   }
 }
 
+// The last of the three bytes of −, which is Unicode's minus sign.
+const end_of_minus: u8 = 0x92
+
+// Brackets count as a minus sign.
+spec fn has_minus(text: [u8]) -> Bool { text.has('-') or text.has('(') or text.contains("−") }
+
+// True of any text that has a minus, unless that's a − which could be part of one of the field's
+// own currencies.
+spec fn has_clear_minus(text: [u8], wanted: AmountType) -> Bool {
+  text.has('-')
+    or text.has('(')
+    or (text.has(end_of_minus) and every own in wanted.currency { not own.bytes.has(end_of_minus) })
+}
+
+spec fn keeps_the_sign(candidate: Candidate, text: Str, wanted: AmountType) -> Bool {
+  match candidate.meaning {
+    :exact(:amount(amount))
+      | :guess(:amount(amount))
+      | :too_precise(amount, _) => if amount.is_negative {
+        has_minus(text)
+      } else {
+        amount.is_zero() or not has_clear_minus(text, wanted)
+      }
+    else => false
+  }
+}
+
 spec fn is_numeric(byte: u8) -> Bool { byte is '0'..='9' | '.' | ',' }
 
 // The text's digits, points and commas.
@@ -50,6 +77,7 @@ spec fn has_both_readings(found: [Candidate]) -> Bool {
 // Returns every valid reading of the text.
 pub fn candidates(text: Str, wanted: AmountType) -> List<Candidate> {
   claim every candidate in result { loses_no_digit(candidate, text) }
+  claim every candidate in result { keeps_the_sign(candidate, text, wanted) }
 
   // Whatever is around a number like 1,250, it never has just one of its readings.
   claim if has_doubtful_mark(bare(text)) { result.is_empty() or has_both_readings(result) }
@@ -100,6 +128,13 @@ data Layout { number: Str, is_negative: Bool, is_guess: Bool }
 fn split(text: Str, wanted: AmountType) -> Layout? {
   claim if result is some(layout) { bare(layout.number) == bare(text) }
   claim if has_doubtful_mark(text) { result?.number == text }
+  claim if result is some(layout) {
+    if layout.is_negative {
+      has_minus(text)
+    } else {
+      has_clear_minus(layout.number, wanted) or not has_clear_minus(text, wanted)
+    }
+  }
 
   trimmed = trim(text)
   bracketed = trimmed.strip_prefix("(")?.strip_suffix(")")
@@ -129,6 +164,7 @@ fn split(text: Str, wanted: AmountType) -> Layout? {
 // just spaces.
 fn is_foreign(beside: Str, wanted: AmountType) -> Bool? {
   claim if result is not none { bare(beside).is_empty() }
+  claim if result is not none { not has_clear_minus(beside, wanted) }
   claim if beside == "" { result is not none }
 
   currency = trim(beside)
@@ -145,6 +181,11 @@ fn is_foreign(beside: Str, wanted: AmountType) -> Bool? {
 fn trim(text: Str) -> Str {
   claim bare(result) == bare(text)
   claim if has_doubtful_mark(text) { result == text }
+  claim every byte: u8 {
+    if byte is '-' | '(' or byte == end_of_minus { result.bytes.has(byte) == text.bytes.has(byte) }
+  }
+
+  claim if result.contains("−") { text.contains("−") }
 
   unicode.trim(text)
 }
@@ -169,6 +210,12 @@ const signs: List<(Text, Sign)> = [("-", :minus), ("−", :minus), ("+", :plus)]
 
 // A sign may come before or after the currency, as in -$5 and $-5.
 fn cut_sign(prefix: Str) -> (Sign?, Str) {
+  claim if result.0 == :minus {
+    has_minus(prefix)
+  } else {
+    every byte in prefix.bytes { byte == '+' or result.1.bytes.has(byte) }
+  }
+
   for (written, sign) in signs {
     if (prefix.strip_prefix(written) else prefix.strip_suffix(written)) is some(rest) {
       return (sign, rest)
@@ -181,6 +228,9 @@ fn cut_sign(prefix: Str) -> (Sign?, Str) {
 fn is_number(number: Str, mark: Mark) -> Bool {
   claim if has_doubtful_mark(number) { result }
   claim if result and has_doubtful_mark(bare(number)) { bare(number) == number }
+  claim if result {
+    every byte in number.bytes { byte is not '-' | '(' and byte != end_of_minus }
+  }
 
   (whole, fraction) = number.cut(mark)
   if not is_digits(fraction else "") { return false }
