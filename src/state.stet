@@ -30,6 +30,16 @@ pub data Typed { conversion: Text, value: Value }
 // An open conversion is switched or canceled, and a switched one may be undone.
 pub type Stage = open | switched | canceled | undone
 
+// A small field may switch in the change that starts its conversion, which has no stage before it.
+pub table may_follow(earlier: Stage?, later: Stage?) -> Bool {
+  none            | some(:open) or some(:switched)   => true
+  some(:open)     | some(:open) or some(:switched) or some(:canceled) => true
+  some(:switched) | some(:switched) or some(:undone) => true
+  some(:canceled) | some(:canceled)                  => true
+  some(:undone)   | some(:undone)                    => true
+  _               | _                                => false
+}
+
 pub data Conversion {
   table: Text,
   field: Text,
@@ -146,6 +156,31 @@ pub State is saved_state.Stored {
       "only a person changes what a record holds",
       cells.all_changes(before.cells, (_, _, _) => tx.user_id != ""),
     )
+
+    stages_are_in_order = conversions.all_changes(before.conversions, (_, earlier, later) => {
+      may_follow(earlier?.stage, later?.stage)
+    })
+
+    tx.guard_rule("a conversion goes through its stages in order", stages_are_in_order)
+
+    targets_are_fixed = conversions.all_changes(before.conversions, (_, earlier, later) => {
+      (some(was), some(now)) = (earlier, later) else return true
+      now == Conversion { ..was, stage: now.stage, switched_at: now.switched_at }
+    })
+
+    tx.guard_rule("a conversion keeps its field, its target and its start", targets_are_fixed)
+
+    switches_are_dated = conversions.all_changes(before.conversions, (_, earlier, later) => {
+      conversion = later else return true
+      expected: Moment? = match conversion.stage {
+        :open | :canceled => none
+        :switched | :undone => earlier?.switched_at else tx.now
+      }
+
+      conversion.switched_at == expected
+    })
+
+    tx.guard_rule("a switch is dated, and keeps its date", switches_are_dated)
 
     edits_are_drafted = cells.all_changes(before.cells, ((table, field, record), _, cell) => {
       (id, _) = before.conversion_of(table, field, :open) else return true

@@ -2,6 +2,7 @@
 // notice if a rule were weakened or removed.
 import ./converter
 import ./shape { group_id }
+import ./value { AmountType }
 
 const now = Moment.epoch()
 
@@ -32,9 +33,15 @@ fn refusal(before: State, role: Role?, make_edit: fn(edit State)) -> Text {
   if tx.broken_rule is some(rule) { "{rule.text()}" } else { "" }
 }
 
-fn force_switch(edit state: State) {
-  _ = state.conversions.update("c", it => { it.stage = :switched })
+// Puts the conversion at this stage, and dates it to suit.
+fn force_stage(edit state: State, stage: Stage) {
+  _ = state.conversions.update("c", it => {
+    it.stage = stage
+    it.switched_at = if stage is :switched | :undone { now } else { none }
+  })
 }
+
+fn force_switch(edit state: State) { force_stage(edit state, :switched) }
 
 test "tables and fields are for administrators, and cells for people" {
   expect refusal(State {}, :steward, state => state.tables.put("t", Table { created: now }))
@@ -43,6 +50,48 @@ test "tables and fields are for administrators, and cells for people" {
     == "only an administrator changes a field"
   expect refusal(State {}, none, state => state.cells.put(("t", "f", "r"), Cell { text: "" }))
     == "only a person changes what a record holds"
+}
+
+test "a conversion only moves forward, and is never removed" {
+  rule = "a conversion goes through its stages in order"
+  (earlier, later) = (each(Stage.all), each(Stage.all))
+  var before = converting("2021-03-04")
+  force_stage(edit before, earlier)
+  is_forward = (earlier, later) is (:open, :switched | :canceled) | (:switched, :undone)
+  expect (refusal(before, :admin, state => force_stage(edit state, later)) == rule)
+    == (earlier != later and not is_forward)
+  expect refusal(before, :admin, state => state.conversions.remove("c")) == rule
+}
+
+test "a conversion can't be pointed at another field or type" {
+  open = converting("TBD")
+  was = open.conversion("c")
+  changed = each(
+    Conversion { ..was, table: "tasks" },
+    Conversion { ..was, field: "done" },
+    Conversion { ..was, target: :amount(AmountType { places: 2 }) },
+    Conversion { ..was, started_by: "sue" },
+  )
+  expect refusal(open, :admin, state => state.conversions.put("c", changed))
+    == "a conversion keeps its field, its target and its start"
+}
+
+test "a switch has its date for good, and nothing else has one" {
+  (open, switched) = ("TBD", "2021-03-04")
+  bad: List<(Str, Stage, Moment?)> = [
+    (open, :switched, none),
+    (open, :switched, now + 1s),
+    (open, :open, now),
+    (switched, :switched, none),
+    (switched, :undone, none),
+    (switched, :undone, now + 1s),
+  ]
+  for (text, stage, switched_at) in bad {
+    before = converting(text)
+    changed = Conversion { ..before.conversion("c"), stage, switched_at }
+    expect refusal(before, :admin, state => state.conversions.put("c", changed))
+      == "a switch is dated, and keeps its date"
+  }
 }
 
 test "a cell and its draft change together" {
