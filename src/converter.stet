@@ -9,6 +9,7 @@ import ./draft { Draft, Status }
 import ./entry { Entry }
 import ./shape { group_id, is_one_text, shape_of }
 import ./state { Cell, Conversion, Field, Group, Pass, State, Typed, whole_field }
+import ./validity { carries_on, changes_only_drafts }
 import ./value { Target }
 
 pub type BatchSize = Int where it >= 1
@@ -27,6 +28,8 @@ pub fn entry(state: State, table: Str, field: Str, record: Str) -> Entry? {
 
 // Edits a record's field, or with none empties it. Fails if the entry doesn't suit the field.
 pub fn set_entry(edit state: State, table: Str, field: Str, record: Str, new: Entry?, now: Moment) {
+  claim if succeeds { carries_on(old state, state, now) }
+
   // While a conversion is open, an edit leaves the record with a draft of just the text that was
   // sent.
   claim if succeeds and (old state).conversion_of(table, field, :open) is some((id, _)) {
@@ -48,6 +51,8 @@ pub fn set_entry(edit state: State, table: Str, field: Str, record: Str, new: En
 
 // Every change to a cell goes through here, so that an open conversion sees it.
 pub fn set_cell(edit state: State, table: Str, field: Str, record: Str, new: Cell?, now: Moment) {
+  claim carries_on(old state, state, now)
+
   match new {
     some(cell) => state.cells.put((table, field, record), cell)
     none => state.cells.remove((table, field, record))
@@ -95,6 +100,8 @@ pub fn start(edit state: State, id: Str, conversion: Conversion) {
 
 // Does the next batch of a pass.
 pub fn advance(edit state: State, id: Str, group: Str, now: Moment, batch: BatchSize = batch_size) {
+  claim carries_on(old state, state, now)
+
   pass = state.passes.get((id, group)) else panic("only a pass that's there is advanced")
   next_due = max(pass.due, now) + 1ms
   if state.conversion(id).stage == :canceled {
@@ -123,6 +130,8 @@ pub fn advance(edit state: State, id: Str, group: Str, now: Moment, batch: Batch
 
 // Drafts the next cells, and returns their records.
 fn scan(edit state: State, id: Str, after: Str, batch: BatchSize) -> List<Text> {
+  claim changes_only_drafts(old state, state, id)
+
   Conversion { table, field, target, .. } = state.conversion(id)
   cells =
     state.cells.all().under((table, field)).after((table, field, after)).limit(batch).to_list()
@@ -136,10 +145,15 @@ fn scan(edit state: State, id: Str, after: Str, batch: BatchSize) -> List<Text> 
 
 // Brings a group's next drafts into line with its decisions, and returns their records.
 fn review(edit state: State, id: Str, group: Str, after: Str, batch: BatchSize) -> List<Text> {
+  claim changes_only_drafts(old state, state, id)
+
   decisions = state.group(id, group).decisions
   keys =
     state.drafts.all_with_key(it => it.group, (id, group)).after((id, after)).limit(batch).keys()
+  prove every key in keys { key.0 == id }
   for key in keys {
+    invariant changes_only_drafts(old state, state, id)
+
     draft = state.drafts.get(key) else panic("the index has just listed it")
     var reviewed = copy draft
     reviewed.follow(decisions)
@@ -218,6 +232,8 @@ pub data RecordDecision { record: Text, text: Text, decision: Decision }
 
 // Each decision stands until its record's text changes, whatever is decided for its group.
 pub fn answer_records(edit state: State, id: Str, decisions: [RecordDecision], now: Moment) {
+  claim if succeeds { carries_on(old state, state, now) }
+
   _ = open_conversion(state, id)
   for at, wanted in decisions {
     key = (id, wanted.record)

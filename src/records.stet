@@ -9,6 +9,7 @@ import ./entry { Entry }
 import ./paging { Listing, Wanted, listing }
 import ./state { database, Record, State }
 import ./tables
+import ./validity { carries_on }
 
 // Other writers wait for a change, so one request adds at most this many records, and values.
 const max_import = 1_000
@@ -40,6 +41,8 @@ fn check_exists(state: State, table: Str, id: Str) {
 }
 
 fn apply(edit state: State, table: Str, id: Str, edits: Edits, now: Moment) {
+  claim if succeeds { carries_on(old state, state, now) }
+
   for field, entry in edits {
     _ = error.check_field(field, state.fields.get((table, field)), "isn't a field of this table")
     converter.set_entry(edit state, table, field, id, entry, now) catch e {
@@ -74,7 +77,11 @@ fn add_records(caller: Member, request: Request, table: Str, new: NewRecords) ->
   database.write(request, caller, (state, tx) => {
     tables.check_exists(state, table)
     var ids = List<Text>()
+    spec before = state
+    spec now = tx.now
     for edits in new.records {
+      invariant carries_on(before, state, now) and tx.now == now
+
       id = tx.new_id()
       state.records.insert((table, id), Record { created: tx.now })
       apply(edit state, table, id, edits, tx.now)
@@ -104,11 +111,17 @@ fn edit_record(
 fn delete_record(caller: Member, request: Request, table: Str, id: Str) -> Response {
   database.write(request, caller, (state, tx) => {
     check_exists(state, table, id)
-    for (_, field) in state.fields.all().under(table).keys() {
-      converter.set_cell(edit state, table, field, id, none, tx.now)
-    }
-
-    state.records.remove((table, id))
+    remove(edit state, table, id, tx.now)
     http.empty(204)
   })
+}
+
+fn remove(edit state: State, table: Str, id: Str, now: Moment) {
+  claim carries_on(old state, state, now)
+
+  for (_, field) in state.fields.all().under(table).keys() {
+    converter.set_cell(edit state, table, field, id, none, now)
+  }
+
+  state.records.remove((table, id))
 }

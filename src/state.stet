@@ -4,6 +4,7 @@ import server/store
 import ./access { Role }
 import ./answer { Decision, need_of }
 import ./draft { Draft, Status }
+import ./validity { is_valid }
 import ./value { Target, Value }
 
 const name_characters = ascii_set("abcdefghijklmnopqrstuvwxyz0123456789_-")
@@ -60,6 +61,10 @@ pub data DraftIndexes {
 
 pub DraftIndexes is store.Indexes<(Text, Text), Draft> {
   fn add_keys(edit self, key: (Text, Text), draft: Draft) {
+    claim every found: (Text, Text) {
+      @group.has(found) == ((old @group).has(found) or found == (key.0, draft.group))
+    }
+
     (id, status) = (key.0, draft.status().name)
     @status.add((id, status))
     @group.add((id, draft.group))
@@ -235,5 +240,14 @@ pub State is saved_state.Stored {
     })
 
     tx.guard_rule("a doubtful value is only converted by a steward's choice", choices_are_real)
+
+    // These are proved for every route and job. Only tests skip the proofs, to break a rule.
+    if not tx.skips_proof {
+      proved require if is_valid(before) { is_valid(after) }
+      proved require if is_valid(before) { stages_are_in_order }
+      proved require if is_valid(before) { targets_are_fixed }
+      proved require if is_valid(before) { switches_are_dated }
+      proved require if is_valid(before) { originals_are_kept }
+    }
   }
 }
