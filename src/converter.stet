@@ -9,10 +9,10 @@ import ./draft { Draft, Status }
 import ./entry { Entry }
 import ./shape { group_id, is_one_text, shape_of }
 import ./state { Cell, Conversion, Field, Group, Pass, State, Typed, whole_field }
-import ./validity { carries_on, changes_only_drafts }
+import ./validity { carries_on, changes_only_drafts, has_switched, is_valid, walks_skip_nothing }
 import ./value { Target }
 
-pub type BatchSize = Int where it >= 1
+pub type BatchSize = Int where 1 <= it <= 10_000
 
 // Other writers wait while a batch is done.
 pub const batch_size = 200
@@ -49,9 +49,17 @@ pub fn set_entry(edit state: State, table: Str, field: Str, record: Str, new: En
   set_cell(edit state, table, field, record, cell, now)
 }
 
+// A cell holds a value just when its field has switched.
+spec fn suits_the_field(state: State, table: Str, field: Str, new: Cell?) -> Bool {
+  cell = new else return true
+  id = state.fields.row((table, field))?.conversion else return cell.typed is none
+  if has_switched(state, id) { cell.typed?.conversion == id } else { cell.typed is none }
+}
+
 // Every change to a cell goes through here, so that an open conversion sees it.
 pub fn set_cell(edit state: State, table: Str, field: Str, record: Str, new: Cell?, now: Moment) {
-  claim carries_on(old state, state, now)
+  require record != ""
+  claim if suits_the_field(old state, table, field, new) { carries_on(old state, state, now) }
 
   match new {
     some(cell) => state.cells.put((table, field, record), cell)
@@ -76,7 +84,8 @@ fn cell_for(state: State, table: Str, field: Str, sent: Entry) -> Cell {
 
 fn put_draft(edit state: State, id: Str, target: Target, record: Str, text: Str) {
   claim state.drafts.row((id, record))?.original == text
-  claim identical(state.cells, old state.cells)
+  claim state.drafts.differs_only_at(old state.drafts, (id, record))
+  claim changes_only_drafts(old state, state, id)
 
   shape = shape_of(text, target)
   group = group_id(shape)
@@ -128,24 +137,77 @@ pub fn advance(edit state: State, id: Str, group: Str, now: Moment, batch: Batch
   }
 }
 
+// True if a pass that has just done this batch has the record still to do.
+spec fn is_left(record: Str, done: [Text], batch: BatchSize) -> Bool {
+  done.size == batch and done[batch - 1] < record
+}
+
+// Each of the conversion's drafts is as it was, or is of its record's present text.
+spec fn drafts_only_cells(before: State, after: State, id: Str, conversion: Conversion) -> Bool {
+  every record: Text {
+    identical(after.drafts.row((id, record)), before.drafts.row((id, record)))
+      or (after.cells.row((conversion.table, conversion.field, record)) is some(cell)
+        and after.drafts.row((id, record))?.original == cell.text)
+  }
+}
+
 // Drafts the next cells, and returns their records.
 fn scan(edit state: State, id: Str, after: Str, batch: BatchSize) -> List<Text> {
   claim changes_only_drafts(old state, state, id)
+  claim state.conversions.row(id) is some(conversion)
+    and drafts_only_cells(old state, state, id, conversion)
+    and every record: Text {
+      if walks_skip_nothing()
+          and after < record
+          and state.cells.row((conversion.table, conversion.field, record)) is not none {
+        state.drafts.row((id, record)) is not none or is_left(record, result, batch)
+      }
+    }
 
-  Conversion { table, field, target, .. } = state.conversion(id)
-  cells =
-    state.cells.all().under((table, field)).after((table, field, after)).limit(batch).to_list()
-  for ((_, _, record), cell) in cells {
+  conversion = state.conversion(id)
+  records = next_in_field(state, conversion.table, conversion.field, after, batch)
+  for done, record in records {
+    invariant changes_only_drafts(old state, state, id)
+    invariant drafts_only_cells(old state, state, id, conversion)
+    invariant every at in 0..done { state.drafts.row((id, records[at])) is not none }
+
     // An edit may have drafted it already.
-    if not state.drafts.has((id, record)) { put_draft(edit state, id, target, record, cell.text) }
+    if state.drafts.has((id, record)) { continue }
+    cell = state.cells.get((conversion.table, conversion.field, record))
+      else panic("the walk has just listed it")
+    put_draft(edit state, id, conversion.target, record, cell.text)
   }
 
-  cells.map((((_, _, record), _)) => record)
+  records
+}
+
+fn next_in_field(state: State, table: Str, field: Str, after: Str, batch: BatchSize) -> List<Text> {
+  claim every record: Text {
+    if walks_skip_nothing()
+        and after < record
+        and state.cells.row((table, field, record)) is not none {
+      result.has(record) or is_left(record, result, batch)
+    }
+  }
+
+  keys = state.cells.all().under((table, field)).after((table, field, after)).limit(batch).keys()
+  prove every record: Text {
+    if walks_skip_nothing()
+        and after < record
+        and state.cells.row((table, field, record)) is not none {
+      keys.has((table, field, record)) or (keys.size == batch and keys[batch - 1].2 < record)
+    }
+  }
+
+  keys.map(((_, _, record)) => record)
 }
 
 // Brings a group's next drafts into line with its decisions, and returns their records.
 fn review(edit state: State, id: Str, group: Str, after: Str, batch: BatchSize) -> List<Text> {
   claim changes_only_drafts(old state, state, id)
+  claim every record: Text {
+    state.drafts.row((id, record))?.original == (old state).drafts.row((id, record))?.original
+  }
 
   decisions = state.group(id, group).decisions
   keys =
@@ -153,6 +215,9 @@ fn review(edit state: State, id: Str, group: Str, after: Str, batch: BatchSize) 
   prove every key in keys { key.0 == id }
   for key in keys {
     invariant changes_only_drafts(old state, state, id)
+    invariant every record: Text {
+      state.drafts.row((id, record))?.original == (old state).drafts.row((id, record))?.original
+    }
 
     draft = state.drafts.get(key) else panic("the index has just listed it")
     var reviewed = copy draft

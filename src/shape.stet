@@ -32,4 +32,8 @@ fn in_amount(run: Run) -> Text {
 pub fn is_one_text(shape: Str) -> Bool { not shape.bytes.any(byte => byte is 'A'..='Z') }
 
 // A shape may be too long for a key or a path, so its group goes by a hash.
-pub fn group_id(shape: Str) -> Text { codec.hex(sha256.sha256(shape)[..16]) }
+pub fn group_id(shape: Str) -> Text {
+  claim result.size == 32
+
+  codec.hex(sha256.sha256(shape)[..16])
+}

@@ -65,6 +65,10 @@ pub DraftIndexes is store.Indexes<(Text, Text), Draft> {
       @group.has(found) == ((old @group).has(found) or found == (key.0, draft.group))
     }
 
+    claim every found: (Text, Text) {
+      @status.has(found) == ((old @status).has(found) or found == (key.0, draft.status().name))
+    }
+
     (id, status) = (key.0, draft.status().name)
     @status.add((id, status))
     @group.add((id, draft.group))
@@ -129,9 +133,17 @@ pub fn State.group(self, id: Str, group: Str) -> Group {
   @groups.get((id, group)) else panic("a group is kept as long as its drafts are")
 }
 
-pub fn State.is_working(self, id: Str) -> Bool { @passes.count_under(id) > 0 }
+pub fn State.is_working(self, id: Str) -> Bool {
+  claim every group: Text { result or @passes.row((id, group)) is none }
+
+  @passes.count_under(id) > 0
+}
 
 pub fn State.count_drafts(self, id: Str, status: Status) -> Int {
+  claim every record: Text {
+    if @drafts.row((id, record))?.status() == status { result > 0 }
+  }
+
   @drafts.count_by(it => it.status, (id, status.name))
 }
 

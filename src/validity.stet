@@ -1,6 +1,7 @@
 // What's true of the stored rows after every change. None of this runs. `State.rules` has each
 // route and job prove that it stays true, and the proofs of the other rules rest on it.
-import ./state { Conversion, State }
+import server/store
+import ./state { Conversion, State, whole_field }
 
 // A field names its conversion from the start until it's canceled or undone.
 spec fn fields_are_linked(state: State) -> Bool {
@@ -36,8 +37,77 @@ spec fn passes_are_needed(state: State) -> Bool {
   }
 }
 
+// Until the switch, a draft is of its record's present text. After it, none is a question.
+spec fn drafts_are_current(state: State) -> Bool {
+  every id: Text, record: Text {
+    if state.drafts.row((id, record)) is some(draft) {
+      state.conversions.row(id) is some(conversion) and match conversion.stage {
+        :open =>
+          state.cells.row((conversion.table, conversion.field, record))?.text == draft.original
+        :switched | :undone => draft.outcome is not :open
+        :canceled => true
+      }
+    }
+  }
+}
+
+// True if this pass hasn't reached the record yet.
+pub spec fn is_ahead(state: State, id: Str, group: Str, record: Str) -> Bool {
+  state.passes.row((id, group)) is some(pass) and pass.after < record
+}
+
+// A walk that starts after one record's cell includes the other record's.
+spec fn walk_reaches(table: Str, field: Str, after: Str, record: Str) -> Bool {
+  cursor: store.Prefix<(Text, Text, Text)> = (table, field, after)
+  not cursor.follows((table, field, record))
+}
+
+// The store promises this, but the prover can only see it for keys of two parts. So it's tested,
+// and the proofs that need it say so.
+pub spec fn walks_skip_nothing() -> Bool {
+  every table: Text, field: Text, after: Text, record: Text {
+    if after < record { walk_reaches(table, field, after, record) }
+  }
+}
+
+// No cell is left out. Until the switch it has a draft or is waiting for one, and after that it has
+// a draft of its present text or was entered in the new type.
+spec fn cells_are_covered(state: State) -> Bool {
+  every id: Text, record: Text {
+    if state.conversions.row(id) is some(conversion)
+        and state.cells.row((conversion.table, conversion.field, record)) is some(cell) {
+      match conversion.stage {
+        :open =>
+          state.drafts.row((id, record)) is not none or is_ahead(state, id, whole_field, record)
+        :switched =>
+          cell.typed?.conversion == id or state.drafts.row((id, record))?.original == cell.text
+        :canceled | :undone => true
+      }
+    }
+  }
+}
+
+spec fn cells_are_sound(state: State) -> Bool {
+  every table: Text, field: Text, record: Text {
+    if state.cells.row((table, field, record)) is some(cell) {
+      record != "" and if cell.typed is some(typed) { has_switched(state, typed.conversion) }
+    }
+  }
+}
+
+// A pass's key would confuse it with the whole field.
+spec fn no_group_is_unnamed(state: State) -> Bool {
+  every id: Text { state.groups.row((id, whole_field)) is none }
+}
+
 pub spec fn is_valid(state: State) -> Bool {
-  fields_are_linked(state) and switches_are_dated(state) and passes_are_needed(state)
+  fields_are_linked(state)
+    and switches_are_dated(state)
+    and passes_are_needed(state)
+    and drafts_are_current(state)
+    and (if walks_skip_nothing() { cells_are_covered(state) })
+    and cells_are_sound(state)
+    and no_group_is_unnamed(state)
 }
 
 pub proof fn new_state_is_valid() { claim is_valid(State {}) }
@@ -75,9 +145,12 @@ pub spec fn carries_on(before: State, after: State, now: Moment) -> Bool {
   }
 }
 
-// Nothing has changed but this conversion's drafts, and any groups.
+// Nothing has changed but this conversion's drafts, and any groups that they needed.
 pub spec fn changes_only_drafts(before: State, after: State, id: Str) -> Bool {
   identical(after, State { ..before, drafts: after.drafts, groups: after.groups })
+    and (every other: Text {
+      identical(after.groups.row((other, whole_field)), before.groups.row((other, whole_field)))
+    })
     and every other: Text, record: Text {
       other == id
         or identical(after.drafts.row((other, record)), before.drafts.row((other, record)))
