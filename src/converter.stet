@@ -5,6 +5,7 @@
 // to copy or catch up on, and only changes the conversion's stage.
 import error
 import ./answer { Answer, Decision, Need }
+import ./candidate { all_mean }
 import ./draft { Draft, Status }
 import ./entry { Entry }
 import ./shape { group_id, is_one_text, shape_of }
@@ -17,8 +18,39 @@ pub type BatchSize = Int where 1 <= it <= 10_000
 // Other writers wait while a batch is done.
 pub const batch_size = 200
 
+// The id of the conversion that gave the field its type, or none for a text field.
+spec fn switched_by(state: State, table: Str, field: Str) -> Text? {
+  id = try state.fields.row((table, field))?.conversion
+  if state.conversions.row(id)?.stage == :switched { id } else { none }
+}
+
+// What's shown is what a person chose, or what all of the text's readings mean, or is empty for a
+// text of spaces.
+spec fn is_fairly_shown(draft: Draft, shown: Entry?) -> Bool {
+  match draft.outcome {
+    :chosen(made, _, _) => shown == made.value.map(Entry.of)
+    :certain(value) => shown == Entry.of(value) and all_mean(draft.candidates, value)
+    :blank => shown is none
+    :open => false
+  }
+}
+
 // Returns what people see in a record's field.
 pub fn entry(state: State, table: Str, field: Str, record: Str) -> Entry? {
+  claim match (state.cells.row((table, field, record)), switched_by(state, table, field)) {
+    (none, _) => result is none
+    (some(cell), none) => result == :text(cell.text)
+    (some(cell), some(id)) => if cell.typed is some(typed) and typed.conversion == id {
+      result == Entry.of(typed.value)
+    } else if is_valid(state) and walks_skip_nothing() {
+      state.conversions.row(id) is some(conversion)
+        and state.drafts.row((id, record)) is some(draft)
+        and draft.original == cell.text
+        and draft.is_read_as(conversion.target)
+        and is_fairly_shown(draft, result)
+    }
+  }
+
   cell = try state.cells.get((table, field, record))
   (id, _) = state.conversion_of(table, field, :switched) else return :text(cell.text)
   if cell.typed is some(typed) and typed.conversion == id { return Entry.of(typed.value) }
@@ -29,6 +61,26 @@ pub fn entry(state: State, table: Str, field: Str, record: Str) -> Entry? {
 // Edits a record's field, or with none empties it. Fails if the entry doesn't suit the field.
 pub fn set_entry(edit state: State, table: Str, field: Str, record: Str, new: Entry?, now: Moment) {
   claim if succeeds { carries_on(old state, state, now) }
+  claim state.cells.differs_only_at(old state.cells, (table, field, record))
+
+  // A text field takes any text within the limit, and keeps it exactly.
+  claim if switched_by(old state, table, field) is none and new is some(:text(text)) {
+    succeeds == (text.size <= 10_000)
+      and if succeeds { state.cells.row((table, field, record))?.text == text }
+  }
+
+  // After a switch, the cell gets the value that was sent, unless it was showing that already.
+  claim if succeeds and switched_by(old state, table, field) is some(id) and new is some(sent) {
+    key = (table, field, record)
+    state.conversions.row(id) is some(conversion)
+      and sent.to_value(conversion.target) returns value
+      and if entry(old state, table, field, record)?.as_text() == Entry.of(value).as_text() {
+        identical(state.cells.row(key), (old state).cells.row(key))
+      } else {
+        state.cells.row(key)
+          == Cell { text: Entry.of(value).as_text(), typed: Typed { conversion: id, value } }
+      }
+  }
 
   // While a conversion is open, an edit leaves the record with a draft of just the text that was
   // sent.
@@ -60,6 +112,8 @@ spec fn suits_the_field(state: State, table: Str, field: Str, new: Cell?) -> Boo
 pub fn set_cell(edit state: State, table: Str, field: Str, record: Str, new: Cell?, now: Moment) {
   require record != ""
   claim if suits_the_field(old state, table, field, new) { carries_on(old state, state, now) }
+  claim identical(state.cells.row((table, field, record)), new)
+  claim state.cells.differs_only_at(old state.cells, (table, field, record))
 
   match new {
     some(cell) => state.cells.put((table, field, record), cell)
@@ -83,7 +137,9 @@ fn cell_for(state: State, table: Str, field: Str, sent: Entry) -> Cell {
 }
 
 fn put_draft(edit state: State, id: Str, target: Target, record: Str, text: Str) {
-  claim state.drafts.row((id, record))?.original == text
+  claim state.drafts.row((id, record)) is some(draft)
+    and draft.original == text
+    and draft.is_read_as(target)
   claim state.drafts.differs_only_at(old state.drafts, (id, record))
   claim changes_only_drafts(old state, state, id)
 
@@ -110,6 +166,7 @@ pub fn start(edit state: State, id: Str, conversion: Conversion) {
 // Does the next batch of a pass.
 pub fn advance(edit state: State, id: Str, group: Str, now: Moment, batch: BatchSize = batch_size) {
   claim carries_on(old state, state, now)
+  claim identical(state.cells, old state.cells)
 
   pass = state.passes.get((id, group)) else panic("only a pass that's there is advanced")
   next_due = max(pass.due, now) + 1ms
@@ -147,7 +204,9 @@ spec fn drafts_only_cells(before: State, after: State, id: Str, conversion: Conv
   every record: Text {
     identical(after.drafts.row((id, record)), before.drafts.row((id, record)))
       or (after.cells.row((conversion.table, conversion.field, record)) is some(cell)
-        and after.drafts.row((id, record))?.original == cell.text)
+        and after.drafts.row((id, record)) is some(draft)
+        and draft.original == cell.text
+        and draft.is_read_as(conversion.target))
   }
 }
 
@@ -202,12 +261,22 @@ fn next_in_field(state: State, table: Str, field: Str, after: Str, batch: BatchS
   keys.map(((_, _, record)) => record)
 }
 
+spec fn changes_only_outcomes(before: State, after: State, id: Str) -> Bool {
+  every record: Text {
+    match (before.drafts.row((id, record)), after.drafts.row((id, record))) {
+      (none, none) => true
+      (some(was), some(draft)) => draft.original == was.original
+        and identical(draft.candidates, was.candidates)
+        and (draft.outcome is :blank) == (was.outcome is :blank)
+      else => false
+    }
+  }
+}
+
 // Brings a group's next drafts into line with its decisions, and returns their records.
 fn review(edit state: State, id: Str, group: Str, after: Str, batch: BatchSize) -> List<Text> {
   claim changes_only_drafts(old state, state, id)
-  claim every record: Text {
-    state.drafts.row((id, record))?.original == (old state).drafts.row((id, record))?.original
-  }
+  claim changes_only_outcomes(old state, state, id)
 
   decisions = state.group(id, group).decisions
   keys =
@@ -215,9 +284,7 @@ fn review(edit state: State, id: Str, group: Str, after: Str, batch: BatchSize) 
   prove every key in keys { key.0 == id }
   for key in keys {
     invariant changes_only_drafts(old state, state, id)
-    invariant every record: Text {
-      state.drafts.row((id, record))?.original == (old state).drafts.row((id, record))?.original
-    }
+    invariant changes_only_outcomes(old state, state, id)
 
     draft = state.drafts.get(key) else panic("the index has just listed it")
     var reviewed = copy draft
@@ -298,6 +365,7 @@ pub data RecordDecision { record: Text, text: Text, decision: Decision }
 // Each decision stands until its record's text changes, whatever is decided for its group.
 pub fn answer_records(edit state: State, id: Str, decisions: [RecordDecision], now: Moment) {
   claim if succeeds { carries_on(old state, state, now) }
+  claim identical(state.cells, old state.cells)
 
   _ = open_conversion(state, id)
   for at, wanted in decisions {
@@ -338,6 +406,18 @@ pub fn cancel(edit state: State, id: Str, now: Moment) {
 // Makes a switched field text again. Each cell still has its original, or else the standard form of
 // a value that was entered since.
 pub fn undo(edit state: State, id: Str) {
+  claim succeeds == ((old state).conversions.row(id)?.stage == :switched)
+  claim identical(state.cells, old state.cells) and identical(state.drafts, old state.drafts)
+  claim if succeeds and is_valid(old state) and walks_skip_nothing() {
+    state.conversions.row(id) is some(conversion)
+      and switched_by(state, conversion.table, conversion.field) is none
+      and every record: Text {
+        if state.cells.row((conversion.table, conversion.field, record)) is some(cell) {
+          cell.typed?.conversion == id or state.drafts.row((id, record))?.original == cell.text
+        }
+      }
+  }
+
   conversion = error.found(state.conversions.get(id))
   if conversion.stage != :switched {
     fail error.conflict("The conversion is {conversion.stage}.", code: "not_switched")

@@ -36,10 +36,29 @@ fn readings(text: Str, target: Target) -> List<Candidate> {
   }
 }
 
+// The rules' proofs can't suppose that a call returns, so these two are about the calls that do.
+spec fn is_spaces(text: Str) -> Bool {
+  opaque
+  if unicode.trim(text) returns trimmed { trimmed.is_empty() }
+}
+
+spec fn are_readings(candidates: List<Candidate>, text: Str, target: Target) -> Bool {
+  opaque
+  if is_spaces(text) { return candidates.is_empty() }
+  if readings(text, target) returns found { identical(candidates, found) }
+}
+
+// True if the candidates are all of the original's readings for this target, and the original only
+// counts as blank if it's spaces.
+pub spec fn Draft.is_read_as(self, target: Target) -> Bool {
+  are_readings(@candidates, @original, target) and (@outcome is not :blank or is_spaces(@original))
+}
+
 // Reads a text that nobody has answered for yet.
 pub fn Draft.new(text: Str, target: Target, group: Str) -> Draft {
   claim result.original == text and result.group == group
   claim result.outcome is not :chosen(_, _, _)
+  claim result.is_read_as(target)
   claim if unicode.trim(text).is_empty() {
     result.outcome is :blank
   } else {
@@ -71,7 +90,8 @@ pub spec fn Draft.follows(self, decisions: [Decision]) -> Bool {
 // Applies the first of its group's decisions that fits, in place of any that it followed before. A
 // text with just one reading, or an answer of its own, stays as it is.
 pub fn Draft.follow(edit self, decisions: [Decision]) {
-  claim @original == old @original and @candidates == old @candidates and @group == old @group
+  claim @original == old @original and @group == old @group
+  claim identical(@candidates, old @candidates)
   claim match old @outcome {
     :blank | :certain(_) | :chosen(_, _, :record) => @outcome == old @outcome
     :open | :chosen(_, _, :group) => @follows(decisions)
@@ -88,7 +108,8 @@ pub fn Draft.follow(edit self, decisions: [Decision]) {
 
 // Applies a decision about this record alone. Returns false if it doesn't fit.
 pub fn Draft.settle(edit self, decision: Decision) -> Bool {
-  claim @original == old @original and @candidates == old @candidates and @group == old @group
+  claim @original == old @original and @group == old @group
+  claim identical(@candidates, old @candidates)
   claim match decision.answer.applied_to(@candidates) {
     some(made) => result and @outcome == :chosen(made, decision, :record)
     none => not result and @outcome == old @outcome

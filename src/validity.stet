@@ -51,6 +51,14 @@ spec fn drafts_are_current(state: State) -> Bool {
   }
 }
 
+spec fn drafts_suit_their_targets(state: State) -> Bool {
+  every id: Text, record: Text {
+    if state.drafts.row((id, record)) is some(draft) {
+      state.conversions.row(id) is some(conversion) and draft.is_read_as(conversion.target)
+    }
+  }
+}
+
 // True if this pass hasn't reached the record yet.
 pub spec fn is_ahead(state: State, id: Str, group: Str, record: Str) -> Bool {
   state.passes.row((id, group)) is some(pass) and pass.after < record
@@ -105,6 +113,7 @@ pub spec fn is_valid(state: State) -> Bool {
     and switches_are_dated(state)
     and passes_are_needed(state)
     and drafts_are_current(state)
+    and drafts_suit_their_targets(state)
     and (if walks_skip_nothing() { cells_are_covered(state) })
     and cells_are_sound(state)
     and no_group_is_unnamed(state)
