@@ -1,68 +1,150 @@
 // Runs generated edits, answers and batches in any order, beside a plain model of the spec. The
 // model's readings are written out by hand, and it works each value out afresh.
+import json
 import sim
 import server/saved_state
-import ./answer { Instruction }
+import ./entry { AnswerEntry }
 
-type Shape = slashes | standard | placeholder
-
-table Typing | text: Str     | shape: Shape | by_month: Str | by_day: Str {
-  swappable  | "3/4/2021"    | :slashes     | "2021-03-04"  | "2021-04-03"
-  padded     | " 05/06/2021" | :slashes     | "2021-05-06"  | "2021-06-05"
-  day_only   | "25/12/2021"  | :slashes     | "2021-12-25"  | "2021-12-25"
-  standard   | "2020-01-02"  | :standard    | "2020-01-02"  | "2020-01-02"
-  unreadable | "TBD"         | :placeholder | ""            | ""
+table Kind | target: Str {
+  date     | `{"type":"date"}`
+  amount   | `{"type":"amount","places":2}`
+  choice   | `{"type":"choice","options":["Open","Closed"]}`
 }
 
-type Choice = month_first | day_first | blank
+// `sole` is the value that needs nobody, or "". A text is a question in a field of another kind.
+table Typing     | text: Str     | kind: Kind? | shape: Str | sole: Str {
+  swappable      | "3/4/2021"    | :date       | "N/N/NNNN" | ""
+  padded         | " 05/06/2021" | :date       | "N/N/NNNN" | ""
+  day_only       | "25/12/2021"  | :date       | "N/N/NNNN" | "2021-12-25"
+  short          | "3/4/21"      | :date       | "N/N/N"    | ""
+  short_day_only | "25/12/21"    | :date       | "N/N/N"    | ""
+  yearless       | "March 4"     | :date       | "MONTH N"  | ""
+  leap_day       | "Feb 29"      | :date       | "MONTH N"  | ""
+  plain_date     | "2020-01-02"  | :date       | "NNNN-N-N" | "2020-01-02"
+  doubtful       | "1,250"       | :amount     | "N,N"      | ""
+  too_fine       | "1,255"       | :amount     | "N,N"      | ""
+  comma_only     | "1,25"        | :amount     | "N,N"      | "1.25"
+  bracketed      | "(5)"         | :amount     | "(N)"      | ""
+  plain_amount   | "-12.50"      | :amount     | "-N.N"     | "-12.50"
+  untidy         | " OPEN "      | :choice     | "open"     | "Open"
+  misspelled     | "clsoed"      | :choice     | "clsoed"   | ""
+  plain_choice   | "Open"        | :choice     | "open"     | "Open"
+  placeholder    | "TBD"         | none        | "tbd"      | ""
+  spaces         | "  "          | none        | ""         | ""
+}
+
+// A steward's answer for a group.
+table Ruling     | kind: Kind? | shape: Str | answer: Str {
+  by_month       | :date       | "N/N/NNNN" | `{"read":{"reading":"month_first"}}`
+  by_day         | :date       | "N/N/NNNN" | `{"read":{"reading":"day_first"}}`
+  no_century     | :date       | "N/N/N"    | `{"read":{"reading":"day_first"}}`
+  month_from_50  | :date       | "N/N/N"    | `{"read":{"reading":"month_first","years_from":1950}}`
+  day_from_1900  | :date       | "N/N/N"    | `{"read":{"reading":"day_first","years_from":1900}}`
+  common_year    | :date       | "MONTH N"  | `{"read":{"reading":"month_first","year":2021}}`
+  leap_year      | :date       | "MONTH N"  | `{"read":{"reading":"month_first","year":2020}}`
+  by_point       | :amount     | "N,N"      | `{"read":{"reading":"decimal_point"}}`
+  by_comma       | :amount     | "N,N"      | `{"read":{"reading":"decimal_comma"}}`
+  rounding       | :amount     | "N,N"      | `{"read":{"reading":"decimal_comma","round":true}}`
+  negative       | :amount     | "(N)"      | `{"read":{"reading":"decimal_point"}}`
+  means_closed   | :choice     | "clsoed"   | `{"set":{"choice":"Closed"}}`
+  means_nothing  | :choice     | "clsoed"   | `"blank"`
+  no_placeholder | none        | "tbd"      | `"blank"`
+}
+
+// What a ruling makes of a question: "" for an empty field, and none if it doesn't fit.
+fn ruled(typing: Typing, ruling: Ruling) -> Str? {
+  match (typing, ruling) {
+    (:swappable, :by_month) => "2021-03-04"
+    (:swappable, :by_day) => "2021-04-03"
+    (:padded, :by_month) => "2021-05-06"
+    (:padded, :by_day) => "2021-06-05"
+    (:short, :month_from_50) => "2021-03-04"
+    (:short, :day_from_1900) => "1921-04-03"
+    (:short_day_only, :day_from_1900) => "1921-12-25"
+    (:yearless, :common_year) => "2021-03-04"
+    (:yearless, :leap_year) => "2020-03-04"
+    (:leap_day, :leap_year) => "2020-02-29"
+    (:doubtful, :by_point) => "1250.00"
+    (:doubtful, :by_comma | :rounding) => "1.25"
+    (:too_fine, :by_point) => "1255.00"
+    (:too_fine, :rounding) => "1.26"
+    (:bracketed, :negative) => "-5.00"
+    (:misspelled, :means_closed) => "Closed"
+    (:misspelled, :means_nothing) | (:placeholder, :no_placeholder) => ""
+    else => none
+  }
+}
+
+// A value of this kind as a person sends it, and the text of its standard form.
+fn sample(kind: Kind) -> (Entry, Typing) {
+  match kind {
+    :date => (json.decode<Entry>(`{"date":"2020-01-02"}`), :plain_date)
+    :amount => (:amount("-12.5"), :plain_amount)
+    :choice => (:choice("Open"), :plain_choice)
+  }
+}
+
 type Row = a | b | c | d | e
 
+// Before the switch. Which text or ruling it is gets drawn later, to suit the field.
 type Step =
-  | write(Row, Typing)
+  | write(Row)
   | erase(Row)
   | work
   | finish_work
-  | answer_slashes(is_month_first: Bool)
-  | answer_placeholder
-  | reopen_slashes
-  | blank_row(Row)
+  | rule_for(Row)
+  | rule_for_any
+  | reopen(Row)
+  | answer_row(Row, is_blank: Bool)
   | restart
 
+// After the switch.
+type Edit = enter(Row) | save_again(Row) | empty(Row) | send_text(Row)
+
+// One conversion, from the rows that are retyped before it until it's undone.
+data Round { kind: Kind, is_kept: [Bool; 5], steps: List<Step>, edits: List<Edit> }
+
 type Model {
+  id: Text = "c",
+  kind: Kind = :date,
   typed: Map<Row, Typing> = Map(),
-  for_shape: Map<Shape, Choice> = Map(),
-  blanked: Set<Row> = Set(),
+  rulings: List<Ruling> = [],
+  own: Map<Row, Text> = Map(),  // a record's own answer, or a value entered after the switch
+  originals: Map<Text, Map<Row, Typing>> = Map(),  // of each conversion that has switched
 }
 
 fn Model.write(edit self, row: Row, typing: Typing?) {
-  if @typed.get(row) != typing { _ = @blanked.swap_remove(row) }
+  if @typed.get(row) != typing { _ = @own.swap_remove(row) }
   if typing is some(new) { @typed[row] = new } else { _ = @typed.swap_remove(row) }
 }
 
 // Returns "" for an empty field, and none for a question.
-fn Model.value(self, row: Row) -> Str? {
+fn Model.value(self, row: Row) -> Text? {
   typing = @typed.get(row) else return ""
-  if @blanked.has(row) { return "" }
-  if typing.by_month == typing.by_day and typing != :unreadable { return typing.by_month }
-  match try @for_shape.get(typing.shape) {
-    :month_first => typing.by_month
-    :day_first => typing.by_day
-    :blank => ""
-  }
+  if @own.get(row) is some(own) { return own }
+  if typing == :spaces { return "" }
+  if typing.kind == @kind and typing.sole != "" { return typing.sole }
+  for ruling in @rulings { return ruled(typing, ruling) else continue }
+  none
 }
 
 fn Model.questions(self) -> Int { Row.all.count(row => @value(row) is none) }
 
+fn Model.suits(self, kind: Kind?) -> Bool { kind is none or kind == @kind }
+
 const now = Moment.epoch()
 const small_batch = 2
 
-fn decided(answer: Answer) -> Decision { Decision { answer, by: "root", at: now } }
+fn decided(answer: AnswerEntry, target: Target) -> Decision {
+  Decision { answer: answer.to_answer(target), by: "root", at: now }
+}
 
-fn begin(edit state: State, id: Str) {
-  start(edit state, id, Conversion {
+fn begin(edit state: State, edit model: Model) {
+  model = Model { ..model, id: model.id + "+", rulings: [], own: Map() }
+  start(edit state, model.id, Conversion {
     table: "jobs",
     field: "due",
-    target: :date,
+    target: json.decode<Target>(model.kind.target),
     started_by: "root",
     started_at: now,
   })
@@ -77,28 +159,34 @@ fn work(edit state: State) -> Bool {
   true
 }
 
-fn answer_both(edit state: State, edit model: Model, id: Str, shape: Shape, choice: Choice) {
-  group = group_id(if shape == :slashes { "N/N/NNNN" } else { "tbd" })
-  answer: Answer = match choice {
-    :month_first => :read(Instruction { reading: :month_first })
-    :day_first => :read(Instruction { reading: :day_first })
-    :blank => :blank
-  }
-
-  is_asked = model.typed.any((row, typing) => typing.shape == shape and model.value(row) is none)
-  answer_group(edit state, id, group, decided(answer)) catch _ {
+fn give_ruling(edit state: State, edit model: Model, ruling: Ruling) {
+  answer = json.decode<AnswerEntry>(ruling.answer)
+  decision = decided(answer, state.conversion(model.id).target)
+  is_asked =
+    model.typed.any((row, typing) => model.value(row) is none and ruled(typing, ruling) is not none)
+  answer_group(edit state, model.id, group_id(ruling.shape), decision) catch _ {
     // A question may not have been found yet, or an earlier answer may still be on its way.
-    expect not is_asked or state.is_working(id)
+    expect not is_asked or state.is_working(model.id)
     return
   }
 
   expect is_asked
-  model.for_shape[shape] = choice
+  model.rulings.push(ruling)
 }
 
-fn take_step(edit state: State, edit model: Model, edit id: Text, step: Step) {
+// Half of the texts join the first row's group, so that a group often needs a second answer.
+fn draw_typing(model: Model) -> Typing {
+  suitable = Typing.all.filter(typing => model.suits(typing.kind))
+  alike = suitable.filter(typing => typing.shape == model.typed.get(:a)?.shape)
+  sim.one_of(if alike.is_empty() or Sim.below(2) == 0 { suitable } else { alike })
+}
+
+fn take_step(edit state: State, edit model: Model, step: Step) {
+  id = model.id
+  rulings = Ruling.all.filter(ruling => model.suits(ruling.kind))
   match step {
-    :write(row, typing) => {
+    :write(row) => {
+      typing = draw_typing(model)
       set_entry(edit state, "jobs", "due", row.name, :text(typing.text), now)
       model.write(row, typing)
     }
@@ -108,81 +196,137 @@ fn take_step(edit state: State, edit model: Model, edit id: Text, step: Step) {
     }
     :work => _ = work(edit state)
     :finish_work => while work(edit state) {}
-    :answer_slashes(is_month_first) => {
-      answer_both(
-        edit state,
-        edit model,
-        id,
-        :slashes,
-        if is_month_first { :month_first } else { :day_first },
-      )
+    :rule_for(row) => {
+      for_row = rulings.filter(ruling => ruling.shape == model.typed.get(row)?.shape)
+      if not for_row.is_empty() { give_ruling(edit state, edit model, sim.one_of(for_row)) }
     }
-    :answer_placeholder => answer_both(edit state, edit model, id, :placeholder, :blank)
-    :reopen_slashes => if state.groups.has((id, group_id("N/N/NNNN"))) {
-      reopen_group(edit state, id, group_id("N/N/NNNN"), now)
-      _ = model.for_shape.swap_remove(:slashes)
+    :rule_for_any => give_ruling(edit state, edit model, sim.one_of(rulings))
+    :reopen(row) => if model.typed.get(row) is some(typing)
+        and model.suits(typing.kind)
+        and state.groups.has((id, group_id(typing.shape))) {
+      reopen_group(edit state, id, group_id(typing.shape), now)
+      model.rulings.retain(ruling => ruling.shape != typing.shape)
     }
-    :blank_row(row) => if model.typed.get(row) is some(typing)
+    :answer_row(row, is_blank) => if model.typed.get(row) is some(typing)
         and state.drafts.has((id, row.name)) {
-      answer_records(
-        edit state,
-        id,
-        [RecordDecision { record: row.name, text: typing.text, decision: decided(:blank) }],
-        now,
-      )
-      model.blanked.add(row)
+      (sent, standard) = sample(model.kind)
+      decision = decided(if is_blank { :blank } else { :set(sent) }, state.conversion(id).target)
+      wanted = RecordDecision { record: row.name, text: typing.text, decision }
+      answer_records(edit state, id, [wanted], now)
+      model.own[row] = if is_blank { "" } else { standard.text }
     }
     :restart => {
       cancel(edit state, id, now)
-      id += "+"
-      begin(edit state, id)
-      model = Model { typed: model.typed }
+      begin(edit state, edit model)
     }
   }
 }
 
-fn expect_agreement(state: State, model: Model, id: Str) {
-  is_switched = state.conversion(id).stage == :switched
-  if is_switched or not state.is_working(id) {
-    expect state.count_drafts(id, :open) == model.questions()
-    expect is_switched == (model.questions() == 0)
+fn make_edit(edit state: State, edit model: Model, change: Edit) {
+  match change {
+    :enter(row) => {
+      (sent, standard) = sample(model.kind)
+      set_entry(edit state, "jobs", "due", row.name, sent, now)
+      if model.value(row) != standard.text {
+        model.write(row, standard)
+        model.own[row] = standard.text
+      }
+    }
+    :save_again(row) => {
+      shown = entry(state, "jobs", "due", row.name)
+      set_entry(edit state, "jobs", "due", row.name, shown, now)
+    }
+    :empty(row) => {
+      set_entry(edit state, "jobs", "due", row.name, none, now)
+      if model.value(row) != "" { model.write(row, none) }
+    }
+    :send_text(row) =>
+      expect set_entry(edit state, "jobs", "due", row.name, :text("3/4/21"), now) fails
+  }
+}
+
+fn is_switched(state: State, model: Model) -> Bool {
+  state.conversions.get(model.id)?.stage == :switched
+}
+
+// Call this after each change, with the state from before it.
+fn expect_agreement(before: State, state: State, model: Model) {
+  var tx = saved_state.fake_tx("root", now, role: 2)
+  saved_state.run_rules(before, state, edit tx)
+  expect tx.broken_rule is none
+
+  stage = state.conversion(model.id).stage
+  if stage == :switched or (stage == :open and not state.is_working(model.id)) {
+    expect state.count_drafts(model.id, :open) == model.questions()
+    expect (stage == :switched) == (model.questions() == 0)
   }
 
   for row in Row.all {
-    shown = entry(state, "jobs", "due", row.name)?.as_text()
-    if is_switched {
-      expect model.value(row) == (shown else "")
-      expect state.drafts.get((id, row.name))?.original == model.typed.get(row)?.text
+    shown = entry(state, "jobs", "due", row.name)
+    if stage == :switched {
+      expect shown is not some(:text(_)) and model.value(row) == (shown?.as_text() else "")
     } else {
-      expect shown == model.typed.get(row)?.text
+      expect shown == model.typed.get(row).map(typing => Entry.text(typing.text))
+    }
+
+    for id, originals in model.originals {
+      expect state.drafts.get((id, row.name))?.original == originals.get(row)?.text
     }
   }
 }
 
-test "a conversion agrees with a plain model" (first: [Typing; 5], steps: List<Step>) {
-  var state = State {}, model = Model {}, id: Text = "c"
-  state.fields.put(("jobs", "due"), Field {})
-  for at, row in Row.all {
-    take_step(edit state, edit model, edit id, :write(row, first[at]))
-  }
-
-  begin(edit state, id)
-
-  // These end every run with a switch.
-  ending: List<Step> = [:finish_work, :answer_slashes(false), :answer_placeholder, :finish_work]
-  for step in steps + ending {
-    if state.conversion(id).stage == :switched { break }
+fn take_steps_until_switch(edit state: State, edit model: Model, steps: [Step]) {
+  for step in steps {
+    if is_switched(state, model) { return }
     before = copy state
-    take_step(edit state, edit model, edit id, step)
-    var tx = saved_state.fake_tx("root", now, role: 2)
-    saved_state.run_rules(before, state, edit tx)
-    expect tx.broken_rule is none
-    expect_agreement(state, model, id)
+    take_step(edit state, edit model, step)
+    if is_switched(state, model) { model.originals[model.id] = copy model.typed }
+    expect_agreement(before, state, model)
+  }
+}
+
+fn play(edit state: State, edit model: Model, round: Round) {
+  model.kind = round.kind
+  for at, row in Row.all {
+    if not (round.is_kept[at] and model.typed.has(row)) {
+      take_step(edit state, edit model, :write(row))
+    }
   }
 
+  begin(edit state, edit model)
+  take_steps_until_switch(edit state, edit model, round.steps + [:finish_work])
+
+  // These end every round with a switch.
+  for row in Row.all.repeat(3) {
+    take_steps_until_switch(edit state, edit model, [:rule_for(row), :finish_work])
+  }
+
+  for row in Row.all {
+    if model.value(row) is none {
+      take_steps_until_switch(edit state, edit model, [:answer_row(row, is_blank: true)])
+    }
+  }
+
+  expect is_switched(state, model)
+  for change in round.edits {
+    before = copy state
+    make_edit(edit state, edit model, change)
+    expect_agreement(before, state, model)
+  }
+
+  before = copy state
+  undo(edit state, model.id)
+  expect_agreement(before, state, model)
+}
+
+test "conversions, one after another, agree with a plain model" (rounds: [Round; 3]) {
+  var state = State {}, model = Model {}
+  state.fields.put(("jobs", "due"), Field {})
+  for round in rounds { play(edit state, edit model, round) }
+
+  // Nothing is left of those that were canceled.
   while work(edit state) {}
-  expect state.conversion(id).stage == :switched
-  expect state.drafts.size() == model.typed.size
+  expect state.drafts.size() == model.originals.values().sum(originals => originals.size)
 }
 
 // This is `walks_skip_nothing`, which the proof that no cell is left out assumes of the store.
