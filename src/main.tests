@@ -148,3 +148,45 @@ test "no sequence of requests breaks a rule" (seed: request_search.Seed) with sc
   set_time_limit(5m)
   request_search.run(with_server, seed, set_up_alone, except: ["POST /password"])
 }
+
+// The administrator only starts the conversion, since searching as all three takes three times as
+// long. One question is left open, so a single answer, edit or deletion can switch the field.
+fn set_up_team(name: Str) -> Customer {
+  admin = log_in("root")
+  for role in ["steward", "editor"] { _ = scenes.add_member(admin, "{name}-{role}", role) }
+  (steward, editor) = (log_in("{name}-steward"), log_in("{name}-editor"))
+
+  table = "/tables/{name}"
+  _ = admin.post("/tables", json.object().put("name", name).finish())
+  _ = admin.post("{table}/fields", `{"name":"due"}`)
+  texts = `{"records":[{"due":{"text":"3/4/21"}},{"due":{"text":"TBD"}},{"due":{"text":"soon"}}]}`
+  added = editor.post("{table}/records", texts)
+  started = admin.post("{table}/fields/due/conversions", `{"to":{"type":"date"}}`)
+  conversion = "/conversions/{started.text_at("id")}"
+  team = Team { admin, steward, editor }
+  _ = team.answer(conversion, "N/N/N", month_first)
+  _ = team.answer_records(conversion, [(added.text_at("ids.1"), "TBD", blank)])
+  _ = editor.patch(
+    "{table}/records/{added.text_at("ids.2")}",
+    `{"values":{"due":{"text":"later"}}}`,
+  )
+  Customer { people: [steward, editor] }
+}
+
+// A steward and an editor can't use these, or seldom do.
+const seldom_saved = [
+  "POST /password",
+  "POST /login",
+  "POST /members",
+  "DELETE /members/:id",
+  "POST /conversions/:id/undo",
+  "POST /conversions/:id/cancel",
+  "POST /tables",
+  "POST /tables/:table/fields",
+  "POST /tables/:table/fields/:field/conversions",
+]
+
+test "nor does a sequence from a steward and an editor" (seed: request_search.Seed) with scenarios {
+  set_time_limit(5m)
+  request_search.run(with_server, seed, set_up_team, except: seldom_saved, requests: 200)
+}
