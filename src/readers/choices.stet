@@ -5,8 +5,18 @@ import /src/words
 
 const max_guesses = 5
 
+spec fn is_guess_or_named(candidate: Candidate, typed: Str, wanted: ChoiceType) -> Bool {
+  any option in wanted.options {
+    candidate.meaning == :guess(:choice(option.shown))
+      or (candidate.meaning == :exact(:choice(option.shown)) and option.key == typed)
+  }
+}
+
 // Returns the option that the text names, apart from case and spacing, or else the likeliest ones.
 pub fn candidates(text: Str, wanted: ChoiceType) -> List<Candidate> {
+  // A near miss is never taken for an option without a person.
+  claim every candidate in result { is_guess_or_named(candidate, words.normalized(text), wanted) }
+
   typed = words.normalized(text)
   var named = List<Candidate>(), guesses = List<Candidate>()
   for option in wanted.options {
