@@ -18,6 +18,8 @@
 5. A field doesn't switch while a question remains.
 6. Only an administrator starts or stops a conversion, and only a steward or an administrator
    answers its questions.
+7. An open conversion is switched or canceled, and only a switched one is undone. It keeps its
+   field, its target and the date of its switch.
 
 ## Other rules
 Reading
