@@ -60,7 +60,6 @@ fn Amount.cut_to(self, places: Places) -> Amount {
   is_zero = whole.is_empty() and fraction.all(digit => digit == '0')
   cut = Amount { is_negative: @is_negative and not is_zero, whole, fraction }
   proof leading_zeros_add_nothing(@whole, @whole.size - cut.whole.size)
-  proof same_digits_same_units(cut, self, places)
   cut
 }
 
@@ -78,6 +77,7 @@ pub fn Amount.rounded(self, places: Places) -> Amount {
   proof leading_zeros_add_nothing(digits, 1)
   prove digits[1..] == @whole + @fraction[..places]
   for at in reverse 0..digits.size {
+    // The carry has only passed over nines, and has made them zeros.
     invariant at > 0 and digits.size == uncarried.size
     invariant every left in 0..at { digits[left] == uncarried[left] }
     invariant every right in at..digits.size { uncarried[right] == '9' and digits[right] == '0' }
@@ -91,12 +91,8 @@ pub fn Amount.rounded(self, places: Places) -> Amount {
     digits[at] = '0'
   }
 
-  spec carried = digits
-  prove value_of_digits(carried, 10) == @units(places) + 1
   fraction = digits.split_off(digits.size - places)
   raised = Amount { is_negative: @is_negative, whole: digits, fraction }
-  prove raised.whole + raised.fraction[..places] == carried
-  proof units_ignore_the_mark(raised, places)
   raised.cut_to(places)
 }
 

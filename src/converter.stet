@@ -226,7 +226,6 @@ fn scan(edit state: State, id: Str, after: Str, batch: BatchSize) -> List<Text> 
   conversion = state.conversion(id)
   records = next_in_field(state, conversion.table, conversion.field, after, batch)
   for done, record in records {
-    invariant changes_only_drafts(old state, state, id)
     invariant drafts_only_cells(old state, state, id, conversion)
     invariant every at in 0..done { state.drafts.row((id, records[at])) is not none }
 
@@ -283,9 +282,6 @@ fn review(edit state: State, id: Str, group: Str, after: Str, batch: BatchSize) 
     state.drafts.all_with_key(it => it.group, (id, group)).after((id, after)).limit(batch).keys()
   prove every key in keys { key.0 == id }
   for key in keys {
-    invariant changes_only_drafts(old state, state, id)
-    invariant changes_only_outcomes(old state, state, id)
-
     draft = state.drafts.get(key) else panic("the index has just listed it")
     var reviewed = copy draft
     reviewed.follow(decisions)

@@ -11,15 +11,6 @@ proof fn leading_zeros_add_nothing(digits: [u8], zeros: Int) {
   }
 }
 
-proof fn same_digits_same_units(a: Amount, b: Amount, places: Int) {
-  require value_of_digits(a.whole, 10) == value_of_digits(b.whole, 10)
-  require every power in -places..0 { a.digit(power) == b.digit(power) }
-  claim a.units(places) == b.units(places)
-  decreases places
-
-  if places > 0 { same_digits_same_units(a, b, places - 1) }
-}
-
 proof fn units_ignore_the_mark(amount: Amount, places: Int) {
   require 0 <= places <= amount.fraction.size
   claim amount.units(places) == value_of_digits(amount.whole + amount.fraction[..places], 10)
@@ -44,9 +35,5 @@ proof fn carrying_adds_one(before: [u8], after: [u8], at: Int) {
   decreases before.size
 
   last = before.size - 1
-  if at < last {
-    carrying_adds_one(before[..last], after[..last], at)
-  } else {
-    prove after[..last] == before[..last]
-  }
+  if at < last { carrying_adds_one(before[..last], after[..last], at) }
 }

@@ -146,7 +146,6 @@ fn split(text: Str, wanted: AmountType) -> Layout? {
   prove inner == prefix + number + suffix
   prove bare(prefix).is_empty()
   prove bare(inner) == bare(number) + bare(suffix)
-  prove if has_doubtful_mark(text) { inner == text and prefix == "" and suffix == "" }
   if has_unclear_punctuation(prefix, number) { return none }
 
   (sign, before) = cut_sign(prefix)
@@ -234,7 +233,6 @@ fn is_number(number: Str, mark: Mark) -> Bool {
 
   (whole, fraction) = number.cut(mark)
   if not is_digits(fraction else "") { return false }
-  prove if fraction is some(digits) { bare(number) == bare(whole) + [mark] + digits }
   prove if has_doubtful_mark(bare(number)) and fraction is not none { bare(whole).size <= 3 }
   prove if has_doubtful_mark(bare(number)) and fraction is none {
     bare(number).has(if mark == '.' { ',' } else { '.' })
@@ -271,7 +269,6 @@ fn is_grouped(whole: Str, separator: Str) -> Bool {
   }
 
   proof parts_cover_the_text(groups, separator)
-  prove bare(first) == first
   prove bare(whole) == bare(first) + bare(separator) + bare(groups)
   true
 }

@@ -12,8 +12,6 @@ proof fn bare_has_the_digits(text: [u8]) {
   if text.size > 0 {
     (start, last) = (text[..text.size - 1], text[text.size - 1])
     bare_has_the_digits(start)
-    prove text == start + [last]
-    bare_joins(start, [last])
   }
 }
 
@@ -29,16 +27,8 @@ proof fn parts_cover_the_text(text: [u8], separator: [u8]) {
   at = first_split_index(text, separator, 0)
   if separator.size > 0 and at >= 0 {
     rest = text[at + separator.size..]
-    prove text.text_parts(separator) == [text[..at]] + rest.text_parts(separator)
-    prove every part in rest.text_parts(separator) { text.text_parts(separator).has(part) }
     parts_cover_the_text(rest, separator)
-    prove text == text[..at] + separator + rest
-    prove text.text_parts(separator)[0] == text[..at]
     prove bare(text[..at]) == text[..at]
-    bare_joins(text[..at], separator + rest)
-  } else {
-    prove text.text_parts(separator)[0] == text
-    prove bare(text) == text
   }
 }
 
