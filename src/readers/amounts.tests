@@ -1,9 +1,12 @@
 import /src/candidate { sole_value }
+import /src/value { CurrencySigns }
 
 // Lists the readings of a text for a field of dollars and cents. A guess ends with ?, and an amount
 // that has too many places with !.
-fn read(text: Str) -> Text {
-  found = candidates(text, AmountType { places: 2, currency: ["$", "USD", "Rs"] })
+fn read(text: Str) -> Text { read_in(["$", "USD", "Rs"], text) }
+
+fn read_in(currency: CurrencySigns, text: Str) -> Text {
+  found = candidates(text, AmountType { places: 2, currency })
   if sole_value(found) is some(:amount(amount)) { return amount.text() }
   found
     .map(candidate => match candidate.meaning {
@@ -65,6 +68,11 @@ test "nothing is made of what may not be one plain amount" {
       "1٣",
     )
   ) == ""
+}
+
+test "the dot that ends a currency's sign isn't a decimal point" {
+  sign = each("S/", "₹", "रु")
+  expect read_in([sign], "{sign}.500") == ""
 }
 
 type Style = plain | english | german | french
