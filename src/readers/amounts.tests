@@ -1,5 +1,5 @@
 import /src/candidate { sole_value }
-import /src/value { CurrencySigns }
+import /src/value { CurrencySign, CurrencySigns }
 
 // Lists the readings of a text for a field of dollars and cents. A guess ends with ?, and an amount
 // that has too many places with !.
@@ -73,6 +73,19 @@ test "nothing is made of what may not be one plain amount" {
 test "the dot that ends a currency's sign isn't a decimal point" {
   sign = each("S/", "₹", "रु")
   expect read_in([sign], "{sign}.500") == ""
+}
+
+test "a mark that touches a currency is only a decimal one after $, € or £" (sign: CurrencySign) {
+  last = sign.char_list().last() else panic("a sign isn't empty")
+  if not last.is_space() and last is not '$' | '€' | '£' | '−' {
+    expect read_in([sign], "{sign}{each(".", ",")}500") == ""
+  }
+}
+
+test "cents may follow $, € or £ without a zero" {
+  sign = each("$", "US$", "€", "£")
+  expect read_in([sign], "{sign}{each(".", ",", " .", "+.")}50") == "0.50"
+  expect read_in([sign], each("-{sign}.50", "{sign}-.50", "−.50")) == "-0.50"
 }
 
 type Style = plain | english | german | french
