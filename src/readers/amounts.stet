@@ -189,14 +189,17 @@ fn trim(text: Str) -> Str {
   unicode.trim(text)
 }
 
-// The dot in Rs.500 isn't a decimal point, and the dashes in USD-5 and - 5 may not be signs.
+// The dot in $.50 is a decimal point, but those in Rs.500 and S/.500 aren't. The dashes in USD-5
+// and - 5 may not be signs.
 fn has_unclear_punctuation(prefix: Str, number: Str) -> Bool {
   claim if prefix == "" { not result }
 
   characters = prefix.char_list() + [Char(number[0])]
   for at in 1..characters.size {
     (left, right) = (characters[at - 1], characters[at])
-    if unicode.is_letter(left) and right is '.' | ',' | '-' | '−' { return true }
+    if left.is_space() { continue }
+    if right is '.' | ',' and left is not '$' | '€' | '£' | '+' | '-' | '−' { return true }
+    if right is '-' | '−' and not unicode.is_punctuation_or_symbol(left) { return true }
     if left is '-' | '−' and right.is_space() { return true }
   }
 

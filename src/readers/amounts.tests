@@ -75,6 +75,11 @@ test "the dot that ends a currency's sign isn't a decimal point" {
   expect read_in([sign], "{sign}.500") == ""
 }
 
+test "a dash after a word may not be a sign, even if the word ends in a vowel mark" {
+  expect read_in(["रु"], "रु-500") == ""
+  expect read_in(["₹"], "₹-500") == "-500.00"
+}
+
 test "a mark that touches a currency is only a decimal one after $, € or £" (sign: CurrencySign) {
   last = sign.char_list().last() else panic("a sign isn't empty")
   if not last.is_space() and last is not '$' | '€' | '£' | '−' {
