@@ -93,6 +93,10 @@ test "cents may follow $, € or £ without a zero" {
   expect read_in([sign], each("-{sign}.50", "{sign}-.50", "−.50")) == "-0.50"
 }
 
+test "a minus or a digit isn't dropped as the field's currency" {
+  expect read_in(["−", "–", "٣"], each("5−", "–5", "1٣")) == ""
+}
+
 type Style = plain | english | german | french
 
 test "a formatted amount is among its own readings" (cents: Int, style: Style) {
