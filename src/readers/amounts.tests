@@ -97,6 +97,20 @@ test "a minus or a digit isn't dropped as the field's currency" {
   expect read_in(["−", "–", "٣"], each("5−", "–5", "1٣")) == ""
 }
 
+test "no dash or numeral is ever part of a currency" {
+  ranges = unicode.property_ranges(each("Dash", "Number")) else panic("Unicode has both")
+  for range in ranges.chunks(2) {
+    for code in range[0]..=range[1] {
+      character = Char.of(u32(code)) else panic("it's a character")
+      for written in ["{character}", "R{character}", "{character}$"] {
+        sign = CurrencySign.of(written) else continue
+        expect read_in([sign], "-{sign}5") == ""
+        expect read_in([sign], "5{sign}") == ""
+      }
+    }
+  }
+}
+
 type Style = plain | english | german | french
 
 test "a formatted amount is among its own readings" (cents: Int, style: Style) {
