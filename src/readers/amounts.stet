@@ -166,6 +166,9 @@ fn is_foreign(beside: Str, wanted: AmountType) -> Bool? {
   claim if result is not none { not has_clear_minus(beside, wanted) }
   claim if beside == "" { result is not none }
 
+  // Even the field's own currency mustn't hide a minus or a digit.
+  if beside.chars.any(character => is_dash_or_numeral(character)) { return none }
+
   currency = trim(beside)
   if currency.is_empty() or wanted.currency.any(own => own.equals_no_case_ascii(currency)) {
     prove every byte in currency.bytes { not is_numeric(byte) }
@@ -175,6 +178,13 @@ fn is_foreign(beside: Str, wanted: AmountType) -> Bool? {
   if not known_currencies.any(known => known.equals_no_case_ascii(currency)) { return none }
   prove every byte in currency.bytes { not is_numeric(byte) }
   true
+}
+
+// Most dashes are punctuation, but Unicode files these four elsewhere.
+fn is_dash_or_numeral(character: Char) -> Bool {
+  character is '−' | '⁻' | '₋' | '⁓'
+    or unicode.category(character) is :dash_punctuation | :decimal_number | :letter_number
+      | :other_number
 }
 
 fn trim(text: Str) -> Str {
