@@ -33,6 +33,12 @@ test "a mark before three digits has two readings" {
   expect read("1.234") == "1.234! or 1234.00"
 }
 
+test "zeros in front don't rule out a mark for thousands" {
+  expect read("001,250") == "1250.00 or 1.25"
+  expect read("000.500") == "0.50 or 500.00"
+  expect read("000,000") == "0.00"
+}
+
 test "brackets, another currency and extra places need a person" {
   expect read("($1,234.50)") == "-1234.50?"
   expect read("1.234,50 €") == "1234.50?"
