@@ -63,11 +63,16 @@ spec fn is_numeric(byte: u8) -> Bool { byte is '0'..='9' | '.' | ',' }
 // The text's digits, points and commas.
 spec fn bare(text: [u8]) -> [u8] { text.filter(byte => is_numeric(byte)) }
 
-// True of a number like 1,250 or 125.000, whose mark may be for decimals or for thousands.
+// True of a number like 1,250, 125.000 or 001,250, whose mark may be for decimals or for thousands.
+// A lone zero, as in 0,500, is just how a fraction begins.
 spec fn has_doubtful_mark(number: [u8]) -> Bool {
-  5 <= number.size <= 7 and number[0] != '0' and every at, byte in number {
+  5 <= number.size <= 7 and (number.size > 5 or number[0] != '0') and every at, byte in number {
     if at == number.size - 4 { byte is '.' | ',' } else { byte.is_digit() }
   }
+}
+
+spec fn is_nonzero(text: [u8]) -> Bool {
+  any byte in text { byte is '1'..='9' }
 }
 
 spec fn has_both_readings(found: [Candidate]) -> Bool {
@@ -84,7 +89,7 @@ pub fn candidates(text: Str, wanted: AmountType) -> List<Candidate> {
   claim if has_doubtful_mark(text) { has_both_readings(result) }
 
   // So nobody's amount is made a thousand times too large or too small without being asked.
-  claim if has_doubtful_mark(bare(text)) { sole_value(result) is none } by {
+  claim if has_doubtful_mark(bare(text)) and is_nonzero(text) { sole_value(result) is none } by {
     doubtful_readings_differ(text)
   }
 

@@ -5,16 +5,6 @@ proof fn bare_joins(left: [u8], right: [u8]) {
   claim bare(left + right) == bare(left) + bare(right)
 }
 
-proof fn bare_has_the_digits(text: [u8]) {
-  claim text.filter(byte => byte.is_digit()) == bare(text).filter(byte => byte.is_digit())
-  decreases text.size
-
-  if text.size > 0 {
-    (start, last) = (text[..text.size - 1], text[text.size - 1])
-    bare_has_the_digits(start)
-  }
-}
-
 proof fn parts_cover_the_text(text: [u8], separator: [u8]) {
   require every part in text.text_parts(separator) {
     every byte in part { byte.is_digit() }
@@ -32,9 +22,9 @@ proof fn parts_cover_the_text(text: [u8], separator: [u8]) {
   }
 }
 
-// The mark's two readings differ in the thousands, or in a higher place.
+// The mark's two readings differ at the larger one's first digit that isn't 0.
 proof fn doubtful_readings_differ(text: Str) {
-  require has_doubtful_mark(bare(text))
+  require has_doubtful_mark(bare(text)), is_nonzero(text)
   claim not as_written(text, '.', false).has_digits_of(as_written(text, ',', false))
 
   number = bare(text)
@@ -45,10 +35,6 @@ proof fn doubtful_readings_differ(text: Str) {
   prove not number.has(other)
   prove not text.bytes.has(other)
   prove large.fraction.size == 0
-  bare_has_the_digits(text)
-  prove number[0].is_digit()
-  prove number.filter(byte => byte.is_digit()).first() == number[0]
-  prove large.whole.first() == number[0]
   found = text.bytes.find(mark) else 0
   prove number.has(mark) and text.bytes.has(mark)
   prove text.bytes == text.bytes[..found] + text.bytes[found..]
@@ -60,5 +46,10 @@ proof fn doubtful_readings_differ(text: Str) {
   prove text.bytes[found..].count(byte => byte.is_digit()) > 0
   prove small.fraction.size > 0
   prove small.whole.size < large.whole.size
-  prove small.digit(large.whole.size - 1) != large.digit(large.whole.size - 1)
+  prove large.whole == small.whole + small.fraction
+  prove any digit in large.whole { digit != '0' }
+  first = large.whole.find_where(digit => digit != '0') else 0
+  power = large.whole.size - 1 - first
+  prove large.digit(power) != '0'
+  prove small.digit(power) == '0'
 }
