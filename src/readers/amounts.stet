@@ -281,7 +281,7 @@ fn is_grouped(whole: Str, separator: Str) -> Bool {
 
   (first, rest) = whole.cut_text(separator)
   groups = rest else return false
-  if not (1 <= first.size <= 3 and is_digits(first)) or first.starts_with("0") { return false }
+  if not (1 <= first.size <= 3 and is_digits(first)) or first == "0" { return false }
   if not groups.split_text(separator).all(group => group.size == 3 and is_digits(group)) {
     return false
   }
