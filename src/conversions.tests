@@ -19,6 +19,16 @@ test "a field with no questions switches at once, and then takes only its new ty
   })
 }
 
+test "the longest amount can be sent back as it's shown" with scenarios {
+  with_server(() => {
+    team = new_team()
+    id = team.fill(["9".repeat(10_000)])[0]
+    expect team.stage(team.convert(to_cents)) == "switched"
+    shown = team.editor.get("/tables/jobs/records/{id}").json_at("values.due")
+    expect team.enter(id, shown).status() == 200
+  })
+}
+
 test "edits are converted again, and the last question's going switches the field" with scenarios {
   with_server(() => {
     team = new_team()
