@@ -329,6 +329,27 @@ test "conversions, one after another, agree with a plain model" (rounds: [Round;
   expect state.drafts.size() == model.originals.values().sum(originals => originals.size)
 }
 
+fn expect_resending_changes_nothing(edit state: State) {
+  cell = state.cells.get(("jobs", "due", "a"))
+  shown = entry(state, "jobs", "due", "a")
+  set_entry(edit state, "jobs", "due", "a", shown, now)
+  expect state.cells.get(("jobs", "due", "a")) == cell
+}
+
+test "whatever a record shows can be sent back, at every stage" {
+  longest = List.filled_by(4, spare => "9".repeat(10_000 - spare))
+  text = each(Typing.all.map(typing => "{typing.text}") + longest)
+  var state = State {}, model = Model { kind: each(Kind.all) }
+  state.fields.put(("jobs", "due"), Field {})
+  set_entry(edit state, "jobs", "due", "a", :text(text), now)
+  begin(edit state, edit model)
+  expect_resending_changes_nothing(edit state)
+  while work(edit state) {}
+  expect_resending_changes_nothing(edit state)
+  if is_switched(state, model) { undo(edit state, model.id) } else { cancel(edit state, model.id, now) }
+  expect_resending_changes_nothing(edit state)
+}
+
 // This is `walks_skip_nothing`, which the proof that no cell is left out assumes of the store.
 test "a walk skips no later record" (table: Text, field: Text, after: Text, drawn: List<Text>) {
   var records = (drawn + drawn.map(more => after + more)).sorted()
