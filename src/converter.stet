@@ -63,14 +63,17 @@ pub fn set_entry(edit state: State, table: Str, field: Str, record: Str, new: En
   claim if succeeds { carries_on(old state, state, now) }
   claim state.cells.differs_only_at(old state.cells, (table, field, record))
 
-  // A text field takes any text within the limit, and keeps it exactly.
+  // A text field takes any text within the limit, or the one that it has, and keeps it exactly.
   claim if switched_by(old state, table, field) is none and new is some(:text(text)) {
-    succeeds == (text.size <= 10_000)
+    succeeds == (text.size <= 10_000 or (old state).cells.row((table, field, record))?.text == text)
       and if succeeds { state.cells.row((table, field, record))?.text == text }
   }
 
+  // Sending back what's shown is never refused, and changes nothing.
+  claim if new == entry(old state, table, field, record) { succeeds and identical(state, old state) }
+
   // After a switch, the cell gets the value that was sent, unless it was showing that already.
-  claim if succeeds and switched_by(old state, table, field) is some(id) and new is some(sent) {
+  claim if succeeds and switched_by(old state, table, field) is some(id) and new is some(sent) and new != entry(old state, table, field, record) {
     key = (table, field, record)
     state.conversions.row(id) is some(conversion)
       and sent.to_value(conversion.target) returns value
@@ -94,10 +97,14 @@ pub fn set_entry(edit state: State, table: Str, field: Str, record: Str, new: En
     }
   }
 
+  // What's shown can always be sent back, though its decimal places may take it past the limit.
+  shown = entry(state, table, field, record)
+  if new == shown { return }
+
   cell: Cell? = if new is some(sent) { cell_for(state, table, field, sent) } else { none }
 
   // Saving what's already there mustn't cost the record its original text, or a steward's answer.
-  if entry(state, table, field, record)?.as_text() == cell?.text { return }
+  if shown?.as_text() == cell?.text { return }
   set_cell(edit state, table, field, record, cell, now)
 }
 
