@@ -37,22 +37,14 @@ const end_of_minus: u8 = 0x92
 // Brackets count as a minus sign.
 spec fn has_minus(text: [u8]) -> Bool { text.has('-') or text.has('(') or text.contains("−") }
 
-// True of any text that has a minus, unless that's a − which could be part of one of the field's
-// own currencies.
-spec fn has_clear_minus(text: [u8], wanted: AmountType) -> Bool {
-  text.has('-')
-    or text.has('(')
-    or (text.has(end_of_minus) and every own in wanted.currency { not own.bytes.has(end_of_minus) })
-}
-
-spec fn keeps_the_sign(candidate: Candidate, text: Str, wanted: AmountType) -> Bool {
+spec fn keeps_the_sign(candidate: Candidate, text: Str) -> Bool {
   match candidate.meaning {
     :exact(:amount(amount))
       | :guess(:amount(amount))
       | :too_precise(amount, _) => if amount.is_negative {
         has_minus(text)
       } else {
-        amount.is_zero() or not has_clear_minus(text, wanted)
+        amount.is_zero() or not has_minus(text)
       }
     else => false
   }
@@ -82,7 +74,7 @@ spec fn has_both_readings(found: [Candidate]) -> Bool {
 // Returns every valid reading of the text.
 pub fn candidates(text: Str, wanted: AmountType) -> List<Candidate> {
   claim every candidate in result { loses_no_digit(candidate, text) }
-  claim every candidate in result { keeps_the_sign(candidate, text, wanted) }
+  claim every candidate in result { keeps_the_sign(candidate, text) }
 
   // Whatever is around a number like 1,250, it never has just one of its readings.
   claim if has_doubtful_mark(bare(text)) { result.is_empty() or has_both_readings(result) }
@@ -137,7 +129,7 @@ fn split(text: Str, wanted: AmountType) -> Layout? {
     if layout.is_negative {
       has_minus(text)
     } else {
-      has_clear_minus(layout.number, wanted) or not has_clear_minus(text, wanted)
+      has_minus(layout.number) or not has_minus(text)
     }
   }
 
@@ -168,11 +160,13 @@ fn split(text: Str, wanted: AmountType) -> Layout? {
 // just spaces.
 fn is_foreign(beside: Str, wanted: AmountType) -> Bool? {
   claim if result is not none { bare(beside).is_empty() }
-  claim if result is not none { not has_clear_minus(beside, wanted) }
+  claim if result is not none { not has_minus(beside) }
   claim if beside == "" { result is not none }
 
   // Even the field's own currency mustn't hide a minus or a digit.
-  if beside.chars.any(character => is_dash_or_numeral(character)) { return none }
+  if beside.contains("−") or beside.chars.any(character => is_dash_or_numeral(character)) {
+    return none
+  }
 
   currency = trim(beside)
   if currency.is_empty() or wanted.currency.any(own => own.equals_no_case_ascii(currency)) {
@@ -185,9 +179,9 @@ fn is_foreign(beside: Str, wanted: AmountType) -> Bool? {
   true
 }
 
-// Most dashes are punctuation, but Unicode files these four elsewhere.
+// Besides its minus sign, Unicode has three dashes that aren't filed as dash punctuation.
 fn is_dash_or_numeral(character: Char) -> Bool {
-  character is '−' | '⁻' | '₋' | '⁓'
+  character is '⁻' | '₋' | '⁓'
     or unicode.category(character) is :dash_punctuation | :decimal_number | :letter_number
       | :other_number
 }
@@ -196,10 +190,10 @@ fn trim(text: Str) -> Str {
   claim bare(result) == bare(text)
   claim if has_doubtful_mark(text) { result == text }
   claim every byte: u8 {
-    if byte is '-' | '(' or byte == end_of_minus { result.bytes.has(byte) == text.bytes.has(byte) }
+    if byte is '-' | '(' { result.bytes.has(byte) == text.bytes.has(byte) }
   }
 
-  claim if result.contains("−") { text.contains("−") }
+  claim result.contains("−") == text.contains("−")
 
   unicode.trim(text)
 }
