@@ -70,10 +70,15 @@ pub fn set_entry(edit state: State, table: Str, field: Str, record: Str, new: En
   }
 
   // Sending back what's shown is never refused, and changes nothing.
-  claim if new == entry(old state, table, field, record) { succeeds and identical(state, old state) }
+  claim if new == entry(old state, table, field, record) {
+    succeeds and identical(state, old state)
+  }
 
   // After a switch, the cell gets the value that was sent, unless it was showing that already.
-  claim if succeeds and switched_by(old state, table, field) is some(id) and new is some(sent) and new != entry(old state, table, field, record) {
+  claim if succeeds
+      and switched_by(old state, table, field) is some(id)
+      and new is some(sent)
+      and new != entry(old state, table, field, record) {
     key = (table, field, record)
     state.conversions.row(id) is some(conversion)
       and sent.to_value(conversion.target) returns value

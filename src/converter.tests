@@ -346,7 +346,12 @@ test "whatever a record shows can be sent back, at every stage" {
   expect_resending_changes_nothing(edit state)
   while work(edit state) {}
   expect_resending_changes_nothing(edit state)
-  if is_switched(state, model) { undo(edit state, model.id) } else { cancel(edit state, model.id, now) }
+  if is_switched(state, model) {
+    undo(edit state, model.id)
+  } else {
+    cancel(edit state, model.id, now)
+  }
+
   expect_resending_changes_nothing(edit state)
 }
 
