@@ -1,10 +1,6 @@
 // Lemmas about the pieces that an amount's text is cut into.
 part of amounts
 
-proof fn bare_joins(left: [u8], right: [u8]) {
-  claim bare(left + right) == bare(left) + bare(right)
-}
-
 proof fn parts_cover_the_text(text: [u8], separator: [u8]) {
   require every part in text.text_parts(separator) {
     every byte in part { byte.is_digit() }
@@ -32,16 +28,12 @@ proof fn doubtful_readings_differ(text: Str) {
   mark: Mark = if number[at] == '.' { '.' } else { ',' }
   other: Mark = if number[at] == '.' { ',' } else { '.' }
   (small, large) = (as_written(text, mark, false), as_written(text, other, false))
-  prove not number.has(other)
   prove not text.bytes.has(other)
   prove large.fraction.size == 0
   found = text.bytes.find(mark) else 0
-  prove number.has(mark) and text.bytes.has(mark)
   prove text.bytes == text.bytes[..found] + text.bytes[found..]
-  bare_joins(text.bytes[..found], text.bytes[found..])
   prove not bare(text.bytes[..found]).has(mark)
   prove bare(text.bytes[..found]).size <= at
-  prove bare(text.bytes[found..]).has(number[at + 1])
   prove text.bytes[found..].has(number[at + 1]) and number[at + 1].is_digit()
   prove text.bytes[found..].count(byte => byte.is_digit()) > 0
   prove small.fraction.size > 0
