@@ -1,25 +1,11 @@
 # Notes
 
 ## Open questions
-- **Does a steward's answer for a group cover values typed later?** Here it does, until the switch.
-  Once `N/N/N` is settled as month first, a later 5/6/21 is read that way without a new question.
-  Otherwise a busy field might never run out of questions.
-- **Does the switch wait for a go-ahead?** Here it doesn't: the change that removes the last
-  question also switches the field.
-- **Is a two-digit year doubtful?** Here it is, since 21 may be 1921 or 2021.
-- **Which text is the original?** Here it's the one that a record held at the switch. An edit before
-  then replaces the text, as any edit does.
 - **Is 1500,000 doubtful?** Here it isn't. Thousands come in groups of three, so it's 1500.00, though
   its writer may have left a comma out. Asking would also make a question of every 1234.500.
-- **Is a word that differs from an option only in case the same word?** Here it is, by Unicode's
-  rules, so MW becomes mW, and Maße becomes Masse. The alternative is to ask once for each spelling.
-- **Should a field's currency be checked against a list?** Here the administrator is trusted. If they
-  give K, for the kwacha, then 5k is 5.00.
 - **How is an administrator who leaves shut out?** Here they can't be, and nobody's role can be
   changed or password reset. Letting administrators disable each other would do it, but then one
   stolen account could lock the rest out.
-- **Do a disabled steward's answers stand?** Here they do, even for values typed later, until
-  someone takes them back.
 
 ## What must always hold
 1. A value with two valid readings is never converted without a person's choice.
@@ -36,16 +22,19 @@
 Reading
 - A date is read month first, day first, or year, month and day. Year, day and month isn't a
   reading, so 2021-03-04 needs nobody. Month names are English, and a full year is 1000 to 9999.
+- A two-digit year is doubtful, since 21 may be 1921 or 2021.
 - A text with anything besides one date or amount, such as a time, a weekday, `k` or `%`, has no
   reading, and is a question. So is a month and a year with no day.
 - An amount may use a point or a comma as its decimal mark, and have thousands in groups of three.
   So 1,250 and 001,250 are questions, and 1,25 and 0,500 aren't. Brackets (read as negative), and the
   sign of a currency that isn't the field's own, need confirming. Nothing is exchanged between
   currencies.
+- The administrator's currency is trusted. If they give K, for the kwacha, then 5k is 5.00.
 - A point or a comma that touches a currency is a decimal mark only after $, € or £. So $.50 is fifty
   cents, and Rs.500 and S/.500 have no reading. Nor has a text whose currency has a dash or a numeral.
 - Rounding takes halves away from zero, and is never proposed. Nor is a missing year.
-- A choice needs nobody only if it's an option apart from case and spacing. Near misses are proposed.
+- A text that differs from an option only in case or spacing is that option. Case goes by Unicode's
+  rules, so MW becomes mW, and Maße becomes Masse. A near miss is only proposed.
 - A text that's empty or only spaces becomes an empty field without a question.
 - A group is proposed the reading that fits most of its texts, with month first and the decimal
   point winning ties. One with no reading is proposed `blank` if it's a placeholder such as TBD, and
@@ -54,6 +43,9 @@ Reading
 Answering
 - A group's answer has to settle at least one open question. What it doesn't fit stays open for
   another answer, and each text follows the first that fits. It never changes a text with one reading.
+- A group's answer covers values typed later, until the switch. Once `N/N/N` is settled as month
+  first, a later 5/6/21 is read that way without a new question.
+- A disabled member's answers stand, for later values too, until someone takes them back.
 - A group takes `set` or `blank` only if its shape allows just one text, apart from case and spacing.
   So in a field of dates, TBD is answered as a group, and Q3 or 0/0/0000 by its records.
 - A record's own answer comes before its group's or its sole reading. It lasts until its text changes
@@ -61,9 +53,12 @@ Answering
 - Answers can't be changed after the switch. Edit the record, or undo the conversion.
 
 Switching
+- The switch waits for no go-ahead: the change that removes the last question also switches the field.
 - People see and edit text until the switch. After it, an amount with too many places is refused.
 - Sending back the value that a record shows changes nothing, even if its decimal places have taken
   it past the limit on size.
+- The original is the text that a record held at the switch. An edit before then replaces the text,
+  as any edit does.
 - A conversion's originals are kept for good, even if their records are edited or deleted.
 - Undoing a switch restores the originals, except where a value was entered or emptied since. Such a
   value becomes text in its standard form.
