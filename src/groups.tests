@@ -32,6 +32,30 @@ test "values are grouped by shape, and the clear ones guide the proposal" with s
   })
 }
 
+test "a price that lacks its first comma is a question, and follows its group's answer"
+    with scenarios {
+  with_server(() => {
+    team = new_team()
+    ids = team.fill(["$1500,000", "$250,000", "$1,200,000"])
+    conversion = team.convert(to_cents)
+    drafts = ids.map(id => team.editor.get("{conversion}/records/{id}"))
+    expect drafts.map(draft => draft.text_at("status")) == ["open", "open", "automatic"]
+    expect drafts[0].json_at("readings")
+      == `[{"reading":"decimal_point","value":{"amount":"1500000.00"}},`
+        + `{"reading":"decimal_comma","value":{"amount":"1500.00"}}]`
+
+    group = team.editor.get(group_path(conversion, "$N,N"))
+    expect group.text_at("proposal.read.reading") == "decimal_point"
+    expect team.answer(conversion, "$N,N", group.json_at("proposal")).status() == 200
+    expect team.stage(conversion) == "switched"
+    expect ids.map(id => team.values(id)) == [
+      `{"due":{"amount":"1500000.00"}}`,
+      `{"due":{"amount":"250000.00"}}`,
+      `{"due":{"amount":"1200000.00"}}`,
+    ]
+  })
+}
+
 test "rounding is never proposed" with scenarios {
   with_server(() => {
     team = new_team()

@@ -6,7 +6,11 @@ import /src/value { CurrencySign, CurrencySigns }
 fn read(text: Str) -> Text { read_in(["$", "USD", "Rs"], text) }
 
 fn read_in(currency: CurrencySigns, text: Str) -> Text {
-  found = candidates(text, AmountType { places: 2, currency })
+  read_as(AmountType { places: 2, currency }, text)
+}
+
+fn read_as(wanted: AmountType, text: Str) -> Text {
+  found = candidates(text, wanted)
   if sole_value(found) is some(:amount(amount)) { return amount.text() }
   found
     .map(candidate => match candidate.meaning {
@@ -37,6 +41,21 @@ test "zeros in front don't rule out a mark for thousands" {
   expect read("001,250") == "1250.00 or 1.25"
   expect read("000.500") == "0.50 or 500.00"
   expect read("000,000") == "0.00"
+}
+
+test "a mark before three digits has two readings, however many come before it" {
+  expect read("$1500,000") == "1500000.00 or 1500.00"
+  expect read("1234.567") == "1234.567! or 1234567.00"
+  expect read("(1500,000)") == "-1500000.00? or -1500.00?"
+  expect read_as(AmountType { places: 3 }, "1234.500") == "1234.500 or 1234500.000"
+  expect read_as(AmountType { places: 3 }, "-12345.678") == "-12345.678 or -12345678.000"
+}
+
+test "any other number has its thousands in groups of three, or has none" {
+  expect read(each("0,500", ",500")) == "0.50"
+  expect read("0000,000") == "0.00"
+  expect read(each("1500,00", "1500,0000", "1 500,000", "1,500.000")) == "1500.00"
+  expect read(each("1500,000.50", "1500,000.000", "1500,000,000", "1500 000", "1500'000")) == ""
 }
 
 test "brackets, another currency and extra places need a person" {
