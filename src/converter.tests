@@ -22,6 +22,7 @@ table Typing     | text: Str     | kind: Kind? | shape: Str | sole: Str {
   leap_day       | "Feb 29"      | :date       | "MONTH N"  | ""
   plain_date     | "2020-01-02"  | :date       | "NNNN-N-N" | "2020-01-02"
   doubtful       | "1,250"       | :amount     | "N,N"      | ""
+  long_doubtful  | "1500,000"    | :amount     | "N,N"      | ""
   too_fine       | "1,255"       | :amount     | "N,N"      | ""
   comma_only     | "1,25"        | :amount     | "N,N"      | "1.25"
   bracketed      | "(5)"         | :amount     | "(N)"      | ""
@@ -66,6 +67,8 @@ fn ruled(typing: Typing, ruling: Ruling) -> Str? {
     (:leap_day, :leap_year) => "2020-02-29"
     (:doubtful, :by_point) => "1250.00"
     (:doubtful, :by_comma | :rounding) => "1.25"
+    (:long_doubtful, :by_point) => "1500000.00"
+    (:long_doubtful, :by_comma | :rounding) => "1500.00"
     (:too_fine, :by_point) => "1255.00"
     (:too_fine, :rounding) => "1.26"
     (:bracketed, :negative) => "-5.00"

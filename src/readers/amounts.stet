@@ -55,12 +55,25 @@ spec fn is_numeric(byte: u8) -> Bool { byte is '0'..='9' | '.' | ',' }
 // The text's digits, points and commas.
 spec fn bare(text: [u8]) -> [u8] { text.filter(byte => is_numeric(byte)) }
 
-// True of a number like 1,250, 125.000 or 001,250, whose mark may be for decimals or for thousands.
-// A lone zero, as in 0,500, is just how a fraction begins.
+// True of a number like 1,250, 1234.500 or 001,250, whose mark may be for decimals or for
+// thousands. A lone zero, as in 0,500, is just how a fraction begins.
 spec fn has_doubtful_mark(number: [u8]) -> Bool {
-  5 <= number.size <= 7 and (number.size > 5 or number[0] != '0') and every at, byte in number {
+  number.size >= 5 and (number.size > 5 or number[0] != '0') and every at, byte in number {
     if at == number.size - 4 { byte is '.' | ',' } else { byte.is_digit() }
   }
+}
+
+// True if nothing else comes between the text's digits, points and commas.
+spec fn is_unbroken(text: [u8]) -> Bool {
+  every first in 0..text.size, last in first..text.size, at in first..last {
+    if is_numeric(text[first]) and is_numeric(text[last]) { is_numeric(text[at]) }
+  }
+}
+
+// True of such a number with anything around it. 1 500,000 isn't in doubt, since its space is what
+// separates thousands, but a number of up to six digits has no room for that.
+spec fn has_doubtful_number(text: [u8]) -> Bool {
+  has_doubtful_mark(bare(text)) and (is_unbroken(text) or bare(text).size <= 7)
 }
 
 spec fn is_nonzero(text: [u8]) -> Bool {
@@ -77,11 +90,11 @@ pub fn candidates(text: Str, wanted: AmountType) -> List<Candidate> {
   claim every candidate in result { keeps_the_sign(candidate, text) }
 
   // Whatever is around a number like 1,250, it never has just one of its readings.
-  claim if has_doubtful_mark(bare(text)) { result.is_empty() or has_both_readings(result) }
+  claim if has_doubtful_number(text) { result.is_empty() or has_both_readings(result) }
   claim if has_doubtful_mark(text) { has_both_readings(result) }
 
   // So nobody's amount is made a thousand times too large or too small without being asked.
-  claim if has_doubtful_mark(bare(text)) and is_nonzero(text) { sole_value(result) is none } by {
+  claim if has_doubtful_number(text) and is_nonzero(text) { sole_value(result) is none } by {
     doubtful_readings_differ(text)
   }
 
@@ -124,6 +137,7 @@ data Layout { number: Str, is_negative: Bool, is_guess: Bool }
 
 fn split(text: Str, wanted: AmountType) -> Layout? {
   claim if result is some(layout) { bare(layout.number) == bare(text) }
+  claim if result is some(layout) and is_unbroken(text) { layout.number.bytes == bare(text) }
   claim if has_doubtful_mark(text) { result?.number == text }
   claim if result is some(layout) {
     if layout.is_negative {
@@ -143,6 +157,13 @@ fn split(text: Str, wanted: AmountType) -> Layout? {
   prove inner == prefix + number + suffix
   prove bare(prefix).is_empty()
   prove bare(inner) == bare(number) + bare(suffix)
+  prove if is_unbroken(text) { bare(number) == number.bytes } by {
+    prove is_unbroken(inner)
+    prove every byte in number.bytes { is_numeric(byte) }
+  }
+
+  prove if has_doubtful_mark(text) { prefix == "" and suffix == "" }
+  prove if has_minus(inner) { has_minus(prefix) or has_minus(number) or has_minus(suffix) }
   if has_unclear_punctuation(prefix, number) { return none }
 
   (sign, before) = cut_sign(prefix)
@@ -188,6 +209,7 @@ fn is_dash_or_numeral(character: Char) -> Bool {
 
 fn trim(text: Str) -> Str {
   claim bare(result) == bare(text)
+  claim if is_unbroken(text) { is_unbroken(result) }
   claim if has_doubtful_mark(text) { result == text }
   claim every byte: u8 {
     if byte is '-' | '(' { result.bytes.has(byte) == text.bytes.has(byte) }
@@ -221,6 +243,8 @@ const signs: List<(Text, Sign)> = [("-", :minus), ("−", :minus), ("+", :plus)]
 
 // A sign may come before or after the currency, as in -$5 and $-5.
 fn cut_sign(prefix: Str) -> (Sign?, Str) {
+  claim if prefix == "" { result.1 == "" }
+  claim if has_minus(prefix) { result.0 == :minus or has_minus(result.1) }
   claim if result.0 == :minus {
     has_minus(prefix)
   } else {
@@ -238,14 +262,20 @@ fn cut_sign(prefix: Str) -> (Sign?, Str) {
 
 fn is_number(number: Str, mark: Mark) -> Bool {
   claim if has_doubtful_mark(number) { result }
-  claim if result and has_doubtful_mark(bare(number)) { bare(number) == number }
+  claim if result and has_doubtful_mark(bare(number)) and bare(number).size <= 7 {
+    bare(number) == number
+  }
+
   claim if result {
     every byte in number.bytes { byte is not '-' | '(' and byte != end_of_minus }
   }
 
   (whole, fraction) = number.cut(mark)
   if not is_digits(fraction else "") { return false }
-  prove if has_doubtful_mark(bare(number)) and fraction is not none { bare(whole).size <= 3 }
+  prove if has_doubtful_mark(bare(number)) and fraction is not none {
+    bare(whole).size <= bare(number).size - 4
+  }
+
   prove if has_doubtful_mark(bare(number)) and fraction is none {
     bare(number).has(if mark == '.' { ',' } else { '.' })
   }
@@ -271,7 +301,11 @@ fn is_grouped(whole: Str, separator: Str) -> Bool {
   }
 
   claim if result { bare(whole).size >= 4 }
-  claim if has_doubtful_mark(whole) and separator.bytes == [whole[whole.size - 4]] { result }
+  claim if has_doubtful_mark(whole)
+      and whole.size <= 7
+      and separator.bytes == [whole[whole.size - 4]] {
+    result
+  }
 
   (first, rest) = whole.cut_text(separator)
   groups = rest else return false

@@ -153,4 +153,40 @@ test "a formatted amount is among its own readings" (cents: Int, style: Style) {
   expect read(written).split_text(" or ").has("{whole}.00")
 }
 
+type Digit = Int where 0 <= it <= 9
+
+test "any digits, a mark and three more are read as 1,250 is, whatever is around them" (
+  lead: Digit,
+  more: List<Digit>,
+  last: [Digit; 3],
+) {
+  (whole, fraction) = (spelled([lead] + more), spelled(last))
+  (before, after, sign, doubt) = each(
+    ("", "", "", ""),
+    ("+", " $", "", ""),
+    (" -$", "", "-", ""),
+    ("−", " €", "-", "?"),
+    ("($", ")", "-", "?"),
+  )
+  mark = each(".", ",")
+  found =
+    read_as(AmountType { places: 3, currency: ["$"] }, "{before}{whole}{mark}{fraction}{after}")
+  small = "{sign}{unpadded(whole)}.{fraction}{doubt}"
+  large = "{sign}{unpadded(whole + fraction)}.000{doubt}"
+  if unpadded(whole + fraction) == "0" {
+    expect found
+      == if doubt == "" { "0.000" } else if whole == "0" { "0.000?" } else { "0.000? or 0.000?" }
+  } else if whole == "0" {
+    expect found == small
+  } else {
+    expect found == if mark == "." { "{small} or {large}" } else { "{large} or {small}" }
+  }
+}
+
+fn spelled(digits: [Digit]) -> Text { digits.map(digit => "{digit}").join("") }
+
+fn unpadded(digits: Str) -> Str {
+  digits[(digits.bytes.find_where(digit => digit != '0') else digits.size - 1)..]
+}
+
 test "any text is read without a panic" (text: Text) { _ = read(text) }
