@@ -1,8 +1,6 @@
 # Notes
 
 ## Open questions
-- **Is 1500,000 doubtful?** Here it isn't. Thousands come in groups of three, so it's 1500.00, though
-  its writer may have left a comma out. Asking would also make a question of every 1234.500.
 - **How is an administrator who leaves shut out?** Here they can't be, and nobody's role can be
   changed or password reset. Letting administrators disable each other would do it, but then one
   stolen account could lock the rest out.
@@ -17,6 +15,8 @@
    answers its questions.
 7. An open conversion is switched or canceled, and only a switched one is undone. It keeps its
    field, its target and the date of its switch.
+8. A number that is nothing but digits, one point or comma, and three more digits never gets a value
+   without a person's choice, unless it's zero or has a lone zero before the mark.
 
 ## Other rules
 Reading
@@ -26,9 +26,11 @@ Reading
 - A text with anything besides one date or amount, such as a time, a weekday, `k` or `%`, has no
   reading, and is a question. So is a month and a year with no day.
 - An amount may use a point or a comma as its decimal mark, and have thousands in groups of three.
-  So 1,250 and 001,250 are questions, and 1,25 and 0,500 aren't. Brackets (read as negative), and the
-  sign of a currency that isn't the field's own, need confirming. Nothing is exchanged between
-  currencies.
+  If its only mark comes before three digits, any number of digits may come before that. So 1,250,
+  001,250, 1500,000 and 1234.500 are questions, and `1,25`, `0,500`, `,500` and `1 500,000` aren't.
+  1500,000.50 and 1500,000,000 have no reading.
+- Brackets (read as negative), and the sign of a currency that isn't the field's own, need confirming.
+  Nothing is exchanged between currencies.
 - The administrator's currency is trusted. If they give K, for the kwacha, then 5k is 5.00.
 - A point or a comma that touches a currency is a decimal mark only after $, € or £. So $.50 is fifty
   cents, and Rs.500 and S/.500 have no reading. Nor has a text whose currency has a dash or a numeral.

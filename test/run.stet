@@ -165,6 +165,7 @@ fn main() {
     "(10" + ",234".repeat(2_499) + ")",
     195,
   )
+  try_limits(api, "doubtful", `{"type":"amount","places":30}`, "1".repeat(9_996) + ",000", 195)
   try_limits(api, "choices", to_choice, "É".repeat(48) + "x".repeat(1_700), 1_000)
   check(exec.stop(server, :term, 10s) is :exited(0), "the server stops cleanly")
 }

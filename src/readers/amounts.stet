@@ -291,6 +291,15 @@ fn is_number(number: Str, mark: Mark) -> Bool {
   is_digits(whole)
     or is_grouped(whole, if mark == '.' { "," } else { "." })
     or group_separators.any(separator => is_grouped(whole, separator))
+    or has_one_group(number, if mark == '.' { ',' } else { '.' })
+}
+
+// The writer of 1500,000 may have left a comma out. So a number's only mark may be for thousands,
+// however many digits come before it.
+fn has_one_group(number: Str, separator: Mark) -> Bool {
+  (first, rest) = number.cut(separator)
+  group = rest else return false
+  first is not "" | "0" and is_digits(first) and group.size == 3 and is_digits(group)
 }
 
 fn is_digits(text: Str) -> Bool { text.bytes.all(byte => byte.is_digit()) }
