@@ -1,5 +1,31 @@
-import server/scenarios { anonymous }
-import ./scenes { new_team, with_server }
+import tasks
+import server/scenarios { TestClient, anonymous, kill, start }
+import ./scenes { Team, blank, day_first, new_team, to_date, with_server }
+
+// A member who has logged in.
+data Person { name: Text, id: Text, client: TestClient }
+
+fn try_login(name: Str) -> scenarios.Reply {
+  anonymous().post("/login", "name={name}&password={name}+password", :form)
+}
+
+fn Person.new(name: Str) -> Person {
+  login = try_login(name)
+  Person { name, id: login.text_at("id"), client: scenarios.as_user(name).with_login(login) }
+}
+
+fn Person.add(self, name: Str, role: Role) -> Person {
+  expect scenes.add_member(@client, name, role.name).status() == 201
+  Person(name)
+}
+
+fn Person.disable(self, other: Person) -> scenarios.Reply { @client.delete("/members/{other.id}") }
+
+fn Person.expect_shut_out(self) {
+  expect @client.get("/members").status() == 401
+  login = try_login(@name)
+  expect login.status() == 403 and login.text_at("error") == "shut_out"
+}
 
 test "only an administrator adds members" with scenarios {
   with_server(() => {
@@ -19,6 +45,79 @@ test "a disabled member is shut out" with scenarios {
     expect team.admin.delete("/members/{sue}").status() == 204
     expect team.steward.get("/members").status() == 401
     expect anonymous().post("/login", "name=sue&password=sue+password", :form).status() == 403
+  })
+}
+
+test "an administrator shuts out another for good, but not themselves" with scenarios {
+  with_server(() => {
+    root = Person("root")
+    second = root.add("second", :admin)
+    expect root.disable(second).status() == 204
+    second.expect_shut_out()
+
+    kill()
+    start([])
+    second.expect_shut_out()
+    expect root.client.get("/members").json_at("members.1.is_disabled") == "true"
+
+    refused = root.disable(root)
+    expect refused.status() == 403 and refused.text_at("error") == "outranked"
+    expect root.client.delete("/members/{root.id.upper_ascii()}").status() == 404
+  })
+}
+
+test "a disabled administrator's conversion carries on, and their answers stand" with scenarios {
+  with_server(() => {
+    team = new_team()
+    ids = team.fill(["3/4/2021", "TBD"])
+    root = Person("root")
+    second = root.add("second", :admin)
+    leaving = Team { ..team, admin: second.client, steward: second.client }
+    conversion = leaving.convert(to_date)
+    expect leaving.answer(conversion, "N/N/NNNN", day_first).status() == 200
+    expect root.disable(second).status() == 204
+
+    added = team.add(["5/6/2021"])
+    draft = team.editor.get("{conversion}/records/{added[0]}")
+    expect draft.text_at("value.date") == "2021-06-05" and draft.text_at("answered_by") == second.id
+    expect team.answer(conversion, "tbd", blank).status() == 200
+    expect team.stage(conversion) == "switched"
+    expect (ids + added).map(id => team.values(id))
+      == [`{"due":{"date":"2021-04-03"}}`, `{}`, `{"due":{"date":"2021-06-05"}}`]
+  })
+}
+
+test "when the only two administrators disable each other at once, one is left" with scenarios {
+  with_server(() => {
+    team = new_team()
+    _ = team.fill(["TBD"])
+    root = Person("root")
+    admins = [root, root.add("second", :admin)]
+    statuses = simulate(
+      only: [],
+      () => tasks.map_index(2, at => admins[at].disable(admins[1 - at]).status()),
+    )
+    expect statuses.sorted() == [204, 401]
+
+    winner = if statuses[0] == 204 { 0 } else { 1 }
+    admins[1 - winner].expect_shut_out()
+    left = Team { ..team, admin: scenes.log_in(admins[winner].name) }
+    expect left.ask_to_convert(to_date).status() == 201
+  })
+}
+
+test "whoever runs the server gets back in under a new name, and not an old one" with scenarios {
+  with_server(() => {
+    root = Person("root")
+    second = root.add("second", :admin)
+    expect second.disable(root).status() == 204
+
+    start(["ADMIN_NAME=root"])
+    root.expect_shut_out()
+
+    start(["ADMIN_NAME=rescue", "ADMIN_PASSWORD=rescue password"])
+    expect Person("rescue").disable(second).status() == 204
+    second.expect_shut_out()
   })
 }
 
