@@ -106,6 +106,78 @@ test "when the only two administrators disable each other at once, one is left" 
   })
 }
 
+table Seat | role: Role {
+  root     | :admin
+  second   | :admin
+  third    | :admin
+  sue      | :steward
+  ed       | :editor
+}
+
+// In the order of the seats.
+fn seat_everyone() -> List<Person> {
+  root = Person("root")
+  [root] + Seat.all[1..].map(seat => root.add(seat.name, seat.role))
+}
+
+// Just these are shut out and listed as disabled, and an administrator is left.
+fn expect_disabled(people: [Person], disabled: [Seat]) {
+  expect Seat.all.any(seat => seat.role == :admin and not disabled.has(seat))
+  for seat in Seat.all {
+    person = people[Int(seat)]
+    if disabled.has(seat) {
+      person.expect_shut_out()
+    } else {
+      listed = json.decode<MemberList>(person.client.get("/members").body).members
+      expect listed.map(member => member.is_disabled) == Seat.all.map(other => disabled.has(other))
+    }
+  }
+}
+
+data Attempt { by: Seat, on: Seat }
+type Attempts = List<Attempt> where it.size <= 8
+
+fn Attempt.status(self, people: [Person]) -> Int {
+  people[Int(@by)].disable(people[Int(@on)]).status()
+}
+
+test "an administrator may disable any other member, and nobody else may" (attempts: Attempts)
+    with scenarios {
+  with_server(() => {
+    people = seat_everyone()
+    var disabled = List<Seat>()
+    for attempt in attempts {
+      status = attempt.status(people)
+      if disabled.has(attempt.by) {
+        expect status == 401
+      } else if attempt.by.role != :admin or attempt.by == attempt.on {
+        expect status == 403
+      } else {
+        expect status == 204
+        disabled.push(attempt.on)
+      }
+    }
+
+    expect_disabled(people, disabled)
+  })
+}
+
+test "when three administrators all disable each other at once, one is left" with scenarios {
+  with_server(() => {
+    people = seat_everyone()
+    admins = Seat.all.filter(seat => seat.role == :admin)
+    attempts = admins.flat_map(by => admins.map(on => Attempt { by, on }))
+    statuses = simulate(only: [], () => tasks.map(attempts, attempt => attempt.status(people)))
+    var disabled = List<Seat>()
+    for at, attempt in attempts {
+      if statuses[at] == 204 { disabled.push_unique(attempt.on) }
+    }
+
+    expect disabled.size == 2
+    expect_disabled(people, disabled)
+  })
+}
+
 test "whoever runs the server gets back in under a new name, and not an old one" with scenarios {
   with_server(() => {
     root = Person("root")
