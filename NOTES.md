@@ -1,9 +1,7 @@
 # Notes
 
 ## Open questions
-- **How is an administrator who leaves shut out?** Here they can't be, and nobody's role can be
-  changed or password reset. Letting administrators disable each other would do it, but then one
-  stolen account could lock the rest out.
+None.
 
 ## What must always hold
 1. A value with two valid readings is never converted without a person's choice.
@@ -17,6 +15,8 @@
    field, its target and the date of its switch.
 8. A number that is nothing but digits, one point or comma, and three more digits never gets a value
    without a person's choice, unless it's zero or has a lone zero before the mark.
+9. There is always an administrator who isn't disabled.
+10. Once a member has been disabled, they can neither read nor change anything.
 
 ## Other rules
 Reading
@@ -70,4 +70,6 @@ Limits and accounts
 - A value has up to 10,000 bytes, a table 100 fields, an amount 30 decimal places, and a choice 200
   options of 100 bytes. A request has up to 2 MB, and 1,000 records, values or answers.
 - One server holds one team's data, all of which every member may read.
-- An administrator chooses a member's first password.
+- An administrator chooses a member's first password. Nobody changes a role, resets a password or
+  enables a disabled member.
+- New data has no members, and so can't be used, until a start with `ADMIN_NAME` adds the first.

@@ -1,4 +1,5 @@
 // The team's accounts. The first administrator comes from the server's settings, and adds the rest.
+import error
 import json { Json }
 import server/account { Password }
 import server/http { Anyone, Created, NoLimit, Reply, Request, Response }
@@ -56,7 +57,16 @@ fn add_member(caller: Admin, request: Request, new: NewMember) -> Response {
 // The account is kept, so that the answers that they gave still have a name.
 fn disable_member(caller: Admin, request: Request, id: Str) -> Response {
   database.write(request, caller, (_, tx) => {
-    members.disable(edit tx, id, members.as_staff(caller), database)
+    // The store refuses a caller who was disabled meanwhile, so this leaves one who isn't.
+    if id == tx.user_id { fail error.forbidden(code: "outranked") }
+
+    // `as_staff` wouldn't cover another administrator.
+    members.disable(edit tx, id, members.allowed_by_app(), database)
+    tx.guard_rule(
+      "there is always an administrator who isn't disabled",
+      tx.members.list().items.any(member => member.role == Role.admin.rank and not member.disabled),
+    )
+
     http.empty(204)
   })
 }
