@@ -1,5 +1,5 @@
 import tasks
-import server/scenarios { TestClient, anonymous, kill, start }
+import server/scenarios { TestClient, anonymous, kill, start, wait }
 import ./scenes { Team, blank, day_first, new_team, to_date, with_server }
 
 // A member who has logged in.
@@ -190,6 +190,26 @@ test "whoever runs the server gets back in under a new name, and not an old one"
     start(["ADMIN_NAME=rescue", "ADMIN_PASSWORD=rescue password"])
     expect Person("rescue").disable(second).status() == 204
     second.expect_shut_out()
+  })
+}
+
+test "a read that's held open doesn't outlast its member" with scenarios {
+  with_server(() => {
+    team = new_team()
+    _ = team.fill([])
+    root = Person("root")
+    second = root.add("second", :admin)
+    (held, _) = tasks.all(
+      () => second.client.with_slow_body(2s).call("GET", "/tables/jobs/records", `{}`),
+      () => {
+        wait(1s)
+        expect root.disable(second).status() == 204
+        team.add(["written after they left"])
+      },
+    )
+
+    expect not held.contains("written after they left")
+    expect held.status() == 401
   })
 }
 
