@@ -213,6 +213,51 @@ test "a read that's held open doesn't outlast its member" with scenarios {
   })
 }
 
+// A body that the route can read, so that it gets as far as the data.
+fn body_for(pattern: Str) -> Str {
+  match pattern {
+    "/members" => `{"name":"eve","password":"eve password","role":"admin"}`
+    "/password" => `{"old_password":"second password","new_password":"known only to me"}`
+    "/tables" | "/tables/:table/fields" => `{"name":"x"}`
+    "/tables/:table/records" => `{"records":[]}`
+    "/tables/:table/records/:id" => `{"values":{}}`
+    "/tables/:table/fields/:field/conversions" => `{"to":{"type":"date"}}`
+    "/conversions/:id/groups/:group/answers" => `{"answer":"blank"}`
+    "/conversions/:id/answers" => `{"answers":[]}`
+    else => `{}`
+  }
+}
+
+test "every route refuses a disabled member, even if their request began earlier" with scenarios {
+  with_server(() => {
+    root = Person("root")
+    second = root.add("second", :admin)
+    routes =
+      scenarios.served_routes().filter(((_, pattern)) => pattern is not "/login" | "/healthz")
+    expect not routes.is_empty()
+    (held, _) = tasks.all(
+      () => routes_that_admit(second.client.with_slow_body(2s), routes),
+      () => {
+        wait(1s)
+        expect root.disable(second).status() == 204
+      },
+    )
+
+    expect held == []
+    expect routes_that_admit(second.client, routes) == []
+  })
+}
+
+// Calls them all at once, and returns those that don't answer 401.
+fn routes_that_admit(client: TestClient, routes: [(Text, Text)]) -> List<Text> {
+  tasks
+    .map(routes, ((method, pattern)) => {
+      path = scenarios.fill_in_path(pattern, ["x"])[0]
+      "{method} {pattern} {client.call(method, path, body_for(pattern)).status()}"
+    })
+    .filter(outcome => not outcome.ends_with(" 401"))
+}
+
 test "a member replaces the password that they were given" with scenarios {
   with_server(() => {
     team = new_team()
