@@ -26,8 +26,8 @@ fn log_in(_: Anyone<NoLimit>, request: Request) -> Response {
   members.log_in_by_name(request, database)
 }
 
-fn log_out(caller: Member, request: Request) -> Response {
-  members.log_out(request, caller, database)
+fn log_out(member: Member, request: Request) -> Response {
+  members.log_out(request, member.caller, database)
 }
 
 data MemberView is Json { id: Text, name: Text, role: Role, is_disabled: Bool = false }
@@ -73,13 +73,13 @@ fn disable_member(caller: Admin, request: Request, id: Str) -> Response {
 
 data PasswordChange is Json { old_password: Password, new_password: Password }
 
-fn change_password(caller: Member, request: Request, change: PasswordChange) -> Response {
+fn change_password(member: Member, request: Request, change: PasswordChange) -> Response {
   members.new_password(
     request,
-    caller,
+    member.caller,
     change.old_password,
     change.new_password,
     database,
-    (_, member) => member.to_response(),
+    (_, changed) => changed.to_response(),
   )
 }

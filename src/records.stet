@@ -69,12 +69,12 @@ fn show_record(_: Member, request: Request, table: Str, id: Str) -> RecordView {
 data NewRecords is Json { records: List<Edits> }
 data NewIds is Json { ids: List<Text> }
 
-fn add_records(caller: Member, request: Request, table: Str, new: NewRecords) -> Response {
+fn add_records(member: Member, request: Request, table: Str, new: NewRecords) -> Response {
   if new.records.size > max_import or new.records.sum(edits => edits.size) > max_import {
     fail error.new(413, "Send at most {max_import} records, and as many values, at a time.")
   }
 
-  database.write(request, caller, (state, tx) => {
+  database.write(request, member.caller, (state, tx) => {
     tables.check_exists(state, table)
     var ids = List<Text>()
     spec before = state
@@ -95,21 +95,21 @@ fn add_records(caller: Member, request: Request, table: Str, new: NewRecords) ->
 data RecordChange is Json { values: Edits }
 
 fn edit_record(
-  caller: Member,
+  member: Member,
   request: Request,
   table: Str,
   id: Str,
   change: RecordChange,
 ) -> Response {
-  database.write(request, caller, (state, tx) => {
+  database.write(request, member.caller, (state, tx) => {
     check_exists(state, table, id)
     apply(edit state, table, id, change.values, tx.now)
     http.json_of(200, view(state, table, id))
   })
 }
 
-fn delete_record(caller: Member, request: Request, table: Str, id: Str) -> Response {
-  database.write(request, caller, (state, tx) => {
+fn delete_record(member: Member, request: Request, table: Str, id: Str) -> Response {
+  database.write(request, member.caller, (state, tx) => {
     check_exists(state, table, id)
     remove(edit state, table, id, tx.now)
     http.empty(204)
