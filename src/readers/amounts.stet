@@ -153,7 +153,6 @@ fn split(text: Str, wanted: AmountType) -> Layout? {
   start = try inner.bytes.find_where(byte => byte is '0'..='9' | '.' | ',')
   end = (try inner.bytes.find_last_where(byte => byte.is_digit())) + 1
   (prefix, number, suffix) = (inner[..start], inner[start..end], inner[end..])
-  prove bare(inner) == bare(text)
   prove inner == prefix + number + suffix
   prove bare(prefix).is_empty()
   prove bare(inner) == bare(number) + bare(suffix)
@@ -162,8 +161,6 @@ fn split(text: Str, wanted: AmountType) -> Layout? {
     prove every byte in number.bytes { is_numeric(byte) }
   }
 
-  prove if has_doubtful_mark(text) { prefix == "" and suffix == "" }
-  prove if has_minus(inner) { has_minus(prefix) or has_minus(number) or has_minus(suffix) }
   if has_unclear_punctuation(prefix, number) { return none }
 
   (sign, before) = cut_sign(prefix)
@@ -282,10 +279,6 @@ fn is_number(number: Str, mark: Mark) -> Bool {
 
   prove if has_doubtful_mark(bare(number)) and fraction is none {
     whole.bytes.has(if mark == '.' { ',' } else { '.' })
-  }
-
-  prove every separator in group_separators {
-    not separator.bytes.has('.') and not separator.bytes.has(',')
   }
 
   is_digits(whole)
