@@ -1,7 +1,11 @@
 # Notes
 
 ## Open questions
-None.
+- Should a reading be dropped if no century or day could put it on its weekday? The ticket only drops
+  full dates, so it's kept. `Mon 3/4/21` then has readings that no answer fits, isn't blanked with its
+  group, and needs an answer of its own. Such readings also count toward a proposal.
+- Should `March 4` and `March 2021` count for month first when the whole field breaks a tie? They fit
+  it, so they do, though they say little about how `3/4/2021` was meant.
 
 ## What must always hold
 1. A value with two valid readings is never converted without a person's choice.
@@ -17,14 +21,32 @@ None.
    without a person's choice, unless it's zero or has a lone zero before the mark.
 9. There is always an administrator who isn't disabled.
 10. Once a member has been disabled, they can neither read nor change anything.
+11. A date with a weekday, a time or no day, a spreadsheet's day number, an amount with `~` or a
+    multiplier, and a text with a remark never get a value without a person's choice.
+12. A date that's read from a text with a weekday falls on that weekday.
+13. Blanking a group whose texts differ never empties a text that has a reading.
 
 ## Other rules
 Reading
 - A date is read month first, day first, or year, month and day. Year, day and month isn't a
   reading, so 2021-03-04 needs nobody. Month names are English, and a full year is 1000 to 9999.
 - A two-digit year is doubtful, since 21 may be 1921 or 2021.
-- A text with anything besides one date or amount, such as a time, a weekday, `k` or `%`, has no
-  reading, and is a question. So is a month and a year with no day.
+- An English weekday may come first, whole or as three letters, followed by spaces, commas or points.
+  A full date on another weekday isn't a reading, and an answer that leads to one doesn't fit.
+  Anywhere in a date's shape, a weekday is `WEEKDAY`.
+- A time may follow a date, after a space, a comma and a space, or `T`. It has hours (0 to 23, in one
+  or two digits) and minutes, and may have seconds and their fraction. One of `am`, `pm`, `Z` or an
+  offset from -23:59 to +23:59, with all four digits, may follow. The date stays as it's written.
+- A month and a four-digit year are month first or year first, and the answer says whether the
+  month's first or last day is meant. A text with its own day ignores that.
+- Five digits, from 10000 to 99999, count the days after 1899-12-30 or after 1904-01-01.
+- An amount may begin with `~`, which changes nothing. A `k` or `m` straight after its last digit
+  multiplies it by a thousand or a million, unless a letter comes straight after that, or it's the
+  field's own currency. So `12k USD` is 12000, and `12 k` and `12km` have no reading.
+- A date or an amount may end with a space and one remark in round brackets, which changes nothing and
+  stays in the shape. It may be empty, and can't hold a numeral of any script or a bracket of any kind.
+- Those forms can be combined, and ignore case. A text with anything else besides one date or amount,
+  such as `%`, has no reading, and is a question.
 - An amount may use a point or a comma as its decimal mark, and have thousands in groups of three.
   If its only mark comes before three digits, any number of digits may come before that. So 1,250,
   001,250, 1500,000 and 1234.500 are questions, and `1,25`, `0,500`, `,500` and `1 500,000` aren't.
@@ -34,13 +56,17 @@ Reading
 - The administrator's currency is trusted. If they give K, for the kwacha, then 5k is 5.00.
 - A point or a comma that touches a currency is a decimal mark only after $, € or £. So $.50 is fifty
   cents, and Rs.500 and S/.500 have no reading. Nor has a text whose currency has a dash or a numeral.
-- Rounding takes halves away from zero, and is never proposed. Nor is a missing year.
+- Rounding takes halves away from zero, and is never proposed. Nor is a missing year or day.
 - A text that differs from an option only in case or spacing is that option. Case goes by Unicode's
   rules, so MW becomes mW, and Maße becomes Masse. A near miss is only proposed.
 - A text that's empty or only spaces becomes an empty field without a question.
-- A group is proposed the reading that fits most of its texts, with month first and the decimal
-  point winning ties. One with no reading is proposed `blank` if it's a placeholder such as TBD, and
-  otherwise has no proposal. Nor has a group whose questions have all been answered.
+- A group of dates is proposed the reading that fits most of its texts. If month first and day first
+  tie for the lead, it's the one that fits more records in the whole field, and then month first.
+  `days_1900` wins a tie with `days_1904`.
+- Where either decimal mark could be proposed, it's the one that fits more records in the whole field,
+  and then the point. A record counts for each reading that its text has, however it was answered.
+- A group with no reading is proposed `blank` if it's a placeholder such as TBD, and otherwise has no
+  proposal. Nor has a group whose questions have all been answered.
 
 Answering
 - A group's answer has to settle at least one open question. What it doesn't fit stays open for
@@ -48,8 +74,8 @@ Answering
 - A group's answer covers values typed later, until the switch. Once `N/N/N` is settled as month
   first, a later 5/6/21 is read that way without a new question.
 - A disabled member's answers stand, for later values too, until someone takes them back.
-- A group takes `set` or `blank` only if its shape allows just one text, apart from case and spacing.
-  So in a field of dates, TBD is answered as a group, and Q3 or 0/0/0000 by its records.
+- A group takes `set` only if its shape allows just one text, apart from case and spacing. In any
+  other group, `blank` fits only texts that have no reading, such as Q3 or 0/0/0000.
 - A record's own answer comes before its group's or its sole reading. It lasts until its text changes
   or another replaces it.
 - Answers can't be changed after the switch. Edit the record, or undo the conversion.
