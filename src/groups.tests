@@ -1,7 +1,8 @@
 import tasks
 import server/scenarios { wait }
 import ./scenes {
-  blank, day_first, group_path, month_first, new_team, to_cents, to_date, to_status, with_server,
+  blank, date_values, day_first, group_path, month_first, new_team, to_cents, to_date, to_status,
+  with_server,
 }
 
 test "values are grouped by shape, and the clear ones guide the proposal" with scenarios {
@@ -183,5 +184,20 @@ test "another currency needs confirming, for each way that it's written" with sc
     expect euros.json_at("readings.0.needs") == `["confirmation"]`
     expect team.answer(conversion, "€N", euros.json_at("proposal")).int_at("answered") == 1
     expect team.editor.get(conversion).int_at("open") == 1
+  })
+}
+
+test "one answer settles dates that have times" with scenarios {
+  with_server(() => {
+    team = new_team()
+    ids = team.fill(["3/4/2021 0:00", "12/25/2021 17:30"])
+    conversion = team.convert(to_date)
+    expect team.editor.get(conversion).int_at("open") == 2
+    expect team.editor.get("{conversion}/records/{ids[0]}").json_at("readings")
+      == `[{"reading":"month_first","value":{"date":"2021-03-04"},"needs":"confirmation"},`
+        + `{"reading":"day_first","value":{"date":"2021-04-03"},"needs":"confirmation"}]`
+
+    expect team.answer(conversion, "N/N/NNNN N:N", month_first).status() == 200
+    expect ids.map(id => team.values(id)) == [date_values("2021-03-04"), date_values("2021-12-25")]
   })
 }

@@ -6,7 +6,8 @@ import server/request_search
 import server/scenarios { becomes_true, wait }
 import ./converter { batch_size }
 import ./scenes {
-  Team, blank, day_first, group_path, log_in, month_first, new_team, to_date, with_server,
+  Team, blank, date_values, day_first, group_path, log_in, month_first, new_team, to_date,
+  with_server,
 }
 
 test "edits that race with the last answer are in the switch, or are refused" with scenarios {
@@ -28,8 +29,6 @@ test "edits that race with the last answer are in the switch, or are refused" wi
     }
   })
 }
-
-fn date_values(date: Str) -> Text { `{"due":{"date":"` + date + `"}}` }
 
 // A client that repeats a request sends it under the same key.
 fn Team.keyed(self, key: Str) -> Team {

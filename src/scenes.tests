@@ -52,6 +52,8 @@ pub fn Team.values(self, id: Str) -> Text {
   @editor.get("/tables/jobs/records/{id}").json_at("values")
 }
 
+pub fn date_values(date: Str) -> Text { `{"due":{"date":"` + date + `"}}` }
+
 pub const to_date = `{"type":"date"}`
 pub const to_cents = `{"type":"amount","places":2,"currency":["$"]}`
 pub const to_status = `{"type":"choice","options":["Open","Closed"]}`

@@ -2,6 +2,7 @@
 import time
 import /src/candidate { Candidate, DayOfYear, Meaning, Reading, ShortYear, sole_value }
 import /src/words
+import ./times { without_time }
 
 const month_names: List<Text> = [
   "january", "february", "march", "april", "may", "june",
@@ -17,11 +18,21 @@ type Part = small(Int, digits: Int) | year(Int) | ordinal(Int) | month_name(Int)
 // Returns every valid reading of the text.
 pub fn candidates(text: Str) -> List<Candidate> {
   normalized = words.normalized(text)
-  if normalized.size == 8 and normalized.bytes.all(byte => byte.is_digit()) {
-    return unseparated(normalized)
-  }
+  date = without_time(normalized)
+  found = bare_readings(date)
+  if date.size == normalized.size { found } else { found.map(candidate => to_confirm(candidate)) }
+}
 
-  readings_of(parts(normalized) else return [])
+// What was around the date may have mattered, so a person has to agree to leave it out.
+fn to_confirm(candidate: Candidate) -> Candidate {
+  :exact(value) = candidate.meaning else return candidate
+  Candidate { ..candidate, meaning: :guess(value) }
+}
+
+// The readings of a date that has nothing around it.
+fn bare_readings(date: Str) -> List<Candidate> {
+  if date.size == 8 and date.bytes.all(byte => byte.is_digit()) { return unseparated(date) }
+  readings_of(parts(date) else return [])
 }
 
 // Eight digits have the year at one end or the other.

@@ -1,10 +1,12 @@
 // Returns the text's sole date, or else its readings, with ? for the digits that it doesn't give.
+// One that needs confirming ends with ?.
 fn read(text: Str) -> Text {
   found = candidates(text)
   if sole_value(found) is some(:date(date)) { return "{date}" }
   found
     .map(candidate => match candidate.meaning {
       :exact(:date(date)) => "{date}"
+      :guess(:date(date)) => "{date}?"
       :short_year(year, day) => "??{year.zero_pad(2)}-{day.month.zero_pad(2)}-{day.day.zero_pad(2)}"
       :no_year(day) => "????-{day.month.zero_pad(2)}-{day.day.zero_pad(2)}"
       else => panic("that isn't a date")
@@ -59,10 +61,80 @@ test "nothing is made of what may not be one plain date" {
       "2021-03-04?",
       "2021-03-04-",
       "before 2021-03-04",
-      "2021-03-04 10:00",
       "3-4 March 2021",
       "marc 4 2021",
       "99999999999999999999",
+    )
+  ) == ""
+}
+
+test "a date with a time needs confirming, and stays as it's written" {
+  expect read("3/4/2021 0:00") == "2021-03-04? or 2021-04-03?"
+  expect read("4 March 21:30") == "????-03-04"
+  expect read(
+    each(
+      "2021-03-04 10:00",
+      "2021-03-04T23:30:00.5-05:00",
+      "March 4, 2021, 9:30 PM",
+      "20210304t09:30z",
+    )
+  ) == "2021-03-04?"
+}
+
+test "a time's parts can be combined" {
+  for before in [" ", ", ", "T", "\u{a0} "] {
+    for clock in ["0:00", "09:05", "23:59:59", "1:02:03.0456789"] {
+      for after in ["", "am", " PM", "\u{202f}pm", "Z", " z", "+05:30", " -11:00"] {
+        expect read("2021-03-04{before}{clock}{after}") == "2021-03-04?"
+      }
+    }
+  }
+}
+
+test "nothing is made of what's only like a time" {
+  clock = each(
+    "24:00",
+    "25:00",
+    "009:30",
+    ":30",
+    "9:",
+    "9:5",
+    "9:60",
+    "9:300",
+    "9:30:60",
+    "9:30:5",
+    "9:30.5",
+    "9:30:00.",
+    "9:30:00,5",
+    "9:30:00:00",
+    "9pm",
+    "9:30 p.m.",
+    "9:30 est",
+    "9:30 pm Z",
+    "9:30Z-05:00",
+    "9:30-5:00",
+    "9:30-0500",
+    "9:30+24:00",
+    "9:30+05:60",
+    "9:30 10:30",
+    "9:30.",
+    "9:3é",
+    "9:30 ééé",
+  )
+  expect read("3/4/2021 {clock}") == ""
+}
+
+test "a time has to come after a date, and be set apart from it" {
+  expect read(
+    each(
+      "9:30",
+      "T9:30",
+      "9:30 3/4/2021",
+      "3/4/20219:30",
+      "3/4/2021,9:30",
+      "3/4/2021-9:30",
+      "3/4/2021 T9:30",
+      "2/30/2021 9:30",
     )
   ) == ""
 }
