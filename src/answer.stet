@@ -90,7 +90,8 @@ pub fn Answer.applied_to(self, candidates: [Candidate]) -> Result? {
     :set(value) => Result { value }
     :read(instruction) => {
       candidate = try candidates.first_where(candidate => candidate.reading == instruction.reading)
-      instruction.complete(candidate.meaning)
+      made = try instruction.complete(candidate.meaning)
+      if candidate.allows(made.value) { made } else { none }
     }
   }
 }

@@ -16,6 +16,7 @@ pub Reading is Json
 
 pub type ShortYear = Int where 0 <= it <= 99
 pub data DayOfYear { month: Int, day: Int }
+pub type Weekday = Int where 1 <= it <= 7  // Monday is 1.
 
 // What a text says when it's read in one way. Only `exact` can do without a person.
 pub type Meaning =
@@ -25,7 +26,14 @@ pub type Meaning =
   | no_year(DayOfYear)
   | too_precise(Amount, Places)
 
-pub data Candidate { reading: Reading, meaning: Meaning }
+// `weekday` is the one that the text names.
+pub data Candidate { reading: Reading, meaning: Meaning, weekday: Weekday? = none }
+
+// A text that names a weekday can only mean a date that falls on it.
+pub fn Candidate.allows(self, value: Value?) -> Bool {
+  weekday = @weekday else return true
+  value is some(:date(date)) and date.weekday() == weekday
+}
 
 // True if there's a reading, and every reading gives just this value.
 pub spec fn all_mean(candidates: [Candidate], value: Value) -> Bool {

@@ -358,7 +358,7 @@ fn set_decisions(edit state: State, id: Str, group: Str, decisions: [Decision], 
 fn settles_something(state: State, id: Str, group: Str, answer: Answer) -> Bool {
   :read(instruction) = answer else return state.count_in_group(id, group, :open) > 0
 
-  // The first row of each walk fits, unless it's a leap day.
+  // The first row of each walk fits, unless it's a leap day or has a weekday.
   Need.all.filter(need => instruction.meets(need)).any(need => {
     key = (id, group, instruction.reading.name, Status.open.name, need.name)
     state.drafts

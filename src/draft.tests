@@ -45,6 +45,18 @@ test "an answer has to give the century or the year" {
   expect after("Feb 29", :date, [Instruction { ..plain, year: 2021 }]) == "open"
 }
 
+test "a century or a year only fits if it puts the date on its weekday" {
+  plain = Instruction { reading: :month_first }
+  expect after("Thu 3/4/21", :date, [Instruction { ..plain, years_from: 1950 }]) == "2021-03-04"
+  expect after("Thu 3/4/21", :date, [Instruction { ..plain, years_from: 1900 }]) == "open"
+  expect after("Fri 3/4/21", :date, [Instruction { ..plain, years_from: 1900 }]) == "1921-03-04"
+
+  years = [Instruction { ..plain, year: 2020 }, Instruction { ..plain, year: 2021 }]
+  expect after("Wed March 4", :date, years) == "2020-03-04"
+  expect after("Thu March 4", :date, years) == "2021-03-04"
+  expect after("Fri March 4", :date, years) == "open"
+}
+
 test "an amount is only rounded on request" {
   point = Instruction { reading: :decimal_point }
   expect after("1.250", money, [point]) == "1.25"

@@ -2,6 +2,7 @@
 import codec
 import sha256
 import ./readers/dates
+import ./readers/weekdays
 import ./value { Target }
 import ./words { Run }
 
@@ -19,6 +20,7 @@ fn in_date(run: Run) -> Text {
   match run.kind {
     :digits => if run.text.size <= 2 { "N" } else { "N".repeat(run.text.size) }
     :letters if dates.month_number(run.text) is not none => "MONTH"
+    :letters if weekdays.weekday_number(run.text) is not none => "WEEKDAY"
     :letters if dates.is_ordinal_suffix(run.text) => "TH"
     :letters | :other => run.text
   }

@@ -6,6 +6,8 @@ test "dates that are written alike have one shape" {
   expect shape_of("3/4/2021", :date) == "N/N/NNNN"
   expect shape_of(each("March 4", "dec  25"), :date) == "MONTH N"
   expect shape_of(each("1st May", "4TH JUNE"), :date) == "NTH MONTH"
+  expect shape_of(each("Thu 3/4/2021", "SATURDAY 3/4/2021"), :date) == "WEEKDAY N/N/NNNN"
+  expect shape_of(each("next Monday", "Next fri"), :date) == "next WEEKDAY"
 }
 
 test "an amount's shape keeps its marks and its currency" {

@@ -1,8 +1,9 @@
 // Reads dates as people write them, such as 3/4/21, March 4 and 4th of March, 2021.
 import time
-import /src/candidate { Candidate, DayOfYear, Meaning, Reading, ShortYear, sole_value }
+import /src/candidate { Candidate, DayOfYear, Meaning, Reading, ShortYear, Weekday, sole_value }
 import /src/words
 import ./times { without_time }
+import ./weekdays { cut_weekday }
 
 const month_names: List<Text> = [
   "january", "february", "march", "april", "may", "june",
@@ -18,15 +19,19 @@ type Part = small(Int, digits: Int) | year(Int) | ordinal(Int) | month_name(Int)
 // Returns every valid reading of the text.
 pub fn candidates(text: Str) -> List<Candidate> {
   normalized = words.normalized(text)
-  date = without_time(normalized)
+  (weekday, rest) = cut_weekday(normalized)
+  date = without_time(rest)
   found = bare_readings(date)
-  if date.size == normalized.size { found } else { found.map(candidate => to_confirm(candidate)) }
+  if date.size == normalized.size { return found }
+  found.filter_map(candidate => to_confirm(candidate, weekday))
 }
 
-// What was around the date may have mattered, so a person has to agree to leave it out.
-fn to_confirm(candidate: Candidate) -> Candidate {
+// What was around the date may have mattered, so a person has to agree to leave it out. Returns
+// none for a full date that falls on another weekday.
+fn to_confirm(bare: Candidate, weekday: Weekday?) -> Candidate? {
+  candidate = Candidate { ..bare, weekday }
   :exact(value) = candidate.meaning else return candidate
-  Candidate { ..candidate, meaning: :guess(value) }
+  if candidate.allows(value) { Candidate { ..candidate, meaning: :guess(value) } } else { none }
 }
 
 // The readings of a date that has nothing around it.

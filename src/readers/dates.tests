@@ -139,6 +139,46 @@ test "a time has to come after a date, and be set apart from it" {
   ) == ""
 }
 
+test "a weekday rules out the full dates that fall on another" {
+  expect read(
+    each(
+      "Thu 3/4/2021",
+      "THURSDAY, March 4, 2021",
+      "thu., 4.3.2021",
+      "Thu.20210304",
+      "Thu,3/4/2021 9:30",
+    )
+  ) == "2021-03-04?"
+  expect read("Saturday 3/4/2021") == "2021-04-03?"
+  expect read("Mon 3/4/2021") == ""
+  expect read("Mon 3/4/21") == "??21-03-04 or ??21-04-03"
+}
+
+test "each weekday goes with its own days" {
+  for at, name in ["Monday", "Tuesday", "Wednesday", "Thursday", "Friday", "Saturday", "Sunday"] {
+    for day in 1..=31 {
+      expected = if (day - 1) % 7 == at { "2021-03-{day.zero_pad(2)}?" } else { "" }
+      for written in [name, name[..3]] { expect read("{written} March {day} 2021") == expected }
+    }
+  }
+}
+
+test "a weekday has to come first, once, and be set apart from a date" {
+  expect read(
+    each(
+      "Thu",
+      "Thu.",
+      "Thurs 3/4/2021",
+      "Th 3/4/2021",
+      "Thu3/4/2021",
+      "Thu - 3/4/2021",
+      "3/4/2021 Thu",
+      "Thu Thu 3/4/2021",
+      "Thu 9:30",
+    )
+  ) == ""
+}
+
 fn has_day(year: Int, month: Int, day: Int) -> Bool {
   is_leap = year % 4 == 0 and (year % 100 != 0 or year % 400 == 0)
   lengths = [31, if is_leap { 29 } else { 28 }, 31, 30, 31, 30, 31, 31, 30, 31, 30, 31]
