@@ -6,12 +6,14 @@ import ./value { Value }
 
 pub type CenturyStart = Int where 1900 <= it <= 2000
 pub type Year = Int where 1000 <= it <= 9999
+pub type DayOfMonth = first | last
 
 // A reading, along with whatever the texts leave unsaid.
 pub data Instruction is Json {
   reading: Reading,
   years_from: CenturyStart? = none,  // the first of the 100 years that two digits may stand for
   year: Year? = none,  // for dates that have none
+  day: DayOfMonth? = none,  // for dates that are just a month and a year
   round: Bool = false,  // lets an amount lose the places that the field has no room for
 }
 
@@ -20,7 +22,7 @@ pub type Answer = read(Instruction) | set(Value) | blank
 pub data Decision { answer: Answer, by: Text, at: Moment }
 
 // What a text can't be read without: a steward's say-so, or one of an instruction's fields.
-pub type Need = nothing | confirmation | years_from | year | round
+pub type Need = nothing | confirmation | years_from | year | day | round
 
 pub fn need_of(meaning: Meaning) -> Need {
   match meaning {
@@ -28,6 +30,7 @@ pub fn need_of(meaning: Meaning) -> Need {
     :guess(_) => :confirmation
     :short_year(_, _) => :years_from
     :no_year(_) => :year
+    :no_day(_) => :day
     :too_precise(_, _) => :round
   }
 }
@@ -37,6 +40,7 @@ pub fn Instruction.meets(self, need: Need) -> Bool {
     :nothing | :confirmation => true
     :years_from => @years_from is not none
     :year => @year is not none
+    :day => @day is not none
     :round => @round
   }
 }
@@ -56,6 +60,10 @@ spec fn Instruction.gives(self, meaning: Meaning, made: Result) -> Bool {
     :no_year(day) => made.value is some(:date(date))
       and (date.month, date.day) == (day.month, day.day)
       and @year == date.year
+    :no_day(month) => made.value is some(:date(date))
+      and (date.year, date.month) == (month.year, month.month)
+      and @day is some(day)
+      and date.day == if day == :first { 1 } else { time.days_in_month(month.year, month.month) }
     :too_precise(amount, places) =>
       @round and made.is_rounded and made.value == :amount(amount.rounded(places))
   }
@@ -110,6 +118,10 @@ fn Instruction.complete(self, meaning: Meaning) -> Result? {
       Result { value: :date(try time.Date.of(year, day.month, day.day)) }
     }
     :no_year(day) => Result { value: :date(try time.Date.of(try @year, day.month, day.day)) }
+    :no_day(month) => match try @day {
+      :first => Result { value: :date(month.first_day()) }
+      :last => Result { value: :date(month.last_day()) }
+    }
     :too_precise(amount, places) => {
       if not @round { return none }
       Result { value: :amount(amount.rounded(places)), is_rounded: true }

@@ -1,5 +1,6 @@
 // The readings that a text can have, and the rule for when nobody has to choose among them.
 import json { Json }
+import time
 import ./amount { Amount, Places }
 import ./value { Value }
 
@@ -24,6 +25,7 @@ pub type Meaning =
   | guess(Value)  // such as a misspelled option, or an amount in another currency
   | short_year(ShortYear, DayOfYear)
   | no_year(DayOfYear)
+  | no_day(time.YearMonth)
   | too_precise(Amount, Places)
 
 // `weekday` is the one that the text names.

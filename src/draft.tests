@@ -57,6 +57,16 @@ test "a century or a year only fits if it puts the date on its weekday" {
   expect after("Fri March 4", :date, years) == "open"
 }
 
+test "a day is only for a text that has none, and has to suit its weekday" {
+  first = Instruction { reading: :month_first, day: :first }
+  last = Instruction { ..first, day: :last }
+  expect after("March 4, 2021 9:30", :date, [each(first, last)]) == "2021-03-04"
+  expect after("12/9999", :date, [last]) == "9999-12-31"
+  expect after("Mon March 2021", :date, [first, last]) == "2021-03-01"
+  expect after("Wed March 2021", :date, [first, last]) == "2021-03-31"
+  expect after("Thu March 2021", :date, [first, last]) == "open"
+}
+
 test "an amount is only rounded on request" {
   point = Instruction { reading: :decimal_point }
   expect after("1.250", money, [point]) == "1.25"

@@ -201,3 +201,26 @@ test "one answer settles dates that have times" with scenarios {
     expect ids.map(id => team.values(id)) == [date_values("2021-03-04"), date_values("2021-12-25")]
   })
 }
+
+test "months are settled by an answer that gives a day, which is never proposed" with scenarios {
+  with_server(() => {
+    team = new_team()
+    ids = team.fill(["February 2024", "Feb 2023", "2021-03"])
+    conversion = team.convert(to_date)
+    group = team.editor.get(group_path(conversion, "MONTH NNNN"))
+    expect group.json_at("readings.0.needs") == `["day"]`
+    proposed = group.json_at("proposal")
+    expect proposed == `{"read":{"reading":"month_first","round":false}}`
+    expect team.answer(conversion, "MONTH NNNN", proposed).text_at("error") == "settles_nothing"
+
+    for (day, status) in [(`15`, 400), (`"15"`, 400), (`"Last"`, 400), (`"last"`, 200)] {
+      answer = `{"read":{"reading":"month_first","day":` + day + `}}`
+      expect team.answer(conversion, "MONTH NNNN", answer).status() == status
+    }
+
+    own = `{"read":{"reading":"year_first","day":"first"}}`
+    expect team.answer_records(conversion, [(ids[2], "2021-03", own)]).status() == 204
+    expect ids.map(id => team.values(id))
+      == ["2024-02-29", "2023-02-28", "2021-03-01"].map(date => date_values(date))
+  })
+}

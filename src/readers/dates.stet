@@ -50,6 +50,8 @@ fn unseparated(digits: Str) -> List<Candidate> {
 fn readings_of(parts: [Part]) -> List<Candidate> {
   var found = List<Candidate>()
   match parts {
+    [month, :year(year)] => add(edit found, :month_first, whole_month(year, month))
+    [:year(year), month] => add(edit found, :year_first, whole_month(year, month))
     [first, second] => {
       add(edit found, :month_first, meaning(none, month: first, day: second))
       add(edit found, :day_first, meaning(none, month: second, day: first))
@@ -67,6 +69,11 @@ fn readings_of(parts: [Part]) -> List<Candidate> {
 
 fn add(edit found: List<Candidate>, reading: Reading, meaning: Meaning?) {
   if meaning is some(valid) { found.push(Candidate { reading, meaning: valid }) }
+}
+
+fn whole_month(year: Int, month: Part) -> Meaning? {
+  :small(month_number, _) | :month_name(month_number) = month else return none
+  :no_day((try time.Date.of(year, month_number, 1)).year_month())
 }
 
 // Returns none if no year has such a day, or a part can't play its role.

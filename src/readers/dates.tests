@@ -9,6 +9,7 @@ fn read(text: Str) -> Text {
       :guess(:date(date)) => "{date}?"
       :short_year(year, day) => "??{year.zero_pad(2)}-{day.month.zero_pad(2)}-{day.day.zero_pad(2)}"
       :no_year(day) => "????-{day.month.zero_pad(2)}-{day.day.zero_pad(2)}"
+      :no_day(month) => "{month}-??"
       else => panic("that isn't a date")
     })
     .join(" or ")
@@ -50,7 +51,6 @@ test "nothing is made of what may not be one plain date" {
       "",
       "TBD",
       "March",
-      "March 2021",
       "2021",
       "2/30/2021",
       "2/29/1900",
@@ -177,6 +177,20 @@ test "a weekday has to come first, once, and be set apart from a date" {
       "Thu 9:30",
     )
   ) == ""
+}
+
+test "a month and a full year have one reading, and no day is made up" {
+  for text in ["March 2021", "mar. 2021", "March, 2021", "3/2021", "03.2021", "Mon 3/2021 9:30"] {
+    expect read(text) == "2021-03-??" and candidates(text)[0].reading == :month_first
+  }
+
+  for text in ["2021-03", "2021/3", "2021 March"] {
+    expect read(text) == "2021-03-??" and candidates(text)[0].reading == :year_first
+  }
+
+  expect read(each("13/2021", "0/2021", "2021-13", "3rd 2021", "2020-2021", "3/0999", "202103"))
+    == ""
+  expect read("March 21") == "????-03-21"
 }
 
 fn has_day(year: Int, month: Int, day: Int) -> Bool {
