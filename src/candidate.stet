@@ -9,6 +9,8 @@ pub type Reading =
   | month_first
   | day_first
   | year_first
+  | days_1900
+  | days_1904
   | decimal_point
   | decimal_comma
   | option_name

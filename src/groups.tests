@@ -224,3 +224,23 @@ test "months are settled by an answer that gives a day, which is never proposed"
       == ["2024-02-29", "2023-02-28", "2021-03-01"].map(date => date_values(date))
   })
 }
+
+test "day numbers are proposed to count from 1900, and later ones follow that answer"
+    with scenarios {
+  with_server(() => {
+    team = new_team()
+    ids = team.fill(["44259", "TBD"])
+    conversion = team.convert(to_date)
+    draft = team.editor.get("{conversion}/records/{ids[0]}")
+    expect draft.text_at("status") == "open"
+    expect draft.json_at("readings")
+      == `[{"reading":"days_1900","value":{"date":"2021-03-04"},"needs":"confirmation"},`
+        + `{"reading":"days_1904","value":{"date":"2025-03-05"},"needs":"confirmation"}]`
+
+    group = team.editor.get(group_path(conversion, "NNNNN"))
+    expect group.text_at("proposal.read.reading") == "days_1900"
+    expect team.answer(conversion, "NNNNN", group.json_at("proposal")).status() == 200
+    later = team.editor.get("{conversion}/records/{team.add(["45000"])[0]}")
+    expect later.text_at("status") == "answered" and later.text_at("value.date") == "2023-03-15"
+  })
+}

@@ -13,6 +13,12 @@ const month_names: List<Text> = [
 const separators = ascii_set(" /-.,'")
 const leap_year = 2000
 
+// The days that spreadsheets count from.
+const epochs: List<(Reading, time.Date)> = [
+  (:days_1900, time.Date { year: 1899, month: 12, day: 30 }),
+  (:days_1904, time.Date { year: 1904, month: 1, day: 1 }),
+]
+
 // One of a date's two or three parts. `small` has one or two digits, and `year` has four.
 type Part = small(Int, digits: Int) | year(Int) | ordinal(Int) | month_name(Int)
 
@@ -30,14 +36,26 @@ pub fn candidates(text: Str) -> List<Candidate> {
 // none for a full date that falls on another weekday.
 fn to_confirm(bare: Candidate, weekday: Weekday?) -> Candidate? {
   candidate = Candidate { ..bare, weekday }
-  :exact(value) = candidate.meaning else return candidate
+  :exact(value) | :guess(value) = candidate.meaning else return candidate
   if candidate.allows(value) { Candidate { ..candidate, meaning: :guess(value) } } else { none }
 }
 
 // The readings of a date that has nothing around it.
 fn bare_readings(date: Str) -> List<Candidate> {
-  if date.size == 8 and date.bytes.all(byte => byte.is_digit()) { return unseparated(date) }
+  if date.bytes.all(byte => byte.is_digit()) {
+    if date.size == 8 { return unseparated(date) }
+    if date.size == 5 and date.to_int() is some(days) and days >= 10_000 { return counted(days) }
+  }
+
   readings_of(parts(date) else return [])
+}
+
+// Five digits may be a spreadsheet's day number, or may not be a date at all.
+fn counted(days: Int) -> List<Candidate> {
+  epochs.map(((reading, epoch)) => {
+    date = epoch.plus_days(days) else panic("five digits count fewer than 300 years")
+    Candidate { reading, meaning: :guess(:date(date)) }
+  })
 }
 
 // Eight digits have the year at one end or the other.

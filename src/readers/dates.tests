@@ -193,6 +193,15 @@ test "a month and a full year have one reading, and no day is made up" {
   expect read("March 21") == "????-03-21"
 }
 
+test "five digits are a spreadsheet's day number, from either of its first days" {
+  expect read(each("44259", " 44259 0:00")) == "2021-03-04? or 2025-03-05?"
+  expect read("10000") == "1927-05-18? or 1931-05-19?"
+  expect read("99999") == "2173-10-13? or 2177-10-14?"
+  expect read("Wed 44259") == "2025-03-05?"
+  expect read(each("04425", "9999", "044259", "100000", "44259.5", "44259.", "+44259", "44,259"))
+    == ""
+}
+
 fn has_day(year: Int, month: Int, day: Int) -> Bool {
   is_leap = year % 4 == 0 and (year % 100 != 0 or year % 400 == 0)
   lengths = [31, if is_leap { 29 } else { 28 }, 31, 30, 31, 30, 31, 31, 30, 31, 30, 31]
