@@ -244,3 +244,21 @@ test "day numbers are proposed to count from 1900, and later ones follow that an
     expect later.text_at("status") == "answered" and later.text_at("value.date") == "2023-03-15"
   })
 }
+
+test "a century that misses the weekday settles nothing" with scenarios {
+  with_server(() => {
+    team = new_team()
+    ids = team.fill(["Thu, 3/4/21 9:30 (est)"])
+    (conversion, shape) = (team.convert(to_date), "WEEKDAY, N/N/N N:N (est)")
+    expect team.editor.get("{conversion}/groups").text_at("items.0.shape") == shape
+    expect team.editor.get("{conversion}/records/{ids[0]}").json_at("readings")
+      == `[{"reading":"month_first","needs":"years_from"},`
+        + `{"reading":"day_first","needs":"years_from"}]`
+
+    from_1900 = `{"read":{"reading":"month_first","years_from":1900}}`
+    refused = team.answer(conversion, shape, from_1900)
+    expect refused.status() == 409 and refused.text_at("error") == "settles_nothing"
+    expect team.answer(conversion, shape, month_first).status() == 200
+    expect team.values(ids[0]) == date_values("2021-03-04")
+  })
+}

@@ -4,6 +4,10 @@ import unicode
 // Returns the text in lower case, with one space between its words and none around them.
 pub fn normalized(text: Str) -> Text { unicode.words(unicode.name_key(text)).join(" ") }
 
+pub fn is_numeral(character: Char) -> Bool {
+  unicode.category(character) is :decimal_number | :letter_number | :other_number
+}
+
 pub type Kind = digits | letters | other
 
 fn kind(byte: u8) -> Kind {

@@ -5,6 +5,8 @@ import unicode
 import /src/amount { Amount }
 import /src/candidate { Candidate, Meaning, sole_value }
 import /src/value { AmountType }
+import /src/words { is_numeral }
+import ./remarks { without_remark }
 
 // Any other word beside a number, such as k or %, may change its size, and makes it unreadable.
 const known_currencies: List<Text> = [
@@ -87,18 +89,23 @@ spec fn has_both_readings(found: [Candidate]) -> Bool {
 // Returns every valid reading of the text.
 pub fn candidates(text: Str, wanted: AmountType) -> List<Candidate> {
   claim every candidate in result { loses_no_digit(candidate, text) }
-  claim every candidate in result { keeps_the_sign(candidate, text) }
+  claim every candidate in result { keeps_the_sign(candidate, without_remark(text)) }
 
   // Whatever is around a number like 1,250, it never has just one of its readings.
-  claim if has_doubtful_number(text) { result.is_empty() or has_both_readings(result) }
+  claim if has_doubtful_number(without_remark(text)) {
+    result.is_empty() or has_both_readings(result)
+  }
+
   claim if has_doubtful_mark(text) { has_both_readings(result) }
 
   // So nobody's amount is made a thousand times too large or too small without being asked.
-  claim if has_doubtful_number(text) and is_nonzero(text) { sole_value(result) is none } by {
-    doubtful_readings_differ(text)
+  claim if has_doubtful_number(without_remark(text)) and is_nonzero(text) {
+    sole_value(result) is none
+  } by {
+    if without_remark(text) == text { doubtful_readings_differ(text) }
   }
 
-  layout = split(text, wanted) else return []
+  layout = layout_of(text, wanted) else return []
   var found = List<Candidate>()
   if is_number(layout.number, '.') {
     found.push(Candidate { reading: :decimal_point, meaning: meaning(text, '.', layout, wanted) })
@@ -134,6 +141,12 @@ fn as_written(text: Str, mark: Mark, is_negative: Bool) -> Amount {
 
 // A number, and what the characters around it say.
 data Layout { number: Str, is_negative: Bool, is_guess: Bool }
+
+fn layout_of(text: Str, wanted: AmountType) -> Layout? {
+  figure = without_remark(text)
+  layout = try split(figure, wanted)
+  Layout { ..layout, is_guess: layout.is_guess or figure.size < text.size }
+}
 
 fn split(text: Str, wanted: AmountType) -> Layout? {
   claim if result is some(layout) { bare(layout.number) == bare(text) }
@@ -200,8 +213,8 @@ fn is_foreign(beside: Str, wanted: AmountType) -> Bool? {
 // Besides its minus sign, Unicode has three dashes that aren't filed as dash punctuation.
 fn is_dash_or_numeral(character: Char) -> Bool {
   character is '⁻' | '₋' | '⁓'
-    or unicode.category(character) is :dash_punctuation | :decimal_number | :letter_number
-      | :other_number
+    or unicode.category(character) == :dash_punctuation
+    or is_numeral(character)
 }
 
 fn trim(text: Str) -> Str {

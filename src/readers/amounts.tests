@@ -64,6 +64,15 @@ test "brackets, another currency and extra places need a person" {
   expect read("0.125") == "0.125!"
 }
 
+test "a remark needs confirming, and changes nothing" {
+  expect read(each("500 (est)", "$500 (write-off)", "500 USD (approx., −)", "500 (k)"))
+    == "500.00? or 500.00?"
+  expect read(each("(2.50) (refund)", "-2.50 (refund)")) == "-2.50?"
+  expect read("1,250 (est.)") == "1250.00? or 1.25?"
+  expect read("0.125 (est)") == "0.125!"
+  expect read(each("500 (2 units)", "500(est)", "500 (est) (net)", " (est)", "(500 (est))")) == ""
+}
+
 test "nothing is made of what may not be one plain amount" {
   expect read(
     each(

@@ -2,6 +2,7 @@
 import time
 import /src/candidate { Candidate, DayOfYear, Meaning, Reading, ShortYear, Weekday, sole_value }
 import /src/words
+import ./remarks { without_remark }
 import ./times { without_time }
 import ./weekdays { cut_weekday }
 
@@ -26,7 +27,7 @@ type Part = small(Int, digits: Int) | year(Int) | ordinal(Int) | month_name(Int)
 pub fn candidates(text: Str) -> List<Candidate> {
   normalized = words.normalized(text)
   (weekday, rest) = cut_weekday(normalized)
-  date = without_time(rest)
+  date = without_time(without_remark(rest).trim_end())
   found = bare_readings(date)
   if date.size == normalized.size { return found }
   found.filter_map(candidate => to_confirm(candidate, weekday))

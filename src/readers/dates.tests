@@ -202,6 +202,21 @@ test "five digits are a spreadsheet's day number, from either of its first days"
     == ""
 }
 
+test "a remark needs confirming, and changes nothing" {
+  expect read(each("2021-03-04 (est)", "March 4, 2021 (or Friday)", "Thu 44259 9:30 pm (EST)"))
+    == "2021-03-04?"
+  expect read("March 2021 (late)") == "2021-03-??"
+  expect read(
+    each(
+      "3/4/2021 (or 5th)",
+      "3/4/2021(est)",
+      "3/4/2021 (a) (b)",
+      "3/4/2021 (est) 9:30",
+      "Thu (est)",
+    )
+  ) == ""
+}
+
 fn has_day(year: Int, month: Int, day: Int) -> Bool {
   is_leap = year % 4 == 0 and (year % 100 != 0 or year % 400 == 0)
   lengths = [31, if is_leap { 29 } else { 28 }, 31, 30, 31, 30, 31, 31, 30, 31, 30, 31]
