@@ -144,8 +144,13 @@ data Layout { number: Str, is_negative: Bool, is_guess: Bool }
 
 fn layout_of(text: Str, wanted: AmountType) -> Layout? {
   figure = without_remark(text)
-  layout = try split(figure, wanted)
-  Layout { ..layout, is_guess: layout.is_guess or figure.size < text.size }
+  if split(figure, wanted) is some(layout) {
+    return Layout { ..layout, is_guess: layout.is_guess or figure.size < text.size }
+  }
+
+  // This is tried second, since ~ may be part of the field's own currency.
+  layout = try split(try trim(figure).strip_prefix("~"), wanted)
+  Layout { ..layout, is_guess: true }
 }
 
 fn split(text: Str, wanted: AmountType) -> Layout? {

@@ -73,6 +73,14 @@ test "a remark needs confirming, and changes nothing" {
   expect read(each("500 (2 units)", "500(est)", "500 (est) (net)", " (est)", "(500 (est))")) == ""
 }
 
+test "a ~ may come first, and needs confirming" {
+  expect read(each("~2.5", " ~ $2.50", "~\u{a0}2,5 (est)")) == "2.50?"
+  expect read(each("~-.5", "~ (0.50)")) == "-0.50?"
+  expect read("~$1,200") == "1200.00? or 1.20?"
+  expect read(each("~", "~~5", "-~5", "$~5", "(~5)", "5~", "5~6")) == ""
+  expect read_in(["~"], "~5") == "5.00"
+}
+
 test "nothing is made of what may not be one plain amount" {
   expect read(
     each(
@@ -117,7 +125,8 @@ test "a dash after a word may not be a sign, even if the word ends in a vowel ma
 test "a mark that touches a currency is only a decimal one after $, € or £" (sign: CurrencySign) {
   last = sign.char_list().last() else panic("a sign isn't empty")
   if not last.is_space() and last is not '$' | '€' | '£' | '−' {
-    expect read_in([sign], "{sign}{each(".", ",")}500") == ""
+    // A ~ that comes first needn't be the currency.
+    expect read_in([sign], "{sign}{each(".", ",")}500") == if sign == "~" { "0.50?" } else { "" }
   }
 }
 
