@@ -63,6 +63,17 @@ fn Amount.cut_to(self, places: Places) -> Amount {
   cut
 }
 
+// Multiplies by ten to this power, by moving the decimal mark.
+pub fn Amount.shifted(self, zeros: Places) -> Amount {
+  claim every power: Int { result.digit(power) == @digit(power - zeros) }
+  claim result.is_negative == @is_negative
+
+  var moved: List<u8> = copy @fraction
+  moved.grow_to(zeros, '0')
+  fraction = moved.split_off(zeros)
+  Amount { is_negative: @is_negative, whole: @whole + moved, fraction }
+}
+
 // Halves go away from zero.
 pub fn Amount.rounded(self, places: Places) -> Amount {
   claim result.units(places) == (@units(places + 1) + 5) / 10

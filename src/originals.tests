@@ -84,3 +84,29 @@ test "one stale or unfit answer refuses them all" with scenarios {
     expect team.editor.get(conversion).int_at("open") == 2
   })
 }
+
+test "a rough amount is a question until it's confirmed" with scenarios {
+  with_server(() => {
+    team = new_team()
+    prices = [
+      ("12k", "confirmation", "12000.00"),
+      ("-$1.5M", "confirmation", "-1500000.00"),
+      ("1.2345k", "confirmation", "1234.50"),
+      ("500 (est)", "confirmation", "500.00"),
+      ("~(2k) (write-off)", "confirmation", "-2000.00"),
+      ("~$1,250k", "confirmation", "1250000.00"),
+      ("1.234567k", "round", "1234.57"),
+    ]
+    ids = team.fill(prices.map(((text, _, _)) => text))
+    conversion = team.convert(to_cents)
+    answer = `{"read":{"reading":"decimal_point","round":true}}`
+    for at, (text, need, amount) in prices {
+      asked = team.editor.get("{conversion}/records/{ids[at]}")
+      expect asked.text_at("status") == "open" and asked.text_at("readings.0.needs") == need
+      expect team.answer_records(conversion, [(ids[at], text, answer)]).status() == 204
+      answered = team.editor.get("{conversion}/records/{ids[at]}")
+      expect answered.text_at("value.amount") == amount
+      expect answered.json_at("is_rounded") == "{need == "round"}"
+    }
+  })
+}

@@ -1,14 +1,14 @@
-// Reads amounts as people write them, such as $1,234.50, 1.234,50 € and (12).
+// Reads amounts as people write them, such as $1,234.50, 1.234,50 €, (12) and ~12k (est).
 part proofs/amounts
 
 import unicode
-import /src/amount { Amount }
+import /src/amount { Amount, Places }
 import /src/candidate { Candidate, Meaning, sole_value }
 import /src/value { AmountType }
 import /src/words { is_numeral }
 import ./remarks { without_remark }
 
-// Any other word beside a number, such as k or %, may change its size, and makes it unreadable.
+// Any other word beside a number, such as bn or %, may change its size, and makes it unreadable.
 const known_currencies: List<Text> = [
   "$", "€", "£", "¥", "₹", "AUD", "CAD", "CHF", "CNY", "EUR", "GBP", "INR", "JPY", "NZD", "USD",
 ]
@@ -18,19 +18,39 @@ const group_separators: List<Text> = [" ", "\u{a0}", "\u{202f}", "'", "’"]
 
 type Mark = u8 where it == '.' or it == ','
 
-// True if the amount has each of the text's digits, in the place that this decimal mark gives it.
-// Only zeros at either end may differ.
-spec fn has_every_digit(amount: Amount, text: Str, mark: Mark) -> Bool {
-  amount.has_digits_of(as_written(text, mark, false))
+// True if the amount has each of the text's digits, `zeros` places to the left of where this
+// decimal mark puts it. Only zeros at either end may differ.
+spec fn has_every_digit(amount: Amount, text: Str, mark: Mark, zeros: Int) -> Bool {
+  written = as_written(text, mark, false)
+  every power: Int { amount.digit(power) == written.digit(power - zeros) }
 }
 
-spec fn loses_no_digit(candidate: Candidate, text: Str) -> Bool {
+spec fn loses_no_digit(candidate: Candidate, text: Str, zeros: Int) -> Bool {
   mark: Mark = if candidate.reading == :decimal_point { '.' } else { ',' }
   match candidate.meaning {
     :exact(:amount(amount)) | :guess(:amount(amount)) | :too_precise(amount, _) =>
-      has_every_digit(amount, text, mark)
+      has_every_digit(amount, text, mark, zeros)
     else => false
   }
+}
+
+// The zeros that a k or an m at the start of this text stands for.
+spec fn zeros_of(text: [u8]) -> Int {
+  match text.first() {
+    some('k' | 'K') => 3
+    some('m' | 'M') => 6
+    else => 0
+  }
+}
+
+spec fn zeros_after_digits(text: [u8]) -> Int {
+  last = text.find_last_where(byte => byte.is_digit()) else return 0
+  zeros_of(text[last + 1..])
+}
+
+// True of a field whose own currency is written like K or kr.
+spec fn has_currency_like_multiplier(wanted: AmountType) -> Bool {
+  any own in wanted.currency { zeros_of(own) > 0 }
 }
 
 // The last of the three bytes of −, which is Unicode's minus sign.
@@ -88,7 +108,11 @@ spec fn has_both_readings(found: [Candidate]) -> Bool {
 
 // Returns every valid reading of the text.
 pub fn candidates(text: Str, wanted: AmountType) -> List<Candidate> {
-  claim every candidate in result { loses_no_digit(candidate, text) }
+  claim every candidate in result {
+    loses_no_digit(candidate, text, zeros_after_digits(text))
+      or (has_currency_like_multiplier(wanted) and loses_no_digit(candidate, text, 0))
+  }
+
   claim every candidate in result { keeps_the_sign(candidate, without_remark(text)) }
 
   // Whatever is around a number like 1,250, it never has just one of its readings.
@@ -120,7 +144,7 @@ pub fn candidates(text: Str, wanted: AmountType) -> List<Candidate> {
 
 // The digits are taken from the whole text, and not from the layout, so that none can be left out.
 fn meaning(text: Str, mark: Mark, layout: Layout, wanted: AmountType) -> Meaning {
-  written = as_written(text, mark, layout.is_negative)
+  written = as_written(text, mark, layout.is_negative).shifted(layout.zeros)
   fitted = written.with_places(wanted.places) else return :too_precise(written, wanted.places)
   if layout.is_guess { :guess(:amount(fitted)) } else { :exact(:amount(fitted)) }
 }
@@ -139,8 +163,8 @@ fn as_written(text: Str, mark: Mark, is_negative: Bool) -> Amount {
   }
 }
 
-// A number, and what the characters around it say.
-data Layout { number: Str, is_negative: Bool, is_guess: Bool }
+// A number, and what the characters around it say. `zeros` is 3 for thousands, and 6 for millions.
+data Layout { number: Str, zeros: Places, is_negative: Bool, is_guess: Bool }
 
 fn layout_of(text: Str, wanted: AmountType) -> Layout? {
   figure = without_remark(text)
@@ -184,12 +208,31 @@ fn split(text: Str, wanted: AmountType) -> Layout? {
   (sign, before) = cut_sign(prefix)
   if sign is not none and bracketed is not none { return none }
 
+  (zeros, after) = cut_multiplier(suffix, wanted)
   is_foreign_before = try is_foreign(before, wanted)
-  is_foreign_after = try is_foreign(suffix, wanted)
+  is_foreign_after = try is_foreign(after, wanted)
 
   // Brackets usually mean a negative amount, but may just be an aside.
-  is_guess = bracketed is not none or is_foreign_before or is_foreign_after
-  Layout { number, is_negative: sign == :minus or bracketed is not none, is_guess }
+  is_guess = bracketed is not none or is_foreign_before or is_foreign_after or zeros > 0
+  Layout { number, zeros, is_negative: sign == :minus or bracketed is not none, is_guess }
+}
+
+// Returns the zeros that a k or an m adds, and the rest of what follows the last digit.
+fn cut_multiplier(suffix: Str, wanted: AmountType) -> (Places, Str) {
+  zeros: Places = match suffix.get(0) {
+    some('k' | 'K') => 3
+    some('m' | 'M') => 6
+    else => return (0, suffix)
+  }
+
+  (letter, rest) = (suffix[..1], suffix[1..])
+  begins_a_word = rest.bytes.decode_char(0) is some((next, _)) and unicode.is_letter(next)
+  if begins_a_word or is_own(letter, wanted) or is_own(trim(suffix), wanted) { return (0, suffix) }
+  (zeros, rest)
+}
+
+fn is_own(currency: Str, wanted: AmountType) -> Bool {
+  wanted.currency.any(own => own.equals_no_case_ascii(currency))
 }
 
 // Says whether what's beside a number is another currency. Returns none if it isn't a currency, or
@@ -205,7 +248,7 @@ fn is_foreign(beside: Str, wanted: AmountType) -> Bool? {
   }
 
   currency = trim(beside)
-  if currency.is_empty() or wanted.currency.any(own => own.equals_no_case_ascii(currency)) {
+  if currency.is_empty() or is_own(currency, wanted) {
     prove every byte in currency.bytes { not is_numeric(byte) }
     return false
   }

@@ -81,13 +81,35 @@ test "a ~ may come first, and needs confirming" {
   expect read_in(["~"], "~5") == "5.00"
 }
 
+test "k and m multiply each reading, and need confirming" {
+  expect read(each("12k", "$12K", "12k USD", "12k€")) == "12000.00? or 12000.00?"
+  expect read("-$1.5M") == "-1500000.00?"
+  expect read(each(".5k", "0,0005m")) == "500.00?"
+  expect read("~(2k) (write-off)") == "-2000.00? or -2000.00?"
+  expect read("~$1,250k") == "1250000.00? or 1250.00?"
+  expect read(each("k", "12 k", "12km", "12kUSD", "12k5", "12.k", "12k.", "k12", "12$k")) == ""
+}
+
+test "extra places are counted after multiplying" {
+  expect read("1.2345k") == "1234.50?"
+  expect read("1.234567k") == "1234.567!"
+}
+
+test "the field's own currency doesn't multiply" {
+  expect read_in(["K"], "5k") == "5.00"
+  expect read_in(["K"], each("~5k", "5k (est)")) == "5.00? or 5.00?"
+  expect read_in(["K"], each("K1.5m", "1.5m K")) == "1500000.00?"
+  expect read_in(["K"], "5k USD") == ""
+  expect read_in(["kr", "M$"], each("~1.5kr", "~1.5m$")) == "1.50?"
+  expect read_in(["č"], "5kč") == ""
+}
+
 test "nothing is made of what may not be one plain amount" {
   expect read(
     each(
       "",
       "TBD",
       ".",
-      "5k",
       "5%",
       "1e3",
       "10-20",
@@ -169,6 +191,13 @@ test "a formatted amount is among its own readings" (cents: Int, style: Style) {
   written = whole.with_commas().replace(",", separator)
   expect read("{sign}{written}{mark}{fraction}") == "{sign}{whole}.{fraction}"
   expect read(written).split_text(" or ").has("{whole}.00")
+}
+
+test "thousands and millions read as they would in full" (drawn: u32) {
+  (letter, places, unit) = each(("k", 5, 100_000), ("M", 8, 100_000_000))
+  cents = Int(drawn)
+  written = "{cents / unit}{each(".", ",")}{(cents % unit).zero_pad(places)}{letter}"
+  expect read(written) == "{cents / 100}.{(cents % 100).zero_pad(2)}?"
 }
 
 type Digit = Int where 0 <= it <= 9
