@@ -17,7 +17,8 @@ pub data Instruction is Json {
   round: Bool = false,  // lets an amount lose the places that the field has no room for
 }
 
-pub type Answer = read(Instruction) | set(Value) | blank
+// `blank_unreadable` is what a blank means for a group whose texts differ.
+pub type Answer = read(Instruction) | set(Value) | blank | blank_unreadable
 
 pub data Decision { answer: Answer, by: Text, at: Moment }
 
@@ -73,6 +74,11 @@ spec fn Instruction.gives(self, meaning: Meaning, made: Result) -> Bool {
 pub fn Answer.applied_to(self, candidates: [Candidate]) -> Result? {
   claim match self {
     :blank => result == Result { value: none }
+    :blank_unreadable => if candidates.is_empty() {
+      result == Result { value: none }
+    } else {
+      result is none
+    }
     :set(value) => result == Result { value }
     :read(instruction) => if result is some(made) {
       any candidate in candidates {
@@ -95,6 +101,7 @@ pub fn Answer.applied_to(self, candidates: [Candidate]) -> Result? {
 
   match self {
     :blank => Result { value: none }
+    :blank_unreadable => if candidates.is_empty() { Result { value: none } } else { none }
     :set(value) => Result { value }
     :read(instruction) => {
       candidate = try candidates.first_where(candidate => candidate.reading == instruction.reading)

@@ -324,23 +324,37 @@ pub fn open_conversion(state: State, id: Str) -> Conversion {
 pub fn answer_group(edit state: State, id: Str, group: Str, decision: Decision) {
   _ = open_conversion(state, id)
   found = error.found(state.groups.get((id, group)))
-  if decision.answer is not :read(_) and not is_one_text(found.shape) {
-    fail error.conflict(
-      "This group's texts differ. Give it a reading, or answer for its records.",
-      code: "mixed_group",
-    )
-  }
+  answer = for_shape(decision.answer, found.shape) else fail error.conflict(
+    "This group's texts differ. Give it a reading, or answer for its records.",
+    code: "mixed_group",
+  )
 
   // Until then, questions that an earlier answer settles would still look open.
   if state.passes.has((id, group)) {
     fail error.conflict("The group's last answer is still being applied.", code: "busy")
   }
 
-  if not settles_something(state, id, group, decision.answer) {
+  if not settles_something(state, id, group, answer) {
     fail error.conflict("That settles none of the group's open questions.", code: "settles_nothing")
   }
 
-  set_decisions(edit state, id, group, found.decisions + [decision], decision.at)
+  set_decisions(
+    edit state,
+    id,
+    group,
+    found.decisions + [Decision { ..decision, answer }],
+    decision.at,
+  )
+}
+
+// Returns what an answer means for a group of this shape, or none if the group can't take it.
+fn for_shape(answer: Answer, shape: Str) -> Answer? {
+  if is_one_text(shape) { return answer }
+  match answer {
+    :read(_) => answer
+    :set(_) => none
+    :blank | :blank_unreadable => :blank_unreadable
+  }
 }
 
 // Takes back a group's answers. The group's pass is then due.
@@ -356,6 +370,10 @@ fn set_decisions(edit state: State, id: Str, group: Str, decisions: [Decision], 
 }
 
 fn settles_something(state: State, id: Str, group: Str, answer: Answer) -> Bool {
+  if answer is :blank_unreadable {
+    return state.drafts.count_by(it => it.unreadable, (id, group)) > 0
+  }
+
   :read(instruction) = answer else return state.count_in_group(id, group, :open) > 0
 
   // The first row of each walk fits, unless it's a leap day or has a weekday.

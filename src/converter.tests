@@ -12,44 +12,56 @@ table Kind | target: Str {
 }
 
 // `sole` is the value that needs nobody, or "". A text is a question in a field of another kind.
-table Typing     | text: Str     | kind: Kind? | shape: Str | sole: Str {
-  swappable      | "3/4/2021"    | :date       | "N/N/NNNN" | ""
-  padded         | " 05/06/2021" | :date       | "N/N/NNNN" | ""
-  day_only       | "25/12/2021"  | :date       | "N/N/NNNN" | "2021-12-25"
-  short          | "3/4/21"      | :date       | "N/N/N"    | ""
-  short_day_only | "25/12/21"    | :date       | "N/N/N"    | ""
-  yearless       | "March 4"     | :date       | "MONTH N"  | ""
-  leap_day       | "Feb 29"      | :date       | "MONTH N"  | ""
-  plain_date     | "2020-01-02"  | :date       | "NNNN-N-N" | "2020-01-02"
-  doubtful       | "1,250"       | :amount     | "N,N"      | ""
-  long_doubtful  | "1500,000"    | :amount     | "N,N"      | ""
-  too_fine       | "1,255"       | :amount     | "N,N"      | ""
-  comma_only     | "1,25"        | :amount     | "N,N"      | "1.25"
-  bracketed      | "(5)"         | :amount     | "(N)"      | ""
-  plain_amount   | "-12.50"      | :amount     | "-N.N"     | "-12.50"
-  untidy         | " OPEN "      | :choice     | "open"     | "Open"
-  misspelled     | "clsoed"      | :choice     | "clsoed"   | ""
-  plain_choice   | "Open"        | :choice     | "open"     | "Open"
-  placeholder    | "TBD"         | none        | "tbd"      | ""
-  spaces         | "  "          | none        | ""         | ""
+table Typing     | text: Str     | kind: Kind? | shape: Str      | sole: Str {
+  swappable      | "3/4/2021"    | :date       | "N/N/NNNN"      | ""
+  padded         | " 05/06/2021" | :date       | "N/N/NNNN"      | ""
+  day_only       | "25/12/2021"  | :date       | "N/N/NNNN"      | "2021-12-25"
+  short          | "3/4/21"      | :date       | "N/N/N"         | ""
+  short_day_only | "25/12/21"    | :date       | "N/N/N"         | ""
+  yearless       | "March 4"     | :date       | "MONTH N"       | ""
+  leap_day       | "Feb 29"      | :date       | "MONTH N"       | ""
+  plain_date     | "2020-01-02"  | :date       | "NNNN-N-N"      | "2020-01-02"
+  impossible     | "0/0/0000"    | :date       | "N/N/NNNN"      | ""
+  thursday       | "Thu 3/4/21"  | :date       | "WEEKDAY N/N/N" | ""
+  friday         | "Fri 3/4/21"  | :date       | "WEEKDAY N/N/N" | ""
+  no_such_day    | "Mon 2/30/99" | :date       | "WEEKDAY N/N/N" | ""
+  dayless        | "Feb 2024"    | :date       | "MONTH NNNN"    | ""
+  doubtful       | "1,250"       | :amount     | "N,N"           | ""
+  long_doubtful  | "1500,000"    | :amount     | "N,N"           | ""
+  too_fine       | "1,255"       | :amount     | "N,N"           | ""
+  comma_only     | "1,25"        | :amount     | "N,N"           | "1.25"
+  bracketed      | "(5)"         | :amount     | "(N)"           | ""
+  thousands      | "~1.5k"       | :amount     | "~N.Nk"         | ""
+  plain_amount   | "-12.50"      | :amount     | "-N.N"          | "-12.50"
+  untidy         | " OPEN "      | :choice     | "open"          | "Open"
+  misspelled     | "clsoed"      | :choice     | "clsoed"        | ""
+  plain_choice   | "Open"        | :choice     | "open"          | "Open"
+  placeholder    | "TBD"         | none        | "tbd"           | ""
+  spaces         | "  "          | none        | ""              | ""
 }
 
 // A steward's answer for a group.
-table Ruling     | kind: Kind? | shape: Str | answer: Str {
-  by_month       | :date       | "N/N/NNNN" | `{"read":{"reading":"month_first"}}`
-  by_day         | :date       | "N/N/NNNN" | `{"read":{"reading":"day_first"}}`
-  no_century     | :date       | "N/N/N"    | `{"read":{"reading":"day_first"}}`
-  month_from_50  | :date       | "N/N/N"    | `{"read":{"reading":"month_first","years_from":1950}}`
-  day_from_1900  | :date       | "N/N/N"    | `{"read":{"reading":"day_first","years_from":1900}}`
-  common_year    | :date       | "MONTH N"  | `{"read":{"reading":"month_first","year":2021}}`
-  leap_year      | :date       | "MONTH N"  | `{"read":{"reading":"month_first","year":2020}}`
-  by_point       | :amount     | "N,N"      | `{"read":{"reading":"decimal_point"}}`
-  by_comma       | :amount     | "N,N"      | `{"read":{"reading":"decimal_comma"}}`
-  rounding       | :amount     | "N,N"      | `{"read":{"reading":"decimal_comma","round":true}}`
-  negative       | :amount     | "(N)"      | `{"read":{"reading":"decimal_point"}}`
-  means_closed   | :choice     | "clsoed"   | `{"set":{"choice":"Closed"}}`
-  means_nothing  | :choice     | "clsoed"   | `"blank"`
-  no_placeholder | none        | "tbd"      | `"blank"`
+table Ruling     | kind: Kind? | shape: Str      | answer: Str {
+  by_month       | :date       | "N/N/NNNN"      | `{"read":{"reading":"month_first"}}`
+  by_day         | :date       | "N/N/NNNN"      | `{"read":{"reading":"day_first"}}`
+  no_century     | :date       | "N/N/N"         | `{"read":{"reading":"day_first"}}`
+  month_from_50  | :date       | "N/N/N"         | `{"read":{"reading":"month_first","years_from":1950}}`
+  day_from_1900  | :date       | "N/N/N"         | `{"read":{"reading":"day_first","years_from":1900}}`
+  common_year    | :date       | "MONTH N"       | `{"read":{"reading":"month_first","year":2021}}`
+  leap_year      | :date       | "MONTH N"       | `{"read":{"reading":"month_first","year":2020}}`
+  no_date        | :date       | "N/N/NNNN"      | `"blank"`
+  this_century   | :date       | "WEEKDAY N/N/N" | `{"read":{"reading":"month_first","years_from":2000}}`
+  last_century   | :date       | "WEEKDAY N/N/N" | `{"read":{"reading":"month_first","years_from":1900}}`
+  no_weekday     | :date       | "WEEKDAY N/N/N" | `"blank"`
+  month_end      | :date       | "MONTH NNNN"    | `{"read":{"reading":"month_first","day":"last"}}`
+  by_point       | :amount     | "N,N"           | `{"read":{"reading":"decimal_point"}}`
+  by_comma       | :amount     | "N,N"           | `{"read":{"reading":"decimal_comma"}}`
+  rounding       | :amount     | "N,N"           | `{"read":{"reading":"decimal_comma","round":true}}`
+  negative       | :amount     | "(N)"           | `{"read":{"reading":"decimal_point"}}`
+  multiplied     | :amount     | "~N.Nk"         | `{"read":{"reading":"decimal_point"}}`
+  means_closed   | :choice     | "clsoed"        | `{"set":{"choice":"Closed"}}`
+  means_nothing  | :choice     | "clsoed"        | `"blank"`
+  no_placeholder | none        | "tbd"           | `"blank"`
 }
 
 // What a ruling makes of a question: "" for an empty field, and none if it doesn't fit.
@@ -65,6 +77,10 @@ fn ruled(typing: Typing, ruling: Ruling) -> Str? {
     (:yearless, :common_year) => "2021-03-04"
     (:yearless, :leap_year) => "2020-03-04"
     (:leap_day, :leap_year) => "2020-02-29"
+    (:impossible, :no_date) | (:no_such_day, :no_weekday) => ""
+    (:thursday, :this_century) => "2021-03-04"
+    (:friday, :last_century) => "1921-03-04"
+    (:dayless, :month_end) => "2024-02-29"
     (:doubtful, :by_point) => "1250.00"
     (:doubtful, :by_comma | :rounding) => "1.25"
     (:long_doubtful, :by_point) => "1500000.00"
@@ -72,6 +88,7 @@ fn ruled(typing: Typing, ruling: Ruling) -> Str? {
     (:too_fine, :by_point) => "1255.00"
     (:too_fine, :rounding) => "1.26"
     (:bracketed, :negative) => "-5.00"
+    (:thousands, :multiplied) => "1500.00"
     (:misspelled, :means_closed) => "Closed"
     (:misspelled, :means_nothing) | (:placeholder, :no_placeholder) => ""
     else => none

@@ -143,6 +143,8 @@ pub fn Draft.value(self) -> Value? {
   }
 }
 
+pub fn Draft.is_unreadable_question(self) -> Bool { @outcome is :open and @candidates.is_empty() }
+
 pub type Status = open | automatic | answered
 
 pub fn Draft.status(self) -> Status {

@@ -95,7 +95,7 @@ pub fn AnswerEntry.of(answer: Answer) -> AnswerEntry {
   match answer {
     :read(instruction) => :read(instruction)
     :set(value) => :set(Entry.of(value))
-    :blank => :blank
+    :blank | :blank_unreadable => :blank
   }
 }
 

@@ -5,6 +5,8 @@ import ./scenes {
   with_server,
 }
 
+const set_date = `{"set":{"date":"2021-07-01"}}`
+
 test "values are grouped by shape, and the clear ones guide the proposal" with scenarios {
   with_server(() => {
     team = new_team()
@@ -113,8 +115,8 @@ test "an answer has to come from a steward, and suit the group" with scenarios {
       == 403
     expect team.answer(conversion, "soon", blank).status() == 404
     expect team.answer(conversion, "tbd", `{"set":{"amount":"1"}}`).text_at("error") == "wrong_type"
-    expect team.answer(conversion, "MONTH N", blank).text_at("error") == "mixed_group"
-    for answer in [month_first, `{"read":{"reading":"month_first","year":2021}}`] {
+    expect team.answer(conversion, "MONTH N", set_date).text_at("error") == "mixed_group"
+    for answer in [blank, month_first, `{"read":{"reading":"month_first","year":2021}}`] {
       expect team.answer(conversion, "MONTH N", answer).text_at("error") == "settles_nothing"
     }
 
@@ -260,5 +262,47 @@ test "a century that misses the weekday settles nothing" with scenarios {
     expect refused.status() == 409 and refused.text_at("error") == "settles_nothing"
     expect team.answer(conversion, shape, month_first).status() == 200
     expect team.values(ids[0]) == date_values("2021-03-04")
+  })
+}
+
+test "each answer for a group with weekdays settles the dates that fall on theirs" with scenarios {
+  with_server(() => {
+    team = new_team()
+    texts = ["Thu 3/4/2021", "Saturday 3/4/2021", "Mon 3/4/2021"]
+    ids = team.fill(texts)
+    (conversion, shape) = (team.convert(to_date), "WEEKDAY N/N/NNNN")
+    expect team.editor.get(group_path(conversion, shape)).int_at("open") == 3
+    expect team.answer(conversion, shape, blank).json_at("answers.0.answer") == blank
+    expect team.statuses(conversion, ids) == ["open", "open", "answered"]
+    _ = team.answer(conversion, shape, month_first)
+    expect team.statuses(conversion, ids) == ["answered", "open", "answered"]
+    _ = team.answer(conversion, shape, day_first)
+    expect ids.map(id => team.values(id))
+      == [date_values("2021-03-04"), date_values("2021-04-03"), `{}`]
+
+    expect team.admin.post("{conversion}/undo", "").status() == 200
+    for at, id in ids {
+      expect team.values(id) == `{"due":{"text":"` + texts[at] + `"}}`
+    }
+  })
+}
+
+test "blanking a group whose texts differ settles only those with no reading" with scenarios {
+  with_server(() => {
+    team = new_team()
+    slashed = team.fill(["Q3", "Q4", "0/0/0000", "3/4/2021", "12/25/2021"])[2..]
+    conversion = team.convert(to_date)
+    mixed = team.answer(conversion, "qN", set_date)
+    expect mixed.status() == 409 and mixed.text_at("error") == "mixed_group"
+    expect team.answer(conversion, "qN", blank).int_at("answered") == 2
+
+    expect team.answer(conversion, "N/N/NNNN", blank).status() == 200
+    again = team.answer(conversion, "N/N/NNNN", blank)
+    expect again.status() == 409 and again.text_at("error") == "settles_nothing"
+    ids = slashed + team.add(["99/99/9999", "5/6/2021"])
+    expect team.statuses(conversion, ids) == ["answered", "open", "automatic", "answered", "open"]
+
+    expect team.steward.delete("{group_path(conversion, "N/N/NNNN")}/answers").status() == 200
+    expect team.statuses(conversion, ids) == ["open", "open", "automatic", "open", "open"]
   })
 }

@@ -69,6 +69,10 @@ pub fn Team.convert(self, target: Str) -> Text {
 
 pub fn Team.stage(self, conversion: Str) -> Text { @editor.get(conversion).text_at("stage") }
 
+pub fn Team.statuses(self, conversion: Str, ids: [Text]) -> List<Text> {
+  ids.map(id => @editor.get("{conversion}/records/{id}").text_at("status"))
+}
+
 pub fn Team.enter(self, id: Str, entry: Str) -> Reply {
   @editor.patch("/tables/jobs/records/{id}", `{"values":{"due":` + entry + `}}`)
 }

@@ -4,6 +4,7 @@ import server/store
 import ./access { Role }
 import ./answer { Decision, need_of }
 import ./draft { Draft, Status }
+import ./shape { is_one_text }
 import ./validity { is_valid }
 import ./value { Target, Value }
 
@@ -57,6 +58,7 @@ pub data DraftIndexes {
   group: store.Index<(Text, Text)>,
   group_status: store.Index<(Text, Text, Text)>,
   reading: store.Index<(Text, Text, Text, Text, Text)>,  // then group, reading, status and need
+  unreadable: store.Index<(Text, Text)>,  // then group, for the questions that have no reading
 }
 
 pub DraftIndexes is store.Indexes<(Text, Text), Draft> {
@@ -73,6 +75,7 @@ pub DraftIndexes is store.Indexes<(Text, Text), Draft> {
     @status.add((id, status))
     @group.add((id, draft.group))
     @group_status.add((id, draft.group, status))
+    if draft.is_unreadable_question() { @unreadable.add((id, draft.group)) }
     for candidate in draft.candidates {
       @reading.add(
         (id, draft.group, candidate.reading.name, status, need_of(candidate.meaning).name)
@@ -252,6 +255,16 @@ pub State is saved_state.Stored {
     })
 
     tx.guard_rule("a doubtful value is only converted by a steward's choice", choices_are_real)
+
+    readings_are_spared = drafts.all_changes(before.drafts, ((id, _), _, later) => {
+      draft = later else return true
+      :chosen(made, _, :group) = draft.outcome else return true
+      made.value is not none
+        or draft.candidates.is_empty()
+        or (groups.get((id, draft.group)) is some(group) and is_one_text(group.shape))
+    })
+
+    tx.guard_rule("blanking a mixed group spares each text that has a reading", readings_are_spared)
 
     // These are proved for every route and job. Only tests skip the proofs, to break a rule.
     if not tx.skips_proof {

@@ -143,3 +143,13 @@ test "a choice has to be a steward's own" {
   expect refusal(open, each(none, :editor, :admin), state => state.drafts.put(("c", "r"), settled))
     == rule
 }
+
+test "a mixed group's blank can't empty a text that has a reading" {
+  (shape, decisions) = ("N/N/NNNN", [Decision { answer: :blank, by: "steward", at: now }])
+  var emptied = Draft("3/4/2021", :date, group_id(shape))
+  emptied.follow(decisions)
+  expect refusal(converting("3/4/2021"), :steward, state => {
+    state.groups.put(("c", group_id(shape)), Group { shape, decisions })
+    state.drafts.put(("c", "r"), emptied)
+  }) == "blanking a mixed group spares each text that has a reading"
+}
