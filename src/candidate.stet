@@ -4,7 +4,7 @@ import time
 import ./amount { Amount, Places }
 import ./value { Value }
 
-// A way to read a text.
+// A way to read a text. Of two that tie for a proposal, the earlier wins.
 pub type Reading =
   | month_first
   | day_first

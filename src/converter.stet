@@ -378,7 +378,7 @@ fn settles_something(state: State, id: Str, group: Str, answer: Answer) -> Bool 
 
   // The first row of each walk fits, unless it's a leap day or has a weekday.
   Need.all.filter(need => instruction.meets(need)).any(need => {
-    key = (id, group, instruction.reading.name, Status.open.name, need.name)
+    key = (id, instruction.reading.name, group, Status.open.name, need.name)
     state.drafts
       .all_with_key(it => it.reading, key)
       .any(row => answer.applied_to(row.value().candidates) is not none)

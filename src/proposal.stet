@@ -15,12 +15,12 @@ pub data Tally { reading: Reading, fits: Int, open: Int, needs: List<Need> }
 
 pub fn tallies(state: State, id: Str, group: Str) -> List<Tally> {
   Reading.all.filter_map(reading => {
-    fits = state.drafts.all_by(it => it.reading).under((id, group, reading.name)).count()
+    fits = state.drafts.all_by(it => it.reading).under((id, reading.name, group)).count()
     if fits == 0 or reading == :option_name { return none }
-    open = state.drafts.all_by(it => it.reading).under((id, group, reading.name, "open")).count()
+    open = state.drafts.all_by(it => it.reading).under((id, reading.name, group, "open")).count()
     needs = Need.all.filter(need => {
       need != :nothing
-        and state.drafts.count_by(it => it.reading, (id, group, reading.name, "open", need.name))
+        and state.drafts.count_by(it => it.reading, (id, reading.name, group, "open", need.name))
           > 0
     })
 
@@ -28,15 +28,26 @@ pub fn tallies(state: State, id: Str, group: Str) -> List<Tally> {
   })
 }
 
-// Texts that can only be read one way show how their neighbors were probably meant, so this picks
-// the reading that fits most of the group, among those that would settle something. It leaves a
-// missing year, and any rounding, for the steward to add.
+// Texts that can only be read one way show how their neighbors were probably meant. This counts the
+// texts that speak for a reading, and then those that break a tie.
+fn support(state: State, id: Str, tally: Tally) -> (Int, Int) {
+  in_field = state.drafts.all_by(it => it.reading).under((id, tally.reading.name)).count()
+  match tally.reading {
+    // Within the group, one stray 12,50 would outweigh any number of amounts like 44,730.
+    :decimal_point | :decimal_comma => (in_field, 0)
+    :month_first | :day_first => (tally.fits, in_field)
+    :year_first | :days_1900 | :days_1904 | :option_name => (tally.fits, 0)
+  }
+}
+
+// Picks the reading with the most support, among those that an open question has. A tie goes to the
+// one that Reading lists first. It leaves a missing year or day, and any rounding, for the steward.
 pub fn propose(state: State, id: Str, group: Str, shape: Str) -> Answer? {
   has_questions = state.count_in_group(id, group, :open) > 0
   if not has_questions and state.count_in_group(id, group, :answered) > 0 { return none }
 
   useful = tallies(state, id, group).filter(tally => tally.open > 0 or not has_questions)
-  if useful.min_by(tally => -tally.fits) is some(best) {
+  if useful.max_by(tally => support(state, id, tally)) is some(best) {
     years_from: CenturyStart? = if best.needs.has(:years_from) { usual_years_from } else { none }
     return :read(Instruction { reading: best.reading, years_from })
   }

@@ -57,7 +57,7 @@ pub data DraftIndexes {
   status: store.Index<(Text, Text)>,
   group: store.Index<(Text, Text)>,
   group_status: store.Index<(Text, Text, Text)>,
-  reading: store.Index<(Text, Text, Text, Text, Text)>,  // then group, reading, status and need
+  reading: store.Index<(Text, Text, Text, Text, Text)>,  // then reading, group, status and need
   unreadable: store.Index<(Text, Text)>,  // then group, for the questions that have no reading
 }
 
@@ -78,7 +78,7 @@ pub DraftIndexes is store.Indexes<(Text, Text), Draft> {
     if draft.is_unreadable_question() { @unreadable.add((id, draft.group)) }
     for candidate in draft.candidates {
       @reading.add(
-        (id, draft.group, candidate.reading.name, status, need_of(candidate.meaning).name)
+        (id, candidate.reading.name, draft.group, status, need_of(candidate.meaning).name)
       )
     }
   }
