@@ -90,6 +90,8 @@ Switching
 - A conversion's originals are kept for good, even if their records are edited or deleted.
 - Undoing a switch restores the originals, except where a value was entered or emptied since. Such a
   value becomes text in its standard form.
+- A conversion that's open during an upgrade keeps its answers. Its questions that had no reading are
+  read again in the background, and until then no group's answer fits them.
 - Canceling discards the answers. A target can't be changed, other than by starting again.
 
 Limits and accounts

@@ -20,10 +20,17 @@ pub fn add_routes(edit router: http.Router<Text>) {
   router.background(
     () => jobs.when_due(database, state => state.passes.times(it => it.due), advance)
   )
+  router.background(
+    () => jobs.when_due(database, state => state.drafts.times(it => it.outdated), read_again)
+  )
 }
 
 fn advance(edit state: State, edit tx: Tx, pass: (Text, Text)) {
   converter.advance(edit state, pass.0, pass.1, tx.now)
+}
+
+fn read_again(edit state: State, edit tx: Tx, draft: (Text, Text)) {
+  converter.read_again(edit state, draft.0, draft.1, tx.now)
 }
 
 data ConversionView is Json {

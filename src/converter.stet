@@ -295,12 +295,32 @@ fn review(edit state: State, id: Str, group: Str, after: Str, batch: BatchSize) 
   prove every key in keys { key.0 == id }
   for key in keys {
     draft = state.drafts.get(key) else panic("the index has just listed it")
+
+    // It may have a reading by now, and will follow the decisions once it has been read again.
+    if draft.is_outdated() { continue }
     var reviewed = copy draft
     reviewed.follow(decisions)
     if reviewed != draft { state.drafts.put(key, reviewed) }
   }
 
   keys.map(((_, record)) => record)
+}
+
+// Replaces a draft that's outdated.
+pub fn read_again(edit state: State, id: Str, record: Str, now: Moment) {
+  claim carries_on(old state, state, now)
+  claim identical(state.cells, old state.cells)
+
+  draft = state.drafts.get((id, record)) else panic("only a draft that's there is outdated")
+  conversion = state.conversion(id)
+  match conversion.stage {
+    :open => {
+      put_draft(edit state, id, conversion.target, record, draft.original)
+      switch_if_ready(edit state, id, now)
+    }
+    :canceled => state.drafts.remove((id, record))
+    :switched | :undone => panic("a switch leaves no question")
+  }
 }
 
 // Removes some of a canceled conversion's rows, and returns true if none are left.

@@ -1,4 +1,8 @@
+import server/saved_state
 import ./answer { Answer, Instruction }
+import ./converter
+import ./shape { group_id }
+import ./state { Cell, Conversion, Field, Group, State }
 import ./value { AmountType }
 
 const money: Target = :amount(AmountType { places: 2 })
@@ -85,4 +89,77 @@ test "a group's answer can be taken back, and doesn't replace a record's own" {
   expect draft.settle(decided(:read(Instruction { reading: :day_first })))
   draft.follow([decided(:blank)])
   expect draft.shown() == "2021-04-03"
+}
+
+const now = Moment.epoch()
+
+// The open conversion "c" as the first edition saved it, with no reading for these texts of this
+// shape. Each is its own record's id.
+fn saved_by_first_edition(shape: Str, texts: [Str]) -> State {
+  var state = State {}
+  state.fields.put(("jobs", "due"), Field { conversion: "c" })
+  state.conversions.put("c", Conversion {
+    table: "jobs",
+    field: "due",
+    target: :date,
+    started_by: "root",
+    started_at: now,
+  })
+
+  group = group_id(shape)
+  state.groups.put(("c", group), Group { shape })
+  for text in texts {
+    state.cells.put(("jobs", "due", text), Cell { text })
+    state.drafts.put(("c", text), Draft { original: text, group, candidates: [], outcome: :open })
+  }
+
+  state
+}
+
+// Does what the background job does for one draft, under the rules.
+fn catch_up(edit state: State, record: Str) {
+  expect state.drafts.get(("c", record))?.is_outdated() == true
+  before = copy state
+  converter.read_again(edit state, "c", record, now)
+  var tx = saved_state.fake_tx("", now, role: 0)
+  saved_state.run_rules(before, state, edit tx)
+  expect tx.broken_rule is none and state.drafts.get(("c", record))?.is_outdated() != true
+}
+
+fn give(edit state: State, shape: Str, answer: Answer) {
+  converter.answer_group(edit state, "c", group_id(shape), decided(answer))
+  converter.advance(edit state, "c", group_id(shape), now)
+}
+
+test "after an upgrade, a blank spares a text that has gained a reading" {
+  (shape, texts) = ("N/N/NNNN N:N", ["3/4/2021 25:00", "3/4/2021 0:00", "0/0/0000 0:00"])
+  var state = saved_by_first_edition(shape, texts)
+  expect give(edit state, shape, :blank) fails
+
+  catch_up(edit state, texts[0])
+  give(edit state, shape, :blank)
+  expect state.count_drafts("c", :open) == 2
+
+  catch_up(edit state, texts[1])
+  give(edit state, shape, :read(Instruction { reading: :month_first }))
+  expect state.conversion("c").stage == :open
+
+  catch_up(edit state, texts[2])
+  expect state.conversion("c").stage == :switched
+  for at, shown in ["empty", "2021-03-04", "empty"] {
+    expect state.drafts.get(("c", texts[at]))?.shown() == shown
+  }
+}
+
+test "a text that's read again joins the group of its new shape" {
+  var state = saved_by_first_edition("thu N/N/NNNN", ["Thu 3/4/2021"])
+  catch_up(edit state, "Thu 3/4/2021")
+  expect state.count_in_group("c", group_id("WEEKDAY N/N/NNNN"), :open) == 1
+}
+
+test "a canceled conversion's outdated draft is discarded" {
+  var state = saved_by_first_edition("NNNNN", ["44259"])
+  converter.cancel(edit state, "c", now)
+  catch_up(edit state, "44259")
+  expect state.drafts.size() == 0
 }

@@ -59,6 +59,7 @@ pub data DraftIndexes {
   group_status: store.Index<(Text, Text, Text)>,
   reading: store.Index<(Text, Text, Text, Text, Text)>,  // then reading, group, status and need
   unreadable: store.Index<(Text, Text)>,  // then group, for the questions that have no reading
+  outdated: store.Due,  // the questions to read again, which aren't yet known to be unreadable
 }
 
 pub DraftIndexes is store.Indexes<(Text, Text), Draft> {
@@ -75,7 +76,12 @@ pub DraftIndexes is store.Indexes<(Text, Text), Draft> {
     @status.add((id, status))
     @group.add((id, draft.group))
     @group_status.add((id, draft.group, status))
-    if draft.is_unreadable_question() { @unreadable.add((id, draft.group)) }
+    if draft.is_outdated() {
+      @outdated.add(Moment.epoch())
+    } else if draft.is_unreadable_question() {
+      @unreadable.add((id, draft.group))
+    }
+
     for candidate in draft.candidates {
       @reading.add(
         (id, candidate.reading.name, draft.group, status, need_of(candidate.meaning).name)
