@@ -53,6 +53,11 @@ spec fn has_currency_like_multiplier(wanted: AmountType) -> Bool {
   any own in wanted.currency { zeros_of(own) > 0 }
 }
 
+// True if the text's k or m adds these zeros, or may be the field's own currency and adds none.
+spec fn is_multiplier(zeros: Int, written: Int, wanted: AmountType) -> Bool {
+  zeros == written or (zeros == 0 and has_currency_like_multiplier(wanted))
+}
+
 // The last of the three bytes of −, which is Unicode's minus sign.
 const end_of_minus: u8 = 0x92
 
@@ -130,6 +135,10 @@ pub fn candidates(text: Str, wanted: AmountType) -> List<Candidate> {
   }
 
   layout = layout_of(text, wanted) else return []
+  prove if is_number(layout.number, '.') or is_number(layout.number, ',') {
+    layout.is_negative == has_minus(without_remark(text))
+  }
+
   var found = List<Candidate>()
   if is_number(layout.number, '.') {
     found.push(Candidate { reading: :decimal_point, meaning: meaning(text, '.', layout, wanted) })
@@ -144,6 +153,20 @@ pub fn candidates(text: Str, wanted: AmountType) -> List<Candidate> {
 
 // The digits are taken from the whole text, and not from the layout, so that none can be left out.
 fn meaning(text: Str, mark: Mark, layout: Layout, wanted: AmountType) -> Meaning {
+  claim match result {
+    :exact(:amount(amount)) | :guess(:amount(amount)) | :too_precise(amount, _) => has_every_digit(
+      amount, text, mark, layout.zeros,
+    )
+      and if amount.is_negative {
+        layout.is_negative
+      } else {
+        amount.is_zero() or not layout.is_negative
+      }
+    else => false
+  }
+
+  claim if result is :exact(_) { not layout.is_guess }
+
   written = as_written(text, mark, layout.is_negative).shifted(layout.zeros)
   fitted = written.with_places(wanted.places) else return :too_precise(written, wanted.places)
   if layout.is_guess { :guess(:amount(fitted)) } else { :exact(:amount(fitted)) }
@@ -166,8 +189,28 @@ fn as_written(text: Str, mark: Mark, is_negative: Bool) -> Amount {
 // A number, and what the characters around it say. `zeros` is 3 for thousands, and 6 for millions.
 data Layout { number: Str, zeros: Places, is_negative: Bool, is_guess: Bool }
 
+spec fn Layout.has_sign_of(self, text: [u8]) -> Bool {
+  if @is_negative { has_minus(text) } else { has_minus(@number) or not has_minus(text) }
+}
+
 fn layout_of(text: Str, wanted: AmountType) -> Layout? {
+  claim if result is some(layout) { bare(layout.number) == bare(without_remark(text)) }
+  claim if result is some(layout) and is_unbroken(without_remark(text)) {
+    layout.number.bytes == bare(without_remark(text))
+  }
+
+  claim if has_doubtful_mark(text) { result?.number == text }
+  claim if result is some(layout) { layout.has_sign_of(without_remark(text)) }
+  claim if result is some(layout) {
+    is_multiplier(layout.zeros, zeros_after_digits(text), wanted)
+  }
+
+  claim if result is some(layout) and not layout.is_guess {
+    layout.zeros == 0 and without_remark(text) == text
+  }
+
   figure = without_remark(text)
+  proof same_last_digit(text, 0, figure.size)
   if split(figure, wanted) is some(layout) {
     return Layout { ..layout, is_guess: layout.is_guess or figure.size < text.size }
   }
@@ -181,13 +224,12 @@ fn split(text: Str, wanted: AmountType) -> Layout? {
   claim if result is some(layout) { bare(layout.number) == bare(text) }
   claim if result is some(layout) and is_unbroken(text) { layout.number.bytes == bare(text) }
   claim if has_doubtful_mark(text) { result?.number == text }
+  claim if result is some(layout) { layout.has_sign_of(text) }
   claim if result is some(layout) {
-    if layout.is_negative {
-      has_minus(text)
-    } else {
-      has_minus(layout.number) or not has_minus(text)
-    }
+    is_multiplier(layout.zeros, zeros_after_digits(text), wanted)
   }
+
+  claim if result is some(layout) { layout.is_guess or layout.zeros == 0 }
 
   trimmed = trim(text)
   bracketed = trimmed.strip_prefix("(")?.strip_suffix(")")
@@ -219,6 +261,9 @@ fn split(text: Str, wanted: AmountType) -> Layout? {
 
 // Returns the zeros that a k or an m adds, and the rest of what follows the last digit.
 fn cut_multiplier(suffix: Str, wanted: AmountType) -> (Places, Str) {
+  claim result.0 == zeros_of(suffix) or (result.0 == 0 and result.1 == suffix)
+  claim bare(result.1) == bare(suffix) and has_minus(result.1) == has_minus(suffix)
+
   zeros: Places = match suffix.get(0) {
     some('k' | 'K') => 3
     some('m' | 'M') => 6
@@ -241,6 +286,7 @@ fn is_foreign(beside: Str, wanted: AmountType) -> Bool? {
   claim if result is not none { bare(beside).is_empty() }
   claim if result is not none { not has_minus(beside) }
   claim if beside == "" { result is not none }
+  claim if result is not none and zeros_of(beside) > 0 { has_currency_like_multiplier(wanted) }
 
   // Even the field's own currency mustn't hide a minus or a digit.
   if beside.contains("−") or beside.chars.any(character => is_dash_or_numeral(character)) {
@@ -274,6 +320,8 @@ fn trim(text: Str) -> Str {
   }
 
   claim result.contains("−") == text.contains("−")
+  claim if zeros_of(text) > 0 { zeros_of(result) == zeros_of(text) }
+  claim zeros_after_digits(result) == zeros_after_digits(text)
 
   unicode.trim(text)
 }
