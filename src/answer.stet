@@ -1,7 +1,7 @@
 // What a steward can say about a group of texts, and what that makes of each one.
 import json { Json }
 import time
-import ./candidate { Candidate, Meaning, Reading }
+import ./candidate { Candidate, Meaning, Reading, falls_on }
 import ./value { Value }
 
 pub type CenturyStart = Int where 1900 <= it <= 2000
@@ -82,7 +82,9 @@ pub fn Answer.applied_to(self, candidates: [Candidate]) -> Result? {
     :set(value) => result == Result { value }
     :read(instruction) => if result is some(made) {
       any candidate in candidates {
-        candidate.reading == instruction.reading and instruction.gives(candidate.meaning, made)
+        candidate.reading == instruction.reading
+          and instruction.gives(candidate.meaning, made)
+          and falls_on(made.value, candidate.weekday)
       }
     }
   }

@@ -33,8 +33,14 @@ pub type Meaning =
 // `weekday` is the one that the text names.
 pub data Candidate { reading: Reading, meaning: Meaning, weekday: Weekday? = none }
 
+pub spec fn falls_on(value: Value?, weekday: Weekday?) -> Bool {
+  if weekday is some(named) { value is some(:date(date)) and date.weekday() == named }
+}
+
 // A text that names a weekday can only mean a date that falls on it.
 pub fn Candidate.allows(self, value: Value?) -> Bool {
+  claim result == falls_on(value, @weekday)
+
   weekday = @weekday else return true
   value is some(:date(date)) and date.weekday() == weekday
 }

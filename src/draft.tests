@@ -1,5 +1,6 @@
 import server/saved_state
-import ./answer { Answer, Instruction }
+import ./answer { Answer, CenturyStart, DayOfMonth, Instruction, Year }
+import ./candidate { Reading }
 import ./converter
 import ./shape { group_id }
 import ./state { Cell, Conversion, Field, Group, State }
@@ -69,6 +70,43 @@ test "a day is only for a text that has none, and has to suit its weekday" {
   expect after("Mon March 2021", :date, [first, last]) == "2021-03-01"
   expect after("Wed March 2021", :date, [first, last]) == "2021-03-31"
   expect after("Thu March 2021", :date, [first, last]) == "open"
+}
+
+// This is Zeller's congruence, which starts the year in March and the week on Saturday.
+fn weekday_of(year: Int, month: Int, day: Int) -> Str {
+  (y, m) = if month < 3 { (year - 1, month + 12) } else { (year, month) }
+  at = (day + 13 * (m + 1) / 5 + y + y / 4 - y / 100 + y / 400) % 7
+  ["Sat", "Sun", "Mon", "Tue", "Wed", "Thu", "Fri"][at]
+}
+
+test "whatever is answered, a text with a weekday gets a date that falls on it" (
+  year: Year,
+  years_from: CenturyStart,
+  day: DayOfMonth,
+) {
+  for written in [
+    "3/4/{year}",
+    "1/2/03",
+    "Feb 28",
+    "2/{year}",
+    "{year}-12",
+    "{10_000 + year * 8}",
+  ] {
+    var fits = 0
+    for weekday in ["Mon", "Tue", "Wed", "Thu", "Fri", "Sat", "Sun"] {
+      var draft = Draft("{weekday} {written} 9:30 (est)", :date, "")
+      expect draft.status() == :open
+      for reading in Reading.all {
+        draft.follow([decided(:read(Instruction { reading, years_from, year, day }))])
+        some(:date(date)) = draft.value() else continue
+        expect weekday_of(date.year, date.month, date.day) == weekday
+        fits += 1
+      }
+    }
+
+    // Each reading of the date alone fits just one weekday.
+    expect fits > 0 and fits == Draft(written, :date, "").candidates.size
+  }
 }
 
 test "an amount is only rounded on request" {

@@ -58,6 +58,10 @@ spec fn is_multiplier(zeros: Int, written: Int, wanted: AmountType) -> Bool {
   zeros == written or (zeros == 0 and has_currency_like_multiplier(wanted))
 }
 
+spec fn has_stray_tilde(text: [u8], wanted: AmountType) -> Bool {
+  text.has('~') and every own in wanted.currency { not own.bytes.has('~') }
+}
+
 // The last of the three bytes of −, which is Unicode's minus sign.
 const end_of_minus: u8 = 0x92
 
@@ -119,6 +123,15 @@ pub fn candidates(text: Str, wanted: AmountType) -> List<Candidate> {
   }
 
   claim every candidate in result { keeps_the_sign(candidate, without_remark(text)) }
+
+  // Nobody is spared the question by a remark, a multiplier or a ~.
+  claim every candidate in result {
+    if candidate.meaning is :exact(_) {
+      without_remark(text) == text
+        and loses_no_digit(candidate, text, 0)
+        and not has_stray_tilde(text, wanted)
+    }
+  }
 
   // Whatever is around a number like 1,250, it never has just one of its readings.
   claim if has_doubtful_number(without_remark(text)) {
@@ -206,7 +219,9 @@ fn layout_of(text: Str, wanted: AmountType) -> Layout? {
   }
 
   claim if result is some(layout) and not layout.is_guess {
-    layout.zeros == 0 and without_remark(text) == text
+    layout.zeros == 0
+      and without_remark(text) == text
+      and (not has_stray_tilde(text, wanted) or layout.number.has('~'))
   }
 
   figure = without_remark(text)
@@ -229,7 +244,9 @@ fn split(text: Str, wanted: AmountType) -> Layout? {
     is_multiplier(layout.zeros, zeros_after_digits(text), wanted)
   }
 
-  claim if result is some(layout) { layout.is_guess or layout.zeros == 0 }
+  claim if result is some(layout) and not layout.is_guess {
+    layout.zeros == 0 and (not has_stray_tilde(text, wanted) or layout.number.has('~'))
+  }
 
   trimmed = trim(text)
   bracketed = trimmed.strip_prefix("(")?.strip_suffix(")")
@@ -242,7 +259,12 @@ fn split(text: Str, wanted: AmountType) -> Layout? {
   prove bare(inner) == bare(number) + bare(suffix)
   prove if is_unbroken(text) { bare(number) == number.bytes } by {
     prove is_unbroken(inner)
-    prove every byte in number.bytes { is_numeric(byte) }
+    unbroken_number_is_bare(inner, start, end)
+  }
+
+  prove if has_doubtful_mark(text) { prefix == "" and number == text and suffix == "" }
+  prove if text.has('~') { prefix.has('~') or number.has('~') or suffix.has('~') } by {
+    prove inner.has('~')
   }
 
   if has_unclear_punctuation(prefix, number) { return none }
@@ -254,6 +276,9 @@ fn split(text: Str, wanted: AmountType) -> Layout? {
   is_foreign_before = try is_foreign(before, wanted)
   is_foreign_after = try is_foreign(after, wanted)
 
+  prove bare(suffix).is_empty()
+  prove bare(inner) == bare(text)
+
   // Brackets usually mean a negative amount, but may just be an aside.
   is_guess = bracketed is not none or is_foreign_before or is_foreign_after or zeros > 0
   Layout { number, zeros, is_negative: sign == :minus or bracketed is not none, is_guess }
@@ -263,6 +288,8 @@ fn split(text: Str, wanted: AmountType) -> Layout? {
 fn cut_multiplier(suffix: Str, wanted: AmountType) -> (Places, Str) {
   claim result.0 == zeros_of(suffix) or (result.0 == 0 and result.1 == suffix)
   claim bare(result.1) == bare(suffix) and has_minus(result.1) == has_minus(suffix)
+  claim if suffix == "" { result.1 == "" }
+  claim if suffix.has('~') { result.1.has('~') }
 
   zeros: Places = match suffix.get(0) {
     some('k' | 'K') => 3
@@ -286,6 +313,7 @@ fn is_foreign(beside: Str, wanted: AmountType) -> Bool? {
   claim if result is not none { bare(beside).is_empty() }
   claim if result is not none { not has_minus(beside) }
   claim if beside == "" { result is not none }
+  claim if result is not none { not has_stray_tilde(beside, wanted) }
   claim if result is not none and zeros_of(beside) > 0 { has_currency_like_multiplier(wanted) }
 
   // Even the field's own currency mustn't hide a minus or a digit.
@@ -316,7 +344,7 @@ fn trim(text: Str) -> Str {
   claim if is_unbroken(text) { is_unbroken(result) }
   claim if has_doubtful_mark(text) { result == text }
   claim every byte: u8 {
-    if byte is '-' | '(' { result.bytes.has(byte) == text.bytes.has(byte) }
+    if byte is '-' | '(' | '~' { result.bytes.has(byte) == text.bytes.has(byte) }
   }
 
   claim result.contains("−") == text.contains("−")
@@ -350,6 +378,7 @@ const signs: List<(Text, Sign)> = [("-", :minus), ("−", :minus), ("+", :plus)]
 // A sign may come before or after the currency, as in -$5 and $-5.
 fn cut_sign(prefix: Str) -> (Sign?, Str) {
   claim if prefix == "" { result.1 == "" }
+  claim if prefix.has('~') { result.1.has('~') }
   claim if has_minus(prefix) { result.0 == :minus or has_minus(result.1) }
   claim if result.0 == :minus {
     has_minus(prefix)
@@ -373,7 +402,7 @@ fn is_number(number: Str, mark: Mark) -> Bool {
   }
 
   claim if result {
-    every byte in number.bytes { byte is not '-' | '(' and byte != end_of_minus }
+    every byte in number.bytes { byte is not '-' | '(' | '~' and byte != end_of_minus }
   }
 
   (whole, fraction) = number.cut(mark)

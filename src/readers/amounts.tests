@@ -101,6 +101,7 @@ test "the field's own currency doesn't multiply" {
   expect read_in(["K"], each("K1.5m", "1.5m K")) == "1500000.00?"
   expect read_in(["K"], "5k USD") == ""
   expect read_in(["kr", "M$"], each("~1.5kr", "~1.5m$")) == "1.50?"
+  expect read_in(["kr"], "1.5k") == "1500.00?"
   expect read_in(["č"], "5kč") == ""
 }
 

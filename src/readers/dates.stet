@@ -1,6 +1,8 @@
 // Reads dates as people write them, such as 3/4/21, March 4 and 4th of March, 2021.
 import time
-import /src/candidate { Candidate, DayOfYear, Meaning, Reading, ShortYear, Weekday, sole_value }
+import /src/candidate {
+  Candidate, DayOfYear, Meaning, Reading, ShortYear, Weekday, falls_on, sole_value,
+}
 import /src/words
 import ./remarks { without_remark }
 import ./times { without_time }
@@ -25,6 +27,20 @@ type Part = small(Int, digits: Int) | year(Int) | ordinal(Int) | month_name(Int)
 
 // Returns every valid reading of the text.
 pub fn candidates(text: Str) -> List<Candidate> {
+  // Each reading keeps the text's weekday, and one that's a full date falls on it.
+  claim every candidate in result {
+    candidate.weekday == cut_weekday(words.normalized(text)).0
+      and if candidate.meaning is :exact(value) | :guess(value) {
+        falls_on(value, candidate.weekday)
+      }
+  }
+
+  // Nobody is spared the question by a weekday, a remark or a time.
+  claim if result.any(candidate => candidate.meaning is :exact(_)) {
+    plain = words.normalized(text)
+    cut_weekday(plain).0 is none and without_remark(plain) == plain and without_time(plain) == plain
+  }
+
   normalized = words.normalized(text)
   (weekday, rest) = cut_weekday(normalized)
   date = without_time(without_remark(rest).trim_end())
@@ -43,6 +59,8 @@ fn to_confirm(bare: Candidate, weekday: Weekday?) -> Candidate? {
 
 // The readings of a date that has nothing around it.
 fn bare_readings(date: Str) -> List<Candidate> {
+  claim every candidate in result { candidate.weekday is none }
+
   if date.bytes.all(byte => byte.is_digit()) {
     if date.size == 8 { return unseparated(date) }
     if date.size == 5 and date.to_int() is some(days) and days >= 10_000 { return counted(days) }
@@ -53,6 +71,8 @@ fn bare_readings(date: Str) -> List<Candidate> {
 
 // Five digits may be a spreadsheet's day number, or may not be a date at all.
 fn counted(days: Int) -> List<Candidate> {
+  claim every candidate in result { candidate.meaning is :guess(_) and candidate.weekday is none }
+
   epochs.map(((reading, epoch)) => {
     date = epoch.plus_days(days) else panic("five digits count fewer than 300 years")
     Candidate { reading, meaning: :guess(:date(date)) }
@@ -67,6 +87,11 @@ fn unseparated(digits: Str) -> List<Candidate> {
 }
 
 fn readings_of(parts: [Part]) -> List<Candidate> {
+  // No year or day is made up.
+  claim every candidate in result {
+    if candidate.meaning is :exact(_) { parts.size == 3 }
+  }
+
   var found = List<Candidate>()
   match parts {
     [month, :year(year)] => add(edit found, :month_first, whole_month(year, month))
