@@ -121,6 +121,24 @@ fn convert_large_field(api: web.Client, edit server: exec.Child) {
   }
 }
 
+// An answer that misses the weekday is tried on each of the group's texts before it's refused.
+fn answer_large_group_of_weekdays(api: web.Client) {
+  add_table(api, "weekdays")
+  for _ in 0..imports {
+    _ = add_records(api, "weekdays", List.filled<Text>(per_import, "Thu 3/4/21"))
+  }
+
+  id = convert(api, "weekdays", `{"type":"date"}`)
+  _ = when_idle(api, id)
+  [group] = api.get_json<Groups>("/conversions/{id}/groups").items else panic("there's one shape")
+  path: Url = "/conversions/{id}/groups/{group.id}/answers"
+  body = `{"answer":{"read":{"reading":"month_first","years_from":1900}}}`
+  refused = api.send(path, web.Request { method: "POST", body: :bytes("application/json", body) })
+  check(refused.status() == 409, "1921-03-04 was a Friday")
+  send(api, "POST", path, body.replace("1900", "1950"))
+  check(when_idle(api, id).stage == "switched", "2021-03-04 was a Thursday")
+}
+
 // Every text has to be a question. A request has room for `count` of them.
 fn try_limits(api: web.Client, table: Str, target: Str, text: Str, count: Int) {
   add_table(api, table)
@@ -154,6 +172,7 @@ fn main() {
   api.auth = web.bearer_from_secret(copy token, url)
 
   convert_large_field(api, edit server)
+  answer_large_group_of_weekdays(api)
 
   options = List.filled_by(200, n => "É".repeat(48) + n.zero_pad(4))
   to_choice = json.object().put("type", "choice").put("options", options).finish()
@@ -166,6 +185,26 @@ fn main() {
     195,
   )
   try_limits(api, "doubtful", `{"type":"amount","places":30}`, "1".repeat(9_996) + ",000", 195)
+  try_limits(
+    api,
+    "rough",
+    `{"type":"amount","places":30}`,
+    "~" + "1".repeat(9_988) + ",000m (est)",
+    195,
+  )
+  try_limits(
+    api,
+    "wordy",
+    `{"type":"date"}`,
+    "Thu"
+      + ",".repeat(3_000)
+      + "3/4/2021 9:30:00."
+      + "1".repeat(2_977)
+      + " ("
+      + "É".repeat(2_000)
+      + ")",
+    195,
+  )
   try_limits(api, "choices", to_choice, "É".repeat(48) + "x".repeat(1_700), 1_000)
   check(exec.stop(server, :term, 10s) is :exited(0), "the server stops cleanly")
 }
