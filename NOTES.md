@@ -6,6 +6,8 @@
   group, and needs an answer of its own. Such readings also count toward a proposal.
 - Should `March 4` and `March 2021` count for month first when the whole field breaks a tie? They fit
   it, so they do, though they say little about how `3/4/2021` was meant.
+- Does "no letter after it" only mean straight after the `k` or `m`? It's taken that way, so `12k USD`
+  is 12000 once it's confirmed.
 
 ## What must always hold
 1. A value with two valid readings is never converted without a person's choice.
