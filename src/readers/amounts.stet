@@ -225,7 +225,6 @@ fn layout_of(text: Str, wanted: AmountType) -> Layout? {
   }
 
   figure = without_remark(text)
-  proof same_last_digit(text, 0, figure.size)
   if split(figure, wanted) is some(layout) {
     return Layout { ..layout, is_guess: layout.is_guess or figure.size < text.size }
   }

@@ -46,18 +46,8 @@ proof fn doubtful_readings_differ(text: Str) {
   prove small.digit(power) == '0'
 }
 
-// Cutting off a text's ends keeps what follows its last digit, if that's not a k or an m at the
-// cut.
-proof fn same_last_digit(text: [u8], start: Int, end: Int) {
-  require 0 <= start <= end <= text.size, zeros_of(text[end..]) == 0
-  require every at in 0..text.size { start <= at < end or not text[at].is_digit() }
-  claim zeros_after_digits(text[start..end]) == zeros_after_digits(text)
-}
-
 proof fn unbroken_number_is_bare(text: [u8], start: Int, end: Int) {
   require is_unbroken(text), 0 <= start < end <= text.size
   require is_numeric(text[start]), is_numeric(text[end - 1])
   claim bare(text[start..end]) == text[start..end]
-
-  prove every byte in text[start..end] { is_numeric(byte) }
 }
