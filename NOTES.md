@@ -1,13 +1,11 @@
 # Notes
 
 ## Open questions
-- Should a reading be dropped if no century or day could put it on its weekday? The ticket only drops
-  full dates, so it's kept. `Mon 3/4/21` then has readings that no answer fits, isn't blanked with its
-  group, and needs an answer of its own. Such readings also count toward a proposal.
-- Should `March 4` and `March 2021` count for month first when the whole field breaks a tie? They fit
-  it, so they do, though they say little about how `3/4/2021` was meant.
-- Does "no letter after it" only mean straight after the `k` or `m`? It's taken that way, so `12k USD`
-  is 12000 once it's confirmed.
+- What should fewer places do to an answer that needs more, such as a record that's set to 99.125? It
+  can't be both kept and given two places without losing a digit that nobody agreed to lose. So the
+  change gets 409 `too_precise`, until a steward replaces the answer or takes it back.
+- If a group has answers for both decimal marks, should new places change which of them a text
+  follows? They don't, even for a text that's typed later, since 1255 would become 1.255 unasked.
 
 ## What must always hold
 1. A value with two valid readings is never converted without a person's choice.
@@ -18,7 +16,7 @@
 6. Only an administrator starts or stops a conversion, and only a steward or an administrator
    answers its questions.
 7. An open conversion is switched or canceled, and only a switched one is undone. It keeps its
-   field, its target and the date of its switch.
+   field, its target (apart from an amount's places) and the date of its switch.
 8. A number that is nothing but digits, one point or comma, and three more digits never gets a value
    without a person's choice, unless it's zero or has a lone zero before the mark.
 9. There is always an administrator who isn't disabled.
@@ -27,6 +25,8 @@
     multiplier, and a text with a remark never get a value without a person's choice.
 12. A date that's read from a text with a weekday falls on that weekday.
 13. Blanking a group whose texts differ never empties a text that has a reading.
+14. Every amount that a field switches with has its conversion's latest number of places.
+15. Only an administrator changes the places, and only while the conversion is open.
 
 ## Other rules
 Reading
@@ -36,6 +36,8 @@ Reading
 - An English weekday may come first, whole or as three letters, followed by spaces, commas or points.
   A full date on another weekday isn't a reading, and an answer that leads to one doesn't fit.
   Anywhere in a date's shape, a weekday is `WEEKDAY`.
+- `Mon 3/4/21` keeps its readings, though no century puts it on a Monday. So it isn't blanked with its
+  group, needs an answer of its own, and counts toward a proposal.
 - A time may follow a date, after a space, a comma and a space, or `T`. It has hours (0 to 23, in one
   or two digits) and minutes, and may have seconds and their fraction. One of `am`, `pm`, `Z` or an
   offset from -23:59 to +23:59, with all four digits, may follow. The date stays as it's written.
@@ -64,7 +66,7 @@ Reading
 - A text that's empty or only spaces becomes an empty field without a question.
 - A group of dates is proposed the reading that fits most of its texts. If month first and day first
   tie for the lead, it's the one that fits more records in the whole field, and then month first.
-  `days_1900` wins a tie with `days_1904`.
+  `March 4` and `March 2021` count for month first. `days_1900` wins a tie with `days_1904`.
 - Where either decimal mark could be proposed, it's the one that fits more records in the whole field,
   and then the point. A record counts for each reading that its text has, however it was answered.
 - A group with no reading is proposed `blank` if it's a placeholder such as TBD, and otherwise has no
@@ -82,6 +84,19 @@ Answering
   or another replaces it.
 - Answers can't be changed after the switch. Edit the record, or undo the conversion.
 
+Changing an amount's places
+- Every text is read again for the new places, and keeps its answer and who gave it. A rounded amount
+  is worked out from its text, and has `is_rounded` only if it's still rounded. Until the conversion
+  has finished working, a record's draft may still show the old places.
+- A text that now has one exact reading is automatic, unless it has an answer of its own.
+- A text that no longer has room is rounded if its answer, or its group's for the same decimal mark,
+  allows that. Otherwise it's a question that needs `round`.
+- Fewer places are refused if they'd drop a digit other than 0 from an amount that a steward set, or
+  from a record's own `read` answer that doesn't allow rounding. That includes a group with no records.
+- A group's answer keeps the texts that it would have settled when it was given, and a text never
+  passes to an answer for the other decimal mark. This comes before "the first that fits".
+- While the texts are being read again, a group that has answers refuses another `read` with 409 `busy`.
+
 Switching
 - The switch waits for no go-ahead: the change that removes the last question also switches the field.
 - People see and edit text until the switch. After it, an amount with too many places is refused.
@@ -94,7 +109,7 @@ Switching
   value becomes text in its standard form.
 - A conversion that's open during an upgrade keeps its answers. Its questions that had no reading are
   read again in the background, and until then no group's answer fits them.
-- Canceling discards the answers. A target can't be changed, other than by starting again.
+- Canceling discards the answers. Apart from its places, a target is only changed by starting again.
 
 Limits and accounts
 - A value has up to 10,000 bytes, a table 100 fields, an amount 30 decimal places, and a choice 200
