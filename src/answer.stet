@@ -2,7 +2,7 @@
 import json { Json }
 import time
 import ./candidate { Candidate, Meaning, Reading, falls_on }
-import ./value { Value }
+import ./value { Target, Value }
 
 pub type CenturyStart = Int where 1900 <= it <= 2000
 pub type Year = Int where 1000 <= it <= 9999
@@ -68,6 +68,18 @@ spec fn Instruction.gives(self, meaning: Meaning, made: Result) -> Bool {
     :too_precise(amount, places) =>
       @round and made.is_rounded and made.value == :amount(amount.rounded(places))
   }
+}
+
+// A decision is stored as it was given, so an amount that it sets may have other places than the
+// conversion has now. Returns none if there's no room for that amount.
+pub fn Answer.fitted_to(self, target: Target) -> Answer? {
+  :set(value) = self else return self
+  :set(try value.fitted_to(target))
+}
+
+// Returns none if the decision doesn't fit a text that has these readings for this target.
+pub fn Decision.applied_to(self, candidates: [Candidate], target: Target) -> Result? {
+  (try @answer.fitted_to(target)).applied_to(candidates)
 }
 
 // Returns none if the answer doesn't fit a text that has these readings.

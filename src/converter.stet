@@ -159,7 +159,7 @@ fn put_draft(edit state: State, id: Str, target: Target, record: Str, text: Str)
   group = group_id(shape)
   if not state.groups.has((id, group)) { state.groups.insert((id, group), Group { shape }) }
   var draft = Draft(text, target, group)
-  draft.follow(state.group(id, group).decisions)
+  draft.follow(state.group(id, group).decisions, target)
   state.drafts.put((id, record), draft)
 }
 
@@ -289,6 +289,7 @@ fn review(edit state: State, id: Str, group: Str, after: Str, batch: BatchSize) 
   claim changes_only_drafts(old state, state, id)
   claim changes_only_outcomes(old state, state, id)
 
+  target = state.conversion(id).target
   decisions = state.group(id, group).decisions
   keys =
     state.drafts.all_with_key(it => it.group, (id, group)).after((id, after)).limit(batch).keys()
@@ -299,7 +300,7 @@ fn review(edit state: State, id: Str, group: Str, after: Str, batch: BatchSize) 
     // It may have a reading by now, and will follow the decisions once it has been read again.
     if draft.is_outdated() { continue }
     var reviewed = copy draft
-    reviewed.follow(decisions)
+    reviewed.follow(decisions, target)
     if reviewed != draft { state.drafts.put(key, reviewed) }
   }
 
@@ -413,12 +414,12 @@ pub fn answer_records(edit state: State, id: Str, decisions: [RecordDecision], n
   claim if succeeds { carries_on(old state, state, now) }
   claim identical(state.cells, old state.cells)
 
-  _ = open_conversion(state, id)
+  conversion = open_conversion(state, id)
   for at, wanted in decisions {
     key = (id, wanted.record)
     var draft = state.drafts.get(key) else fail edited_since(at)
     if draft.original != wanted.text { fail edited_since(at) }
-    if not draft.settle(wanted.decision) {
+    if not draft.settle(wanted.decision, conversion.target) {
       fail error.conflict("answers[{at}] doesn't fit its record's text.", code: "settles_nothing")
     }
 

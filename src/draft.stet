@@ -88,48 +88,51 @@ pub fn Draft.new(text: Str, target: Target, group: Str) -> Draft {
 
 // True if the outcome is what the first decision that fits makes of the text, or is a question if
 // none fits.
-pub spec fn Draft.follows(self, decisions: [Decision]) -> Bool {
-  match decisions.first_where(decision => decision.answer.applied_to(@candidates) is not none) {
+pub spec fn Draft.follows(self, decisions: [Decision], target: Target) -> Bool {
+  match decisions.first_where(decision => decision.applied_to(@candidates, target) is not none) {
     some(first) => @outcome is :chosen(made, decision, :group)
       and decision == first
-      and first.answer.applied_to(@candidates) == made
+      and first.applied_to(@candidates, target) == made
     none => @outcome is :open
   }
 }
 
 // Applies the first of its group's decisions that fits, in place of any that it followed before. A
 // text with just one reading, or an answer of its own, stays as it is.
-pub fn Draft.follow(edit self, decisions: [Decision]) {
+pub fn Draft.follow(edit self, decisions: [Decision], target: Target) {
   claim @original == old @original and @group == old @group
   claim identical(@candidates, old @candidates)
   claim match old @outcome {
     :blank | :certain(_) | :chosen(_, _, :record) => @outcome == old @outcome
-    :open | :chosen(_, _, :group) => @follows(decisions)
+    :open | :chosen(_, _, :group) => @follows(decisions, target)
   }
 
   if @outcome is not (:open | :chosen(_, _, :group)) { return }
   @outcome = :open
   for decision in decisions {
-    made = decision.answer.applied_to(@candidates) else continue
+    made = decision.applied_to(@candidates, target) else continue
     @outcome = :chosen(made, decision, :group)
     return
   }
 }
 
 // Applies a decision about this record alone. Returns false if it doesn't fit.
-pub fn Draft.settle(edit self, decision: Decision) -> Bool {
+pub fn Draft.settle(edit self, decision: Decision, target: Target) -> Bool {
   claim @original == old @original and @group == old @group
   claim identical(@candidates, old @candidates)
-  claim match decision.answer.applied_to(@candidates) {
+  claim match decision.applied_to(@candidates, target) {
     some(made) => result and @outcome == :chosen(made, decision, :record)
     none => not result and @outcome == old @outcome
   }
 
-  // What a steward types for a record is what it gets.
-  claim if decision.answer is :set(value) { result and @value() == value }
+  // What a steward types for a record is what it gets, in the target's places.
+  claim if decision.answer is :set(value) and value.fitted_to(target) is some(fitted) {
+    result and @value() == fitted
+  }
+
   claim if decision.answer is :blank { result and @value() is none and @status() == :answered }
 
-  made = decision.answer.applied_to(@candidates) else return false
+  made = decision.applied_to(@candidates, target) else return false
   @outcome = :chosen(made, decision, :record)
   true
 }

@@ -1,4 +1,5 @@
 import server/saved_state
+import ./amount { Amount, Places }
 import ./answer { Answer, CenturyStart, DayOfMonth, Instruction, Year }
 import ./candidate { Reading }
 import ./converter
@@ -21,7 +22,7 @@ fn Draft.shown(self) -> Text {
 
 fn after(text: Str, target: Target, instructions: [Instruction]) -> Text {
   var draft = Draft(text, target, "")
-  draft.follow(instructions.map(instruction => decided(:read(instruction))))
+  draft.follow(instructions.map(instruction => decided(:read(instruction))), target)
   draft.shown()
 }
 
@@ -97,7 +98,7 @@ test "whatever is answered, a text with a weekday gets a date that falls on it" 
       var draft = Draft("{weekday} {written} 9:30 (est)", :date, "")
       expect draft.status() == :open
       for reading in Reading.all {
-        draft.follow([decided(:read(Instruction { reading, years_from, year, day }))])
+        draft.follow([decided(:read(Instruction { reading, years_from, year, day }))], :date)
         some(:date(date)) = draft.value() else continue
         expect weekday_of(date.year, date.month, date.day) == weekday
         fits += 1
@@ -118,15 +119,29 @@ test "an amount is only rounded on request" {
 
 test "a group's answer can be taken back, and doesn't replace a record's own" {
   var draft = Draft("3/4/2021", :date, "")
-  draft.follow([decided(:blank)])
+  draft.follow([decided(:blank)], :date)
   expect draft.shown() == "empty"
-  draft.follow([])
+  draft.follow([], :date)
   expect draft.shown() == "open"
 
-  expect not draft.settle(decided(:read(Instruction { reading: :year_first })))
-  expect draft.settle(decided(:read(Instruction { reading: :day_first })))
-  draft.follow([decided(:blank)])
+  expect not draft.settle(decided(:read(Instruction { reading: :year_first })), :date)
+  expect draft.settle(decided(:read(Instruction { reading: :day_first })), :date)
+  draft.follow([decided(:blank)], :date)
   expect draft.shown() == "2021-04-03"
+}
+
+fn with_places(places: Places) -> Target { :amount(AmountType { places }) }
+
+test "an amount that was set takes the target's places, unless it would lose a digit" {
+  set = decided(:set(:amount(Amount.read("-99.50") else panic("it's in the standard form"))))
+  cases: List<(Places, Str)> = [(0, "open"), (1, "-99.5"), (2, "-99.50"), (4, "-99.5000")]
+  for (places, shown) in cases {
+    target = with_places(places)
+    var followed = Draft("call us", target, ""), settled = Draft("call us", target, "")
+    followed.follow([set], target)
+    expect settled.settle(set, target) == (shown != "open")
+    expect followed.shown() == shown and settled.shown() == shown
+  }
 }
 
 const now = Moment.epoch()

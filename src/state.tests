@@ -136,8 +136,8 @@ test "a choice has to be a steward's own" {
   }
 
   var followed = Draft("TBD", :date, group), settled = Draft("TBD", :date, group)
-  followed.follow([decision])
-  expect settled.settle(decision)
+  followed.follow([decision], :date)
+  expect settled.settle(decision, :date)
   rule = "a doubtful value is only converted by a steward's choice"
   expect refusal(open, :steward, state => state.drafts.put(("c", "r"), followed)) == rule
   expect refusal(open, each(none, :editor, :admin), state => state.drafts.put(("c", "r"), settled))
@@ -147,7 +147,7 @@ test "a choice has to be a steward's own" {
 test "a mixed group's blank can't empty a text that has a reading" {
   (shape, decisions) = ("N/N/NNNN", [Decision { answer: :blank, by: "steward", at: now }])
   var emptied = Draft("3/4/2021", :date, group_id(shape))
-  emptied.follow(decisions)
+  emptied.follow(decisions, :date)
   expect refusal(converting("3/4/2021"), :steward, state => {
     state.groups.put(("c", group_id(shape)), Group { shape, decisions })
     state.drafts.put(("c", "r"), emptied)

@@ -18,6 +18,31 @@ pub fn Target.type_name(self) -> Str {
   }
 }
 
+// True unless it's an amount whose number of places isn't the target's.
+pub spec fn has_places_of(value: Value?, target: Target) -> Bool {
+  if value is some(:amount(amount)) and target is :amount(wanted) {
+    amount.fraction.size == wanted.places
+  }
+}
+
+// Gives an amount the target's places. Returns none if that would drop a digit other than 0.
+pub fn Value.fitted_to(self, target: Target) -> Value? {
+  claim has_places_of(result, target)
+  claim if has_places_of(self, target) { result == self }
+  claim if self is :amount(amount) and target is :amount(wanted) {
+    match result {
+      some(:amount(fitted)) =>
+        fitted.has_digits_of(amount) and (fitted == amount or fitted.has_sign_of(amount))
+      some(_) => false
+      none => any at in wanted.places..amount.fraction.size { amount.fraction[at] != '0' }
+    }
+  }
+
+  (:amount(amount), :amount(wanted)) = (self, target) else return self
+  if amount.fraction.size == wanted.places { return self }
+  :amount(try amount.with_places(wanted.places))
+}
+
 const number_characters = ascii_set("0123456789.,+-() ")
 
 // Such as $ or USD. It can't be mistaken for part of a number.
