@@ -223,6 +223,7 @@ fn body_for(pattern: Str) -> Str {
     "/tables/:table/records/:id" => `{"values":{}}`
     "/tables/:table/fields/:field/conversions" => `{"to":{"type":"date"}}`
     "/conversions/:id/groups/:group/answers" => `{"answer":"blank"}`
+    "/conversions/:id/places" => `{"places":4}`
     "/conversions/:id/answers" => `{"answers":[]}`
     else => `{}`
   }

@@ -49,6 +49,13 @@ pub fn Amount.with_places(self, places: Places) -> Amount? {
   @cut_to(places)
 }
 
+// The fewest places that it can have without losing a digit other than 0.
+pub fn Amount.places_needed(self) -> Int {
+  claim every places: Places { (result <= places) == (@with_places(places) is not none) }
+
+  (@fraction.find_last_where(digit => digit != '0') else return 0) + 1
+}
+
 fn Amount.cut_to(self, places: Places) -> Amount {
   claim result.units(places) == @units(places)
   claim result.has_sign_of(self) and result.fraction.size == places

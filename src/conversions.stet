@@ -1,4 +1,4 @@
-// The routes that start a conversion, follow it and end it.
+// The routes that start a conversion, follow it, change its places and end it.
 import error
 import json { Json }
 import server/http { Created, Reply, Request, Response }
@@ -6,6 +6,7 @@ import server/jobs
 import server/saved_state { Tx }
 import server/verbs { Verbs }
 import ./access { Admin, Member }
+import ./amount { Places }
 import ./converter
 import ./paging { Listing, Wanted, listing }
 import ./state { Conversion, database, Stage, State, whole_field }
@@ -15,6 +16,7 @@ pub fn add_routes(edit router: http.Router<Text>) {
   router.write("POST /tables/:table/fields/:field/conversions", start_conversion)
   router.read("GET /conversions", list_conversions)
   router.read("GET /conversions/:id", show_conversion)
+  router.write("POST /conversions/:id/places", change_places)
   router.write("POST /conversions/:id/cancel", cancel_conversion)
   router.write("POST /conversions/:id/undo", undo_conversion)
   router.background(
@@ -110,6 +112,15 @@ fn list_conversions(_: Member, request: Request, wanted: Wanted) -> Listing<Conv
     listing(
       state.conversions.all().reversed().page(wanted.from, wanted.limit, (id, _) => view(state, id))
     )
+  })
+}
+
+data NewPlaces is Json { places: Places }
+
+fn change_places(caller: Admin, request: Request, id: Str, new: NewPlaces) -> Response {
+  database.write(request, caller, (state, tx) => {
+    converter.change_places(edit state, id, new.places, tx.now)
+    http.json_of(200, view(state, id))
   })
 }
 

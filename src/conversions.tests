@@ -1,5 +1,10 @@
 import server/scenarios { becomes_true }
-import ./scenes { new_team, to_cents, to_date, to_status, with_server }
+import ./entry { Entry }
+import ./shape { group_id }
+import ./scenes {
+  Team, amount_values, blank, by_point, by_point_rounded, group_path, new_team, to_cents, to_date,
+  to_status, with_server,
+}
 
 test "a field with no questions switches at once, and then takes only its new type" with scenarios {
   with_server(() => {
@@ -121,4 +126,195 @@ test "undoing a switch brings back the originals, and keeps the edits made since
     expect team.values(ids[1]) == `{"due":{"amount":"3.0"}}`
     expect team.editor.get("{conversion}/records/{ids[1]}").text_at("original") == "2"
   })
+}
+
+const to_four_places = `{"type":"amount","places":4,"currency":["$"]}`
+
+fn set_to(amount: Str) -> Text { `{"set":{"amount":"` + amount + `"}}` }
+
+data Shown is Json { status: Text, value: Entry?, is_rounded: Bool, answered_by: Text? }
+
+// Describes each record's draft, as in "0.04 rounded by sue".
+fn Team.drafts(self, conversion: Str, ids: [Text]) -> List<Text> {
+  sue = @admin.get("/members").text_at("members.1.id")
+  ids.map(id => {
+    draft = json.decode<Shown>(@editor.get("{conversion}/records/{id}").body)
+    if draft.status == "open" { return "open" }
+    expect draft.answered_by == if draft.status == "answered" { some(sue) } else { none }
+    rounded = if draft.is_rounded { " rounded" } else { "" }
+    by = if draft.status == "answered" { " by sue" } else { "" }
+    "{draft.value?.as_text() else "empty"}{rounded}{by}"
+  })
+}
+
+test "more places settle an amount that needed rounding" with scenarios {
+  with_server(() => {
+    team = new_team()
+    ids = team.fill(["$12.50", "0.0375", "7", "TBD"])
+    conversion = team.convert(to_cents)
+    expect team.drafts(conversion, ids) == ["12.50", "open", "7.00", "open"]
+    expect team.editor.get("{conversion}/records/{ids[1]}").text_at("readings.0.needs") == "round"
+
+    changed = team.change_places(conversion, 4)
+    expect changed.status() == 200 and "/conversions/{changed.text_at("id")}" == conversion
+    expect changed.json_at("to") == to_four_places and changed.text_at("stage") == "open"
+    expect team.drafts(conversion, ids) == ["12.5000", "0.0375", "7.0000", "open"]
+    expect team.values(ids[0]) == `{"due":{"text":"$12.50"}}`
+
+    expect team.answer(conversion, "tbd", blank).status() == 200
+    expect ids.map(id => team.values(id))
+      == [amount_values("12.5000"), amount_values("0.0375"), amount_values("7.0000"), `{}`]
+  })
+}
+
+test "a change of places that leaves no question switches the field" with scenarios {
+  with_server(() => {
+    team = new_team()
+    ids = team.fill(["0.0375", "5"])
+    conversion = team.convert(to_cents)
+    expect team.change_places(conversion, 4).text_at("stage") == "switched"
+    expect ids.map(id => team.values(id)) == [amount_values("0.0375"), amount_values("5.0000")]
+
+    add = `{"records":[` + amount_values("1.2345") + `]}`
+    expect team.editor.post("/tables/jobs/records", add).status() == 201
+    refused = team.editor.post("/tables/jobs/records", add.replace("45", "456"))
+    expect refused.status() == 400 and refused.text_at("error") == "too_precise"
+
+    expect team.admin.post("{conversion}/undo", "").status() == 200
+    expect ids.map(id => team.values(id)) == [`{"due":{"text":"0.0375"}}`, `{"due":{"text":"5"}}`]
+  })
+}
+
+test "answers outlast a change of places, and still cover later values" with scenarios {
+  with_server(() => {
+    team = new_team()
+    ids = team.fill(["1,250", "free", "call us", "TBD"])
+    conversion = team.convert(to_cents)
+    expect team.answer(conversion, "N,N", by_point).status() == 200
+    expect team.answer(conversion, "free", set_to("0")).status() == 200
+    expect team.answer_records(conversion, [(ids[2], "call us", set_to("99.50"))]).status() == 204
+
+    expect team.change_places(conversion, 3).status() == 200
+    expect team.drafts(conversion, ids)
+      == ["1250.000 by sue", "0.000 by sue", "99.500 by sue", "open"]
+    expect team.drafts(conversion, team.add(["2,500", "FREE"]))
+      == ["2500.000 by sue", "0.000 by sue"]
+    expect team.editor.get(group_path(conversion, "free")).json_at("answers.0.answer")
+      == set_to("0.000")
+  })
+}
+
+test "a rounded amount is worked out again from its text" with scenarios {
+  with_server(() => {
+    team = new_team()
+    ids = team.fill(["0.0375", "0.12345", "$0.0449", "TBD"])
+    conversion = team.convert(to_cents)
+    expect team.answer(conversion, "N.N", by_point_rounded).status() == 200
+    expect team.answer_records(conversion, [(ids[2], "$0.0449", by_point_rounded)]).status() == 204
+    in_cents: List<Text> = [
+      "0.04 rounded by sue",
+      "0.12 rounded by sue",
+      "0.04 rounded by sue",
+      "open",
+    ]
+    expect team.drafts(conversion, ids) == in_cents
+
+    expect team.change_places(conversion, 4).status() == 200
+    expect team.drafts(conversion, ids)
+      == ["0.0375", "0.1235 rounded by sue", "0.0449 by sue", "open"]
+
+    // Rounding this 0.045 again would give 0.05.
+    expect team.change_places(conversion, 3).status() == 200
+    expect team.drafts(conversion, [ids[2]]) == ["0.045 rounded by sue"]
+    expect team.change_places(conversion, 2).status() == 200
+    expect team.drafts(conversion, ids) == in_cents
+  })
+}
+
+test "fewer places drop only zeros, and the same number changes nothing" with scenarios {
+  with_server(() => {
+    team = new_team()
+    ids = team.fill(["12.5", "$3", "TBD"])
+    conversion = team.convert(to_four_places)
+    changed = team.change_places(conversion, 2)
+    expect team.drafts(conversion, ids) == ["12.50", "3.00", "open"]
+
+    again = team.change_places(conversion, 2)
+    expect again.status() == 200 and again.body == changed.body
+    expect team.drafts(conversion, ids) == ["12.50", "3.00", "open"]
+
+    expect team.change_places(conversion, 0).status() == 200
+    expect team.drafts(conversion, ids) == ["open", "3", "open"]
+  })
+}
+
+test "fewer places are refused while an answer needs more" with scenarios {
+  with_server(() => {
+    team = new_team()
+    ids = team.fill(["call us", "1.255", "free", "TBD"])
+    conversion = team.convert(to_four_places)
+    culprit = each(0..3)
+    answer = if culprit == 1 { by_point } else { set_to("99.125") }
+    text = ["call us", "1.255", "free"][culprit]
+    if text == "free" {
+      // It would still cover a later value.
+      expect team.answer(conversion, text, answer).status() == 200
+      _ = team.retype(ids[culprit], "0")
+    } else {
+      expect team.answer_records(conversion, [(ids[culprit], text, answer)]).status() == 204
+    }
+
+    before = (team.editor.get(conversion).body, team.drafts(conversion, ids))
+    refused = team.change_places(conversion, 2)
+    expect refused.status() == 409 and refused.text_at("error") == "too_precise"
+    expect refused.text_at("field")
+      == if text == "free" { "groups/{group_id(text)}" } else { "records/{ids[culprit]}" }
+    expect (team.editor.get(conversion).body, team.drafts(conversion, ids)) == before
+    expect team.change_places(conversion, 3).status() == 200
+
+    _ = team.steward.delete("{group_path(conversion, "free")}/answers")
+    _ = team.retype(ids[culprit], "7")
+    expect team.change_places(conversion, 0).status() == 200
+  })
+}
+
+test "a change of places needs an administrator, a sound number and open amounts" with scenarios {
+  with_server(() => {
+    team = new_team()
+    ids = team.fill(["TBD"])
+    dates = team.convert(to_date)
+    refused = team.change_places(dates, 2)
+    expect refused.status() == 409 and refused.text_at("error") == "wrong_type"
+    _ = team.admin.post("{dates}/cancel", "")
+    choices = team.convert(to_status)
+    expect team.change_places(choices, 2).text_at("error") == "wrong_type"
+    _ = team.admin.post("{choices}/cancel", "")
+    expect team.change_places("/conversions/unknown", 2).status() == 404
+
+    conversion = team.convert(to_cents)
+    for member in [team.steward, team.editor] {
+      expect member.post("{conversion}/places", `{"places":4}`).status() == 403
+    }
+
+    for number in ["31", "-1", "2.5", `"4"`, "null"] {
+      expect team.admin.post("{conversion}/places", `{"places":` + number + `}`).status() == 400
+    }
+
+    expect team.admin.post("{conversion}/places", `{}`).status() == 400
+    expect team.editor.get(conversion).json_at("to") == to_cents
+
+    _ = team.retype(ids[0], "5")
+    expect team.stage(conversion) == "switched"
+    team.expect_not_open(conversion)
+    _ = team.admin.post("{conversion}/undo", "")
+    team.expect_not_open(conversion)
+    team.expect_not_open(dates)
+  })
+}
+
+fn Team.expect_not_open(self, conversion: Str) {
+  for places in [2, 4] {
+    refused = @change_places(conversion, places)
+    expect refused.status() == 409 and refused.text_at("error") == "not_open"
+  }
 }

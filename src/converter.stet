@@ -2,8 +2,10 @@
 //
 // An open conversion keeps a draft for each cell of its field. A pass drafts the cells that were
 // there at the start, and an edit drafts its own cell in the same change. So the switch has nothing
-// to copy or catch up on, and only changes the conversion's stage.
+// to copy or catch up on, and only changes the conversion's stage. A change of places starts that
+// pass again, and the switch waits for it.
 import error
+import ./amount { Places }
 import ./answer { Answer, Decision, Need }
 import ./candidate { all_mean }
 import ./draft { Draft, Status }
@@ -11,7 +13,7 @@ import ./entry { Entry }
 import ./shape { group_id, is_one_text, shape_of }
 import ./state { Cell, Conversion, Field, Group, Pass, State, Typed, whole_field }
 import ./validity { carries_on, changes_only_drafts, has_switched, is_valid, walks_skip_nothing }
-import ./value { Target }
+import ./value { AmountType, Target }
 
 pub type BatchSize = Int where 1 <= it <= 10_000
 
@@ -148,7 +150,15 @@ fn cell_for(state: State, table: Str, field: Str, sent: Entry) -> Cell {
   Cell { text: Entry.of(value).as_text(), typed: Typed { conversion: id, value } }
 }
 
-fn put_draft(edit state: State, id: Str, target: Target, record: Str, text: Str) {
+// `own` is an answer that a steward has given for this record's text.
+fn put_draft(
+  edit state: State,
+  id: Str,
+  target: Target,
+  record: Str,
+  text: Str,
+  own: Decision? = none,
+) {
   claim state.drafts.row((id, record)) is some(draft)
     and draft.original == text
     and draft.is_read_as(target)
@@ -159,7 +169,8 @@ fn put_draft(edit state: State, id: Str, target: Target, record: Str, text: Str)
   group = group_id(shape)
   if not state.groups.has((id, group)) { state.groups.insert((id, group), Group { shape }) }
   var draft = Draft(text, target, group)
-  draft.follow(state.group(id, group).decisions, target)
+  is_settled = own is some(decision) and draft.settle(decision, target)
+  if not is_settled { draft.follow(state.group(id, group).decisions, target) }
   state.drafts.put((id, record), draft)
 }
 
@@ -173,6 +184,51 @@ pub fn start(edit state: State, id: Str, conversion: Conversion) {
   state.conversions.insert(id, conversion)
   state.fields.put(key, Field { conversion: id })
   state.passes.insert((id, whole_field), Pass { due: conversion.started_at })
+}
+
+// Gives an open conversion's amounts this many places, and does the first batch of reading its
+// texts again.
+pub fn change_places(
+  edit state: State,
+  id: Str,
+  places: Places,
+  now: Moment,
+  batch: BatchSize = batch_size,
+) {
+  conversion = open_conversion(state, id)
+  :amount(wanted) = conversion.target
+    else fail error.conflict("The conversion isn't to amounts.", code: "wrong_type")
+  if places == wanted.places { return }
+  check_room_for_answers(state, id, places)
+  state.conversions.put(id, Conversion {
+    ..conversion,
+    target: :amount(AmountType { ..wanted, places }),
+    first_places: conversion.first_places else wanted.places,
+  })
+
+  state.passes.put((id, whole_field), Pass { due: now })
+  advance(edit state, id, whole_field, now, batch)
+}
+
+// Fails if an answer could only be kept by dropping a digit that its steward didn't agree to lose.
+fn check_room_for_answers(state: State, id: Str, places: Places) {
+  records = state.drafts.all_by(it => it.places_needed).under(id).after((id, places))
+  if records.reversed().limit(1).keys() is [(_, record)] {
+    fail no_room("records/{record}", places)
+  }
+
+  groups = state.groups.all_by(it => it.places_needed).under(id).after((id, places))
+  if groups.reversed().limit(1).keys() is [(_, group)] { fail no_room("groups/{group}", places) }
+}
+
+// `path` says whose answer it is, and is under the conversion's own.
+fn no_room(path: Str, places: Places) -> error.Error {
+  refusal = error.conflict(
+    "A steward's answer would lose digits in {places} decimal places. It has to be changed first.",
+    code: "too_precise",
+  )
+
+  error.with_field(refusal, path)
 }
 
 // Does the next batch of a pass.
@@ -222,7 +278,7 @@ spec fn drafts_only_cells(before: State, after: State, id: Str, conversion: Conv
   }
 }
 
-// Drafts the next cells, and returns their records.
+// Drafts the next cells afresh, and returns their records.
 fn scan(edit state: State, id: Str, after: Str, batch: BatchSize) -> List<Text> {
   claim changes_only_drafts(old state, state, id)
   claim state.conversions.row(id) is some(conversion)
@@ -241,11 +297,10 @@ fn scan(edit state: State, id: Str, after: Str, batch: BatchSize) -> List<Text> 
     invariant drafts_only_cells(old state, state, id, conversion)
     invariant every at in 0..done { state.drafts.row((id, records[at])) is not none }
 
-    // An edit may have drafted it already.
-    if state.drafts.has((id, record)) { continue }
     cell = state.cells.get((conversion.table, conversion.field, record))
       else panic("the walk has just listed it")
-    put_draft(edit state, id, conversion.target, record, cell.text)
+    own = state.drafts.get((id, record))?.own_decision()
+    put_draft(edit state, id, conversion.target, record, cell.text, own)
   }
 
   records
@@ -419,6 +474,10 @@ pub fn answer_records(edit state: State, id: Str, decisions: [RecordDecision], n
     key = (id, wanted.record)
     var draft = state.drafts.get(key) else fail edited_since(at)
     if draft.original != wanted.text { fail edited_since(at) }
+    if state.is_changing_places(id) {
+      draft = Draft(draft.original, conversion.target, draft.group)
+    }
+
     if not draft.settle(wanted.decision, conversion.target) {
       fail error.conflict("answers[{at}] doesn't fit its record's text.", code: "settles_nothing")
     }

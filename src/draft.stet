@@ -156,6 +156,17 @@ pub fn Draft.value(self) -> Value? {
   }
 }
 
+pub fn Draft.own_decision(self) -> Decision? {
+  if @outcome is :chosen(_, decision, :record) { decision } else { none }
+}
+
+// The fewest places in which the record's own answer would still fit.
+pub fn Draft.places_needed(self) -> Int {
+  :chosen(made, decision, :record) = @outcome else return 0
+  if decision.answer is :read(instruction) and instruction.round { return 0 }
+  if made.value is some(:amount(amount)) { amount.places_needed() } else { 0 }
+}
+
 pub fn Draft.is_unreadable_question(self) -> Bool { @outcome is :open and @candidates.is_empty() }
 
 // True of a question that an earlier version couldn't read, and that this one may be able to.

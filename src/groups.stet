@@ -44,6 +44,7 @@ fn view(state: State, id: Str, group_id: Str, group: Group) -> GroupView {
     }
   }
 
+  target = state.conversion(id).target
   GroupView {
     id: group_id,
     shape: group.shape,
@@ -54,7 +55,9 @@ fn view(state: State, id: Str, group_id: Str, group: Group) -> GroupView {
     readings: proposal.tallies(state, id, group_id),
     proposal: proposal.propose(state, id, group_id, group.shape).map(AnswerEntry.of),
     answers: group.decisions.map(it => DecisionView {
-      answer: AnswerEntry.of(it.answer),
+      answer: AnswerEntry.of(
+        it.answer.fitted_to(target) else panic("the places have room for each answer")
+      ),
       by: it.by,
       at: it.at,
     }),

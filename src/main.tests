@@ -104,6 +104,9 @@ fn set_up(name: Str) -> Customer {
   _ = admin.post("/conversions/{undone}/undo", "")
   added =
     editor.post("{table}/records", `{"records":[{"due":{"text":"3/4/21"}},{"due":{"text":"TBD"}}]}`)
+  refitted = admin.post(convert, `{"to":{"type":"amount","places":2}}`).text_at("id")
+  _ = admin.post("/conversions/{refitted}/places", `{"places":4}`)
+  _ = admin.post("/conversions/{refitted}/cancel", "")
   canceled = admin.post(convert, `{"to":{"type":"choice","options":["TBD"]}}`).text_at("id")
   _ = admin.post("/conversions/{canceled}/cancel", "")
 
@@ -115,7 +118,7 @@ fn set_up(name: Str) -> Customer {
   _ = team.answer_records(conversion, [(added.text_at("ids.1"), "TBD", blank)])
   _ = editor.patch("{table}/records/{added.text_at("ids.1")}", `{"values":{"due":{"text":"soon"}}}`)
 
-  for_admins = "POST DELETE /members/* /tables /tables/:table/fields/* /conversions/:id/cancel /conversions/:id/undo"
+  for_admins = "POST DELETE /members/* /tables /tables/:table/fields/* /conversions/:id/places /conversions/:id/cancel /conversions/:id/undo"
   Customer {
     people: [admin, steward, editor],
     refused: [(steward, for_admins), (editor, for_admins), (editor, "POST DELETE /conversions/*")],
@@ -178,6 +181,7 @@ const seldom_saved = [
   "POST /login",
   "POST /members",
   "DELETE /members/:id",
+  "POST /conversions/:id/places",
   "POST /conversions/:id/undo",
   "POST /conversions/:id/cancel",
   "POST /tables",

@@ -54,6 +54,8 @@ pub fn Team.values(self, id: Str) -> Text {
 
 pub fn date_values(date: Str) -> Text { `{"due":{"date":"` + date + `"}}` }
 
+pub fn amount_values(amount: Str) -> Text { `{"due":{"amount":"` + amount + `"}}` }
+
 pub const to_date = `{"type":"date"}`
 pub const to_cents = `{"type":"amount","places":2,"currency":["$"]}`
 pub const to_status = `{"type":"choice","options":["Open","Closed"]}`
@@ -65,6 +67,10 @@ pub fn Team.ask_to_convert(self, target: Str) -> Reply {
 // Starts a conversion of "due", and returns its path.
 pub fn Team.convert(self, target: Str) -> Text {
   "/conversions/{@ask_to_convert(target).text_at("id")}"
+}
+
+pub fn Team.change_places(self, conversion: Str, places: Int) -> Reply {
+  @admin.post("{conversion}/places", json.object().put("places", places).finish())
 }
 
 pub fn Team.stage(self, conversion: Str) -> Text { @editor.get(conversion).text_at("stage") }
@@ -81,6 +87,8 @@ pub fn group_path(conversion: Str, shape: Str) -> Text { "{conversion}/groups/{g
 
 pub const month_first = `{"read":{"reading":"month_first","years_from":1950}}`
 pub const day_first = `{"read":{"reading":"day_first","years_from":1950}}`
+pub const by_point = `{"read":{"reading":"decimal_point"}}`
+pub const by_point_rounded = `{"read":{"reading":"decimal_point","round":true}}`
 pub const blank = `"blank"`
 
 pub fn Team.answer(self, conversion: Str, shape: Str, answer: Str) -> Reply {

@@ -2,11 +2,12 @@
 import server/saved_state { Tx }
 import server/store
 import ./access { Role }
+import ./amount { Places }
 import ./answer { Decision, need_of }
 import ./draft { Draft, Status }
 import ./shape { is_one_text }
 import ./validity { is_valid }
-import ./value { Target, Value }
+import ./value { AmountType, Target, Value }
 
 const name_characters = ascii_set("abcdefghijklmnopqrstuvwxyz0123456789_-")
 
@@ -50,6 +51,7 @@ pub data Conversion {
   started_by: Text,
   started_at: Moment,
   switched_at: Moment? = none,
+  first_places: Places? = none,  // what it started with, once an administrator has changed them
 }
 
 // Each key begins with the conversion's id. Statuses, readings and needs go by their names.
@@ -60,6 +62,7 @@ pub data DraftIndexes {
   reading: store.Index<(Text, Text, Text, Text, Text)>,  // then reading, group, status and need
   unreadable: store.Index<(Text, Text)>,  // then group, for the questions that have no reading
   outdated: store.Due,  // the questions to read again, which aren't yet known to be unreadable
+  places_needed: store.Index<(Text, Int)>,  // by a record's own answer
 }
 
 pub DraftIndexes is store.Indexes<(Text, Text), Draft> {
@@ -82,6 +85,7 @@ pub DraftIndexes is store.Indexes<(Text, Text), Draft> {
       @unreadable.add((id, draft.group))
     }
 
+    if draft.places_needed() > 0 { @places_needed.add((id, draft.places_needed())) }
     for candidate in draft.candidates {
       @reading.add(
         (id, candidate.reading.name, draft.group, status, need_of(candidate.meaning).name)
@@ -92,6 +96,18 @@ pub DraftIndexes is store.Indexes<(Text, Text), Draft> {
 
 // A conversion's texts that have one shape. Each follows the first decision that fits it.
 pub data Group { shape: Text, decisions: List<Decision> = [] }
+
+// By conversion, and then the places that an amount which was set for the group needs.
+pub data GroupIndexes { places_needed: store.Index<(Text, Int)> }
+
+pub GroupIndexes is store.Indexes<(Text, Text), Group> {
+  fn add_keys(edit self, key: (Text, Text), group: Group) {
+    for decision in group.decisions {
+      :set(:amount(amount)) = decision.answer else continue
+      @places_needed.add((key.0, amount.places_needed()))
+    }
+  }
+}
 
 // Work that goes through a group's records, or the whole field's, a batch at a time. `after` is the
 // last one done.
@@ -117,7 +133,7 @@ pub data State {
   drafts: store.Table<(Text, Text), Draft, store.InMemory, DraftIndexes> = store.Table(),
 
   // By conversion and group.
-  groups: store.Table<(Text, Text), Group> = store.Table(),
+  groups: store.Table<(Text, Text), Group, store.InMemory, GroupIndexes> = store.Table(),
   passes: store.Table<(Text, Text), Pass, store.InMemory, PassIndexes> = store.Table(),
 }
 
@@ -146,6 +162,11 @@ pub fn State.is_working(self, id: Str) -> Bool {
   claim every group: Text { result or @passes.row((id, group)) is none }
 
   @passes.count_under(id) > 0
+}
+
+// True while some of the conversion's drafts may still be for an earlier number of places.
+pub fn State.is_changing_places(self, id: Str) -> Bool {
+  @conversion(id).first_places is not none and @passes.has((id, whole_field))
 }
 
 pub fn State.count_drafts(self, id: Str, status: Status) -> Int {
@@ -191,10 +212,34 @@ pub State is saved_state.Stored {
 
     targets_are_fixed = conversions.all_changes(before.conversions, (_, earlier, later) => {
       (some(was), some(now)) = (earlier, later) else return true
-      now == Conversion { ..was, stage: now.stage, switched_at: now.switched_at }
+      kept = Conversion { ..was, stage: now.stage, switched_at: now.switched_at }
+      (:amount(had), :amount(has)) = (was.target, now.target) else return now == kept
+      if had.places == has.places { return now == kept }
+      now == Conversion {
+        ..kept,
+        target: :amount(AmountType { ..had, places: has.places }),
+        first_places: was.first_places else had.places,
+      }
     })
 
-    tx.guard_rule("a conversion keeps its field, its target and its start", targets_are_fixed)
+    tx.guard_rule(
+      "a conversion keeps its field, its start and its target, apart from the places",
+      targets_are_fixed,
+    )
+
+    places_change_while_open = conversions.all_changes(before.conversions, (_, earlier, later) => {
+      was = earlier else return true
+      later?.target == was.target or was.stage == :open
+    })
+
+    tx.guard_rule("the places only change while the conversion is open", places_change_while_open)
+
+    tx.guard_rule(
+      "only an administrator changes the places",
+      conversions.all_changes(before.conversions, (_, earlier, later) => {
+        is_admin or earlier is none or later?.target == earlier?.target
+      }),
+    )
 
     switches_are_dated = conversions.all_changes(before.conversions, (_, earlier, later) => {
       conversion = later else return true
@@ -250,13 +295,16 @@ pub State is saved_state.Stored {
 
     tx.guard_rule("only a steward answers for a group, in their own name", stewards_decide)
 
-    choices_are_real = drafts.all_changes(before.drafts, ((id, _), _, later) => {
+    choices_are_real = drafts.all_changes(before.drafts, ((id, _), earlier, later) => {
       draft = later else return true
       match draft.outcome {
         :open | :blank | :certain(_) => true
         :chosen(_, decision, :group) =>
           groups.get((id, draft.group)) is some(group) and group.decisions.has(decision)
-        :chosen(_, decision, :record) => is_steward and decision.by == tx.user_id
+        :chosen(_, decision, :record) => (is_steward and decision.by == tx.user_id)
+          or (earlier is some(was)
+            and was.original == draft.original
+            and was.own_decision() == decision)
       }
     })
 
@@ -277,6 +325,7 @@ pub State is saved_state.Stored {
       proved require if is_valid(before) { is_valid(after) }
       proved require if is_valid(before) { stages_are_in_order }
       proved require if is_valid(before) { targets_are_fixed }
+      proved require if is_valid(before) { places_change_while_open }
       proved require if is_valid(before) { switches_are_dated }
       proved require if is_valid(before) { originals_are_kept }
     }

@@ -6,15 +6,15 @@ import ./value { AmountType }
 
 const now = Moment.epoch()
 
-// The record "r" holds `text`, and the conversion "c" of its field to a date has read it.
-fn converting(text: Str) -> State {
+// The record "r" holds `text`, and the conversion "c" of its field has read it.
+fn converting(text: Str, target: Target = :date) -> State {
   var state = State {}
   state.fields.put(("jobs", "due"), Field {})
   state.cells.put(("jobs", "due", "r"), Cell { text })
   conversion = Conversion {
     table: "jobs",
     field: "due",
-    target: :date,
+    target,
     started_by: "root",
     started_at: now,
   }
@@ -72,8 +72,34 @@ test "a conversion can't be pointed at another field or type" {
     Conversion { ..was, target: :amount(AmountType { places: 2 }) },
     Conversion { ..was, started_by: "sue" },
   )
-  expect refusal(open, :admin, state => state.conversions.put("c", changed))
-    == "a conversion keeps its field, its target and its start"
+  expect refusal(open, :admin, state => state.conversions.put("c", changed)) == target_rule
+}
+
+const target_rule = "a conversion keeps its field, its start and its target, apart from the places"
+const to_cents: Target = :amount(AmountType { places: 2 })
+
+fn force_target(edit state: State, wanted: AmountType, first_places: Places?) {
+  state.conversions.put("c", Conversion {
+    ..state.conversion("c"),
+    target: :amount(wanted),
+    first_places,
+  })
+}
+
+test "only the places change, by an administrator, and while the conversion is open" {
+  (open, finer) = (converting("TBD", to_cents), AmountType { places: 4 })
+  expect refusal(open, :admin, state => converter.change_places(edit state, "c", 4, now)) == ""
+  expect refusal(open, each(none, :editor, :steward), state => force_target(edit state, finer, 2))
+    == "only an administrator changes the places"
+
+  in_euros = AmountType { places: each(2, 4), currency: ["€"] }
+  expect refusal(open, :admin, state => force_target(edit state, in_euros, 2)) == target_rule
+  expect refusal(open, :admin, state => force_target(edit state, finer, 3)) == target_rule
+
+  var ended = converting("5", to_cents)
+  force_stage(edit ended, each(:switched, :canceled, :undone))
+  expect refusal(ended, :admin, state => force_target(edit state, finer, 2))
+    == "the places only change while the conversion is open"
 }
 
 test "a switch has its date for good, and nothing else has one" {
@@ -142,6 +168,22 @@ test "a choice has to be a steward's own" {
   expect refusal(open, :steward, state => state.drafts.put(("c", "r"), followed)) == rule
   expect refusal(open, each(none, :editor, :admin), state => state.drafts.put(("c", "r"), settled))
     == rule
+}
+
+test "a record's own answer is carried over only as it was, and for the same text" {
+  decision = Decision { answer: :blank, by: "steward", at: now }
+  var before = converting("TBD")
+  var answered = Draft("TBD", :date, group_id("tbd"))
+  expect answered.settle(decision, :date)
+  before.drafts.put(("c", "r"), answered)
+
+  (text, by) = each(("TBD", "sue"), ("tbd", "steward"))
+  var forged = Draft(text, :date, group_id("tbd"))
+  expect forged.settle(Decision { ..decision, by }, :date)
+  expect refusal(before, :admin, state => {
+    state.cells.put(("jobs", "due", "r"), Cell { text })
+    state.drafts.put(("c", "r"), forged)
+  }) == "a doubtful value is only converted by a steward's choice"
 }
 
 test "a mixed group's blank can't empty a text that has a reading" {
