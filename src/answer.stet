@@ -1,6 +1,7 @@
 // What a steward can say about a group of texts, and what that makes of each one.
 import json { Json }
 import time
+import ./amount { Places }
 import ./candidate { Candidate, Meaning, Reading, falls_on }
 import ./value { Target, Value }
 
@@ -20,7 +21,8 @@ pub data Instruction is Json {
 // `blank_unreadable` is what a blank means for a group whose texts differ.
 pub type Answer = read(Instruction) | set(Value) | blank | blank_unreadable
 
-pub data Decision { answer: Answer, by: Text, at: Moment }
+// A group's decision has the `places` that it was given for, if they'd been changed by then.
+pub data Decision { answer: Answer, by: Text, at: Moment, places: Places? = none }
 
 // What a text can't be read without: a steward's say-so, or one of an instruction's fields.
 pub type Need = nothing | confirmation | years_from | year | day | round
@@ -148,4 +150,51 @@ fn Instruction.complete(self, meaning: Meaning) -> Result? {
       Result { value: :amount(amount.rounded(places)), is_rounded: true }
     }
   }
+}
+
+fn Decision.reading(self) -> Reading? {
+  if @answer is :read(instruction) { instruction.reading } else { none }
+}
+
+// True if it reads a text that has these candidates as an amount, given this many places.
+fn Decision.fits_in(self, places: Places, candidates: [Candidate]) -> Bool {
+  :read(instruction) = @answer else return false
+  candidates.any(candidate => {
+    candidate.reading == instruction.reading
+      and candidate.meaning is :exact(:amount(amount))
+        | :guess(:amount(amount))
+        | :too_precise(amount, _)
+      and (instruction.round or amount.places_needed() <= places)
+  })
+}
+
+// Returns those of a group's decisions that a text may follow once the places have changed.
+//
+// With two places, 1,255 doesn't fit decimal_comma, and may be settled as 1255 by a later answer.
+// With three, the first that fits would make it 1.255. So this goes through the decisions with the
+// places that each was given for, and keeps the last that settled the text, and any after it that
+// read the text the same way.
+pub fn in_force(
+  decisions: [Decision],
+  candidates: [Candidate],
+  first_places: Places,
+) -> List<Decision> {
+  claim every decision in result { decisions.has(decision) }
+
+  // So however many places there are now, the text has the same decimal mark.
+  claim if not candidates.is_empty() {
+    every one in result, other in result { one.reading() == other.reading() }
+  }
+
+  if candidates.is_empty() { return decisions }
+  var kept = List<Decision>()
+  for decision in decisions {
+    if not candidates.any(candidate => candidate.reading == decision.reading()) { continue }
+    places = decision.places else first_places
+    was_open = not kept.any(earlier => earlier.fits_in(places, candidates))
+    if was_open and decision.fits_in(places, candidates) { kept.clear() }
+    if kept.all(earlier => earlier.reading() == decision.reading()) { kept.push(decision) }
+  }
+
+  kept
 }

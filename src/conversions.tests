@@ -2,8 +2,8 @@ import server/scenarios { becomes_true }
 import ./entry { Entry }
 import ./shape { group_id }
 import ./scenes {
-  Team, amount_values, blank, by_point, by_point_rounded, group_path, new_team, to_cents, to_date,
-  to_status, with_server,
+  Team, amount_values, blank, by_comma, by_point, by_point_rounded, group_path, new_team, to_cents,
+  to_date, to_status, with_server,
 }
 
 test "a field with no questions switches at once, and then takes only its new type" with scenarios {
@@ -275,6 +275,37 @@ test "fewer places are refused while an answer needs more" with scenarios {
     _ = team.steward.delete("{group_path(conversion, "free")}/answers")
     _ = team.retype(ids[culprit], "7")
     expect team.change_places(conversion, 0).status() == 200
+  })
+}
+
+test "a change of places never changes which decimal mark a text is read with" with scenarios {
+  with_server(() => {
+    team = new_team()
+    ids = team.fill(["1,250", "1,255", "TBD"])
+    conversion = team.convert(to_cents)
+    expect team.answer(conversion, "N,N", by_comma).int_at("open") == 1
+    expect team.answer(conversion, "N,N", by_point).int_at("open") == 0
+
+    // The first answer has room for 1.255 now.
+    expect team.change_places(conversion, 3).status() == 200
+    later = team.add(["2,500", "2,505"])
+    expect team.drafts(conversion, ids[..2] + later)
+      == ["1.250 by sue", "1255.000 by sue", "2.500 by sue", "2505.000 by sue"]
+
+    // Only the second has room for 1,250 now.
+    expect team.change_places(conversion, 1).status() == 200
+    expect team.drafts(conversion, ids[..2]) == ["open", "1255.0 by sue"]
+    expect team.answer(conversion, "N,N", by_point_rounded.replace("point", "comma")).status()
+      == 200
+    expect team.drafts(conversion, ids[..2]) == ["1.3 rounded by sue", "1255.0 by sue"]
+
+    // A steward may still choose the other mark for a text that has become a question.
+    _ = team.steward.delete("{group_path(conversion, "N,N")}/answers")
+    expect team.answer(conversion, "N,N", by_comma).int_at("answered") == 1
+    expect team.change_places(conversion, 0).int_at("answered") == 0
+    expect team.answer(conversion, "N,N", by_point).int_at("open") == 0
+    expect team.change_places(conversion, 1).status() == 200
+    expect team.drafts(conversion, [later[0]]) == ["2500.0 by sue"]
   })
 }
 

@@ -6,7 +6,7 @@
 // pass again, and the switch waits for it.
 import error
 import ./amount { Places }
-import ./answer { Answer, Decision, Need }
+import ./answer { Answer, Decision, Need, in_force }
 import ./candidate { all_mean }
 import ./draft { Draft, Status }
 import ./entry { Entry }
@@ -136,7 +136,7 @@ pub fn set_cell(edit state: State, table: Str, field: Str, record: Str, new: Cel
 
   (id, conversion) = state.conversion_of(table, field, :open) else return
   match new {
-    some(cell) => put_draft(edit state, id, conversion.target, record, cell.text)
+    some(cell) => put_draft(edit state, id, conversion, record, cell.text)
     none => state.drafts.remove((id, record))
   }
 
@@ -154,24 +154,35 @@ fn cell_for(state: State, table: Str, field: Str, sent: Entry) -> Cell {
 fn put_draft(
   edit state: State,
   id: Str,
-  target: Target,
+  conversion: Conversion,
   record: Str,
   text: Str,
   own: Decision? = none,
 ) {
   claim state.drafts.row((id, record)) is some(draft)
     and draft.original == text
-    and draft.is_read_as(target)
+    and draft.is_read_as(conversion.target)
   claim state.drafts.differs_only_at(old state.drafts, (id, record))
   claim changes_only_drafts(old state, state, id)
 
+  target = conversion.target
   shape = shape_of(text, target)
   group = group_id(shape)
   if not state.groups.has((id, group)) { state.groups.insert((id, group), Group { shape }) }
   var draft = Draft(text, target, group)
   is_settled = own is some(decision) and draft.settle(decision, target)
-  if not is_settled { draft.follow(state.group(id, group).decisions, target) }
+  if not is_settled {
+    follow_group(edit draft, state.group(id, group).decisions, conversion)
+  }
+
   state.drafts.put((id, record), draft)
+}
+
+fn follow_group(edit draft: Draft, decisions: [Decision], conversion: Conversion) {
+  match conversion.first_places {
+    some(first) => draft.follow(in_force(decisions, draft.candidates, first), conversion.target)
+    none => draft.follow(decisions, conversion.target)
+  }
 }
 
 // Opens a conversion. Its pass is then due.
@@ -300,7 +311,7 @@ fn scan(edit state: State, id: Str, after: Str, batch: BatchSize) -> List<Text> 
     cell = state.cells.get((conversion.table, conversion.field, record))
       else panic("the walk has just listed it")
     own = state.drafts.get((id, record))?.own_decision()
-    put_draft(edit state, id, conversion.target, record, cell.text, own)
+    put_draft(edit state, id, conversion, record, cell.text, own)
   }
 
   records
@@ -344,7 +355,7 @@ fn review(edit state: State, id: Str, group: Str, after: Str, batch: BatchSize) 
   claim changes_only_drafts(old state, state, id)
   claim changes_only_outcomes(old state, state, id)
 
-  target = state.conversion(id).target
+  conversion = state.conversion(id)
   decisions = state.group(id, group).decisions
   keys =
     state.drafts.all_with_key(it => it.group, (id, group)).after((id, after)).limit(batch).keys()
@@ -355,7 +366,7 @@ fn review(edit state: State, id: Str, group: Str, after: Str, batch: BatchSize) 
     // It may have a reading by now, and will follow the decisions once it has been read again.
     if draft.is_outdated() { continue }
     var reviewed = copy draft
-    reviewed.follow(decisions, target)
+    follow_group(edit reviewed, decisions, conversion)
     if reviewed != draft { state.drafts.put(key, reviewed) }
   }
 
@@ -371,7 +382,7 @@ pub fn read_again(edit state: State, id: Str, record: Str, now: Moment) {
   conversion = state.conversion(id)
   match conversion.stage {
     :open => {
-      put_draft(edit state, id, conversion.target, record, draft.original)
+      put_draft(edit state, id, conversion, record, draft.original)
       switch_if_ready(edit state, id, now)
     }
     :canceled => state.drafts.remove((id, record))
@@ -398,7 +409,7 @@ pub fn open_conversion(state: State, id: Str) -> Conversion {
 // Adds an answer for the group's open questions, and those that later edits bring. The group's pass
 // is then due.
 pub fn answer_group(edit state: State, id: Str, group: Str, decision: Decision) {
-  _ = open_conversion(state, id)
+  conversion = open_conversion(state, id)
   found = error.found(state.groups.get((id, group)))
   answer = for_shape(decision.answer, found.shape) else fail error.conflict(
     "This group's texts differ. Give it a reading, or answer for its records.",
@@ -406,7 +417,9 @@ pub fn answer_group(edit state: State, id: Str, group: Str, decision: Decision) 
   )
 
   // Until then, questions that an earlier answer settles would still look open.
-  if state.passes.has((id, group)) {
+  may_be_settled =
+    answer is :read(_) and not found.decisions.is_empty() and state.is_changing_places(id)
+  if state.passes.has((id, group)) or may_be_settled {
     fail error.conflict("The group's last answer is still being applied.", code: "busy")
   }
 
@@ -414,13 +427,8 @@ pub fn answer_group(edit state: State, id: Str, group: Str, decision: Decision) 
     fail error.conflict("That settles none of the group's open questions.", code: "settles_nothing")
   }
 
-  set_decisions(
-    edit state,
-    id,
-    group,
-    found.decisions + [Decision { ..decision, answer }],
-    decision.at,
-  )
+  given = Decision { ..decision, answer, places: conversion.changed_places() }
+  set_decisions(edit state, id, group, found.decisions + [given], decision.at)
 }
 
 // Returns what an answer means for a group of this shape, or none if the group can't take it.

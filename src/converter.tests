@@ -3,6 +3,7 @@
 import json
 import sim
 import server/saved_state
+import ./answer { Instruction }
 import ./entry { AnswerEntry }
 
 table Kind | target: Str {
@@ -387,4 +388,35 @@ test "a walk skips no later record" (table: Text, field: Text, after: Text, draw
 
   expect next_in_field(state, table, field, after, batch_size)
     == records.filter(record => after < record).first_items(batch_size)
+}
+
+test "an answer isn't judged by a draft that's still for the earlier places" {
+  var state = State {}, model = Model { kind: :amount }
+  state.fields.put(("jobs", "due"), Field {})
+  for at, text in ["TBD", "1,250", "1,255", "1.255"] {
+    set_entry(edit state, "jobs", "due", Row.all[at].name, :text(text), now)
+  }
+
+  begin(edit state, edit model)
+  while work(edit state) {}
+  (id, group) = (model.id, group_id("N,N"))
+  by_point = decided(:read(Instruction { reading: :decimal_point }), :date)
+  by_comma = decided(:read(Instruction { reading: :decimal_comma }), :date)
+  answer_group(edit state, id, group, by_comma)
+  while work(edit state) {}
+
+  // 1,255 still looks open, though the group's first answer fits it now.
+  change_places(edit state, id, 3, now, small_batch)
+  expect state.count_in_group(id, group, :open) == 1
+  expect answer_group(edit state, id, group, by_point) fails error.Error { status: 409, .. }
+  while work(edit state) {}
+  expect state.count_in_group(id, group, :open) == 0
+
+  // 1.255 still looks as if it fits, and then as if it doesn't.
+  own = [RecordDecision { record: "d", text: "1.255", decision: by_point }]
+  change_places(edit state, id, 2, now, small_batch)
+  expect answer_records(edit state, id, own, now) fails error.Error { status: 409, .. }
+  while work(edit state) {}
+  change_places(edit state, id, 3, now, small_batch)
+  answer_records(edit state, id, own, now)
 }

@@ -87,6 +87,7 @@ pub fn group_path(conversion: Str, shape: Str) -> Text { "{conversion}/groups/{g
 
 pub const month_first = `{"read":{"reading":"month_first","years_from":1950}}`
 pub const day_first = `{"read":{"reading":"day_first","years_from":1950}}`
+pub const by_comma = `{"read":{"reading":"decimal_comma"}}`
 pub const by_point = `{"read":{"reading":"decimal_point"}}`
 pub const by_point_rounded = `{"read":{"reading":"decimal_point","round":true}}`
 pub const blank = `"blank"`

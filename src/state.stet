@@ -54,6 +54,11 @@ pub data Conversion {
   first_places: Places? = none,  // what it started with, once an administrator has changed them
 }
 
+// Returns none until an administrator has changed them.
+pub fn Conversion.changed_places(self) -> Places? {
+  if @first_places is not none and @target is :amount(wanted) { wanted.places } else { none }
+}
+
 // Each key begins with the conversion's id. Statuses, readings and needs go by their names.
 pub data DraftIndexes {
   status: store.Index<(Text, Text)>,
