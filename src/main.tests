@@ -6,8 +6,8 @@ import server/request_search
 import server/scenarios { becomes_true, wait }
 import ./converter { batch_size }
 import ./scenes {
-  Team, blank, date_values, day_first, group_path, log_in, month_first, new_team, to_date,
-  with_server,
+  Team, amount_values, blank, date_values, day_first, group_path, log_in, month_first, new_team,
+  to_cents, to_date, with_server,
 }
 
 test "edits that race with the last answer are in the switch, or are refused" with scenarios {
@@ -79,6 +79,62 @@ test "whatever fails, an answer reaches its whole group" with scenarios {
   })
 }
 
+test "whatever fails, a change of places reaches every amount, among edits and answers"
+    with scenarios {
+  set_time_limit(5m)
+  with_server(() => {
+    team = new_team()
+    ids = team.fill(List.filled<Str>(batch_size + 1, "1.5") + ["TBD"])
+    conversion = team.convert(to_cents)
+    wait(1s)
+    edited = simulate(() => {
+      _ = team.change_places(conversion, 3)
+      reply = team.retype(ids[batch_size], "2.25")
+      wait(1s)
+      reply
+    })
+
+    is_edited = team.values(ids[batch_size]) == `{"due":{"text":"2.25"}}`
+    expect is_edited or edited.end is not :status(200)
+    expect team.change_places(conversion, 3).status() == 200
+    expect team.answer(conversion, "tbd", blank).status() == 200
+    expect becomes_true(2m, () => team.stage(conversion) == "switched")
+    expect team.values(ids[0]) == amount_values("1.500")
+    expect team.values(ids[batch_size]) == amount_values(if is_edited { "2.250" } else { "1.500" })
+  })
+}
+
+test "changes of places that race with the last answer are in the switch, or are refused"
+    with scenarios {
+  with_server(() => {
+    team = new_team()
+    ids = team.fill(["1.5", "TBD"])
+    conversion = team.convert(to_cents)
+    replies = simulate(only: [], () => tasks.map_index(4, at => match at {
+      0 => team.change_places(conversion, 1)
+      1 => team.change_places(conversion, 4)
+      2 => team.retype(ids[0], "2.5")
+      else => team.answer_records(conversion, [(ids[1], "TBD", `{"set":{"amount":"7"}}`)])
+    }))
+
+    expect replies[3].status() == 204 and team.stage(conversion) == "switched"
+    var saved = List<Int>()
+    for reply in replies[..2] {
+      if reply.status() == 200 {
+        saved.push(reply.int_at("to.places"))
+      } else {
+        expect reply.text_at("error") == "not_open"
+      }
+    }
+
+    places = team.editor.get(conversion).int_at("to.places")
+    expect if saved.is_empty() { places == 2 } else { saved.has(places) }
+    first = if replies[2].status() == 200 { "2.5" } else { "1.5" }
+    expect ids.map(id => team.values(id))
+      == [first, "7.0"].map(tenths => amount_values(tenths + "0".repeat(places - 1)))
+  })
+}
+
 // Takes a table through every route, and leaves a conversion open. Everyone is in the one team.
 fn set_up(name: Str) -> Customer {
   admin = log_in("root")
@@ -143,6 +199,14 @@ fn set_up_alone(name: Str) -> Customer {
   team = Team { admin, steward: admin, editor: admin }
   _ = team.answer(conversion, "N/N/N", month_first)
   _ = team.answer_records(conversion, [(added.text_at("ids.1"), "TBD", blank)])
+
+  _ = admin.post("{table}/fields", `{"name":"cost"}`)
+  _ = admin.post(
+    "{table}/records",
+    `{"records":[{"cost":{"text":"0.0375"}},{"cost":{"text":"TBD"}}]}`,
+  )
+  amounts = admin.post("{table}/fields/cost/conversions", `{"to":{"type":"amount","places":2}}`)
+  _ = team.change_places("/conversions/{amounts.text_at("id")}", 4)
   Customer { people: [admin] }
 }
 
