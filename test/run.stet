@@ -38,7 +38,8 @@ data Conversion is Json { id: Text, stage: Text, is_working: Bool, open: Int }
 data Group is Json { id: Text, proposal: json.RawJson? }
 data Groups is Json { items: List<Group> }
 data Draft is Json { original: Text }
-data Record is Json { values: json.RawJson }
+data Record is Json { id: Text, values: json.RawJson }
+data Records is Json { items: List<Record>, next: Text? }
 
 fn check(holds: Bool, what: Literal) {
   if not holds { panic(what) }
@@ -139,6 +140,53 @@ fn answer_large_group_of_weekdays(api: web.Client) {
   check(when_idle(api, id).stage == "switched", "2021-03-04 was a Thursday")
 }
 
+fn change_places(api: web.Client, id: Str, places: Int) {
+  send(api, "POST", "/conversions/{id}/places", json.object().put("places", places).finish())
+}
+
+fn change_places_of_large_field(api: web.Client, edit server: exec.Child) {
+  add_table(api, "prices")
+  var ids = add_records(api, "prices", ["TBD"])
+  for _ in 0..imports {
+    ids.append(add_records(api, "prices", List.filled<Text>(per_import, "1.5")))
+  }
+
+  id = convert(api, "prices", `{"type":"amount","places":2,"currency":["$"]}`)
+  check(when_idle(api, id).open == 1, "TBD is the only question")
+  [group] =
+    api.get_json<Groups>("/conversions/{id}/groups?status=open").items else panic("one is open")
+
+  change_places(api, id, 3)
+  edited = ids[ids.size - 1]
+  send(api, "PATCH", "/tables/prices/records/{edited}", `{"values":` + values("2.25") + `}`)
+  added = add_records(api, "prices", ["0.125"])[0]
+  send(api, "POST", "/conversions/{id}/groups/{group.id}/answers", `{"answer":"blank"}`)
+  restart(edit server)
+  check(when_idle(api, id).stage == "switched", "the field switches")
+
+  var from = "", seen = 0
+  loop {
+    page = api.get_json<Records>("/tables/prices/records?limit=500&from={from}")
+    for record in page.items {
+      amount = if record.id == edited {
+        "2.250"
+      } else if record.id == added {
+        "0.125"
+      } else {
+        "1.500"
+      }
+
+      expected: Text = if record.id == ids[0] { `{}` } else { `{"f":{"amount":"` + amount + `"}}` }
+      check(record.values.text() == expected, "every amount has three places")
+    }
+
+    seen += page.items.size
+    from = page.next else break
+  }
+
+  check(seen == ids.size + 1, "no record is missing")
+}
+
 // Every text has to be a question. A request has room for `count` of them.
 fn try_limits(api: web.Client, table: Str, target: Str, text: Str, count: Int) {
   add_table(api, table)
@@ -153,6 +201,13 @@ fn try_limits(api: web.Client, table: Str, target: Str, text: Str, count: Int) {
   )
   send(api, "POST", "/conversions/{id}/answers", `{"answers":[` + answers.join(",") + `]}`)
   check(when_idle(api, id).open == count, "the answers are saved")
+  if target.contains("places") {
+    for places in [0, 30] {
+      change_places(api, id, places)
+      check(when_idle(api, id).open == count, "the answers are kept")
+    }
+  }
+
   check(
     api.get_json<Draft>("/conversions/{id}/records/{ids[0]}").original == text,
     "the original is kept",
@@ -173,6 +228,7 @@ fn main() {
 
   convert_large_field(api, edit server)
   answer_large_group_of_weekdays(api)
+  change_places_of_large_field(api, edit server)
 
   options = List.filled_by(200, n => "É".repeat(48) + n.zero_pad(4))
   to_choice = json.object().put("type", "choice").put("options", options).finish()
