@@ -3,7 +3,7 @@ import json { Json }
 import time
 import ./amount { Places }
 import ./candidate { Candidate, Meaning, Reading, falls_on }
-import ./value { Target, Value }
+import ./value { Target, Value, has_places_of }
 
 pub type CenturyStart = Int where 1900 <= it <= 2000
 pub type Year = Int where 1000 <= it <= 9999
@@ -81,6 +81,10 @@ pub fn Answer.fitted_to(self, target: Target) -> Answer? {
 
 // Returns none if the decision doesn't fit a text that has these readings for this target.
 pub fn Decision.applied_to(self, candidates: [Candidate], target: Target) -> Result? {
+  claim if every candidate in candidates { candidate.meaning.has_places_of(target) } {
+    has_places_of(result?.value, target)
+  }
+
   (try @answer.fitted_to(target)).applied_to(candidates)
 }
 

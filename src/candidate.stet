@@ -2,7 +2,7 @@
 import json { Json }
 import time
 import ./amount { Amount, Places }
-import ./value { Value }
+import ./value { Target, Value, has_places_of }
 
 // A way to read a text. Of two that tie for a proposal, the earlier wins.
 pub type Reading =
@@ -29,6 +29,15 @@ pub type Meaning =
   | no_year(DayOfYear)
   | no_day(time.YearMonth)
   | too_precise(Amount, Places)
+
+// True if any amount that comes of it has the target's places.
+pub spec fn Meaning.has_places_of(self, target: Target) -> Bool {
+  match self {
+    :exact(value) | :guess(value) => has_places_of(value, target)
+    :too_precise(_, places) => if target is :amount(wanted) { places == wanted.places }
+    :short_year(_, _) | :no_year(_) | :no_day(_) => true
+  }
+}
 
 // `weekday` is the one that the text names.
 pub data Candidate { reading: Reading, meaning: Meaning, weekday: Weekday? = none }

@@ -48,7 +48,7 @@ pub fn entry(state: State, table: Str, field: Str, record: Str) -> Entry? {
       state.conversions.row(id) is some(conversion)
         and state.drafts.row((id, record)) is some(draft)
         and draft.original == cell.text
-        and draft.is_read_as(conversion.target)
+        and draft.is_made_for(conversion.target)
         and is_fairly_shown(draft, result)
     }
   }
@@ -161,7 +161,7 @@ fn put_draft(
 ) {
   claim state.drafts.row((id, record)) is some(draft)
     and draft.original == text
-    and draft.is_read_as(conversion.target)
+    and draft.is_made_for(conversion.target)
   claim state.drafts.differs_only_at(old state.drafts, (id, record))
   claim changes_only_drafts(old state, state, id)
 
@@ -206,6 +206,21 @@ pub fn change_places(
   now: Moment,
   batch: BatchSize = batch_size,
 ) {
+  claim if fails { identical(state, old state) }
+  claim identical(state.cells, old state.cells)
+  claim if succeeds {
+    (old state).conversions.row(id) is some(was)
+      and was.stage == :open
+      and was.target is :amount(had)
+      and if had.places == places { identical(state, old state) }
+  }
+
+  claim if succeeds and is_valid(old state) {
+    is_valid(state)
+      and state.conversions.row(id)?.target is some(:amount(has))
+      and has.places == places
+  }
+
   conversion = open_conversion(state, id)
   :amount(wanted) = conversion.target
     else fail error.conflict("The conversion isn't to amounts.", code: "wrong_type")
@@ -218,6 +233,7 @@ pub fn change_places(
   })
 
   state.passes.put((id, whole_field), Pass { due: now })
+  prove if is_valid(old state) { is_valid(state) }
   advance(edit state, id, whole_field, now, batch)
 }
 
@@ -285,8 +301,12 @@ spec fn drafts_only_cells(before: State, after: State, id: Str, conversion: Conv
       or (after.cells.row((conversion.table, conversion.field, record)) is some(cell)
         and after.drafts.row((id, record)) is some(draft)
         and draft.original == cell.text
-        and draft.is_read_as(conversion.target))
+        and draft.is_made_for(conversion.target))
   }
+}
+
+spec fn is_drafted(state: State, id: Str, record: Str, conversion: Conversion) -> Bool {
+  state.drafts.row((id, record)) is some(draft) and draft.is_made_for(conversion.target)
 }
 
 // Drafts the next cells afresh, and returns their records.
@@ -298,7 +318,7 @@ fn scan(edit state: State, id: Str, after: Str, batch: BatchSize) -> List<Text> 
       if walks_skip_nothing()
           and after < record
           and state.cells.row((conversion.table, conversion.field, record)) is not none {
-        state.drafts.row((id, record)) is not none or is_left(record, result, batch)
+        is_drafted(state, id, record, conversion) or is_left(record, result, batch)
       }
     }
 
@@ -306,7 +326,7 @@ fn scan(edit state: State, id: Str, after: Str, batch: BatchSize) -> List<Text> 
   records = next_in_field(state, conversion.table, conversion.field, after, batch)
   for done, record in records {
     invariant drafts_only_cells(old state, state, id, conversion)
-    invariant every at in 0..done { state.drafts.row((id, records[at])) is not none }
+    invariant every at in 0..done { is_drafted(state, id, records[at], conversion) }
 
     cell = state.cells.get((conversion.table, conversion.field, record))
       else panic("the walk has just listed it")
@@ -345,6 +365,9 @@ spec fn changes_only_outcomes(before: State, after: State, id: Str) -> Bool {
       (some(was), some(draft)) => draft.original == was.original
         and identical(draft.candidates, was.candidates)
         and (draft.outcome is :blank) == (was.outcome is :blank)
+        and if before.conversions.row(id)?.target is some(target) and was.has_places_of(target) {
+          draft.has_places_of(target)
+        }
       else => false
     }
   }

@@ -6,7 +6,7 @@ import ./candidate { Candidate, all_mean, sole_value }
 import ./readers/amounts
 import ./readers/choices
 import ./readers/dates
-import ./value { Target, Value }
+import ./value { Target, Value, has_places_of }
 
 pub type Scope = group | record
 
@@ -58,11 +58,24 @@ pub spec fn Draft.is_read_as(self, target: Target) -> Bool {
   are_readings(@candidates, @original, target) and (@outcome is not :blank or is_spaces(@original))
 }
 
+// True if its amount, and any that an answer could take from its readings, has the target's places.
+pub spec fn Draft.has_places_of(self, target: Target) -> Bool {
+  (every candidate in @candidates { candidate.meaning.has_places_of(target) }) and match @outcome {
+    :open | :blank => true
+    :certain(value) => has_places_of(value, target)
+    :chosen(made, _, _) => has_places_of(made.value, target)
+  }
+}
+
+pub spec fn Draft.is_made_for(self, target: Target) -> Bool {
+  @is_read_as(target) and @has_places_of(target)
+}
+
 // Reads a text that nobody has answered for yet.
 pub fn Draft.new(text: Str, target: Target, group: Str) -> Draft {
   claim result.original == text and result.group == group
   claim result.outcome is not :chosen(_, _, _)
-  claim result.is_read_as(target)
+  claim result.is_made_for(target)
   claim if unicode.trim(text).is_empty() {
     result.outcome is :blank
   } else {
@@ -102,6 +115,7 @@ pub spec fn Draft.follows(self, decisions: [Decision], target: Target) -> Bool {
 pub fn Draft.follow(edit self, decisions: [Decision], target: Target) {
   claim @original == old @original and @group == old @group
   claim identical(@candidates, old @candidates)
+  claim if (old self).has_places_of(target) { @has_places_of(target) }
   claim match old @outcome {
     :blank | :certain(_) | :chosen(_, _, :record) => @outcome == old @outcome
     :open | :chosen(_, _, :group) => @follows(decisions, target)
@@ -120,6 +134,7 @@ pub fn Draft.follow(edit self, decisions: [Decision], target: Target) {
 pub fn Draft.settle(edit self, decision: Decision, target: Target) -> Bool {
   claim @original == old @original and @group == old @group
   claim identical(@candidates, old @candidates)
+  claim if (old self).has_places_of(target) { @has_places_of(target) }
   claim match decision.applied_to(@candidates, target) {
     some(made) => result and @outcome == :chosen(made, decision, :record)
     none => not result and @outcome == old @outcome

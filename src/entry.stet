@@ -7,7 +7,7 @@ import json { Json }
 import time
 import ./amount { Amount }
 import ./answer { Answer, Instruction }
-import ./value { Target, Value }
+import ./value { Target, Value, has_places_of }
 
 pub type Entry = text(Text) | date(time.Date) | amount(Text) | choice(Text)
 pub Entry is Json
@@ -61,6 +61,7 @@ pub fn Entry.to_value(self, target: Target) -> Value {
       and saved.has_sign_of(sent)
   }
 
+  claim if succeeds { has_places_of(result, target) }
   claim if succeeds and self is :date(date) { result == :date(date) }
   claim if succeeds and self is :choice(option) { result == :choice(option) }
 

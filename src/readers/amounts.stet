@@ -124,6 +124,8 @@ pub fn candidates(text: Str, wanted: AmountType) -> List<Candidate> {
 
   claim every candidate in result { keeps_the_sign(candidate, without_remark(text)) }
 
+  claim every candidate in result { candidate.meaning.has_places_of(:amount(wanted)) }
+
   // Nobody is spared the question by a remark, a multiplier or a ~.
   claim every candidate in result {
     if candidate.meaning is :exact(_) {
@@ -179,6 +181,7 @@ fn meaning(text: Str, mark: Mark, layout: Layout, wanted: AmountType) -> Meaning
   }
 
   claim if result is :exact(_) { not layout.is_guess }
+  claim result.has_places_of(:amount(wanted))
 
   written = as_written(text, mark, layout.is_negative).shifted(layout.zeros)
   fitted = written.with_places(wanted.places) else return :too_precise(written, wanted.places)
