@@ -439,7 +439,8 @@ pub fn answer_group(edit state: State, id: Str, group: Str, decision: Decision) 
     code: "mixed_group",
   )
 
-  // Until then, questions that an earlier answer settles would still look open.
+  // Until a pass has reached them, questions that an earlier answer settles would still look open.
+  // New places may let it settle more.
   may_be_settled =
     answer is :read(_) and not found.decisions.is_empty() and state.is_changing_places(id)
   if state.passes.has((id, group)) or may_be_settled {

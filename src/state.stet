@@ -99,7 +99,8 @@ pub DraftIndexes is store.Indexes<(Text, Text), Draft> {
   }
 }
 
-// A conversion's texts that have one shape. Each follows the first decision that fits it.
+// A conversion's texts that have one shape. Each follows the first decision that fits it, of those
+// that are in force for it.
 pub data Group { shape: Text, decisions: List<Decision> = [] }
 
 // By conversion, and then the places that an amount which was set for the group needs.
