@@ -1,5 +1,61 @@
 # Reviews
 
+## 2027-01-07, at 64d3d51
+A second review, which looked where the one below didn't. **It found two bugs.** Both need a
+conversion to dates that's open during an upgrade, and neither gives a wrong value. To see them, build
+1befdd6, do the first steps there, stop it with SIGTERM, and start today's build on the same data.
+
+### Bugs
+1. **An upgrade drops a group's answer if its text names a weekday.**
+   - *Input.* At 1befdd6, a field of 50,000 `next Friday` and one `??` is converted to dates. Once it
+     has finished working, the group `next friday` is answered `{"set":{"date":"2027-01-15"}}`, which
+     gets 200. The server is stopped straight away, and upgraded.
+   - *Right answer.* All 50,000 are answered as 2027-01-15. NOTES.md says that a conversion that's
+     open during an upgrade keeps its answers, and that a group's answer covers values typed later.
+     That's what happens with `TBD` in place of `next Friday`, or if 1befdd6 is started again.
+   - *What it did.* 200 are answered, and 49,800 are questions in a new group, `next WEEKDAY`. The
+     answer can't be given again: the new group gets 409 `mixed_group`, and the old one 409
+     `settles_nothing`. So the steward has to send it for each record.
+   - *Without the timing.* At 1befdd6, a field holds `next Friday`, `Monday` and `TBD`. The first group
+     is set to a date, and the second is blanked. After the upgrade, an editor adds `next Friday` and
+     `Monday`. Both should be answered, and both are questions, though the old groups list the answers.
+2. **`is_working` is false while an upgraded conversion is still being worked through.**
+   - *Input.* At 1befdd6, a field of 100,000 `3/4/2021 0:00` is converted to dates, and finishes
+     working. Straight after the upgrade, its group is answered `month_first`, which gets 200.
+   - *Right answer.* `is_working` is true until the answer has reached every record. README.md says that
+     a large field or group is worked through in the background "while its conversion `is_working`".
+   - *What it did.* After 5 s it showed `"is_working":false` with 58,369 open, and after 10 s the same
+     with 9,841. At 12 s the field switched, with no other request to change it. So a client that waits
+     for the work to end is told of questions that don't exist.
+
+### For the owner to decide
+1. **Should an upgrade read an open conversion's automatic amounts again?** README.md names this gap,
+   and it lets the bugs that were fixed since reach a switch. At ad90a94, with the currencies `$` and
+   `S/`, a conversion of `$1500,000`, `001,250`, `S/.500` and `TBD` is left open. On today's build,
+   blanking `tbd` switches the field with 1500.00, 1.25 and 0.50, and nobody is asked or warned. A new
+   conversion asks about all three, and NOTES.md's rule 8 says that `001,250` always needs a person.
+   From c837ad7, the same goes for `$1500,000`.
+2. **Should a comma before four digits need a person?** With two places, a field of `$1,250.00`,
+   `$10,0000` and `$12,5000` switches at once, with 1250.00, 10.00 and 12.50. That follows NOTES.md. But
+   the last two are likelier to be 100,000 and 125,000 with a misplaced comma, much as `1500,000` was.
+
+### What was tried
+- 90,000 dates written from known ones, in the three orders, with weekdays, times and remarks. Each came
+  back as its date, with its original. So did every five-digit day number from 1904, and the last day
+  of every month from 1890 to 2109.
+- A date, an amount and a choice field of one table, converted at the same time through 12,000 random
+  edits, deletions, answers, answers taken back, cancels, kills and restarts. All 557 switches and their
+  undos matched a plain model.
+- About 100 more odd texts, with invisible characters and Unicode's cases, half a surrogate pair,
+  repeated JSON keys, and bad cursors and filters.
+- 100 choice fields of 200 options each, and 2,000 groups with proposals in 200,000 records. No list
+  or edit that was timed took much over 0.1 s.
+- Running out of memory in mid-conversion. It waits and logs why, new records get 507, and canceling
+  makes room again. No record was lost.
+- Data reached through a link, which works, and a flipped byte, with which the server won't start.
+  When the data folder was swapped for a copy while in use, one more write got 201 and went to the old
+  folder, and the next two got 503. That's the store's way, so it isn't counted.
+
 ## 2027-01-07, at f3c7cb8
 **No bug was found.** Everything here was run against the built server.
 
