@@ -1,11 +1,7 @@
 # Notes
 
 ## Open questions
-- What should fewer places do to an answer that needs more, such as a record that's set to 99.125? It
-  can't be both kept and given two places without losing a digit that nobody agreed to lose. So the
-  change gets 409 `too_precise`, until a steward replaces the answer or takes it back.
-- If a group has answers for both decimal marks, should new places change which of them a text
-  follows? They don't, even for a text that's typed later, since 1255 would become 1.255 unasked.
+None.
 
 ## What must always hold
 1. A value with two valid readings is never converted without a person's choice.
@@ -94,7 +90,9 @@ Changing an amount's places
 - Fewer places are refused if they'd drop a digit other than 0 from an amount that a steward set, or
   from a record's own `read` answer that doesn't allow rounding. That includes a group with no records.
 - A group's answer keeps the texts that it would have settled when it was given, and a text never
-  passes to an answer for the other decimal mark. This comes before "the first that fits".
+  passes to an answer for the other decimal mark, even if it's typed later. This comes before "the
+  first that fits".
+- More places may let a group's answer fit a text that it had passed by, and so switch the field.
 - While the texts are being read again, a group that has answers refuses another `read` with 409 `busy`.
 
 Switching
