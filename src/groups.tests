@@ -1,8 +1,8 @@
 import tasks
 import server/scenarios { wait }
 import ./scenes {
-  blank, date_values, day_first, group_path, month_first, new_team, to_cents, to_date, to_status,
-  with_server,
+  amount_values, blank, by_comma, by_point, date_values, day_first, group_path, month_first,
+  new_team, to_cents, to_date, to_status, with_server,
 }
 
 const set_date = `{"set":{"date":"2021-07-01"}}`
@@ -56,6 +56,29 @@ test "a price that lacks its first comma is a question, and follows its group's 
       `{"due":{"amount":"250000.00"}}`,
       `{"due":{"amount":"1200000.00"}}`,
     ]
+  })
+}
+
+test "a price with a misplaced comma is a question" with scenarios {
+  with_server(() => {
+    team = new_team()
+    ids = team.fill(["$1,250.00", "$10,0000", "$12,5000"])
+    conversion = team.convert(to_cents)
+    expect team.statuses(conversion, ids) == ["automatic", "open", "open"]
+    for (at, amount) in [(1, "10.00"), (2, "12.50")] {
+      expect team.editor.get("{conversion}/records/{ids[at]}").json_at("readings")
+        == `[{"reading":"decimal_comma","value":{"amount":"`
+          + amount
+          + `"},"needs":"confirmation"}]`
+    }
+
+    refused = team.answer(conversion, "$N,N", by_point)
+    expect refused.status() == 409 and refused.text_at("error") == "settles_nothing"
+    meant = `{"set":{"amount":"100000"}}`
+    expect team.answer_records(conversion, [(ids[1], "$10,0000", meant)]).status() == 204
+    expect team.answer(conversion, "$N,N", by_comma).status() == 200
+    expect ids.map(id => team.values(id))
+      == ["1250.00", "100000.00", "12.50"].map(amount => amount_values(amount))
   })
 }
 

@@ -58,6 +58,24 @@ test "any other number has its thousands in groups of three, or has none" {
   expect read(each("1500,000.50", "1500,000.000", "1500,000,000", "1500 000", "1500'000")) == ""
 }
 
+test "a comma before four or more digits needs a person, unless it can only begin a fraction" {
+  wanted = AmountType { places: 4, currency: ["$"] }
+  (text, found) = each(
+    ("-1,2345", "-1.2345?"),
+    ("1,00000", "1.0000?"),
+    ("00,0375", "0.0375?"),
+    ("1,23456", "1.23456!"),
+    ("0,0375", "0.0375"),
+    (",0375", "0.0375"),
+    ("00,0000", "0.0000"),
+    ("1.234,5678", "1234.5678"),
+    ("1 234,5678", "1234.5678"),
+    ("12.5000", "12.5000"),
+    ("1,25", "1.2500"),
+  )
+  expect read_as(wanted, text) == found
+}
+
 test "brackets, another currency and extra places need a person" {
   expect read("($1,234.50)") == "-1234.50?"
   expect read("1.234,50 €") == "1234.50?"
