@@ -111,6 +111,16 @@ spec fn is_nonzero(text: [u8]) -> Bool {
   any byte in text { byte is '1'..='9' }
 }
 
+// True of a number like 10,0000, which is digits, one comma and four or more digits. A lone zero is
+// just how a fraction begins.
+spec fn has_stray_comma(number: [u8]) -> Bool {
+  any comma in 1..number.size - 4 {
+    (comma > 1 or number[0] != '0') and every at, byte in number {
+      if at == comma { byte == ',' } else { byte.is_digit() }
+    }
+  }
+}
+
 spec fn has_both_readings(found: [Candidate]) -> Bool {
   found.size == 2 and found[0].reading == :decimal_point and found[1].reading == :decimal_comma
 }
@@ -147,6 +157,11 @@ pub fn candidates(text: Str, wanted: AmountType) -> List<Candidate> {
     sole_value(result) is none
   } by {
     if without_remark(text) == text { doubtful_readings_differ(text) }
+  }
+
+  // Nor is it shrunk by a comma that may have been meant for thousands, whatever is around it.
+  claim if is_unbroken(text) and has_stray_comma(bare(text)) and is_nonzero(bare(text)) {
+    sole_value(result) is none
   }
 
   layout = layout_of(text, wanted) else return []

@@ -249,6 +249,26 @@ test "any digits, a mark and three more are read as 1,250 is, whatever is around
   }
 }
 
+test "any digits, a comma and four or more keep their one reading, and need a person" (
+  first: List<Digit>,
+  four: [Digit; 4],
+  more: List<Digit>,
+  places: Places,
+) {
+  (whole, fraction) = (spelled(first), spelled(four) + spelled(more))
+  (before, after) = each(("", ""), ("+", " $"), (" -$", ""), ("−", " USD "))
+  text = "{before}{whole},{fraction}{after}"
+  [only] = candidates(text, AmountType { places, currency: ["$", "USD"] }) else panic("it has one")
+  expect only.reading == :decimal_comma
+  if fraction.trim_end_chars("0").size > places {
+    expect only.meaning is :too_precise(_, _)
+  } else if whole is "" | "0" or unpadded(whole + fraction) == "0" {
+    expect only.meaning is :exact(_)
+  } else {
+    expect only.meaning is :guess(_)
+  }
+}
+
 fn spelled(digits: [Digit]) -> Text { digits.map(digit => "{digit}").join("") }
 
 fn unpadded(digits: Str) -> Str {
