@@ -23,6 +23,8 @@ None.
 13. Blanking a group whose texts differ never empties a text that has a reading.
 14. Every amount that a field switches with has its conversion's latest number of places.
 15. Only an administrator changes the places, and only while the conversion is open.
+16. A number that is nothing but digits, one comma, and four or more digits never gets a value without
+    a person's choice, unless it's zero or has a lone zero before the comma.
 
 ## Other rules
 Reading
@@ -51,6 +53,8 @@ Reading
   If its only mark comes before three digits, any number of digits may come before that. So 1,250,
   001,250, 1500,000 and 1234.500 are questions, and `1,25`, `0,500`, `,500` and `1 500,000` aren't.
   1500,000.50 and 1500,000,000 have no reading.
+- 10,0000 has just the reading `decimal_comma`, which needs confirming unless it needs rounding. A sign
+  or a currency makes no difference. `0,0375`, `,0375`, `1 234,5678` and `12.5000` need nobody.
 - Brackets (read as negative), and the sign of a currency that isn't the field's own, need confirming.
   Nothing is exchanged between currencies.
 - The administrator's currency is trusted. If they give K, for the kwacha, then 5k is 5.00.

@@ -195,12 +195,26 @@ fn meaning(text: Str, mark: Mark, layout: Layout, wanted: AmountType) -> Meaning
     else => false
   }
 
-  claim if result is :exact(_) { not layout.is_guess }
+  claim if result is :exact(_) { not layout.is_guess and not may_be_mistyped(layout.number) }
   claim result.has_places_of(:amount(wanted))
 
   written = as_written(text, mark, layout.is_negative).shifted(layout.zeros)
   fitted = written.with_places(wanted.places) else return :too_precise(written, wanted.places)
-  if layout.is_guess { :guess(:amount(fitted)) } else { :exact(:amount(fitted)) }
+  is_guess = layout.is_guess or may_be_mistyped(layout.number)
+  if is_guess { :guess(:amount(fitted)) } else { :exact(:amount(fitted)) }
+}
+
+// 10,0000 can only be read as ten, but is likelier to be 100,000 with its comma out of place.
+fn may_be_mistyped(number: Str) -> Bool {
+  claim if has_stray_comma(number) and is_nonzero(number) { result }
+
+  (whole, rest) = number.cut(',')
+  fraction = rest else return false
+  whole is not "" | "0"
+    and is_digits(whole)
+    and fraction.size >= 4
+    and is_digits(fraction)
+    and number.bytes.any(byte => byte is '1'..='9')
 }
 
 fn as_written(text: Str, mark: Mark, is_negative: Bool) -> Amount {

@@ -54,7 +54,8 @@ test "a mark before three digits has two readings, however many come before it" 
 test "any other number has its thousands in groups of three, or has none" {
   expect read(each("0,500", ",500")) == "0.50"
   expect read("0000,000") == "0.00"
-  expect read(each("1500,00", "1500,0000", "1 500,000", "1,500.000")) == "1500.00"
+  expect read(each("1500,00", "1 500,000", "1,500.000")) == "1500.00"
+  expect read("1500,0000") == "1500.00?"
   expect read(each("1500,000.50", "1500,000.000", "1500,000,000", "1500 000", "1500'000")) == ""
 }
 
