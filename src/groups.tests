@@ -227,6 +227,24 @@ test "one answer settles dates that have times" with scenarios {
   })
 }
 
+test "a date in a far century is a question, which its group's answer settles" with scenarios {
+  with_server(() => {
+    team = new_team()
+    far = team.fill(["20111131", "Dec 25 1800", "3/14/2201", "1899-12-31", "2100-01-01"])
+    near = team.add(["1900-01-01", "2099-12-31", "20210304"])
+    conversion = team.convert(to_date)
+    expect team.statuses(conversion, near) == ["automatic", "automatic", "automatic"]
+    for id in far {
+      draft = team.editor.get("{conversion}/records/{id}")
+      expect draft.text_at("status") == "open" and draft.int_at("readings.size") == 1
+      expect draft.text_at("readings.0.needs") == "confirmation"
+    }
+
+    expect team.answer(conversion, "MONTH N NNNN", month_first).status() == 200
+    expect team.editor.get("{conversion}/records/{far[1]}").text_at("value.date") == "1800-12-25"
+  })
+}
+
 test "months are settled by an answer that gives a day, which is never proposed" with scenarios {
   with_server(() => {
     team = new_team()

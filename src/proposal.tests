@@ -1,5 +1,5 @@
 import server/scenarios
-import ./scenes { group_path, new_team, to_cents, to_date, with_server }
+import ./scenes { date_values, group_path, new_team, to_cents, to_date, with_server }
 
 fn expect_proposal(target: Str, texts: [Str], shape: Str, reading: Reading) {
   with_server(() => {
@@ -32,6 +32,31 @@ test "the whole field picks the decimal mark, if the group could take either" wi
     ("€12,50 $1.25 $9.99", "€N,N", Reading.decimal_comma),
   )
   expect_proposal(to_cents, texts.words().list(), shape, reading)
+}
+
+test "eight digits aren't proposed a reading that puts them in a far century" with scenarios {
+  with_server(() => {
+    team = new_team()
+    ids = team.fill(["20111031", "20111130", "20121215"])
+    conversion = team.convert(to_date)
+    group = team.editor.get(group_path(conversion, "NNNNNNNN"))
+    expect group.json_at("readings")
+      == `[{"reading":"day_first","fits":3,"open":3,"needs":["confirmation"]},`
+        + `{"reading":"year_first","fits":3,"open":3,"needs":[]}]`
+    expect group.text_at("proposal.read.reading") == "year_first"
+    expect team.answer(conversion, "NNNNNNNN", group.json_at("proposal")).status() == 200
+    expect ids.map(id => team.values(id))
+      == ["2011-10-31", "2011-11-30", "2012-12-15"].map(date => date_values(date))
+  })
+}
+
+test "a far century only counts for a text that has no other" with scenarios {
+  (texts, shape, reading) = each(
+    ("25/3/1850 4/3/1850", "N/N/NNNN", Reading.day_first),
+    ("3/4/2021 20111031", "N/N/NNNN", Reading.month_first),
+    ("20111031 25122021 26122021", "NNNNNNNN", Reading.year_first),
+  )
+  expect_proposal(to_date, texts.words().list(), shape, reading)
 }
 
 test "dates go by their group, and the whole field breaks a tie" with scenarios {
