@@ -1,4 +1,6 @@
 import server/scenarios
+import ./draft { Draft }
+import ./shape { group_id }
 import ./scenes { date_values, group_path, new_team, to_cents, to_date, with_server }
 
 fn expect_proposal(target: Str, texts: [Str], shape: Str, reading: Reading) {
@@ -70,4 +72,28 @@ test "dates go by their group, and the whole field breaks a tie" with scenarios 
     ("44259 Wed,44259", "NNNNN", Reading.days_1900),
   )
   expect_proposal(to_date, texts.words().list(), shape, reading)
+}
+
+type RecentYear = Int where 1900 <= it <= 2099
+type Month = Int where 1 <= it <= 12
+type Day = Int where 1 <= it <= 28
+
+// Eight digits are most often a date from both ends if they're from 1901 to 1912 or 2001 to 2012.
+test "a proposal for recent dates gives a recent date to at least one question" (
+  drawn: List<(RecentYear, Month, Month, Day, Bool)>,
+) {
+  var state = State {}
+  group = group_id("NNNNNNNN")
+  for at, (any_year, early, month, day, is_year_first) in drawn {
+    year = if at % 3 == 2 { any_year } else { any_year / 100 * 100 + early }
+    (mm, dd) = (month.zero_pad(2), day.zero_pad(2))
+    text = if is_year_first { "{year}{mm}{dd}" } else { "{dd}{mm}{year}" }
+    state.drafts.put(("c", "{at}"), Draft(text, :date, group))
+  }
+
+  if state.count_in_group("c", group, :open) == 0 { return }
+  answer = propose(state, "c", group, "NNNNNNNN") else panic("a question has a reading")
+  expect state.drafts.all_with_key(it => it.status, ("c", "open")).values().any(draft => {
+    answer.applied_to(draft.candidates)?.value is some(:date(date)) and 1900 <= date.year <= 2099
+  })
 }

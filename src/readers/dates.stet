@@ -41,6 +41,11 @@ pub fn candidates(text: Str) -> List<Candidate> {
     cut_weekday(plain).0 is none and without_remark(plain) == plain and without_time(plain) == plain
   }
 
+  // No slip of the finger puts a date in a far century without a person.
+  claim every candidate in result {
+    if candidate.meaning is :exact(:date(date)) { 1900 <= date.year <= 2099 }
+  }
+
   normalized = words.normalized(text)
   (weekday, rest) = cut_weekday(normalized)
   date = without_time(without_remark(rest).trim_end())

@@ -239,4 +239,15 @@ test "two numbers and a year convert by themselves just when they make one date"
   }
 }
 
+test "every year is read, and needs confirming just if it's outside 1900 to 2099" {
+  for year in 1000..=9999 {
+    expected = "{year}-12-25" + if 1900 <= year <= 2099 { "" } else { "?" }
+    for text in ["{year}-12-25", "12/25/{year}", "25.12.{year}", "Dec 25 {year}"] {
+      expect read(text) == expected
+    }
+
+    for text in ["{year}1225", "2512{year}"] { expect read(text).split_text(" or ").has(expected) }
+  }
+}
+
 test "any text is read without a panic" (text: Text) { _ = read(text) }
