@@ -25,11 +25,13 @@ None.
 15. Only an administrator changes the places, and only while the conversion is open.
 16. A number that is nothing but digits, one comma, and four or more digits never gets a value without
     a person's choice, unless it's zero or has a lone zero before the comma.
+17. A date outside 1900 to 2099 never gets a value without a person's choice.
 
 ## Other rules
 Reading
 - A date is read month first, day first, or year, month and day. Year, day and month isn't a
   reading, so 2021-03-04 needs nobody. Month names are English, and a full year is 1000 to 9999.
+- A reading whose year is before 1900 or after 2099 needs confirming, which a group's answer can give.
 - A two-digit year is doubtful, since 21 may be 1921 or 2021.
 - An English weekday may come first, whole or as three letters, followed by spaces, commas or points.
   A full date on another weekday isn't a reading, and an answer that leads to one doesn't fit.
@@ -67,6 +69,8 @@ Reading
 - A group of dates is proposed the reading that fits most of its texts. If month first and day first
   tie for the lead, it's the one that fits more records in the whole field, and then month first.
   `March 4` and `March 2021` count for month first. `days_1900` wins a tie with `days_1904`.
+- If a text has readings both inside and outside 1900 to 2099, those outside count for nothing in a
+  proposal, even as a reading that an open question has. A group's `readings` still count them.
 - Where either decimal mark could be proposed, it's the one that fits more records in the whole field,
   and then the point. A record counts for each reading that its text has, however it was answered.
 - A group with no reading is proposed `blank` if it's a placeholder such as TBD, and otherwise has no

@@ -54,6 +54,18 @@ pub fn Candidate.allows(self, value: Value?) -> Bool {
   value is some(:date(date)) and date.weekday() == weekday
 }
 
+// A year outside these is likelier to be a slip of the finger than what was meant.
+pub fn is_usual_year(year: Int) -> Bool { 1900 <= year <= 2099 }
+
+fn Candidate.is_far_off(self) -> Bool {
+  @meaning is :exact(:date(date)) | :guess(:date(date)) and not is_usual_year(date.year)
+}
+
+// True if it puts the text in a far century, and another of the text's readings doesn't.
+pub fn Candidate.is_far_fetched(self, all: [Candidate]) -> Bool {
+  @is_far_off() and all.any(other => not other.is_far_off())
+}
+
 // True if there's a reading, and every reading gives just this value.
 pub spec fn all_mean(candidates: [Candidate], value: Value) -> Bool {
   candidates.size > 0 and every candidate in candidates { candidate.meaning == :exact(value) }

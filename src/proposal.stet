@@ -29,15 +29,24 @@ pub fn tallies(state: State, id: Str, group: Str) -> List<Tally> {
 }
 
 // Texts that can only be read one way show how their neighbors were probably meant. This counts the
-// texts that speak for a reading, and then those that break a tie.
-fn support(state: State, id: Str, tally: Tally) -> (Int, Int) {
-  in_field = state.drafts.all_by(it => it.reading).under((id, tally.reading.name)).count()
+// texts that speak for a reading, and then those that break a tie. No text speaks for a reading of
+// it that's far-fetched.
+fn support(state: State, id: Str, group: Str, tally: Tally) -> (Int, Int) {
+  reading = tally.reading.name
+  in_group =
+    tally.fits - state.drafts.all_by(it => it.far_fetched).under((id, reading, group)).count()
+  in_field = state.drafts.all_by(it => it.reading).under((id, reading)).count()
+    - state.drafts.all_by(it => it.far_fetched).under((id, reading)).count()
   match tally.reading {
     // Within the group, one stray 12,50 would outweigh any number of amounts like 44,730.
     :decimal_point | :decimal_comma => (in_field, 0)
-    :month_first | :day_first => (tally.fits, in_field)
-    :year_first | :days_1900 | :days_1904 | :option_name => (tally.fits, 0)
+    :month_first | :day_first => (in_group, in_field)
+    :year_first | :days_1900 | :days_1904 | :option_name => (in_group, 0)
   }
+}
+
+fn suits_a_question(state: State, id: Str, group: Str, tally: Tally) -> Bool {
+  tally.open > state.drafts.count_by(it => it.far_fetched, (id, tally.reading.name, group, "open"))
 }
 
 // Picks the reading with the most support, among those that an open question has. A tie goes to the
@@ -46,8 +55,9 @@ pub fn propose(state: State, id: Str, group: Str, shape: Str) -> Answer? {
   has_questions = state.count_in_group(id, group, :open) > 0
   if not has_questions and state.count_in_group(id, group, :answered) > 0 { return none }
 
-  useful = tallies(state, id, group).filter(tally => tally.open > 0 or not has_questions)
-  if useful.max_by(tally => support(state, id, tally)) is some(best) {
+  useful = tallies(state, id, group)
+    .filter(tally => not has_questions or suits_a_question(state, id, group, tally))
+  if useful.max_by(tally => support(state, id, group, tally)) is some(best) {
     years_from: CenturyStart? = if best.needs.has(:years_from) { usual_years_from } else { none }
     return :read(Instruction { reading: best.reading, years_from })
   }

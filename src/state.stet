@@ -65,6 +65,7 @@ pub data DraftIndexes {
   group: store.Index<(Text, Text)>,
   group_status: store.Index<(Text, Text, Text)>,
   reading: store.Index<(Text, Text, Text, Text, Text)>,  // then reading, group, status and need
+  far_fetched: store.Index<(Text, Text, Text, Text)>,  // then reading, group and status
   unreadable: store.Index<(Text, Text)>,  // then group, for the questions that have no reading
   outdated: store.Due,  // the questions to read again, which aren't yet known to be unreadable
   places_needed: store.Index<(Text, Int)>,  // by a record's own answer
@@ -95,6 +96,10 @@ pub DraftIndexes is store.Indexes<(Text, Text), Draft> {
       @reading.add(
         (id, candidate.reading.name, draft.group, status, need_of(candidate.meaning).name)
       )
+
+      if candidate.is_far_fetched(draft.candidates) {
+        @far_fetched.add((id, candidate.reading.name, draft.group, status))
+      }
     }
   }
 }

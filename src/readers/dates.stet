@@ -1,7 +1,7 @@
 // Reads dates as people write them, such as 3/4/21, March 4 and 4th of March, 2021.
 import time
 import /src/candidate {
-  Candidate, DayOfYear, Meaning, Reading, ShortYear, Weekday, falls_on, sole_value,
+  Candidate, DayOfYear, Meaning, Reading, ShortYear, Weekday, falls_on, is_usual_year, sole_value,
 }
 import /src/words
 import ./remarks { without_remark }
@@ -131,7 +131,10 @@ fn meaning(year: Part?, month: Part, day: Part) -> Meaning? {
   :small(day_number, _) | :ordinal(day_number) = day else return none
   day_of_year = DayOfYear { month: month_number, day: day_number }
   match year {
-    some(:year(full)) => :exact(:date(try time.Date.of(full, month_number, day_number)))
+    some(:year(full)) => {
+      date = try time.Date.of(full, month_number, day_number)
+      if is_usual_year(full) { :exact(:date(date)) } else { :guess(:date(date)) }
+    }
     some(:small(short, 2)) => {
       // The 2000s have every leap day that the 1900s have.
       _ = try time.Date.of(2000 + short, month_number, day_number)
