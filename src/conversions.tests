@@ -231,6 +231,51 @@ test "a rounded amount is worked out again from its text" with scenarios {
   })
 }
 
+test "a group's leave to round doesn't hold for fewer places" with scenarios {
+  with_server(() => {
+    team = new_team()
+    ids = team.fill(["19.99", "12.50", "7.00", "0.0375", "TBD"])[..4]
+    conversion = team.convert(to_cents)
+    expect team.answer(conversion, "N.N", by_point_rounded).status() == 200
+    expect team.drafts(conversion, ids) == ["19.99", "12.50", "7.00", "0.04 rounded by sue"]
+
+    expect team.change_places(conversion, 0).status() == 200
+    expect team.drafts(conversion, ids) == ["open", "open", "7", "open"]
+    for at in [0, 1, 3] {
+      expect team.editor.get("{conversion}/records/{ids[at]}").text_at("readings.0.needs")
+        == "round"
+    }
+
+    expect team.change_places(conversion, 3).status() == 200
+    expect team.drafts(conversion, ids) == ["19.990", "12.500", "7.000", "0.038 rounded by sue"]
+
+    expect team.change_places(conversion, 0).status() == 200
+    expect team.answer(conversion, "N.N", by_point_rounded).status() == 200
+    expect team.drafts(conversion, ids)
+      == ["20 rounded by sue", "13 rounded by sue", "7", "0 rounded by sue"]
+  })
+}
+
+test "a record's own leave to round refuses fewer places" with scenarios {
+  with_server(() => {
+    team = new_team()
+    ids = team.fill(["19.9875", "TBD"])
+    conversion = team.convert(to_cents)
+    expect team.answer_records(conversion, [(ids[0], "19.9875", by_point_rounded)]).status() == 204
+    before = team.editor.get(conversion).body
+
+    refused = team.change_places(conversion, 0)
+    expect refused.status() == 409 and refused.text_at("error") == "too_precise"
+    expect team.editor.get(conversion).body == before
+    expect team.drafts(conversion, ids) == ["19.99 rounded by sue", "open"]
+
+    for (places, amount) in [(3, "19.988"), (2, "19.99")] {
+      expect team.change_places(conversion, places).status() == 200
+      expect team.drafts(conversion, ids) == ["{amount} rounded by sue", "open"]
+    }
+  })
+}
+
 test "fewer places drop only zeros, and the same number changes nothing" with scenarios {
   with_server(() => {
     team = new_team()
