@@ -85,6 +85,13 @@ pub fn Decision.applied_to(self, candidates: [Candidate], target: Target) -> Res
     has_places_of(result?.value, target)
   }
 
+  // No amount is rounded to fewer places than its steward agreed to.
+  claim if result is some(made) and made.is_rounded and made.value is some(:amount(amount)) {
+    @answer is :read(instruction)
+      and instruction.round
+      and if @places is some(agreed) { amount.fraction.size >= agreed }
+  }
+
   (try @answer.fitted_to(target)).applied_to(candidates)
 }
 

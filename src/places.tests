@@ -32,8 +32,8 @@ type Saying = read(Mark, may_round: Bool) | set_to_quarter | blank
 
 const quarter = 25_000
 
-// An answer, and who gave it.
-data Said { saying: Saying, by: Text }
+// An answer, who gave it, and the places that the conversion had then.
+data Said { saying: Saying, by: Text, places: Places }
 
 // `amount` is "" for an empty field, and `by` is "" for an automatic value.
 data Made { amount: Text, is_rounded: Bool = false, by: Text = "" }
@@ -50,8 +50,10 @@ fn written(worth: Int, places: Places, may_round: Bool) -> Made? {
 
 fn Said.makes(self, price: Price, places: Places) -> Made? {
   made = match @saying {
-    :read(:point, may_round) => try written(try price.point, places, may_round)
-    :read(:comma, may_round) => try written(try price.comma, places, may_round)
+    :read(mark, may_round) => {
+      worth = try if mark == :point { price.point } else { price.comma }
+      try written(worth, places, may_round and places >= @places)
+    }
     :set_to_quarter => try written(quarter, places, false)
     :blank => Made { amount: "" }
   }
@@ -191,7 +193,7 @@ type Step =
 
 fn Model.next_said(edit self, saying: Saying) -> Said {
   @answers_given += 1
-  Said { saying, by: "steward {@answers_given}" }
+  Said { saying, by: "steward {@answers_given}", places: @places }
 }
 
 fn take_step(edit state: State, edit model: Model, step: Step) {

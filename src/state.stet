@@ -331,6 +331,15 @@ pub State is saved_state.Stored {
 
     tx.guard_rule("blanking a mixed group spares each text that has a reading", readings_are_spared)
 
+    rounding_is_agreed = drafts.all_changes(before.drafts, ((id, _), _, later) => {
+      some(:chosen(made, decision, _)) = later?.outcome else return true
+      some(:amount(amount)) = made.value else return true
+      agreed = (decision.places else conversions.get(id)?.first_places) else return true
+      not made.is_rounded or amount.fraction.size >= agreed
+    })
+
+    tx.guard_rule("no amount is rounded to fewer places than were agreed to", rounding_is_agreed)
+
     // These are proved for every route and job. Only tests skip the proofs, to break a rule.
     if not tx.skips_proof {
       proved require if is_valid(before) { is_valid(after) }

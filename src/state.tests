@@ -1,5 +1,6 @@
 // These break each rule in `State.rules` on purpose. The routes never do, so nothing else would
 // notice if a rule were weakened or removed.
+import ./answer { Instruction }
 import ./converter
 import ./shape { group_id }
 import ./value { AmountType }
@@ -194,4 +195,19 @@ test "a mixed group's blank can't empty a text that has a reading" {
     state.groups.put(("c", group_id(shape)), Group { shape, decisions })
     state.drafts.put(("c", "r"), emptied)
   }) == "blanking a mixed group spares each text that has a reading"
+}
+
+test "leave to round can't be used for fewer places than it was given for" {
+  (places, group) = (each(1, 2, 3), group_id("N.N"))
+  rounding = Instruction { reading: :decimal_point, round: true }
+  decision = Decision { answer: :read(rounding), by: "steward", at: now }
+
+  // The conversion began with two places, which is what an answer that names none was given for.
+  target: Target = :amount(AmountType { places })
+  var before = converting("19.9875", target)
+  force_target(edit before, AmountType { places }, 2)
+  var rounded = Draft("19.9875", target, group)
+  expect rounded.settle(decision, target)
+  expect refusal(before, :steward, state => state.drafts.put(("c", "r"), rounded))
+    == if places < 2 { "no amount is rounded to fewer places than were agreed to" } else { "" }
 }
