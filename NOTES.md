@@ -26,6 +26,7 @@ None.
 16. A number that is nothing but digits, one comma, and four or more digits never gets a value without
     a person's choice, unless it's zero or has a lone zero before the comma.
 17. A date outside 1900 to 2099 never gets a value without a person's choice.
+18. No amount is rounded to fewer places than its steward agreed to.
 
 ## Other rules
 Reading
@@ -93,10 +94,13 @@ Changing an amount's places
   is worked out from its text, and has `is_rounded` only if it's still rounded. Until the conversion
   has finished working, a record's draft may still show the old places.
 - A text that now has one exact reading is automatic, unless it has an answer of its own.
+- `"round":true` holds for the places that the conversion had when the answer was given, and for more.
+  While it has fewer, the answer counts as the same answer without `round`.
 - A text that no longer has room is rounded if its answer, or its group's for the same decimal mark,
   allows that. Otherwise it's a question that needs `round`.
 - Fewer places are refused if they'd drop a digit other than 0 from an amount that a steward set, or
-  from a record's own `read` answer that doesn't allow rounding. That includes a group with no records.
+  from a record's own `read` answer that doesn't allow rounding to that many. That includes a group
+  with no records.
 - A group's answer keeps the texts that it would have settled when it was given, and a text never
   passes to an answer for the other decimal mark, even if it's typed later. This comes before "the
   first that fits".

@@ -21,8 +21,21 @@ pub data Instruction is Json {
 // `blank_unreadable` is what a blank means for a group whose texts differ.
 pub type Answer = read(Instruction) | set(Value) | blank | blank_unreadable
 
-// A group's decision has the `places` that it was given for, if they'd been changed by then.
+// `places` are those that a conversion to amounts had when it was given. Earlier versions left them
+// out until they'd been changed.
 pub data Decision { answer: Answer, by: Text, at: Moment, places: Places? = none }
+
+// Fills in the places, if they were left out.
+pub fn Decision.or_given_for(self, places: Places?) -> Decision {
+  Decision { ..self, places: @places else places }
+}
+
+// Leave to round holds for the places that it was given for, and for more.
+fn Decision.may_round_to(self, places: Int) -> Bool {
+  @answer is :read(instruction)
+    and instruction.round
+    and (@places is not some(agreed) or places >= agreed)
+}
 
 // What a text can't be read without: a steward's say-so, or one of an instruction's fields.
 pub type Need = nothing | confirmation | years_from | year | day | round
@@ -92,7 +105,14 @@ pub fn Decision.applied_to(self, candidates: [Candidate], target: Target) -> Res
       and if @places is some(agreed) { amount.fraction.size >= agreed }
   }
 
-  (try @answer.fitted_to(target)).applied_to(candidates)
+  made = try (try @answer.fitted_to(target)).applied_to(candidates)
+  if made.is_rounded
+      and made.value is some(:amount(amount))
+      and not @may_round_to(amount.fraction.size) {
+    return none
+  }
+
+  made
 }
 
 // Returns none if the answer doesn't fit a text that has these readings.
@@ -175,7 +195,7 @@ fn Decision.fits_in(self, places: Places, candidates: [Candidate]) -> Bool {
       and candidate.meaning is :exact(:amount(amount))
         | :guess(:amount(amount))
         | :too_precise(amount, _)
-      and (instruction.round or amount.places_needed() <= places)
+      and (@may_round_to(places) or amount.places_needed() <= places)
   })
 }
 
@@ -190,18 +210,23 @@ pub fn in_force(
   candidates: [Candidate],
   first_places: Places,
 ) -> List<Decision> {
-  claim every decision in result { decisions.has(decision) }
+  claim every decision in result {
+    any given in decisions { decision == given.or_given_for(first_places) }
+  }
 
   // So however many places there are now, the text has the same decimal mark.
   claim if not candidates.is_empty() {
     every one in result, other in result { one.reading() == other.reading() }
   }
 
-  if candidates.is_empty() { return decisions }
+  if candidates.is_empty() {
+    return decisions.map(given => given.or_given_for(first_places))
+  }
+
   var kept = List<Decision>()
-  for decision in decisions {
-    if not candidates.any(candidate => candidate.reading == decision.reading()) { continue }
-    places = decision.places else first_places
+  for given in decisions {
+    if not candidates.any(candidate => candidate.reading == given.reading()) { continue }
+    (decision, places) = (given.or_given_for(first_places), given.places else first_places)
     was_open = not kept.any(earlier => earlier.fits_in(places, candidates))
     if was_open and decision.fits_in(places, candidates) { kept.clear() }
     if kept.all(earlier => earlier.reading() == decision.reading()) { kept.push(decision) }

@@ -451,7 +451,7 @@ pub fn answer_group(edit state: State, id: Str, group: Str, decision: Decision) 
     fail error.conflict("That settles none of the group's open questions.", code: "settles_nothing")
   }
 
-  given = Decision { ..decision, answer, places: conversion.changed_places() }
+  given = Decision { ..decision, answer, places: conversion.target.places() }
   set_decisions(edit state, id, group, found.decisions + [given], decision.at)
 }
 
@@ -510,7 +510,8 @@ pub fn answer_records(edit state: State, id: Str, decisions: [RecordDecision], n
       draft = Draft(draft.original, conversion.target, draft.group)
     }
 
-    if not draft.settle(wanted.decision, conversion.target) {
+    given = Decision { ..wanted.decision, places: conversion.target.places() }
+    if not draft.settle(given, conversion.target) {
       fail error.conflict("answers[{at}] doesn't fit its record's text.", code: "settles_nothing")
     }
 

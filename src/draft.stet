@@ -1,7 +1,7 @@
 // What a conversion makes of one record's text. Only this module can make or change a Draft.
 import unicode
 import server/store
-import ./answer { Decision, Result }
+import ./answer { Decision, Instruction, Result }
 import ./candidate { Candidate, all_mean, sole_value }
 import ./readers/amounts
 import ./readers/choices
@@ -178,8 +178,10 @@ pub fn Draft.own_decision(self) -> Decision? {
 // The fewest places in which the record's own answer would still fit.
 pub fn Draft.places_needed(self) -> Int {
   :chosen(made, decision, :record) = @outcome else return 0
-  if decision.answer is :read(instruction) and instruction.round { return 0 }
-  if made.value is some(:amount(amount)) { amount.places_needed() } else { 0 }
+  some(:amount(amount)) = made.value else return 0
+  if decision.answer is not :read(Instruction { round: true, .. }) { return amount.places_needed() }
+  agreed = decision.places else amount.fraction.size
+  if made.is_rounded { agreed } else { min(agreed, amount.places_needed()) }
 }
 
 pub fn Draft.is_unreadable_question(self) -> Bool { @outcome is :open and @candidates.is_empty() }

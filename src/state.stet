@@ -54,11 +54,6 @@ pub data Conversion {
   first_places: Places? = none,  // what it started with, once an administrator has changed them
 }
 
-// Returns none until an administrator has changed them.
-pub fn Conversion.changed_places(self) -> Places? {
-  if @first_places is not none and @target is :amount(wanted) { wanted.places } else { none }
-}
-
 // Each key begins with the conversion's id. Statuses, readings and needs go by their names.
 pub data DraftIndexes {
   status: store.Index<(Text, Text)>,
@@ -310,8 +305,8 @@ pub State is saved_state.Stored {
       draft = later else return true
       match draft.outcome {
         :open | :blank | :certain(_) => true
-        :chosen(_, decision, :group) =>
-          groups.get((id, draft.group)) is some(group) and group.decisions.has(decision)
+        :chosen(_, decision, :group) => groups.get((id, draft.group)) is some(group)
+          and group.decisions.any(given => decision == given.or_given_for(decision.places))
         :chosen(_, decision, :record) => (is_steward and decision.by == tx.user_id)
           or (earlier is some(was)
             and was.original == draft.original

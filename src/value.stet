@@ -18,6 +18,10 @@ pub fn Target.type_name(self) -> Str {
   }
 }
 
+pub fn Target.places(self) -> Places? {
+  if self is :amount(wanted) { wanted.places } else { none }
+}
+
 // True unless it's an amount whose number of places isn't the target's.
 pub spec fn has_places_of(value: Value?, target: Target) -> Bool {
   if value is some(:amount(amount)) and target is :amount(wanted) {
