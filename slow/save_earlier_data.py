@@ -15,9 +15,24 @@ def far_dates(client):
     client.convert("done", ["20111131"], DATE)
 
 
+def every_form(client):
+    client.convert("due", [
+        "3/4/21", "25/12/2021", "March 4", "20210304", "20111131", "20111031", "Dec 25 1800",
+        "3/4/2021 0:00", "44259", "Thu 3/4/2021", "Mon 3/4/2021", "next Friday", "March 2021",
+        "2021-03-04 (est)", "0/0/0000", "TBD", " ",
+    ], DATE)
+    client.convert("cost", [
+        "7", "1,250", "001,250", "$1500,000", "1234.567", "$10,0000", "0,5000", "S/.500", "$.50",
+        "(5)", "€5", "~1.5k", "5 (est)", "0.125", "1.234,50", "5%", "TBD", " ",
+    ], CENTS)
+    client.convert("status", [" OPEN", "clsoed", "TBD"], {"type": "choice", "options": ["Open", "Closed"]})
+
+
 JOURNALS = {
     "misread_amounts": ("ad90a94", misread_amounts),
     "far_dates": ("544f113", far_dates),
+    "first_readings": ("ad90a94", every_form),
+    "later_readings": ("544f113", every_form),
 }
 
 for name, (commit, fill) in JOURNALS.items():

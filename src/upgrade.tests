@@ -7,6 +7,8 @@ import ./scenes { Team, blank, new_team }
 
 const misread_amounts: [u8] = embed "../test/earlier_data/misread_amounts"
 const far_dates: [u8] = embed "../test/earlier_data/far_dates"
+const first_readings: [u8] = embed "../test/earlier_data/first_readings"
+const later_readings: [u8] = embed "../test/earlier_data/later_readings"
 
 fn upgrade_from(journal: [u8], scene: fn(Team)) {
   settings = ["ADMIN_NAME=root", "ADMIN_PASSWORD=root password"]
@@ -58,5 +60,19 @@ test "so is a date in a far century, unless its field has switched" with scenari
     expect team.drafts(team.conversion_of("done")) == ["20111131: automatic 1131-11-20"]
     expect team.editor.get("/tables/jobs/records").text_at("items.2.values.done.date")
       == "1131-11-20"
+  })
+}
+
+test "every form of text is read, grouped and proposed as in a new conversion" with scenarios {
+  upgrade_from(if each(true, false) { first_readings } else { later_readings }, team => {
+    for field in ["due", "cost", "status"] {
+      upgraded = team.conversion_of(field)
+      found = ["records", "groups"].map(list => team.editor.get("{upgraded}/{list}").body)
+      target = team.admin.post("{upgraded}/cancel", "").json_at("to")
+      _ = team.admin.post("/tables/jobs/fields/{field}/conversions", `{"to":` + target + `}`)
+      new = team.conversion_of(field)
+      expect new != upgraded
+      expect found == ["records", "groups"].map(list => team.editor.get("{new}/{list}").body)
+    }
   })
 }
