@@ -27,6 +27,7 @@ None.
     a person's choice, unless it's zero or has a lone zero before the comma.
 17. A date outside 1900 to 2099 never gets a value without a person's choice.
 18. No amount is rounded to fewer places than its steward agreed to.
+19. A field only switches with readings that the running version would give.
 
 ## Other rules
 Reading
@@ -117,9 +118,16 @@ Switching
 - A conversion's originals are kept for good, even if their records are edited or deleted.
 - Undoing a switch restores the originals, except where a value was entered or emptied since. Such a
   value becomes text in its standard form.
-- A conversion that's open during an upgrade keeps its answers. Its questions that had no reading are
-  read again in the background, and until then no group's answer fits them.
 - Canceling discards the answers. Apart from its places, a target is only changed by starting again.
+
+Upgrading
+- Starting any other build on the data is an upgrade. Each open conversion then reads all its texts as a
+  new one would. Until that's done, it `is_working` and doesn't switch, people keep editing and
+  answering, and a record's draft may still show the old readings.
+- It keeps its answers and who gave them, and each text follows the first that fits its new readings.
+  A text that none fits is a question. If no question remains, the field switches.
+- A conversion that has already switched keeps its values and originals.
+- If the server can't save that it has been upgraded, it doesn't start.
 
 Limits and accounts
 - A value has up to 10,000 bytes, a table 100 fields, an amount 30 decimal places, and a choice 200

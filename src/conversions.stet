@@ -1,8 +1,10 @@
 // The routes that start a conversion, follow it, change its places and end it.
 import error
 import json { Json }
+import runtime
 import server/http { Created, Reply, Request, Response }
 import server/jobs
+import server/rules
 import server/saved_state { Tx }
 import server/verbs { Verbs }
 import ./access { Admin, Member }
@@ -22,17 +24,21 @@ pub fn add_routes(edit router: http.Router<Text>) {
   router.background(
     () => jobs.when_due(database, state => state.passes.times(it => it.due), advance)
   )
-  router.background(
-    () => jobs.when_due(database, state => state.drafts.times(it => it.outdated), read_again)
-  )
 }
 
 fn advance(edit state: State, edit tx: Tx, pass: (Text, Text)) {
   converter.advance(edit state, pass.0, pass.1, tx.now)
 }
 
-fn read_again(edit state: State, edit tx: Tx, draft: (Text, Text)) {
-  converter.read_again(edit state, draft.0, draft.1, tx.now)
+// Call this before serving, so that no request can switch a field with another build's readings.
+// Any new build counts as an upgrade, so nobody has to say that they've changed a reader.
+pub fn notice_upgrade() {
+  build = runtime.read(:build_id) else panic("a built program has an id")
+  if database.state().build == build { return }
+  database.change(rules.no_caller(), (state, tx) => {
+    tx.allow_when_full()
+    converter.upgrade(edit state, build, tx.now)
+  })
 }
 
 data ConversionView is Json {

@@ -2,8 +2,8 @@
 //
 // An open conversion keeps a draft for each cell of its field. A pass drafts the cells that were
 // there at the start, and an edit drafts its own cell in the same change. So the switch has nothing
-// to copy or catch up on, and only changes the conversion's stage. A change of places starts that
-// pass again, and the switch waits for it.
+// to copy or catch up on, and only changes the conversion's stage. A change of places or an
+// upgrade starts that pass again, and the switch waits for it.
 import error
 import ./amount { Places }
 import ./answer { Answer, Decision, Need, in_force }
@@ -258,6 +258,24 @@ fn no_room(path: Str, places: Places) -> error.Error {
   error.with_field(refusal, path)
 }
 
+// Has every open conversion read its texts again, since this build may read them differently.
+pub fn upgrade(edit state: State, build: Int, now: Moment) {
+  claim carries_on(old state, state, now)
+  claim identical(state, State { ..old state, passes: state.passes, build })
+  claim every id: Text {
+    if state.conversions.row(id)?.stage == :open {
+      state.passes.row((id, whole_field))?.after == ""
+    }
+  }
+
+  state.build = build
+  for id in state.conversions.all().keys() {
+    if state.conversion(id).stage == :open {
+      state.passes.put((id, whole_field), Pass { due: now })
+    }
+  }
+}
+
 // Does the next batch of a pass.
 pub fn advance(edit state: State, id: Str, group: Str, now: Moment, batch: BatchSize = batch_size) {
   claim carries_on(old state, state, now)
@@ -387,30 +405,13 @@ fn review(edit state: State, id: Str, group: Str, after: Str, batch: BatchSize) 
     draft = state.drafts.get(key) else panic("the index has just listed it")
 
     // It may have a reading by now, and will follow the decisions once it has been read again.
-    if draft.is_outdated() { continue }
+    if state.is_reading(id) and draft.has_gained_reading(conversion.target) { continue }
     var reviewed = copy draft
     follow_group(edit reviewed, decisions, conversion)
     if reviewed != draft { state.drafts.put(key, reviewed) }
   }
 
   keys.map(((_, record)) => record)
-}
-
-// Replaces a draft that's outdated.
-pub fn read_again(edit state: State, id: Str, record: Str, now: Moment) {
-  claim carries_on(old state, state, now)
-  claim identical(state.cells, old state.cells)
-
-  draft = state.drafts.get((id, record)) else panic("only a draft that's there is outdated")
-  conversion = state.conversion(id)
-  match conversion.stage {
-    :open => {
-      put_draft(edit state, id, conversion, record, draft.original)
-      switch_if_ready(edit state, id, now)
-    }
-    :canceled => state.drafts.remove((id, record))
-    :switched | :undone => panic("a switch leaves no question")
-  }
 }
 
 // Removes some of a canceled conversion's rows, and returns true if none are left.
@@ -441,8 +442,8 @@ pub fn answer_group(edit state: State, id: Str, group: Str, decision: Decision) 
 
   // Until a pass has reached them, questions that an earlier answer settles would still look open.
   // New places may let it settle more.
-  may_be_settled =
-    answer is :read(_) and not found.decisions.is_empty() and state.is_changing_places(id)
+  is_changing_places = conversion.first_places is not none and state.is_reading(id)
+  may_be_settled = answer is :read(_) and not found.decisions.is_empty() and is_changing_places
   if state.passes.has((id, group)) or may_be_settled {
     fail error.conflict("The group's last answer is still being applied.", code: "busy")
   }
@@ -479,7 +480,8 @@ fn set_decisions(edit state: State, id: Str, group: Str, decisions: [Decision], 
 
 fn settles_something(state: State, id: Str, group: Str, answer: Answer) -> Bool {
   if answer is :blank_unreadable {
-    return state.drafts.count_by(it => it.unreadable, (id, group)) > 0
+    first = state.drafts.all_with_key(it => it.unreadable, (id, group)).limit(1).values()
+    return first.any(draft => not draft.has_gained_reading(state.conversion(id).target))
   }
 
   :read(instruction) = answer else return state.count_in_group(id, group, :open) > 0
@@ -506,7 +508,7 @@ pub fn answer_records(edit state: State, id: Str, decisions: [RecordDecision], n
     key = (id, wanted.record)
     var draft = state.drafts.get(key) else fail edited_since(at)
     if draft.original != wanted.text { fail edited_since(at) }
-    if state.is_changing_places(id) {
+    if state.is_reading(id) {
       draft = Draft(draft.original, conversion.target, draft.group)
     }
 

@@ -118,6 +118,7 @@ type Step =
   | reopen(Row)
   | answer_row(Row, is_blank: Bool)
   | restart
+  | upgrade
 
 // After the switch.
 type Edit = enter(Row) | save_again(Row) | empty(Row) | send_text(Row)
@@ -240,6 +241,7 @@ fn take_step(edit state: State, edit model: Model, step: Step) {
       cancel(edit state, id, now)
       begin(edit state, edit model)
     }
+    :upgrade => upgrade(edit state, 1, now)
   }
 }
 

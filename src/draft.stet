@@ -16,20 +16,16 @@ pub type Outcome =
   | certain(Value)
   | chosen(Result, Decision, Scope)
 
-// Raise this whenever a text that had no reading gains one.
-const readers_edition = 2
-
 pub type Draft {
   pub readonly original: Text,
   pub readonly group: Text,
   pub readonly candidates: List<Candidate>,
   pub readonly outcome: Outcome,
-  edition: Int = 1,  // of the readers that found the candidates
 }
   // A text is only converted without a person if all of its readings give the same value.
   claim if @outcome is :certain(value) { sole_value(@candidates) == value }
 
-pub Draft is store.Row
+pub Draft is store.Row { removed = ["edition"] }
 pub Draft is Equal
 
 fn readings(text: Str, target: Target) -> List<Candidate> {
@@ -85,18 +81,12 @@ pub fn Draft.new(text: Str, target: Target, group: Str) -> Draft {
   }
 
   if unicode.trim(text).is_empty() {
-    return Draft {
-      original: text,
-      group,
-      candidates: [],
-      outcome: :blank,
-      edition: readers_edition,
-    }
+    return Draft { original: text, group, candidates: [], outcome: :blank }
   }
 
   candidates = readings(text, target)
   outcome: Outcome = if sole_value(candidates) is some(value) { :certain(value) } else { :open }
-  Draft { original: text, group, candidates, outcome, edition: readers_edition }
+  Draft { original: text, group, candidates, outcome }
 }
 
 // True if the outcome is what the first decision that fits makes of the text, or is a question if
@@ -186,8 +176,10 @@ pub fn Draft.places_needed(self) -> Int {
 
 pub fn Draft.is_unreadable_question(self) -> Bool { @outcome is :open and @candidates.is_empty() }
 
-// True of a question that an earlier version couldn't read, and that this one may be able to.
-pub fn Draft.is_outdated(self) -> Bool { @is_unreadable_question() and @edition < readers_edition }
+// True of a question that an earlier version couldn't read, and that this one can.
+pub fn Draft.has_gained_reading(self, target: Target) -> Bool {
+  @is_unreadable_question() and not readings(@original, target).is_empty()
+}
 
 pub type Status = open | automatic | answered
 

@@ -4,7 +4,7 @@ import ./answer { Answer, CenturyStart, DayOfMonth, Instruction, Year }
 import ./candidate { Reading }
 import ./converter
 import ./shape { group_id }
-import ./state { Cell, Conversion, Field, Group, State }
+import ./state { Cell, Conversion, Field, Group, State, whole_field }
 import ./value { AmountType }
 
 const money: Target = :amount(AmountType { places: 2 })
@@ -146,9 +146,9 @@ test "an amount that was set takes the target's places, unless it would lose a d
 
 const now = Moment.epoch()
 
-// The open conversion "c" as the first edition saved it, with no reading for these texts of this
-// shape. Each is its own record's id.
-fn saved_by_first_edition(shape: Str, texts: [Str]) -> State {
+// The open conversion "c" straight after an upgrade from a version that had no reading for these
+// texts of this shape. Its records' ids count from 0.
+fn upgraded(shape: Str, texts: [Str]) -> State {
   var state = State {}
   state.fields.put(("jobs", "due"), Field { conversion: "c" })
   state.conversions.put("c", Conversion {
@@ -161,22 +161,23 @@ fn saved_by_first_edition(shape: Str, texts: [Str]) -> State {
 
   group = group_id(shape)
   state.groups.put(("c", group), Group { shape })
-  for text in texts {
-    state.cells.put(("jobs", "due", text), Cell { text })
-    state.drafts.put(("c", text), Draft { original: text, group, candidates: [], outcome: :open })
+  for at, text in texts {
+    state.cells.put(("jobs", "due", "{at}"), Cell { text })
+    state.drafts.put(("c", "{at}"), Draft { original: text, group, candidates: [], outcome: :open })
   }
 
+  converter.upgrade(edit state, 1, now)
   state
 }
 
-// Does what the background job does for one draft, under the rules.
-fn catch_up(edit state: State, record: Str) {
-  expect state.drafts.get(("c", record))?.is_outdated() == true
+// Does what the background job does, for this many records and under the rules.
+fn catch_up(edit state: State, records: converter.BatchSize) {
+  expect state.is_working("c")
   before = copy state
-  converter.read_again(edit state, "c", record, now)
+  converter.advance(edit state, "c", whole_field, now, records)
   var tx = saved_state.fake_tx("", now, role: 0)
   saved_state.run_rules(before, state, edit tx)
-  expect tx.broken_rule is none and state.drafts.get(("c", record))?.is_outdated() != true
+  expect tx.broken_rule is none
 }
 
 fn give(edit state: State, shape: Str, answer: Answer) {
@@ -185,34 +186,46 @@ fn give(edit state: State, shape: Str, answer: Answer) {
 }
 
 test "after an upgrade, a blank spares a text that has gained a reading" {
-  (shape, texts) = ("N/N/NNNN N:N", ["3/4/2021 25:00", "3/4/2021 0:00", "0/0/0000 0:00"])
-  var state = saved_by_first_edition(shape, texts)
+  shape = "N/N/NNNN N:N"
+  var state = upgraded(shape, ["3/4/2021 0:00", "3/4/2021 25:00", "5/6/2021 0:00", "0/0/0000 0:00"])
   expect give(edit state, shape, :blank) fails
 
-  catch_up(edit state, texts[0])
+  catch_up(edit state, 1)
   give(edit state, shape, :blank)
   expect state.count_drafts("c", :open) == 2
 
-  catch_up(edit state, texts[1])
   give(edit state, shape, :read(Instruction { reading: :month_first }))
-  expect state.conversion("c").stage == :open
+  catch_up(edit state, 2)
+  expect state.count_drafts("c", :open) == 0 and state.conversion("c").stage == :open
 
-  catch_up(edit state, texts[2])
+  catch_up(edit state, 2)
   expect state.conversion("c").stage == :switched
-  for at, shown in ["empty", "2021-03-04", "empty"] {
-    expect state.drafts.get(("c", texts[at]))?.shown() == shown
-  }
+  expect state.drafts.all().values().map(draft => draft.shown())
+    == ["2021-03-04", "empty", "2021-05-06", "empty"]
+}
+
+test "until a conversion has been read again, it takes edits and answers, and doesn't switch" {
+  var state = upgraded("NNNNN", ["44259", "44260"])
+  converter.set_entry(edit state, "jobs", "due", "0", :text("2021-01-01"), now)
+  decision = decided(:read(Instruction { reading: :days_1900 }))
+  wanted = converter.RecordDecision { record: "1", text: "44260", decision }
+  converter.answer_records(edit state, "c", [wanted], now)
+  expect state.count_drafts("c", :open) == 0 and state.conversion("c").stage == :open
+
+  catch_up(edit state, 3)
+  expect state.conversion("c").stage == :switched
+  expect state.drafts.all().values().map(draft => draft.shown()) == ["2021-01-01", "2021-03-05"]
 }
 
 test "a text that's read again joins the group of its new shape" {
-  var state = saved_by_first_edition("thu N/N/NNNN", ["Thu 3/4/2021"])
-  catch_up(edit state, "Thu 3/4/2021")
+  var state = upgraded("thu N/N/NNNN", ["Thu 3/4/2021"])
+  catch_up(edit state, 1)
   expect state.count_in_group("c", group_id("WEEKDAY N/N/NNNN"), :open) == 1
 }
 
 test "a canceled conversion's outdated draft is discarded" {
-  var state = saved_by_first_edition("NNNNN", ["44259"])
+  var state = upgraded("NNNNN", ["44259"])
   converter.cancel(edit state, "c", now)
-  catch_up(edit state, "44259")
+  catch_up(edit state, 2)
   expect state.drafts.size() == 0
 }

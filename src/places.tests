@@ -190,6 +190,7 @@ type Step =
   | answer_group(Row, Mark, may_round: Bool)
   | reopen(Row)
   | answer_row(Row, Saying)
+  | upgrade
 
 fn Model.next_said(edit self, saying: Saying) -> Said {
   @answers_given += 1
@@ -255,6 +256,7 @@ fn take_step(edit state: State, edit model: Model, step: Step) {
       expect is_done == (said.makes(price, model.places) is not none)
       if is_done { model.own[row] = said }
     }
+    :upgrade => expect attempt(edit state, "", 0, it => converter.upgrade(edit it, 1, now))
   }
 
   expect_agreement(state, model)

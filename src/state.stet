@@ -62,7 +62,6 @@ pub data DraftIndexes {
   reading: store.Index<(Text, Text, Text, Text, Text)>,  // then reading, group, status and need
   far_fetched: store.Index<(Text, Text, Text, Text)>,  // then reading, group and status
   unreadable: store.Index<(Text, Text)>,  // then group, for the questions that have no reading
-  outdated: store.Due,  // the questions to read again, which aren't yet known to be unreadable
   places_needed: store.Index<(Text, Int)>,  // by a record's own answer
 }
 
@@ -80,12 +79,7 @@ pub DraftIndexes is store.Indexes<(Text, Text), Draft> {
     @status.add((id, status))
     @group.add((id, draft.group))
     @group_status.add((id, draft.group, status))
-    if draft.is_outdated() {
-      @outdated.add(Moment.epoch())
-    } else if draft.is_unreadable_question() {
-      @unreadable.add((id, draft.group))
-    }
-
+    if draft.is_unreadable_question() { @unreadable.add((id, draft.group)) }
     if draft.places_needed() > 0 { @places_needed.add((id, draft.places_needed())) }
     for candidate in draft.candidates {
       @reading.add(
@@ -141,6 +135,8 @@ pub data State {
   // By conversion and group.
   groups: store.Table<(Text, Text), Group, store.InMemory, GroupIndexes> = store.Table(),
   passes: store.Table<(Text, Text), Pass, store.InMemory, PassIndexes> = store.Table(),
+
+  build: Int? = none,  // the id of the last build to be started on this data
 }
 
 pub State is store.Tables
@@ -170,10 +166,9 @@ pub fn State.is_working(self, id: Str) -> Bool {
   @passes.count_under(id) > 0
 }
 
-// True while some of the conversion's drafts may still be for an earlier number of places.
-pub fn State.is_changing_places(self, id: Str) -> Bool {
-  @conversion(id).first_places is not none and @passes.has((id, whole_field))
-}
+// True while some of the conversion's drafts may be missing, or be for an earlier number of places,
+// or have an earlier build's readings.
+pub fn State.is_reading(self, id: Str) -> Bool { @passes.has((id, whole_field)) }
 
 pub fn State.count_drafts(self, id: Str, status: Status) -> Int {
   claim every record: Text {
@@ -191,7 +186,8 @@ pub State is saved_state.Stored {
   keeps_members = true
 
   fn rules(before: State, after: State, edit tx: Tx) {
-    State { tables, fields, records: _, cells, conversions, drafts, groups, passes: _ } = after
+    State { tables, fields, records: _, cells, conversions, drafts, groups, passes: _, build: _ } =
+      after
     is_admin = tx.role >= Role.admin.rank
 
     tx.guard_rule(

@@ -1,18 +1,20 @@
 // Starts the server on data that earlier versions saved. slow/save_earlier_data.py made it.
 import json { Json }
-import server/scenarios { becomes_true }
+import server/scenarios { becomes_true, kill, set_disk_fault, start, start_build, wait }
+import ./converter { batch_size }
 import ./entry { Entry }
 import ./main
-import ./scenes { Team, blank, new_team }
+import ./scenes { Team, blank, day_first, new_team, to_date, with_server }
 
 const misread_amounts: [u8] = embed "../test/earlier_data/misread_amounts"
 const far_dates: [u8] = embed "../test/earlier_data/far_dates"
 const first_readings: [u8] = embed "../test/earlier_data/first_readings"
 const later_readings: [u8] = embed "../test/earlier_data/later_readings"
 
+const with_root = ["ADMIN_NAME=root", "ADMIN_PASSWORD=root password"]
+
 fn upgrade_from(journal: [u8], scene: fn(Team)) {
-  settings = ["ADMIN_NAME=root", "ADMIN_PASSWORD=root password"]
-  scenarios.run(main.main, settings: settings, files: [("data/state.1", journal)], () => {
+  scenarios.run(main.main, settings: with_root, files: [("data/state.1", journal)], () => {
     scene(new_team())
   })
 }
@@ -75,4 +77,47 @@ test "every form of text is read, grouped and proposed as in a new conversion" w
       expect found == ["records", "groups"].map(list => team.editor.get("{new}/{list}").body)
     }
   })
+}
+
+test "any later build reads an open conversion again, and a restart doesn't" with scenarios {
+  with_server(() => {
+    team = new_team()
+    _ = team.fill(List.filled<Str>(4 * batch_size, "3/4/21") + ["TBD"])
+    _ = team.convert(to_date)
+    expect team.answer(team.conversion_of("due"), "N/N/N", day_first).status() == 200
+    conversion = team.conversion_of("due")
+    before = team.editor.get(conversion).body
+
+    set_disk_fault(:slow(200ms))  // so that the work outlasts the start
+    for (build, is_working) in [(0, "false"), (1, "true"), (1, "false"), (0, "true")] {
+      kill()
+      start_build(build, [])
+      expect team.editor.get(conversion).json_at("is_working") == is_working
+      expect team.editor.get(team.conversion_of("due")).body == before
+    }
+  })
+}
+
+test "whatever fails, an upgrade is noticed before an answer can switch the field" with scenarios {
+  set_time_limit(5m)
+  scenarios.run(
+    main.main,
+    autostart: false,
+    settings: with_root,
+    files: [("data/state.1", far_dates)],
+    () => {
+      simulate(() => {
+        start([])
+        wait(1s)
+      })
+
+      // Without autostart, nothing brings back a server that a fault has stopped.
+      start([])
+      wait(1s)
+      team = new_team()
+      conversion = team.conversion_of("due")
+      expect team.answer(conversion, "tbd", blank).status() == 200
+      expect team.drafts(conversion) == ["20111131: open", "TBD: answered"]
+    },
+  )
 }

@@ -51,17 +51,16 @@ spec fn drafts_are_current(state: State) -> Bool {
   }
 }
 
-// A draft is for its conversion's latest places, unless the pass that a change of places began has
-// still to reach it. No pass outlasts the switch.
+// A draft has this build's readings, for its conversion's latest places, unless the pass that an
+// upgrade or a change of places began has still to reach it. No pass outlasts the switch.
 spec fn drafts_suit_their_targets(state: State) -> Bool {
   every id: Text, record: Text {
     if state.drafts.row((id, record)) is some(draft) {
       state.conversions.row(id) is some(conversion)
         and (draft.is_made_for(conversion.target)
-          or (conversion.first_places is not none
-            and if walks_skip_nothing() {
-              conversion.stage == :canceled or is_ahead(state, id, whole_field, record)
-            }))
+          or if walks_skip_nothing() {
+            conversion.stage == :canceled or is_ahead(state, id, whole_field, record)
+          })
     }
   }
 }
