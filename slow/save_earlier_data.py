@@ -15,6 +15,13 @@ def far_dates(client):
     client.convert("done", ["20111131"], DATE)
 
 
+def weekdays(client):
+    texts = ["next Friday", "NEXT  friday", "Monday", "last Monday", "TBD"]
+    conversion = client.convert("due", texts, DATE)
+    client.answer(conversion, "monday", "blank")
+    client.answer(conversion, "next friday", {"set": {"date": "2027-01-15"}})
+
+
 def every_form(client):
     client.convert("due", [
         "3/4/21", "25/12/2021", "March 4", "20210304", "20111131", "20111031", "Dec 25 1800",
@@ -31,6 +38,7 @@ def every_form(client):
 JOURNALS = {
     "misread_amounts": ("ad90a94", misread_amounts),
     "far_dates": ("544f113", far_dates),
+    "weekdays": ("1befdd6", weekdays),
     "first_readings": ("ad90a94", every_form),
     "later_readings": ("544f113", every_form),
 }

@@ -8,6 +8,7 @@ import ./scenes { Team, blank, day_first, new_team, to_date, with_server }
 
 const misread_amounts: [u8] = embed "../test/earlier_data/misread_amounts"
 const far_dates: [u8] = embed "../test/earlier_data/far_dates"
+const weekdays: [u8] = embed "../test/earlier_data/weekdays"
 const first_readings: [u8] = embed "../test/earlier_data/first_readings"
 const later_readings: [u8] = embed "../test/earlier_data/later_readings"
 
@@ -62,6 +63,25 @@ test "so is a date in a far century, unless its field has switched" with scenari
     expect team.drafts(team.conversion_of("done")) == ["20111131: automatic 1131-11-20"]
     expect team.editor.get("/tables/jobs/records").text_at("items.2.values.done.date")
       == "1131-11-20"
+  })
+}
+
+test "an answer for a text that names a weekday still covers that text, and no other"
+    with scenarios {
+  upgrade_from(weekdays, team => {
+    _ = team.add(["next Friday", "Monday", "next Tuesday", "next Fri", "Mon"])
+    expect team.drafts(team.conversion_of("due")) == [
+      "next Friday: answered 2027-01-15",
+      "NEXT  friday: answered 2027-01-15",
+      "Monday: answered",
+      "last Monday: open",
+      "TBD: open",
+      "next Friday: answered 2027-01-15",
+      "Monday: answered",
+      "next Tuesday: open",
+      "next Fri: open",
+      "Mon: open",
+    ]
   })
 }
 
