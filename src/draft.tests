@@ -1,10 +1,12 @@
+import sim
+import time
 import server/saved_state
 import ./amount { Amount, Places }
 import ./answer { Answer, CenturyStart, DayOfMonth, Instruction, Year }
 import ./candidate { Reading }
 import ./converter
 import ./shape { group_id }
-import ./state { Cell, Conversion, Field, Group, State, whole_field }
+import ./state { Cell, Conversion, Field, Group, Pass, State, whole_field }
 import ./value { AmountType }
 
 const money: Target = :amount(AmountType { places: 2 })
@@ -228,4 +230,100 @@ test "a canceled conversion's outdated draft is discarded" {
   converter.cancel(edit state, "c", now)
   catch_up(edit state, 2)
   expect state.drafts.size() == 0
+}
+
+// `shape` is what the text had before weekdays were told apart from other words.
+table Phrase | text: Str       | shape: Str {
+  friday     | "next Friday"   | "next friday"
+  shouted    | " NEXT  FRIDAY" | "next friday"
+  shortened  | "next Fri"      | "next fri"
+  monday     | "Monday"        | "monday"
+  weekend    | "Sat/Sun (tbc)" | "sat/sun (tbc)"
+  unknown    | "TBD"           | "tbd"
+  impossible | "Mon 3/4/2021"  | "mon N/N/NNNN"
+}
+
+type Step = write(Phrase) | work | finish_work | answer(Phrase) | take_back(Phrase) | upgrade
+
+// An answer for the phrase's group, and what it shows. Each number gives another date.
+fn numbered_answer(phrase: Phrase, number: Int) -> (Answer, Text) {
+  if phrase == :impossible { return (:blank, "empty") }
+  date = time.Date { year: 2027, month: 1, day: 1 }.plus_days(number) else panic("it's small")
+  (:set(:date(date)), "{date}")
+}
+
+// Does a batch of any one pass.
+fn work(edit state: State) {
+  due = state.passes.all().keys()
+  if due.is_empty() { return }
+  before = copy state
+  converter.advance(edit state, "c", due[Sim.below(due.size)].1, now, 2)
+  var tx = saved_state.fake_tx("", now, role: 0)
+  saved_state.run_rules(before, state, edit tx)
+  expect tx.broken_rule is none
+}
+
+test "an answer covers just the texts of the shape that it was given for, across upgrades" (
+  saved: List<(Phrase, Bool)>,
+  steps: List<Step>,
+) {
+  var state = upgraded("??", ["??"])  // This question keeps the conversion open.
+  var typed = List<Phrase>(), answers = Map<Text, Text>(), ever_answered = Set<Text>()
+
+  // The earlier version was stopped before its answers had reached any record.
+  for (phrase, is_answered) in saved {
+    (record, shape, group) = ("r{typed.size}", phrase.shape, group_id(phrase.shape))
+    typed.push(phrase)
+    state.cells.put(("jobs", "due", record), Cell { text: phrase.text })
+    state.drafts.put(("c", record), Draft {
+      original: phrase.text,
+      group,
+      candidates: [],
+      outcome: :open,
+    })
+
+    if not state.groups.has(("c", group)) { state.groups.put(("c", group), Group { shape }) }
+    if is_answered and phrase != :impossible and not answers.has(shape) {
+      (answer, shown) = numbered_answer(phrase, -typed.size)
+      state.groups.put(("c", group), Group { shape, decisions: [decided(answer)] })
+      state.passes.put(("c", group), Pass { due: now })
+      answers[shape] = shown
+      _ = ever_answered.add(shape)
+    }
+  }
+
+  for number, step in steps + [:finish_work] {
+    match step {
+      :write(phrase) => {
+        converter.set_entry(edit state, "jobs", "due", "r{typed.size}", :text(phrase.text), now)
+        typed.push(phrase)
+      }
+      :work => work(edit state)
+      :finish_work => while state.is_working("c") { work(edit state) }
+      :answer(phrase) => {
+        (answer, shown) = numbered_answer(phrase, number)
+        converter.answer_group(edit state, "c", group_id(phrase.shape), decided(answer)) catch _ {
+          // A steward who took an answer back can give another.
+          expect state.is_working("c")
+            or answers.has(phrase.shape)
+            or not ever_answered.has(phrase.shape)
+          continue
+        }
+
+        expect not answers.has(phrase.shape)
+        answers[phrase.shape] = shown
+        _ = ever_answered.add(phrase.shape)
+      }
+      :take_back(phrase) => if state.groups.has(("c", group_id(phrase.shape))) {
+        converter.reopen_group(edit state, "c", group_id(phrase.shape), now)
+        _ = answers.swap_remove(phrase.shape)
+      }
+      :upgrade => converter.upgrade(edit state, number, now)
+    }
+
+    if state.is_working("c") { continue }
+    for at, phrase in typed {
+      expect state.drafts.get(("c", "r{at}"))?.shown() == (answers.get(phrase.shape) else "open")
+    }
+  }
 }
