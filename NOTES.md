@@ -126,6 +126,10 @@ Upgrading
   answering, and a record's draft may still show the old readings.
 - It keeps its answers and who gave them, and each text follows the first that fits its new readings.
   A text that none fits is a question. If no question remains, the field switches.
+- A group such as `next friday`, which was answered before weekdays became `WEEKDAY`, keeps its shape
+  and its texts, including those typed later, and even if the answer is taken back. `next Tuesday` and
+  `next Fri` aren't among them. One that wasn't answered joins `next WEEKDAY`, and refuses an answer
+  with 409 `busy` while its texts are moving.
 - A conversion that has already switched keeps its values and originals.
 - If the server can't save that it has been upgraded, it doesn't start.
 

@@ -10,7 +10,7 @@ import ./answer { Answer, Decision, Need, in_force }
 import ./candidate { all_mean }
 import ./draft { Draft, Status }
 import ./entry { Entry }
-import ./shape { group_id, is_one_text, shape_of }
+import ./shape { earlier_shape, group_id, is_one_text, shape_of }
 import ./state { Cell, Conversion, Field, Group, Pass, State, Typed, whole_field }
 import ./validity { carries_on, changes_only_drafts, has_switched, is_valid, walks_skip_nothing }
 import ./value { AmountType, Target }
@@ -166,7 +166,7 @@ fn put_draft(
   claim changes_only_drafts(old state, state, id)
 
   target = conversion.target
-  shape = shape_of(text, target)
+  shape = grouped_as(state, id, text, target)
   group = group_id(shape)
   if not state.groups.has((id, group)) { state.groups.insert((id, group), Group { shape }) }
   var draft = Draft(text, target, group)
@@ -176,6 +176,14 @@ fn put_draft(
   }
 
   state.drafts.put((id, record), draft)
+}
+
+// Returns the shape of the text's group. One that was answered under an earlier shape keeps its
+// texts, even those typed later, so that the answer covers no more and no less than it did.
+fn grouped_as(state: State, id: Str, text: Str, target: Target) -> Text {
+  shape = shape_of(text, target)
+  earlier = earlier_shape(text, shape) else return shape
+  if state.groups.get((id, group_id(earlier)))?.was_answered() == true { earlier } else { shape }
 }
 
 fn follow_group(edit draft: Draft, decisions: [Decision], conversion: Conversion) {
@@ -448,12 +456,22 @@ pub fn answer_group(edit state: State, id: Str, group: Str, decision: Decision) 
     fail error.conflict("The group's last answer is still being applied.", code: "busy")
   }
 
+  if is_breaking_up(state, id, group, conversion.target) {
+    fail error.conflict("The group's texts are moving to another, after an upgrade.", code: "busy")
+  }
+
   if not settles_something(state, id, group, answer) {
     fail error.conflict("That settles none of the group's open questions.", code: "settles_nothing")
   }
 
   given = Decision { ..decision, answer, places: conversion.target.places() }
   set_decisions(edit state, id, group, found.decisions + [given], decision.at)
+}
+
+// An answer wouldn't go with the texts that have left such a group.
+fn is_breaking_up(state: State, id: Str, group: Str, target: Target) -> Bool {
+  first = state.drafts.all_with_key(it => it.group, (id, group)).limit(1).values()
+  first.any(draft => group_id(grouped_as(state, id, draft.original, target)) != group)
 }
 
 // Returns what an answer means for a group of this shape, or none if the group can't take it.
@@ -474,7 +492,7 @@ pub fn reopen_group(edit state: State, id: Str, group: Str, now: Moment) {
 
 fn set_decisions(edit state: State, id: Str, group: Str, decisions: [Decision], now: Moment) {
   found = error.found(state.groups.get((id, group)))
-  state.groups.put((id, group), Group { ..found, decisions })
+  state.groups.put((id, group), Group { ..found, decisions, had_decisions: found.was_answered() })
   state.passes.put((id, group), Pass { due: now })
 }
 
