@@ -22,6 +22,27 @@ def weekdays(client):
     client.answer(conversion, "next friday", {"set": {"date": "2027-01-15"}})
 
 
+def rounded(client):
+    rounding = {"read": {"reading": "decimal_point", "round": True}}
+
+    def round_first_record(conversion):
+        first = client.call(f"{conversion}/records")["items"][0]
+        answer = {"record": first["record"], "text": first["original"], "answer": rounding}
+        client.call(f"{conversion}/answers", {"answers": [answer]})
+
+    round_first_record(client.convert("unchanged", ["19.9875", "TBD"], CENTS))
+
+    raised = client.convert("raised", ["0.123456", "TBD"], CENTS)
+    client.call(f"{raised}/places", {"places": 4})
+    round_first_record(raised)
+
+    lowered = client.convert("lowered", ["1.255", "2.255", "$19.99", "$0.0375", "TBD"], CENTS)
+    client.answer(lowered, "N.N", {"read": {"reading": "decimal_comma"}})
+    client.answer(lowered, "$N.N", rounding)
+    round_first_record(lowered)
+    client.call(f"{lowered}/places", {"places": 0})
+
+
 def every_form(client):
     client.convert("due", [
         "3/4/21", "25/12/2021", "March 4", "20210304", "20111131", "20111031", "Dec 25 1800",
@@ -39,6 +60,7 @@ JOURNALS = {
     "misread_amounts": ("ad90a94", misread_amounts),
     "far_dates": ("544f113", far_dates),
     "weekdays": ("1befdd6", weekdays),
+    "rounded": ("544f113", rounded),
     "first_readings": ("ad90a94", every_form),
     "later_readings": ("544f113", every_form),
 }

@@ -4,11 +4,14 @@ import server/scenarios { becomes_true, kill, set_disk_fault, start, start_build
 import ./converter { batch_size }
 import ./entry { Entry }
 import ./main
-import ./scenes { Team, blank, day_first, new_team, to_date, with_server }
+import ./scenes {
+  Team, blank, by_comma, by_point_rounded, day_first, new_team, to_date, with_server,
+}
 
 const misread_amounts: [u8] = embed "../test/earlier_data/misread_amounts"
 const far_dates: [u8] = embed "../test/earlier_data/far_dates"
 const weekdays: [u8] = embed "../test/earlier_data/weekdays"
+const rounded: [u8] = embed "../test/earlier_data/rounded"
 const first_readings: [u8] = embed "../test/earlier_data/first_readings"
 const later_readings: [u8] = embed "../test/earlier_data/later_readings"
 
@@ -81,6 +84,48 @@ test "an answer for a text that names a weekday still covers that text, and no o
       "next Tuesday: open",
       "next Fri: open",
       "Mon: open",
+    ]
+  })
+}
+
+test "a record's earlier leave to round holds for its places and more, and no fewer"
+    with scenarios {
+  upgrade_from(rounded, team => {
+    (field, text, agreed, amount) =
+      each(("unchanged", "19.9875", 2, "19.99"), ("raised", "0.123456", 4, "0.1235"))
+    conversion = team.conversion_of(field)
+    expect team.drafts(conversion)[0] == "{text}: answered {amount}"
+    expect team.change_places(conversion, agreed - 1).text_at("error") == "too_precise"
+    expect team.change_places(conversion, agreed + 1).status() == 200
+    expect team.change_places(conversion, agreed).status() == 200
+    expect team.drafts(conversion)[0] == "{text}: answered {amount}"
+
+    first = team.editor.get("/members").text_at("members.0.id")
+    expect team.editor.get("{conversion}/records").text_at("items.0.answered_by") == first
+  })
+}
+
+test "amounts that an earlier version rounded too far are questions, and keep their answers"
+    with scenarios {
+  upgrade_from(rounded, team => {
+    conversion = team.conversion_of("lowered")
+    expect team.drafts(conversion)
+      == ["1.255: open", "2.255: answered 2255", "$19.99: open", "$0.0375: open", "TBD: open"]
+
+    // The record's own answer was for a point, and its group's mustn't make it 1255.
+    expect team.answer(conversion, "N.N", by_comma).text_at("error") == "settles_nothing"
+    if each(true, false) {
+      expect team.answer(conversion, "N.N", by_point_rounded).status() == 200
+      expect team.drafts(conversion)[..2] == ["1.255: answered 1", "2.255: answered 2255"]
+    }
+
+    expect team.change_places(conversion, 2).status() == 200
+    expect team.drafts(conversion) == [
+      "1.255: answered 1.26",
+      "2.255: answered 2255.00",
+      "$19.99: automatic 19.99",
+      "$0.0375: answered 0.04",
+      "TBD: open",
     ]
   })
 }
