@@ -1,7 +1,11 @@
 # Notes
 
 ## Open questions
-None.
+- How many places was a record's own `"round":true` for, if it was saved by 544f113 or earlier and its
+  conversion's places had been changed? Those versions didn't record that. It's held to the larger of
+  the first places and those at the upgrade. So one that was given after going down is asked again. One
+  that was given for more than both, as at 6 on the way from 2 to 4, still rounds to 4, against rule 18.
+  The only sure way is to ask about all such answers again, but the ticket says to keep answers.
 
 ## What must always hold
 1. A value with two valid readings is never converted without a person's choice.
@@ -126,6 +130,8 @@ Upgrading
   answering, and a record's draft may still show the old readings.
 - It keeps its answers and who gave them, and each text follows the first that fits its new readings.
   A text that none fits is a question. If no question remains, the field switches.
+- If an earlier version rounded a record's own answer further than was agreed, the record is a question.
+  Only a group's answer for the same decimal mark fits it, and its own does again with enough places.
 - A group such as `next friday`, which was answered before weekdays became `WEEKDAY`, keeps its shape
   and its texts, including those typed later, and even if the answer is taken back. `next Tuesday` and
   `next Fri` aren't among them. One that wasn't answered joins `next WEEKDAY`, and refuses an answer

@@ -22,13 +22,16 @@ pub data Instruction is Json {
 pub type Answer = read(Instruction) | set(Value) | blank | blank_unreadable
 
 // `places` are those that a conversion to amounts had when it was given. Earlier versions left them
-// out until they'd been changed.
+// out of a record's own, and out of a group's until they'd been changed.
 pub data Decision { answer: Answer, by: Text, at: Moment, places: Places? = none }
 
 // Fills in the places, if they were left out.
 pub fn Decision.or_given_for(self, places: Places?) -> Decision {
   Decision { ..self, places: @places else places }
 }
+
+// True if it's that decision, with at most its places filled in.
+pub fn Decision.is_same_as(self, given: Decision) -> Bool { self == given.or_given_for(@places) }
 
 // Leave to round holds for the places that it was given for, and for more.
 fn Decision.may_round_to(self, places: Int) -> Bool {
@@ -183,9 +186,11 @@ fn Instruction.complete(self, meaning: Meaning) -> Result? {
   }
 }
 
-fn Decision.reading(self) -> Reading? {
-  if @answer is :read(instruction) { instruction.reading } else { none }
+pub fn Answer.reading(self) -> Reading? {
+  if self is :read(instruction) { instruction.reading } else { none }
 }
+
+pub fn Decision.reading(self) -> Reading? { @answer.reading() }
 
 // True if it reads a text that has these candidates as an amount, given this many places.
 fn Decision.fits_in(self, places: Places, candidates: [Candidate]) -> Bool {

@@ -170,11 +170,8 @@ fn put_draft(
   group = group_id(shape)
   if not state.groups.has((id, group)) { state.groups.insert((id, group), Group { shape }) }
   var draft = Draft(text, target, group)
-  is_settled = own is some(decision) and draft.settle(decision, target)
-  if not is_settled {
-    follow_group(edit draft, state.group(id, group).decisions, conversion)
-  }
-
+  if own is some(decision) and not draft.settle(decision, target) { draft.put_aside(decision) }
+  follow_group(edit draft, state.group(id, group).decisions, conversion)
   state.drafts.put((id, record), draft)
 }
 
@@ -188,7 +185,10 @@ fn grouped_as(state: State, id: Str, text: Str, target: Target) -> Text {
 
 fn follow_group(edit draft: Draft, decisions: [Decision], conversion: Conversion) {
   match conversion.first_places {
-    some(first) => draft.follow(in_force(decisions, draft.candidates, first), conversion.target)
+    some(first) => {
+      admitted = decisions.filter(decision => draft.admits(decision.answer))
+      draft.follow(in_force(admitted, draft.candidates, first), conversion.target)
+    }
     none => draft.follow(decisions, conversion.target)
   }
 }
@@ -356,7 +356,7 @@ fn scan(edit state: State, id: Str, after: Str, batch: BatchSize) -> List<Text> 
 
     cell = state.cells.get((conversion.table, conversion.field, record))
       else panic("the walk has just listed it")
-    own = state.drafts.get((id, record))?.own_decision()
+    own = state.drafts.get((id, record))?.decision_to_keep(conversion.first_places)
     put_draft(edit state, id, conversion, record, cell.text, own)
   }
 
@@ -509,7 +509,9 @@ fn settles_something(state: State, id: Str, group: Str, answer: Answer) -> Bool 
     key = (id, instruction.reading.name, group, Status.open.name, need.name)
     state.drafts
       .all_with_key(it => it.reading, key)
-      .any(row => answer.applied_to(row.value().candidates) is not none)
+      .any(
+        row => row.value().admits(answer) and answer.applied_to(row.value().candidates) is not none
+      )
   })
 }
 

@@ -1,7 +1,8 @@
 // What a conversion makes of one record's text. Only this module can make or change a Draft.
 import unicode
 import server/store
-import ./answer { Decision, Instruction, Result }
+import ./amount { Places }
+import ./answer { Answer, Decision, Instruction, Result }
 import ./candidate { Candidate, all_mean, sole_value }
 import ./readers/amounts
 import ./readers/choices
@@ -21,6 +22,7 @@ pub type Draft {
   pub readonly group: Text,
   pub readonly candidates: List<Candidate>,
   pub readonly outcome: Outcome,
+  waiting: Decision? = none,  // its own answer, while that would round further than was agreed
 }
   // A text is only converted without a person if all of its readings give the same value.
   claim if @outcome is :certain(value) { sole_value(@candidates) == value }
@@ -139,7 +141,21 @@ pub fn Draft.settle(edit self, decision: Decision, target: Target) -> Bool {
 
   made = decision.applied_to(@candidates, target) else return false
   @outcome = :chosen(made, decision, :record)
+  @waiting = none
   true
+}
+
+// Keeps an answer of its own that doesn't fit, if more places would let it. Only one that an
+// earlier version saved can be like that, since a change of places is refused otherwise.
+pub fn Draft.put_aside(edit self, decision: Decision) {
+  claim identical(self, Draft { ..old self, waiting: @waiting })
+
+  if @candidates.any(candidate => candidate.reading == decision.reading()) { @waiting = decision }
+}
+
+// False if a group's answer would read the text with another decimal mark than its own does.
+pub fn Draft.admits(self, answer: Answer) -> Bool {
+  @waiting is not some(own) or own.reading() == answer.reading()
 }
 
 // Returns none for an open question, as well as for a field that's left empty.
@@ -162,7 +178,15 @@ pub fn Draft.value(self) -> Value? {
 }
 
 pub fn Draft.own_decision(self) -> Decision? {
-  if @outcome is :chosen(_, decision, :record) { decision } else { none }
+  if @outcome is :chosen(_, decision, :record) { decision } else { @waiting }
+}
+
+// Returns the record's own answer, for its next draft. If that doesn't say which places it was
+// given for, it may have been the conversion's first or the draft's, so it's held to the larger.
+pub fn Draft.decision_to_keep(self, first_places: Places?) -> Decision? {
+  decision = try @own_decision()
+  some(:amount(amount)) = @value() else return decision
+  decision.or_given_for(max(amount.fraction.size, first_places else 0))
 }
 
 // The fewest places in which the record's own answer would still fit.

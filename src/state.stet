@@ -302,15 +302,15 @@ pub State is saved_state.Stored {
 
     choices_are_real = drafts.all_changes(before.drafts, ((id, _), earlier, later) => {
       draft = later else return true
-      match draft.outcome {
-        :open | :blank | :certain(_) => true
-        :chosen(_, decision, :group) => groups.get((id, draft.group)) is some(group)
-          and group.decisions.any(given => decision == given.or_given_for(decision.places))
-        :chosen(_, decision, :record) => (is_steward and decision.by == tx.user_id)
-          or (earlier is some(was)
-            and was.original == draft.original
-            and was.own_decision() == decision)
-      }
+      follows_its_group = draft.outcome is not :chosen(_, decision, :group)
+        or (groups.get((id, draft.group)) is some(group)
+          and group.decisions.any(given => decision.is_same_as(given)))
+      own = draft.own_decision() else return follows_its_group
+      is_kept = earlier is some(was)
+        and was.original == draft.original
+        and was.own_decision() is some(given)
+        and own.is_same_as(given)
+      follows_its_group and (is_kept or (is_steward and own.by == tx.user_id))
     })
 
     tx.guard_rule("a doubtful value is only converted by a steward's choice", choices_are_real)
