@@ -171,6 +171,17 @@ test "a choice has to be a steward's own" {
     == rule
 }
 
+test "nor can an answer be put aside in a steward's name" {
+  rounding = Instruction { reading: :decimal_point, round: true }
+  var forged = Draft("0.0375", to_cents, group_id("N.N"))
+  forged.put_aside(Decision { answer: :read(rounding), by: "steward", at: now, places: 3 })
+  expect refusal(
+    converting("0.0375", to_cents),
+    each(none, :admin),
+    state => state.drafts.put(("c", "r"), forged),
+  ) == "a doubtful value is only converted by a steward's choice"
+}
+
 test "a record's own answer is carried over only as it was, and for the same text" {
   decision = Decision { answer: :blank, by: "steward", at: now }
   var before = converting("TBD")

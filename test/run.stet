@@ -241,6 +241,7 @@ fn main() {
     195,
   )
   try_limits(api, "doubtful", `{"type":"amount","places":30}`, "1".repeat(9_996) + ",000", 195)
+  try_limits(api, "slipped", `{"type":"amount","places":30}`, "1".repeat(9_995) + ",0000", 195)
   try_limits(
     api,
     "rough",
