@@ -6,6 +6,9 @@
   the first places and those at the upgrade. So one that was given after going down is asked again. One
   that was given for more than both, as at 6 on the way from 2 to 4, still rounds to 4, against rule 18.
   The only sure way is to ask about all such answers again, but the ticket says to keep answers.
+- After an upgrade, which of two answers should a text follow, if the first now fits it too? It follows
+  the first, as in a new conversion. So `1234.567`, which ad90a94 could only read with a point, passes
+  from a group's `decimal_point` to a `decimal_comma` that the group was given before that.
 
 ## What must always hold
 1. A value with two valid readings is never converted without a person's choice.
