@@ -1,15 +1,5 @@
 # Notes
 
-## Open questions
-- How many places was a record's own `"round":true` for, if it was saved by 544f113 or earlier and its
-  conversion's places had been changed? Those versions didn't record that. It's held to the larger of
-  the first places and those at the upgrade. So one that was given after going down is asked again. One
-  that was given for more than both, as at 6 on the way from 2 to 4, still rounds to 4, against rule 18.
-  The only sure way is to ask about all such answers again, but the ticket says to keep answers.
-- After an upgrade, which of two answers should a text follow, if the first now fits it too? It follows
-  the first, as in a new conversion. So `1234.567`, which ad90a94 could only read with a point, passes
-  from a group's `decimal_point` to a `decimal_comma` that the group was given before that.
-
 ## What must always hold
 1. A value with two valid readings is never converted without a person's choice.
 2. The switch includes every edit made while the conversion was open.
@@ -33,7 +23,8 @@
 16. A number that is nothing but digits, one comma, and four or more digits never gets a value without
     a person's choice, unless it's zero or has a lone zero before the comma.
 17. A date outside 1900 to 2099 never gets a value without a person's choice.
-18. No amount is rounded to fewer places than its steward agreed to.
+18. No amount is rounded to fewer places than its steward agreed to. README.md gives the one limit
+    on this, which is for a record's own answer that an earlier version saved.
 19. A field only switches with readings that the running version would give.
 
 ## Other rules
