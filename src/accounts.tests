@@ -268,3 +268,13 @@ test "a member replaces the password that they were given" with scenarios {
     expect anonymous().post("/login", "name=ed&password=known+only+to+me", :form).status() == 200
   })
 }
+
+test "logging out ends that session, and no other" with scenarios {
+  with_server(() => {
+    _ = new_team()
+    (first, second) = (scenes.log_in("ed"), scenes.log_in("ed"))
+    expect first.post("/logout", "").status() == 204
+    expect first.get("/conversions").status() == 401
+    expect second.get("/conversions").status() == 200
+  })
+}

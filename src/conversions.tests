@@ -128,6 +128,30 @@ test "undoing a switch brings back the originals, and keeps the edits made since
   })
 }
 
+test "conversions are listed in pages, with the newest first" with scenarios {
+  with_server(() => {
+    team = new_team()
+    _ = team.fill(["TBD"])
+    var ids = List<Text>()
+    for _ in 0..4 {
+      id = team.ask_to_convert(to_date).text_at("id")
+      expect team.admin.post("/conversions/{id}/cancel", "").status() == 200
+      ids.push(id)
+    }
+
+    newest = team.editor.get("/conversions?limit=3")
+    expect newest.int_at("items.size") == 3
+    for at in 0..3 { expect newest.text_at("items.{at}.id") == ids[3 - at] }
+
+    rest = team.editor.get("/conversions?limit=3&from={newest.text_at("next")}")
+    expect rest.int_at("items.size") == 1 and rest.text_at("items.0.id") == ids[0]
+    expect rest.json_at("next") == "null"
+    for limit in [0, 501] {
+      expect team.editor.get("/conversions?limit={limit}").status() == 400
+    }
+  })
+}
+
 const to_four_places = `{"type":"amount","places":4,"currency":["$"]}`
 
 fn set_to(amount: Str) -> Text { `{"set":{"amount":"` + amount + `"}}` }
@@ -273,6 +297,21 @@ test "a record's own leave to round refuses fewer places" with scenarios {
       expect team.change_places(conversion, places).status() == 200
       expect team.drafts(conversion, ids) == ["{amount} rounded by sue", "open"]
     }
+  })
+}
+
+test "a record's own leave to round that isn't needed allows the places that lose no digit"
+    with scenarios {
+  with_server(() => {
+    team = new_team()
+    ids = team.fill(["12.50", "TBD"])
+    conversion = team.convert(to_cents)
+    expect team.answer_records(conversion, [(ids[0], "12.50", by_point_rounded)]).status() == 204
+    expect team.change_places(conversion, 1).status() == 200
+    expect team.drafts(conversion, ids) == ["12.5 by sue", "open"]
+
+    refused = team.change_places(conversion, 0)
+    expect refused.status() == 409 and refused.text_at("error") == "too_precise"
   })
 }
 

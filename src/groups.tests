@@ -1,3 +1,4 @@
+import json
 import tasks
 import server/scenarios { wait }
 import ./scenes {
@@ -98,6 +99,43 @@ test "a misspelled option gets the likeliest one proposed" with scenarios {
     _ = team.fill(["clsoed"])
     group = team.editor.get(group_path(team.convert(to_status), "clsoed"))
     expect group.int_at("open") == 1 and group.json_at("proposal") == `{"set":{"choice":"Closed"}}`
+  })
+}
+
+test "a placeholder is proposed a blank, and another word has no proposal" with scenarios {
+  with_server(() => {
+    team = new_team()
+    _ = team.fill(["N/A", "??", "Unknown", "-", "ASAP"])
+    conversion = team.convert(to_date)
+    expect team.editor.get("{conversion}/groups?status=open").int_at("items.size") == 5
+    for shape in ["n/a", "??", "unknown", "-"] {
+      expect team.editor.get(group_path(conversion, shape)).json_at("proposal") == blank
+    }
+
+    asap = team.editor.get(group_path(conversion, "asap"))
+    expect asap.int_at("open") == 1 and not asap.contains("proposal")
+  })
+}
+
+test "a text that resembles many options is offered five, and may be set to any" with scenarios {
+  with_server(() => {
+    team = new_team()
+    id = team.fill(["Tier"])[0]
+    options = ["A", "B", "C", "D", "E", "F"].map(letter => "Tier {letter}")
+    conversion = team.convert(json.object().put("type", "choice").put("options", options).finish())
+    draft = team.editor.get("{conversion}/records/{id}")
+    expect draft.int_at("readings.size") == 5
+    for at, option in options[..5] {
+      expect draft.text_at("readings.{at}.value.choice") == option
+      expect draft.text_at("readings.{at}.needs") == "confirmation"
+    }
+
+    expect team.editor.get(group_path(conversion, "tier")).json_at("proposal")
+      == `{"set":{"choice":"Tier A"}}`
+    refused = team.answer(conversion, "tier", `{"read":{"reading":"option_name"}}`)
+    expect refused.status() == 400 and refused.text_at("error") == "bad_answer"
+    expect team.answer(conversion, "tier", `{"set":{"choice":"Tier F"}}`).status() == 200
+    expect team.values(id) == `{"due":{"choice":"Tier F"}}`
   })
 }
 
@@ -265,6 +303,25 @@ test "months are settled by an answer that gives a day, which is never proposed"
     expect team.answer_records(conversion, [(ids[2], "2021-03", own)]).status() == 204
     expect ids.map(id => team.values(id))
       == ["2024-02-29", "2023-02-28", "2021-03-01"].map(date => date_values(date))
+  })
+}
+
+test "two digits after a month are its day, so the answer has to give a year" with scenarios {
+  with_server(() => {
+    team = new_team()
+    ids = team.fill(["Mar-21", "March '21"])
+    conversion = team.convert(to_date)
+    for id in ids {
+      draft = team.editor.get("{conversion}/records/{id}")
+      expect draft.text_at("status") == "open"
+      expect draft.json_at("readings") == `[{"reading":"month_first","needs":"year"}]`
+    }
+
+    refused = team.answer(conversion, "MONTH-N", `{"read":{"reading":"month_first","day":"first"}}`)
+    expect refused.status() == 409 and refused.text_at("error") == "settles_nothing"
+    with_year = `{"read":{"reading":"month_first","day":"first","year":2021}}`
+    expect team.answer(conversion, "MONTH-N", with_year).status() == 200
+    expect team.editor.get("{conversion}/records/{ids[0]}").text_at("value.date") == "2021-03-21"
   })
 }
 
