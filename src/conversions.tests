@@ -1,5 +1,4 @@
 import server/scenarios { becomes_true }
-import ./entry { Entry }
 import ./shape { group_id }
 import ./scenes {
   Team, amount_values, blank, by_comma, by_point, by_point_rounded, group_path, new_team, to_cents,
@@ -156,33 +155,18 @@ const to_four_places = `{"type":"amount","places":4,"currency":["$"]}`
 
 fn set_to(amount: Str) -> Text { `{"set":{"amount":"` + amount + `"}}` }
 
-data Shown is Json { status: Text, value: Entry?, is_rounded: Bool, answered_by: Text? }
-
-// Describes each record's draft, as in "0.04 rounded by sue".
-fn Team.drafts(self, conversion: Str, ids: [Text]) -> List<Text> {
-  sue = @admin.get("/members").text_at("members.1.id")
-  ids.map(id => {
-    draft = json.decode<Shown>(@editor.get("{conversion}/records/{id}").body)
-    if draft.status == "open" { return "open" }
-    expect draft.answered_by == if draft.status == "answered" { some(sue) } else { none }
-    rounded = if draft.is_rounded { " rounded" } else { "" }
-    by = if draft.status == "answered" { " by sue" } else { "" }
-    "{draft.value?.as_text() else "empty"}{rounded}{by}"
-  })
-}
-
 test "more places settle an amount that needed rounding" with scenarios {
   with_server(() => {
     team = new_team()
     ids = team.fill(["$12.50", "0.0375", "7", "TBD"])
     conversion = team.convert(to_cents)
-    expect team.drafts(conversion, ids) == ["12.50", "open", "7.00", "open"]
+    expect team.outcomes(conversion, ids) == ["12.50", "open", "7.00", "open"]
     expect team.editor.get("{conversion}/records/{ids[1]}").text_at("readings.0.needs") == "round"
 
     changed = team.change_places(conversion, 4)
     expect changed.status() == 200 and "/conversions/{changed.text_at("id")}" == conversion
     expect changed.json_at("to") == to_four_places and changed.text_at("stage") == "open"
-    expect team.drafts(conversion, ids) == ["12.5000", "0.0375", "7.0000", "open"]
+    expect team.outcomes(conversion, ids) == ["12.5000", "0.0375", "7.0000", "open"]
     expect team.values(ids[0]) == `{"due":{"text":"$12.50"}}`
 
     expect team.answer(conversion, "tbd", blank).status() == 200
@@ -219,9 +203,9 @@ test "answers outlast a change of places, and still cover later values" with sce
     expect team.answer_records(conversion, [(ids[2], "call us", set_to("99.50"))]).status() == 204
 
     expect team.change_places(conversion, 3).status() == 200
-    expect team.drafts(conversion, ids)
+    expect team.outcomes(conversion, ids)
       == ["1250.000 by sue", "0.000 by sue", "99.500 by sue", "open"]
-    expect team.drafts(conversion, team.add(["2,500", "FREE"]))
+    expect team.outcomes(conversion, team.add(["2,500", "FREE"]))
       == ["2500.000 by sue", "0.000 by sue"]
     expect team.editor.get(group_path(conversion, "free")).json_at("answers.0.answer")
       == set_to("0.000")
@@ -241,17 +225,17 @@ test "a rounded amount is worked out again from its text" with scenarios {
       "0.04 rounded by sue",
       "open",
     ]
-    expect team.drafts(conversion, ids) == in_cents
+    expect team.outcomes(conversion, ids) == in_cents
 
     expect team.change_places(conversion, 4).status() == 200
-    expect team.drafts(conversion, ids)
+    expect team.outcomes(conversion, ids)
       == ["0.0375", "0.1235 rounded by sue", "0.0449 by sue", "open"]
 
     // Rounding this 0.045 again would give 0.05.
     expect team.change_places(conversion, 3).status() == 200
-    expect team.drafts(conversion, [ids[2]]) == ["0.045 rounded by sue"]
+    expect team.outcomes(conversion, [ids[2]]) == ["0.045 rounded by sue"]
     expect team.change_places(conversion, 2).status() == 200
-    expect team.drafts(conversion, ids) == in_cents
+    expect team.outcomes(conversion, ids) == in_cents
   })
 }
 
@@ -261,21 +245,21 @@ test "a group's leave to round doesn't hold for fewer places" with scenarios {
     ids = team.fill(["19.99", "12.50", "7.00", "0.0375", "TBD"])[..4]
     conversion = team.convert(to_cents)
     expect team.answer(conversion, "N.N", by_point_rounded).status() == 200
-    expect team.drafts(conversion, ids) == ["19.99", "12.50", "7.00", "0.04 rounded by sue"]
+    expect team.outcomes(conversion, ids) == ["19.99", "12.50", "7.00", "0.04 rounded by sue"]
 
     expect team.change_places(conversion, 0).status() == 200
-    expect team.drafts(conversion, ids) == ["open", "open", "7", "open"]
+    expect team.outcomes(conversion, ids) == ["open", "open", "7", "open"]
     for at in [0, 1, 3] {
       expect team.editor.get("{conversion}/records/{ids[at]}").text_at("readings.0.needs")
         == "round"
     }
 
     expect team.change_places(conversion, 3).status() == 200
-    expect team.drafts(conversion, ids) == ["19.990", "12.500", "7.000", "0.038 rounded by sue"]
+    expect team.outcomes(conversion, ids) == ["19.990", "12.500", "7.000", "0.038 rounded by sue"]
 
     expect team.change_places(conversion, 0).status() == 200
     expect team.answer(conversion, "N.N", by_point_rounded).status() == 200
-    expect team.drafts(conversion, ids)
+    expect team.outcomes(conversion, ids)
       == ["20 rounded by sue", "13 rounded by sue", "7", "0 rounded by sue"]
   })
 }
@@ -291,11 +275,11 @@ test "a record's own leave to round refuses fewer places" with scenarios {
     refused = team.change_places(conversion, 0)
     expect refused.status() == 409 and refused.text_at("error") == "too_precise"
     expect team.editor.get(conversion).body == before
-    expect team.drafts(conversion, ids) == ["19.99 rounded by sue", "open"]
+    expect team.outcomes(conversion, ids) == ["19.99 rounded by sue", "open"]
 
     for (places, amount) in [(3, "19.988"), (2, "19.99")] {
       expect team.change_places(conversion, places).status() == 200
-      expect team.drafts(conversion, ids) == ["{amount} rounded by sue", "open"]
+      expect team.outcomes(conversion, ids) == ["{amount} rounded by sue", "open"]
     }
   })
 }
@@ -308,7 +292,7 @@ test "a record's own leave to round that isn't needed allows the places that los
     conversion = team.convert(to_cents)
     expect team.answer_records(conversion, [(ids[0], "12.50", by_point_rounded)]).status() == 204
     expect team.change_places(conversion, 1).status() == 200
-    expect team.drafts(conversion, ids) == ["12.5 by sue", "open"]
+    expect team.outcomes(conversion, ids) == ["12.5 by sue", "open"]
 
     refused = team.change_places(conversion, 0)
     expect refused.status() == 409 and refused.text_at("error") == "too_precise"
@@ -321,14 +305,14 @@ test "fewer places drop only zeros, and the same number changes nothing" with sc
     ids = team.fill(["12.5", "$3", "TBD"])
     conversion = team.convert(to_four_places)
     changed = team.change_places(conversion, 2)
-    expect team.drafts(conversion, ids) == ["12.50", "3.00", "open"]
+    expect team.outcomes(conversion, ids) == ["12.50", "3.00", "open"]
 
     again = team.change_places(conversion, 2)
     expect again.status() == 200 and again.body == changed.body
-    expect team.drafts(conversion, ids) == ["12.50", "3.00", "open"]
+    expect team.outcomes(conversion, ids) == ["12.50", "3.00", "open"]
 
     expect team.change_places(conversion, 0).status() == 200
-    expect team.drafts(conversion, ids) == ["open", "3", "open"]
+    expect team.outcomes(conversion, ids) == ["open", "3", "open"]
   })
 }
 
@@ -348,12 +332,12 @@ test "fewer places are refused while an answer needs more" with scenarios {
       expect team.answer_records(conversion, [(ids[culprit], text, answer)]).status() == 204
     }
 
-    before = (team.editor.get(conversion).body, team.drafts(conversion, ids))
+    before = (team.editor.get(conversion).body, team.outcomes(conversion, ids))
     refused = team.change_places(conversion, 2)
     expect refused.status() == 409 and refused.text_at("error") == "too_precise"
     expect refused.text_at("field")
       == if text == "free" { "groups/{group_id(text)}" } else { "records/{ids[culprit]}" }
-    expect (team.editor.get(conversion).body, team.drafts(conversion, ids)) == before
+    expect (team.editor.get(conversion).body, team.outcomes(conversion, ids)) == before
     expect team.change_places(conversion, 3).status() == 200
 
     _ = team.steward.delete("{group_path(conversion, "free")}/answers")
@@ -373,15 +357,15 @@ test "a change of places never changes which decimal mark a text is read with" w
     // The first answer has room for 1.255 now.
     expect team.change_places(conversion, 3).status() == 200
     later = team.add(["2,500", "2,505"])
-    expect team.drafts(conversion, ids[..2] + later)
+    expect team.outcomes(conversion, ids[..2] + later)
       == ["1.250 by sue", "1255.000 by sue", "2.500 by sue", "2505.000 by sue"]
 
     // Only the second has room for 1,250 now.
     expect team.change_places(conversion, 1).status() == 200
-    expect team.drafts(conversion, ids[..2]) == ["open", "1255.0 by sue"]
+    expect team.outcomes(conversion, ids[..2]) == ["open", "1255.0 by sue"]
     expect team.answer(conversion, "N,N", by_point_rounded.replace("point", "comma")).status()
       == 200
-    expect team.drafts(conversion, ids[..2]) == ["1.3 rounded by sue", "1255.0 by sue"]
+    expect team.outcomes(conversion, ids[..2]) == ["1.3 rounded by sue", "1255.0 by sue"]
 
     // A steward may still choose the other mark for a text that has become a question.
     _ = team.steward.delete("{group_path(conversion, "N,N")}/answers")
@@ -389,7 +373,7 @@ test "a change of places never changes which decimal mark a text is read with" w
     expect team.change_places(conversion, 0).int_at("answered") == 0
     expect team.answer(conversion, "N,N", by_point).int_at("open") == 0
     expect team.change_places(conversion, 1).status() == 200
-    expect team.drafts(conversion, [later[0]]) == ["2500.0 by sue"]
+    expect team.outcomes(conversion, [later[0]]) == ["2500.0 by sue"]
   })
 }
 

@@ -1,6 +1,7 @@
 // Helpers for the tests that run the real server on a simulated network, disk and clock.
 import json
 import server/scenarios { Reply, TestClient, anonymous, as_user }
+import ./entry { Entry }
 import ./main
 import ./shape { group_id }
 
@@ -77,6 +78,47 @@ pub fn Team.stage(self, conversion: Str) -> Text { @editor.get(conversion).text_
 
 pub fn Team.statuses(self, conversion: Str, ids: [Text]) -> List<Text> {
   ids.map(id => @editor.get("{conversion}/records/{id}").text_at("status"))
+}
+
+data Named is json.Json { id: Text, name: Text }
+data Members is json.Json { members: List<Named> }
+
+data Shown is json.Json {
+  original: Text,
+  status: Text,
+  value: Entry?,
+  is_rounded: Bool,
+  answered_by: Text?,
+}
+
+data Drafts is json.Json { items: List<Shown> }
+
+fn Team.members(self) -> List<Named> { json.decode<Members>(@editor.get("/members").body).members }
+
+fn Shown.outcome(self, members: [Named]) -> Text {
+  expect (@answered_by is not none) == (@status == "answered")
+  if @status == "open" {
+    expect @value is none
+    return "open"
+  }
+
+  made = "{@value?.as_text() else "empty"}{if @is_rounded { " rounded" } else { "" }}"
+  id = @answered_by else return made
+  "{made} by {members.first_where(it => it.id == id)?.name else panic("a member is never removed")}"
+}
+
+// Says what has become of these records, as in "open", "7.00" or "0.04 rounded by sue". A value
+// with no name is automatic.
+pub fn Team.outcomes(self, conversion: Str, ids: [Text]) -> List<Text> {
+  members = @members()
+  ids.map(id => json.decode<Shown>(@editor.get("{conversion}/records/{id}").body).outcome(members))
+}
+
+// Lists each record's original and its outcome, as in "TBD: empty by sue".
+pub fn Team.drafts(self, conversion: Str) -> List<Text> {
+  members = @members()
+  drafts = json.decode<Drafts>(@editor.get("{conversion}/records").body).items
+  drafts.map(draft => "{draft.original}: {draft.outcome(members)}")
 }
 
 pub fn Team.enter(self, id: Str, entry: Str) -> Reply {

@@ -2,7 +2,6 @@
 import json { Json }
 import server/scenarios { becomes_true, kill, set_disk_fault, start, start_build, wait }
 import ./converter { batch_size }
-import ./entry { Entry }
 import ./main
 import ./scenes {
   Team, blank, by_comma, by_point_rounded, day_first, new_team, to_date, with_server,
@@ -34,16 +33,6 @@ fn Team.conversion_of(self, field: Str) -> Text {
   path
 }
 
-data Shown is Json { original: Text, status: Text, value: Entry? }
-data Drafts is Json { items: List<Shown> }
-
-// Describes each record's draft, as in "7: automatic 7.00".
-fn Team.drafts(self, conversion: Str) -> List<Text> {
-  json.decode<Drafts>(@editor.get("{conversion}/records").body).items.map(draft => {
-    "{draft.original}: {draft.status} {draft.value?.as_text() else ""}".trim()
-  })
-}
-
 test "amounts that an earlier version misread are questions" with scenarios {
   upgrade_from(misread_amounts, team => {
     conversion = team.conversion_of("due")
@@ -54,8 +43,8 @@ test "amounts that an earlier version misread are questions" with scenarios {
       "001,250: open",
       "S/.500: open",
       "$10,0000: open",
-      "7: automatic 7.00",
-      "TBD: answered",
+      "7: 7.00",
+      "TBD: empty by sue",
     ]
   })
 }
@@ -63,7 +52,7 @@ test "amounts that an earlier version misread are questions" with scenarios {
 test "so is a date in a far century, unless its field has switched" with scenarios {
   upgrade_from(far_dates, team => {
     expect team.drafts(team.conversion_of("due")) == ["20111131: open", "TBD: open"]
-    expect team.drafts(team.conversion_of("done")) == ["20111131: automatic 1131-11-20"]
+    expect team.drafts(team.conversion_of("done")) == ["20111131: 1131-11-20"]
     expect team.editor.get("/tables/jobs/records").text_at("items.2.values.done.date")
       == "1131-11-20"
   })
@@ -74,13 +63,13 @@ test "an answer for a text that names a weekday still covers that text, and no o
   upgrade_from(weekdays, team => {
     _ = team.add(["next Friday", "Monday", "next Tuesday", "next Fri", "Mon"])
     expect team.drafts(team.conversion_of("due")) == [
-      "next Friday: answered 2027-01-15",
-      "NEXT  friday: answered 2027-01-15",
-      "Monday: answered",
+      "next Friday: 2027-01-15 by first",
+      "NEXT  friday: 2027-01-15 by first",
+      "Monday: empty by first",
       "last Monday: open",
       "TBD: open",
-      "next Friday: answered 2027-01-15",
-      "Monday: answered",
+      "next Friday: 2027-01-15 by first",
+      "Monday: empty by first",
       "next Tuesday: open",
       "next Fri: open",
       "Mon: open",
@@ -94,14 +83,11 @@ test "a record's earlier leave to round holds for its places and more, and no fe
     (field, text, agreed, amount) =
       each(("unchanged", "19.9875", 2, "19.99"), ("raised", "0.123456", 4, "0.1235"))
     conversion = team.conversion_of(field)
-    expect team.drafts(conversion)[0] == "{text}: answered {amount}"
+    expect team.drafts(conversion)[0] == "{text}: {amount} rounded by first"
     expect team.change_places(conversion, agreed - 1).text_at("error") == "too_precise"
     expect team.change_places(conversion, agreed + 1).status() == 200
     expect team.change_places(conversion, agreed).status() == 200
-    expect team.drafts(conversion)[0] == "{text}: answered {amount}"
-
-    first = team.editor.get("/members").text_at("members.0.id")
-    expect team.editor.get("{conversion}/records").text_at("items.0.answered_by") == first
+    expect team.drafts(conversion)[0] == "{text}: {amount} rounded by first"
   })
 }
 
@@ -110,21 +96,21 @@ test "amounts that an earlier version rounded too far are questions, and keep th
   upgrade_from(rounded, team => {
     conversion = team.conversion_of("lowered")
     expect team.drafts(conversion)
-      == ["1.255: open", "2.255: answered 2255", "$19.99: open", "$0.0375: open", "TBD: open"]
+      == ["1.255: open", "2.255: 2255 by first", "$19.99: open", "$0.0375: open", "TBD: open"]
 
     // The record's own answer was for a point, and its group's mustn't make it 1255.
     expect team.answer(conversion, "N.N", by_comma).text_at("error") == "settles_nothing"
     if each(true, false) {
       expect team.answer(conversion, "N.N", by_point_rounded).status() == 200
-      expect team.drafts(conversion)[..2] == ["1.255: answered 1", "2.255: answered 2255"]
+      expect team.drafts(conversion)[..2] == ["1.255: 1 rounded by sue", "2.255: 2255 by first"]
     }
 
     expect team.change_places(conversion, 2).status() == 200
     expect team.drafts(conversion) == [
-      "1.255: answered 1.26",
-      "2.255: answered 2255.00",
-      "$19.99: automatic 19.99",
-      "$0.0375: answered 0.04",
+      "1.255: 1.26 rounded by first",
+      "2.255: 2255.00 by first",
+      "$19.99: 19.99",
+      "$0.0375: 0.04 rounded by first",
       "TBD: open",
     ]
   })
@@ -182,7 +168,7 @@ test "whatever fails, an upgrade is noticed before an answer can switch the fiel
       team = new_team()
       conversion = team.conversion_of("due")
       expect team.answer(conversion, "tbd", blank).status() == 200
-      expect team.drafts(conversion) == ["20111131: open", "TBD: answered"]
+      expect team.drafts(conversion) == ["20111131: open", "TBD: empty by sue"]
     },
   )
 }
