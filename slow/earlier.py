@@ -58,6 +58,14 @@ class Client:
         with urllib.request.urlopen(request, timeout=60) as reply:
             return json.loads(reply.read() or "null")
 
+    def new_steward(self, name):
+        """Adds a steward, and returns a client who's logged in as them."""
+        login = {"name": name, "password": name + " password"}
+        self.call("/members", {**login, "role": "steward"})
+        steward = Client(self.port)
+        steward.token = steward.call("/login", login)["token"]
+        return steward
+
     def add(self, field, texts):
         ids = []
         for at in range(0, len(texts), 1000):
@@ -87,3 +95,9 @@ class Client:
     def answer(self, conversion, shape, answer):
         group = hashlib.sha256(shape.encode()).hexdigest()[:32]
         self.call(f"{conversion}/groups/{group}/answers", {"answer": answer})
+
+    def answer_record(self, conversion, at, answer):
+        """Answers for one record by itself. `at` counts from 0."""
+        draft = self.call(f"{conversion}/records")["items"][at]
+        own = {"record": draft["record"], "text": draft["original"], "answer": answer}
+        self.call(f"{conversion}/answers", {"answers": [own]})

@@ -5,6 +5,11 @@ import tempfile
 
 from earlier import CENTS, DATE, build, serving
 
+DOLLARS = {**CENTS, "currency": ["$"]}
+BY_COMMA = {"read": {"reading": "decimal_comma"}}
+BY_POINT = {"read": {"reading": "decimal_point"}}
+BY_POINT_ROUNDED = {"read": {"reading": "decimal_point", "round": True}}
+
 
 def misread_amounts(client):
     client.convert("due", ["$1500,000", "001,250", "S/.500", "$10,0000", "7", "TBD"], CENTS)
@@ -23,24 +28,43 @@ def weekdays(client):
 
 
 def rounded(client):
-    rounding = {"read": {"reading": "decimal_point", "round": True}}
-
-    def round_first_record(conversion):
-        first = client.call(f"{conversion}/records")["items"][0]
-        answer = {"record": first["record"], "text": first["original"], "answer": rounding}
-        client.call(f"{conversion}/answers", {"answers": [answer]})
-
-    round_first_record(client.convert("unchanged", ["19.9875", "TBD"], CENTS))
+    unchanged = client.convert("unchanged", ["19.9875", "TBD"], CENTS)
+    client.answer_record(unchanged, 0, BY_POINT_ROUNDED)
 
     raised = client.convert("raised", ["0.123456", "TBD"], CENTS)
     client.call(f"{raised}/places", {"places": 4})
-    round_first_record(raised)
+    client.answer_record(raised, 0, BY_POINT_ROUNDED)
 
     lowered = client.convert("lowered", ["1.255", "2.255", "$19.99", "$0.0375", "TBD"], CENTS)
-    client.answer(lowered, "N.N", {"read": {"reading": "decimal_comma"}})
-    client.answer(lowered, "$N.N", rounding)
-    round_first_record(lowered)
+    client.answer(lowered, "N.N", BY_COMMA)
+    client.answer(lowered, "$N.N", BY_POINT_ROUNDED)
+    client.answer_record(lowered, 0, BY_POINT_ROUNDED)
     client.call(f"{lowered}/places", {"places": 0})
+
+
+def named_places(client):
+    ann, bob = client.new_steward("ann"), client.new_steward("bob")
+    conversion = client.convert("due", ["1,250", "1,255", "$0.123456", "TBD"], DOLLARS)
+    ann.answer(conversion, "N,N", BY_COMMA)
+    bob.answer(conversion, "N,N", BY_POINT)
+    client.call(f"{conversion}/places", {"places": 4})
+    ann.answer_record(conversion, 2, BY_POINT_ROUNDED)
+
+
+def rounded_on_the_way(client):
+    conversion = client.convert("due", ["0.1234567", "TBD"], DOLLARS)
+    client.call(f"{conversion}/places", {"places": 6})
+    client.answer_record(conversion, 0, BY_POINT_ROUNDED)
+    client.call(f"{conversion}/places", {"places": 4})
+
+
+def both_marks(client):
+    ann = client.new_steward("ann")
+    conversion = client.convert("due", ["1.250", "1234.567", "TBD"], DOLLARS)
+    ann.answer(conversion, "N.N", BY_COMMA)
+    ann.answer(conversion, "N.N", BY_POINT_ROUNDED)
+    drafts = client.call(f"{conversion}/records")["items"]
+    assert [draft["value"]["amount"] for draft in drafts[:2]] == ["1250.00", "1234.57"], drafts
 
 
 def every_form(client):
@@ -61,6 +85,9 @@ JOURNALS = {
     "far_dates": ("544f113", far_dates),
     "weekdays": ("1befdd6", weekdays),
     "rounded": ("544f113", rounded),
+    "named_places": ("545026f", named_places),
+    "rounded_on_the_way": ("544f113", rounded_on_the_way),
+    "both_marks": ("ad90a94", both_marks),
     "first_readings": ("ad90a94", every_form),
     "later_readings": ("544f113", every_form),
 }

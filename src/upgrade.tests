@@ -11,6 +11,9 @@ const misread_amounts: [u8] = embed "../test/earlier_data/misread_amounts"
 const far_dates: [u8] = embed "../test/earlier_data/far_dates"
 const weekdays: [u8] = embed "../test/earlier_data/weekdays"
 const rounded: [u8] = embed "../test/earlier_data/rounded"
+const named_places: [u8] = embed "../test/earlier_data/named_places"
+const rounded_on_the_way: [u8] = embed "../test/earlier_data/rounded_on_the_way"
+const both_marks: [u8] = embed "../test/earlier_data/both_marks"
 const first_readings: [u8] = embed "../test/earlier_data/first_readings"
 const later_readings: [u8] = embed "../test/earlier_data/later_readings"
 
@@ -113,6 +116,50 @@ test "amounts that an earlier version rounded too far are questions, and keep th
       "$0.0375: 0.04 rounded by first",
       "TBD: open",
     ]
+  })
+}
+
+test "answers that name their places keep them, and each text keeps its mark" with scenarios {
+  upgrade_from(named_places, team => {
+    conversion = team.conversion_of("due")
+    expect team.drafts(conversion) == [
+      "1,250: 1.2500 by ann",
+      "1,255: 1255.0000 by bob",
+      "$0.123456: 0.1235 rounded by ann",
+      "TBD: open",
+    ]
+
+    third = team.editor.get("{conversion}/records").text_at("items.2.record")
+    refused = team.change_places(conversion, 3)
+    expect refused.status() == 409 and refused.text_at("error") == "too_precise"
+    expect refused.text_at("field") == "records/{third}"
+
+    expect team.change_places(conversion, 5).status() == 200
+    _ = team.add(["2,505"])
+    expect team.drafts(conversion) == [
+      "1,250: 1.25000 by ann",
+      "1,255: 1255.00000 by bob",
+      "$0.123456: 0.12346 rounded by ann",
+      "TBD: open",
+      "2,505: 2505.00000 by bob",
+    ]
+  })
+}
+
+// This and the next are the two limits that README.md gives.
+test "a record's leave to round at 6 places, on the way from 2 to 4, is held to 4" with scenarios {
+  upgrade_from(rounded_on_the_way, team => {
+    conversion = team.conversion_of("due")
+    expect team.drafts(conversion) == ["0.1234567: 0.1235 rounded by first", "TBD: open"]
+    refused = team.change_places(conversion, 3)
+    expect refused.status() == 409 and refused.text_at("error") == "too_precise"
+  })
+}
+
+test "a text that gains a reading follows the first answer that now fits" with scenarios {
+  upgrade_from(both_marks, team => {
+    expect team.drafts(team.conversion_of("due"))
+      == ["1.250: 1250.00 by ann", "1234.567: 1234567.00 by ann", "TBD: open"]
   })
 }
 
