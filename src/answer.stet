@@ -25,6 +25,10 @@ pub type Answer = read(Instruction) | set(Value) | blank | blank_unreadable
 // out of a record's own, and out of a group's until they'd been changed.
 pub data Decision { answer: Answer, by: Text, at: Moment, places: Places? = none }
 
+pub fn Decision.new(answer: Answer, by: Str, at: Moment, target: Target) -> Decision {
+  Decision { answer, by, at, places: target.places() }
+}
+
 // Fills in the places, if they were left out.
 pub fn Decision.or_given_for(self, places: Places?) -> Decision {
   Decision { ..self, places: @places else places }

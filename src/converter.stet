@@ -440,10 +440,10 @@ pub fn open_conversion(state: State, id: Str) -> Conversion {
 
 // Adds an answer for the group's open questions, and those that later edits bring. The group's pass
 // is then due.
-pub fn answer_group(edit state: State, id: Str, group: Str, decision: Decision) {
+pub fn answer_group(edit state: State, id: Str, group: Str, sent: Answer, by: Str, now: Moment) {
   conversion = open_conversion(state, id)
   found = error.found(state.groups.get((id, group)))
-  answer = for_shape(decision.answer, found.shape) else fail error.conflict(
+  answer = for_shape(sent, found.shape) else fail error.conflict(
     "This group's texts differ. Give it a reading, or answer for its records.",
     code: "mixed_group",
   )
@@ -464,8 +464,8 @@ pub fn answer_group(edit state: State, id: Str, group: Str, decision: Decision) 
     fail error.conflict("That settles none of the group's open questions.", code: "settles_nothing")
   }
 
-  given = Decision { ..decision, answer, places: conversion.target.places() }
-  set_decisions(edit state, id, group, found.decisions + [given], decision.at)
+  decision = Decision(answer, by, now, conversion.target)
+  set_decisions(edit state, id, group, found.decisions + [decision], now)
 }
 
 // An answer wouldn't go with the texts that have left such a group.
@@ -516,24 +516,23 @@ fn settles_something(state: State, id: Str, group: Str, answer: Answer) -> Bool 
 }
 
 // `text` is what the steward saw in the record.
-pub data RecordDecision { record: Text, text: Text, decision: Decision }
+pub data RecordAnswer { record: Text, text: Text, answer: Answer }
 
-// Each decision stands until its record's text changes, whatever is decided for its group.
-pub fn answer_records(edit state: State, id: Str, decisions: [RecordDecision], now: Moment) {
+// Each answer stands until its record's text changes, whatever is decided for its group.
+pub fn answer_records(edit state: State, id: Str, answers: [RecordAnswer], by: Str, now: Moment) {
   claim if succeeds { carries_on(old state, state, now) }
   claim identical(state.cells, old state.cells)
 
   conversion = open_conversion(state, id)
-  for at, wanted in decisions {
-    key = (id, wanted.record)
+  for at, given in answers {
+    key = (id, given.record)
     var draft = state.drafts.get(key) else fail edited_since(at)
-    if draft.original != wanted.text { fail edited_since(at) }
+    if draft.original != given.text { fail edited_since(at) }
     if state.is_reading(id) {
       draft = Draft(draft.original, conversion.target, draft.group)
     }
 
-    given = Decision { ..wanted.decision, places: conversion.target.places() }
-    if not draft.settle(given, conversion.target) {
+    if not draft.settle(Decision(given.answer, by, now, conversion.target), conversion.target) {
       fail error.conflict("answers[{at}] doesn't fit its record's text.", code: "settles_nothing")
     }
 

@@ -157,10 +157,6 @@ fn Model.suits(self, kind: Kind?) -> Bool { kind is none or kind == @kind }
 const now = Moment.epoch()
 const small_batch = 2
 
-fn decided(answer: AnswerEntry, target: Target) -> Decision {
-  Decision { answer: answer.to_answer(target), by: "root", at: now }
-}
-
 fn begin(edit state: State, edit model: Model) {
   model = Model { ..model, id: model.id + "+", rulings: [], own: Map() }
   start(edit state, model.id, Conversion {
@@ -182,11 +178,10 @@ fn work(edit state: State) -> Bool {
 }
 
 fn give_ruling(edit state: State, edit model: Model, ruling: Ruling) {
-  answer = json.decode<AnswerEntry>(ruling.answer)
-  decision = decided(answer, state.conversion(model.id).target)
+  answer = json.decode<AnswerEntry>(ruling.answer).to_answer(state.conversion(model.id).target)
   is_asked =
     model.typed.any((row, typing) => model.value(row) is none and ruled(typing, ruling) is not none)
-  answer_group(edit state, model.id, group_id(ruling.shape), decision) catch _ {
+  answer_group(edit state, model.id, group_id(ruling.shape), answer, "root", now) catch _ {
     // A question may not have been found yet, or an earlier answer may still be on its way.
     expect not is_asked or state.is_working(model.id)
     return
@@ -232,9 +227,14 @@ fn take_step(edit state: State, edit model: Model, step: Step) {
     :answer_row(row, is_blank) => if model.typed.get(row) is some(typing)
         and state.drafts.has((id, row.name)) {
       (sent, standard) = sample(model.kind)
-      decision = decided(if is_blank { :blank } else { :set(sent) }, state.conversion(id).target)
-      wanted = RecordDecision { record: row.name, text: typing.text, decision }
-      answer_records(edit state, id, [wanted], now)
+      answer: Answer = if is_blank {
+        :blank
+      } else {
+        :set(sent.to_value(state.conversion(id).target))
+      }
+
+      own = RecordAnswer { record: row.name, text: typing.text, answer }
+      answer_records(edit state, id, [own], "root", now)
       model.own[row] = if is_blank { "" } else { standard.text }
     }
     :restart => {
@@ -402,23 +402,27 @@ test "an answer isn't judged by a draft that's still for the earlier places" {
   begin(edit state, edit model)
   while work(edit state) {}
   (id, group) = (model.id, group_id("N,N"))
-  by_point = decided(:read(Instruction { reading: :decimal_point }), :date)
-  by_comma = decided(:read(Instruction { reading: :decimal_comma }), :date)
-  answer_group(edit state, id, group, by_comma)
+  by_point: Answer = :read(Instruction { reading: :decimal_point })
+  by_comma: Answer = :read(Instruction { reading: :decimal_comma })
+  answer_group(edit state, id, group, by_comma, "root", now)
   while work(edit state) {}
 
   // 1,255 still looks open, though the group's first answer fits it now.
   change_places(edit state, id, 3, now, small_batch)
   expect state.count_in_group(id, group, :open) == 1
-  expect answer_group(edit state, id, group, by_point) fails error.Error { status: 409, .. }
+  expect answer_group(edit state, id, group, by_point, "root", now) fails error.Error {
+    status: 409,
+    ..,
+  }
+
   while work(edit state) {}
   expect state.count_in_group(id, group, :open) == 0
 
   // 1.255 still looks as if it fits, and then as if it doesn't.
-  own = [RecordDecision { record: "d", text: "1.255", decision: by_point }]
+  own = [RecordAnswer { record: "d", text: "1.255", answer: by_point }]
   change_places(edit state, id, 2, now, small_batch)
-  expect answer_records(edit state, id, own, now) fails error.Error { status: 409, .. }
+  expect answer_records(edit state, id, own, "root", now) fails error.Error { status: 409, .. }
   while work(edit state) {}
   change_places(edit state, id, 3, now, small_batch)
-  answer_records(edit state, id, own, now)
+  answer_records(edit state, id, own, "root", now)
 }

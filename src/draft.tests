@@ -183,7 +183,7 @@ fn catch_up(edit state: State, records: converter.BatchSize) {
 }
 
 fn give(edit state: State, shape: Str, answer: Answer) {
-  converter.answer_group(edit state, "c", group_id(shape), decided(answer))
+  converter.answer_group(edit state, "c", group_id(shape), answer, "sue", now)
   converter.advance(edit state, "c", group_id(shape), now)
 }
 
@@ -209,9 +209,9 @@ test "after an upgrade, a blank spares a text that has gained a reading" {
 test "until a conversion has been read again, it takes edits and answers, and doesn't switch" {
   var state = upgraded("NNNNN", ["44259", "44260"])
   converter.set_entry(edit state, "jobs", "due", "0", :text("2021-01-01"), now)
-  decision = decided(:read(Instruction { reading: :days_1900 }))
-  wanted = converter.RecordDecision { record: "1", text: "44260", decision }
-  converter.answer_records(edit state, "c", [wanted], now)
+  answer: Answer = :read(Instruction { reading: :days_1900 })
+  own = converter.RecordAnswer { record: "1", text: "44260", answer }
+  converter.answer_records(edit state, "c", [own], "sue", now)
   expect state.count_drafts("c", :open) == 0 and state.conversion("c").stage == :open
 
   catch_up(edit state, 3)
@@ -302,7 +302,14 @@ test "an answer covers just the texts of the shape that it was given for, across
       :finish_work => while state.is_working("c") { work(edit state) }
       :answer(phrase) => {
         (answer, shown) = numbered_answer(phrase, number)
-        converter.answer_group(edit state, "c", group_id(phrase.shape), decided(answer)) catch _ {
+        converter.answer_group(
+          edit state,
+          "c",
+          group_id(phrase.shape),
+          answer,
+          "sue",
+          now,
+        ) catch _ {
           // A steward who took an answer back can give another.
           expect state.is_working("c")
             or answers.has(phrase.shape)

@@ -4,7 +4,6 @@ import json { Json }
 import server/http { Request, Response }
 import server/verbs { Verbs }
 import ./access { Member, Steward }
-import ./answer { Decision }
 import ./converter
 import ./draft { Status }
 import ./entry { AnswerEntry }
@@ -96,7 +95,7 @@ fn answer_group(
 ) -> Response {
   database.write(request, steward.caller, (state, tx) => {
     answer = new.answer.to_answer(converter.open_conversion(state, id).target)
-    converter.answer_group(edit state, id, group, Decision { answer, by: tx.user_id, at: tx.now })
+    converter.answer_group(edit state, id, group, answer, tx.user_id, tx.now)
     converter.advance(edit state, id, group, tx.now)
     http.json_of(200, view(state, id, group, state.group(id, group)))
   })

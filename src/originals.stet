@@ -4,9 +4,9 @@ import json { Json }
 import server/http { Request, Response }
 import server/verbs { Verbs }
 import ./access { Member, Steward }
-import ./answer { Decision, Need, need_of }
+import ./answer { Need, need_of }
 import ./candidate { Candidate, Reading }
-import ./converter { RecordDecision }
+import ./converter { RecordAnswer }
 import ./draft { Draft, Status }
 import ./entry { AnswerEntry, Entry }
 import ./paging { Listing, PageSize, listing }
@@ -84,20 +84,19 @@ fn show_draft(_: Member, request: Request, id: Str, record: Str) -> DraftView {
   database.read(request, state => view(record, error.found(state.drafts.get((id, record)))))
 }
 
-data RecordAnswer is Json { record: Text, text: Text, answer: AnswerEntry }
-type RecordAnswers = List<RecordAnswer> where it.size <= 1_000
-data NewAnswers is Json { answers: RecordAnswers }
+data SentAnswer is Json { record: Text, text: Text, answer: AnswerEntry }
+type SentAnswers = List<SentAnswer> where it.size <= 1_000
+data NewAnswers is Json { answers: SentAnswers }
 
 // Saves all of the answers, or none.
 fn answer_records(steward: Steward, request: Request, id: Str, new: NewAnswers) -> Response {
   database.write(request, steward.caller, (state, tx) => {
     target = converter.open_conversion(state, id).target
-    decisions = new.answers.map(sent => {
-      decision = Decision { answer: sent.answer.to_answer(target), by: tx.user_id, at: tx.now }
-      RecordDecision { record: sent.record, text: sent.text, decision }
+    answers = new.answers.map(sent => {
+      RecordAnswer { record: sent.record, text: sent.text, answer: sent.answer.to_answer(target) }
     })
 
-    converter.answer_records(edit state, id, decisions, tx.now)
+    converter.answer_records(edit state, id, answers, tx.user_id, tx.now)
     http.empty(204)
   })
 }

@@ -3,8 +3,8 @@
 import error
 import sim
 import server/saved_state
-import ./answer { Decision, Instruction }
-import ./converter { RecordDecision }
+import ./answer { Answer, Instruction }
+import ./converter { RecordAnswer }
 import ./entry { AnswerEntry }
 import ./shape { group_id }
 import ./state { Conversion, Field, State }
@@ -133,15 +133,16 @@ fn Model.answer_group(edit self, shape: Str, said: Said) {
 const now = Moment.epoch()
 const small_batch = 2
 
-fn decided(state: State, said: Said) -> Decision {
-  sent: AnswerEntry = match said.saying {
+// Fails if an amount that's set has no room in the conversion's places.
+fn Said.answer(self, state: State) -> Answer {
+  sent: AnswerEntry = match @saying {
     :read(:point, round) => :read(Instruction { reading: :decimal_point, round })
     :read(:comma, round) => :read(Instruction { reading: :decimal_comma, round })
     :set_to_quarter => :set(:amount("0.25"))
     :blank => :blank
   }
 
-  Decision { answer: sent.to_answer(state.conversion("c").target), by: said.by, at: now }
+  sent.to_answer(state.conversion("c").target)
 }
 
 // Makes a change as the store does, under the rules. Returns false if it's refused.
@@ -230,7 +231,7 @@ fn take_step(edit state: State, edit model: Model, step: Step) {
         edit state,
         said.by,
         1,
-        it => converter.answer_group(edit it, "c", group_id(shape), decided(it, said)),
+        it => converter.answer_group(edit it, "c", group_id(shape), said.answer(it), said.by, now),
       )
       expect was_working or is_done == is_asked
       if is_done { model.answer_group(shape, said) }
@@ -249,8 +250,8 @@ fn take_step(edit state: State, edit model: Model, step: Step) {
     :answer_row(row, saying) => {
       (price, said) = (model.typed[row], model.next_said(saying))
       is_done = attempt(edit state, said.by, 1, it => {
-        wanted = RecordDecision { record: row.name, text: price.text, decision: decided(it, said) }
-        converter.answer_records(edit it, "c", [wanted], now)
+        own = RecordAnswer { record: row.name, text: price.text, answer: said.answer(it) }
+        converter.answer_records(edit it, "c", [own], said.by, now)
       })
 
       expect is_done == (said.makes(price, model.places) is not none)

@@ -156,12 +156,17 @@ test "a switch can't leave a question or a record behind" {
 
 test "a choice has to be a steward's own" {
   (open, group) = (converting("TBD"), group_id("tbd"))
-  decision = Decision { answer: :blank, by: "steward", at: now }
   for role in Role.all {
-    expect refusal(open, role, state => converter.answer_group(edit state, "c", group, decision))
+    broken = refusal(
+      open,
+      role,
+      state => converter.answer_group(edit state, "c", group, :blank, "steward", now),
+    )
+    expect broken
       == if role == :steward { "" } else { "only a steward answers for a group, in their own name" }
   }
 
+  decision = Decision { answer: :blank, by: "steward", at: now }
   var followed = Draft("TBD", :date, group), settled = Draft("TBD", :date, group)
   followed.follow([decision], :date)
   expect settled.settle(decision, :date)
