@@ -21,27 +21,20 @@ pub data Instruction is Json {
 // `blank_unreadable` is what a blank means for a group whose texts differ.
 pub type Answer = read(Instruction) | set(Value) | blank | blank_unreadable
 
-// `places` are those that a conversion to amounts had when it was given. Earlier versions left them
-// out of a record's own, and out of a group's until they'd been changed.
+// `places` are those that a conversion to amounts had when it was given. Where an earlier version
+// left them out, src/earlier.stet fills them in before the decision is used.
 pub data Decision { answer: Answer, by: Text, at: Moment, places: Places? = none }
 
 pub fn Decision.new(answer: Answer, by: Str, at: Moment, target: Target) -> Decision {
   Decision { answer, by, at, places: target.places() }
 }
 
-// Fills in the places, if they were left out.
-pub fn Decision.or_given_for(self, places: Places?) -> Decision {
-  Decision { ..self, places: @places else places }
-}
-
-// True if it's that decision, with at most its places filled in.
-pub fn Decision.is_same_as(self, given: Decision) -> Bool { self == given.or_given_for(@places) }
-
 // Leave to round holds for the places that it was given for, and for more.
 fn Decision.may_round_to(self, places: Int) -> Bool {
   @answer is :read(instruction)
     and instruction.round
-    and (@places is not some(agreed) or places >= agreed)
+    and @places is some(agreed)
+    and places >= agreed
 }
 
 // What a text can't be read without: a steward's say-so, or one of an instruction's fields.
@@ -109,7 +102,8 @@ pub fn Decision.applied_to(self, candidates: [Candidate], target: Target) -> Res
   claim if result is some(made) and made.is_rounded and made.value is some(:amount(amount)) {
     @answer is :read(instruction)
       and instruction.round
-      and if @places is some(agreed) { amount.fraction.size >= agreed }
+      and @places is some(agreed)
+      and amount.fraction.size >= agreed
   }
 
   made = try (try @answer.fitted_to(target)).applied_to(candidates)
@@ -214,28 +208,20 @@ fn Decision.fits_in(self, places: Places, candidates: [Candidate]) -> Bool {
 // With three, the first that fits would make it 1.255. So this goes through the decisions with the
 // places that each was given for, and keeps the last that settled the text, and any after it that
 // read the text the same way.
-pub fn in_force(
-  decisions: [Decision],
-  candidates: [Candidate],
-  first_places: Places,
-) -> List<Decision> {
-  claim every decision in result {
-    any given in decisions { decision == given.or_given_for(first_places) }
-  }
+pub fn in_force(decisions: [Decision], candidates: [Candidate]) -> List<Decision> {
+  claim every decision in result { decisions.has(decision) }
 
   // So however many places there are now, the text has the same decimal mark.
   claim if not candidates.is_empty() {
     every one in result, other in result { one.reading() == other.reading() }
   }
 
-  if candidates.is_empty() {
-    return decisions.map(given => given.or_given_for(first_places))
-  }
+  if candidates.is_empty() { return copy decisions }
 
   var kept = List<Decision>()
-  for given in decisions {
-    if not candidates.any(candidate => candidate.reading == given.reading()) { continue }
-    (decision, places) = (given.or_given_for(first_places), given.places else first_places)
+  for decision in decisions {
+    if not candidates.any(candidate => candidate.reading == decision.reading()) { continue }
+    places = decision.places else panic("a decision about amounts has its places")
     was_open = not kept.any(earlier => earlier.fits_in(places, candidates))
     if was_open and decision.fits_in(places, candidates) { kept.clear() }
     if kept.all(earlier => earlier.reading() == decision.reading()) { kept.push(decision) }

@@ -9,6 +9,7 @@ import ./amount { Places }
 import ./answer { Answer, Decision, Need, in_force }
 import ./candidate { all_mean }
 import ./draft { Draft, Status }
+import ./earlier
 import ./entry { Entry }
 import ./shape { earlier_shape, group_id, is_one_text, shape_of }
 import ./state { Cell, Conversion, Field, Group, Pass, State, Typed, whole_field }
@@ -95,11 +96,11 @@ pub fn set_entry(edit state: State, table: Str, field: Str, record: Str, new: En
   // While a conversion is open, an edit leaves the record with a draft of just the text that was
   // sent.
   claim if succeeds and (old state).conversion_of(table, field, :open) is some((id, _)) {
-    earlier = (old state).cells.row((table, field, record))?.text
-    if new is some(:text(text)) and earlier != text {
+    had = (old state).cells.row((table, field, record))?.text
+    if new is some(:text(text)) and had != text {
       state.cells.row((table, field, record))?.text == text
         and state.drafts.row((id, record))?.original == text
-    } else if new is none and earlier is not none {
+    } else if new is none and had is not none {
       state.drafts.row((id, record)) is none
     }
   }
@@ -171,7 +172,7 @@ fn put_draft(
   if not state.groups.has((id, group)) { state.groups.insert((id, group), Group { shape }) }
   var draft = Draft(text, target, group)
   if own is some(decision) and not draft.settle(decision, target) { draft.put_aside(decision) }
-  follow_group(edit draft, state.group(id, group).decisions, conversion)
+  follow_group(edit draft, earlier.group_decisions(state.group(id, group), conversion), conversion)
   state.drafts.put((id, record), draft)
 }
 
@@ -179,18 +180,14 @@ fn put_draft(
 // texts, even those typed later, so that the answer covers no more and no less than it did.
 fn grouped_as(state: State, id: Str, text: Str, target: Target) -> Text {
   shape = shape_of(text, target)
-  earlier = earlier_shape(text, shape) else return shape
-  if state.groups.get((id, group_id(earlier)))?.was_answered() == true { earlier } else { shape }
+  had = earlier_shape(text, shape) else return shape
+  if state.groups.get((id, group_id(had)))?.was_answered() == true { had } else { shape }
 }
 
 fn follow_group(edit draft: Draft, decisions: [Decision], conversion: Conversion) {
-  match conversion.first_places {
-    some(first) => {
-      admitted = decisions.filter(decision => draft.admits(decision.answer))
-      draft.follow(in_force(admitted, draft.candidates, first), conversion.target)
-    }
-    none => draft.follow(decisions, conversion.target)
-  }
+  if not conversion.has_changed_places() { return draft.follow(decisions, conversion.target) }
+  admitted = decisions.filter(decision => draft.admits(decision.answer))
+  draft.follow(in_force(admitted, draft.candidates), conversion.target)
 }
 
 // Opens a conversion. Its pass is then due.
@@ -237,7 +234,7 @@ pub fn change_places(
   state.conversions.put(id, Conversion {
     ..conversion,
     target: :amount(AmountType { ..wanted, places }),
-    first_places: conversion.first_places else wanted.places,
+    first_places: conversion.starting_places(),
   })
 
   state.passes.put((id, whole_field), Pass { due: now })
@@ -356,7 +353,12 @@ fn scan(edit state: State, id: Str, after: Str, batch: BatchSize) -> List<Text> 
 
     cell = state.cells.get((conversion.table, conversion.field, record))
       else panic("the walk has just listed it")
-    own = state.drafts.get((id, record))?.decision_to_keep(conversion.first_places)
+    own = if state.drafts.get((id, record)) is some(last) {
+      earlier.own_decision(last, conversion)
+    } else {
+      none
+    }
+
     put_draft(edit state, id, conversion, record, cell.text, own)
   }
 
@@ -405,7 +407,7 @@ fn review(edit state: State, id: Str, group: Str, after: Str, batch: BatchSize) 
   claim changes_only_outcomes(old state, state, id)
 
   conversion = state.conversion(id)
-  decisions = state.group(id, group).decisions
+  decisions = earlier.group_decisions(state.group(id, group), conversion)
   keys =
     state.drafts.all_with_key(it => it.group, (id, group)).after((id, after)).limit(batch).keys()
   prove every key in keys { key.0 == id }
@@ -450,7 +452,7 @@ pub fn answer_group(edit state: State, id: Str, group: Str, sent: Answer, by: St
 
   // Until a pass has reached them, questions that an earlier answer settles would still look open.
   // New places may let it settle more.
-  is_changing_places = conversion.first_places is not none and state.is_reading(id)
+  is_changing_places = conversion.has_changed_places() and state.is_reading(id)
   may_be_settled = answer is :read(_) and not found.decisions.is_empty() and is_changing_places
   if state.passes.has((id, group)) or may_be_settled {
     fail error.conflict("The group's last answer is still being applied.", code: "busy")

@@ -1,9 +1,9 @@
 // What a conversion makes of one record's text. Only this module can make or change a Draft.
 import unicode
 import server/store
-import ./amount { Places }
 import ./answer { Answer, Decision, Instruction, Result }
 import ./candidate { Candidate, all_mean, sole_value }
+import ./earlier
 import ./readers/amounts
 import ./readers/choices
 import ./readers/dates
@@ -181,20 +181,14 @@ pub fn Draft.own_decision(self) -> Decision? {
   if @outcome is :chosen(_, decision, :record) { decision } else { @waiting }
 }
 
-// Returns the record's own answer, for its next draft. If that doesn't say which places it was
-// given for, it may have been the conversion's first or the draft's, so it's held to the larger.
-pub fn Draft.decision_to_keep(self, first_places: Places?) -> Decision? {
-  decision = try @own_decision()
-  some(:amount(amount)) = @value() else return decision
-  decision.or_given_for(max(amount.fraction.size, first_places else 0))
-}
-
 // The fewest places in which the record's own answer would still fit.
 pub fn Draft.places_needed(self) -> Int {
   :chosen(made, decision, :record) = @outcome else return 0
   some(:amount(amount)) = made.value else return 0
   if decision.answer is not :read(Instruction { round: true, .. }) { return amount.places_needed() }
-  agreed = decision.places else amount.fraction.size
+
+  // An index can't see the conversion. Its first places count once the draft has been read again.
+  agreed = earlier.own_places(decision, amount, starting_places: none)
   if made.is_rounded { agreed } else { min(agreed, amount.places_needed()) }
 }
 

@@ -11,7 +11,15 @@ import ./value { AmountType }
 
 const money: Target = :amount(AmountType { places: 2 })
 
-fn decided(answer: Answer) -> Decision { Decision { answer, by: "sue", at: Moment.epoch() } }
+fn decided(answer: Answer, target: Target = :date) -> Decision {
+  Decision(answer, "sue", Moment.epoch(), target)
+}
+
+// A draft as versions up to 544f113 saved it, whose own answer doesn't name its places.
+pub fn without_places(draft: Draft) -> Draft {
+  :chosen(made, decision, scope) = draft.outcome else panic("it has been answered")
+  Draft { ..draft, outcome: :chosen(made, Decision { ..decision, places: none }, scope) }
+}
 
 fn Draft.shown(self) -> Text {
   match @value() {
@@ -24,7 +32,7 @@ fn Draft.shown(self) -> Text {
 
 fn after(text: Str, target: Target, instructions: [Instruction]) -> Text {
   var draft = Draft(text, target, "")
-  draft.follow(instructions.map(instruction => decided(:read(instruction))), target)
+  draft.follow(instructions.map(instruction => decided(:read(instruction), target)), target)
   draft.shown()
 }
 

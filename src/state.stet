@@ -51,8 +51,13 @@ pub data Conversion {
   started_by: Text,
   started_at: Moment,
   switched_at: Moment? = none,
-  first_places: Places? = none,  // what it started with, once an administrator has changed them
+  first_places: Places? = none,  // saved at the first change of places, for the two methods below
 }
+
+// True even if they've been changed back since.
+pub fn Conversion.has_changed_places(self) -> Bool { @first_places is not none }
+
+pub fn Conversion.starting_places(self) -> Places? { @first_places else @target.places() }
 
 // Each key begins with the conversion's id. Statuses, readings and needs go by their names.
 pub data DraftIndexes {
@@ -185,6 +190,11 @@ pub fn State.count_in_group(self, id: Str, group: Str, status: Status) -> Int {
   @drafts.count_by(it => it.group_status, (id, group, status.name))
 }
 
+// True if it's the one that was given, with at most the places that an earlier version left out.
+fn is_same_decision(decision: Decision, given: Decision) -> Bool {
+  decision == Decision { ..given, places: given.places else decision.places }
+}
+
 pub State is saved_state.Stored {
   keeps_members = true
 
@@ -304,12 +314,12 @@ pub State is saved_state.Stored {
       draft = later else return true
       follows_its_group = draft.outcome is not :chosen(_, decision, :group)
         or (groups.get((id, draft.group)) is some(group)
-          and group.decisions.any(given => decision.is_same_as(given)))
+          and group.decisions.any(given => is_same_decision(decision, given)))
       own = draft.own_decision() else return follows_its_group
       is_kept = earlier is some(was)
         and was.original == draft.original
         and was.own_decision() is some(given)
-        and own.is_same_as(given)
+        and is_same_decision(own, given)
       follows_its_group and (is_kept or (is_steward and own.by == tx.user_id))
     })
 

@@ -216,14 +216,14 @@ test "a mixed group's blank can't empty a text that has a reading" {
 test "leave to round can't be used for fewer places than it was given for" {
   (places, group) = (each(1, 2, 3), group_id("N.N"))
   rounding = Instruction { reading: :decimal_point, round: true }
-  decision = Decision { answer: :read(rounding), by: "steward", at: now }
 
   // The conversion began with two places, which is what an answer that names none was given for.
   target: Target = :amount(AmountType { places })
   var before = converting("19.9875", target)
   force_target(edit before, AmountType { places }, 2)
   var rounded = Draft("19.9875", target, group)
-  expect rounded.settle(decision, target)
-  expect refusal(before, :steward, state => state.drafts.put(("c", "r"), rounded))
+  expect rounded.settle(Decision(:read(rounding), "steward", now, target), target)
+  saved = draft.without_places(rounded)
+  expect refusal(before, :steward, state => state.drafts.put(("c", "r"), saved))
     == if places < 2 { "no amount is rounded to fewer places than were agreed to" } else { "" }
 }

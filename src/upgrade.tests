@@ -94,6 +94,23 @@ test "a record's earlier leave to round holds for its places and more, and no fe
   })
 }
 
+test "a group's earlier leave to round holds for the first places and more, and no fewer"
+    with scenarios {
+  upgrade_from(both_marks, team => {
+    conversion = team.conversion_of("due")
+    later = team.add(["0.1255"])
+    expect team.outcomes(conversion, later) == ["0.13 rounded by ann"]
+    for (places, outcome) in [
+      (1, "open"),
+      (3, "0.126 rounded by ann"),
+      (2, "0.13 rounded by ann"),
+    ] {
+      expect team.change_places(conversion, places).status() == 200
+      expect team.outcomes(conversion, later) == [outcome]
+    }
+  })
+}
+
 test "amounts that an earlier version rounded too far are questions, and keep their answers"
     with scenarios {
   upgrade_from(rounded, team => {
