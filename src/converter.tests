@@ -2,8 +2,8 @@
 // model's readings are written out by hand, and it works each value out afresh.
 import json
 import sim
-import server/saved_state
 import ./answer { Instruction }
+import ./changes { broken_rule, conversion_to, finish_work, new_state, now, small_batch, work }
 import ./entry { AnswerEntry }
 
 table Kind | target: Str {
@@ -154,27 +154,9 @@ fn Model.questions(self) -> Int { Row.all.count(row => @value(row) is none) }
 
 fn Model.suits(self, kind: Kind?) -> Bool { kind is none or kind == @kind }
 
-const now = Moment.epoch()
-const small_batch = 2
-
 fn begin(edit state: State, edit model: Model) {
   model = Model { ..model, id: model.id + "+", rulings: [], own: Map() }
-  start(edit state, model.id, Conversion {
-    table: "jobs",
-    field: "due",
-    target: json.decode<Target>(model.kind.target),
-    started_by: "root",
-    started_at: now,
-  })
-}
-
-// Does a batch of any one pass. Returns false if there's none.
-fn work(edit state: State) -> Bool {
-  due = state.passes.all().keys()
-  if due.is_empty() { return false }
-  (id, group) = due[Sim.below(due.size)]
-  advance(edit state, id, group, now, small_batch)
-  true
+  start(edit state, model.id, conversion_to(json.decode<Target>(model.kind.target)))
 }
 
 fn give_ruling(edit state: State, edit model: Model, ruling: Ruling) {
@@ -211,8 +193,8 @@ fn take_step(edit state: State, edit model: Model, step: Step) {
       set_entry(edit state, "jobs", "due", row.name, none, now)
       model.write(row, none)
     }
-    :work => _ = work(edit state)
-    :finish_work => while work(edit state) {}
+    :work => work(edit state)
+    :finish_work => finish_work(edit state)
     :rule_for(row) => {
       for_row = rulings.filter(ruling => ruling.shape == model.typed.get(row)?.shape)
       if not for_row.is_empty() { give_ruling(edit state, edit model, sim.one_of(for_row)) }
@@ -274,9 +256,7 @@ fn is_switched(state: State, model: Model) -> Bool {
 
 // Call this after each change, with the state from before it.
 fn expect_agreement(before: State, state: State, model: Model) {
-  var tx = saved_state.fake_tx("root", now, role: 2)
-  saved_state.run_rules(before, state, edit tx)
-  expect tx.broken_rule is none
+  expect broken_rule(before, state, "root", role: 2) == ""
 
   stage = state.conversion(model.id).stage
   if stage == :switched or (stage == :open and not state.is_working(model.id)) {
@@ -343,12 +323,11 @@ fn play(edit state: State, edit model: Model, round: Round) {
 }
 
 test "conversions, one after another, agree with a plain model" (rounds: [Round; 3]) {
-  var state = State {}, model = Model {}
-  state.fields.put(("jobs", "due"), Field {})
+  var state = new_state(), model = Model {}
   for round in rounds { play(edit state, edit model, round) }
 
   // Nothing is left of those that were canceled.
-  while work(edit state) {}
+  finish_work(edit state)
   expect state.drafts.size() == model.originals.values().sum(originals => originals.size)
 }
 
@@ -362,12 +341,11 @@ fn expect_resending_changes_nothing(edit state: State) {
 test "whatever a record shows can be sent back, at every stage" {
   longest = List.filled_by(4, spare => "9".repeat(10_000 - spare))
   text = each(Typing.all.map(typing => "{typing.text}") + longest)
-  var state = State {}, model = Model { kind: each(Kind.all) }
-  state.fields.put(("jobs", "due"), Field {})
+  var state = new_state(), model = Model { kind: each(Kind.all) }
   set_entry(edit state, "jobs", "due", "a", :text(text), now)
   begin(edit state, edit model)
   expect_resending_changes_nothing(edit state)
-  while work(edit state) {}
+  finish_work(edit state)
   expect_resending_changes_nothing(edit state)
   if is_switched(state, model) {
     undo(edit state, model.id)
@@ -393,19 +371,18 @@ test "a walk skips no later record" (table: Text, field: Text, after: Text, draw
 }
 
 test "an answer isn't judged by a draft that's still for the earlier places" {
-  var state = State {}, model = Model { kind: :amount }
-  state.fields.put(("jobs", "due"), Field {})
+  var state = new_state(), model = Model { kind: :amount }
   for at, text in ["TBD", "1,250", "1,255", "1.255"] {
     set_entry(edit state, "jobs", "due", Row.all[at].name, :text(text), now)
   }
 
   begin(edit state, edit model)
-  while work(edit state) {}
+  finish_work(edit state)
   (id, group) = (model.id, group_id("N,N"))
   by_point: Answer = :read(Instruction { reading: :decimal_point })
   by_comma: Answer = :read(Instruction { reading: :decimal_comma })
   answer_group(edit state, id, group, by_comma, "root", now)
-  while work(edit state) {}
+  finish_work(edit state)
 
   // 1,255 still looks open, though the group's first answer fits it now.
   change_places(edit state, id, 3, now, small_batch)
@@ -415,14 +392,14 @@ test "an answer isn't judged by a draft that's still for the earlier places" {
     ..,
   }
 
-  while work(edit state) {}
+  finish_work(edit state)
   expect state.count_in_group(id, group, :open) == 0
 
   // 1.255 still looks as if it fits, and then as if it doesn't.
   own = [RecordAnswer { record: "d", text: "1.255", answer: by_point }]
   change_places(edit state, id, 2, now, small_batch)
   expect answer_records(edit state, id, own, "root", now) fails error.Error { status: 409, .. }
-  while work(edit state) {}
+  finish_work(edit state)
   change_places(edit state, id, 3, now, small_batch)
   answer_records(edit state, id, own, "root", now)
 }

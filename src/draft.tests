@@ -1,18 +1,17 @@
-import sim
 import time
-import server/saved_state
 import ./amount { Amount, Places }
 import ./answer { Answer, CenturyStart, DayOfMonth, Instruction, Year }
 import ./candidate { Reading }
+import ./changes { conversion_to, finish_work, now, work }
 import ./converter
 import ./shape { group_id }
-import ./state { Cell, Conversion, Field, Group, Pass, State, whole_field }
+import ./state { Cell, Field, Group, Pass, State, whole_field }
 import ./value { AmountType }
 
 const money: Target = :amount(AmountType { places: 2 })
 
 fn decided(answer: Answer, target: Target = :date) -> Decision {
-  Decision(answer, "sue", Moment.epoch(), target)
+  Decision(answer, "sue", now, target)
 }
 
 // A draft as versions up to 544f113 saved it, whose own answer doesn't name its places.
@@ -154,21 +153,12 @@ test "an amount that was set takes the target's places, unless it would lose a d
   }
 }
 
-const now = Moment.epoch()
-
 // The open conversion "c" straight after an upgrade from a version that had no reading for these
 // texts of this shape. Its records' ids count from 0.
 fn upgraded(shape: Str, texts: [Str]) -> State {
   var state = State {}
   state.fields.put(("jobs", "due"), Field { conversion: "c" })
-  state.conversions.put("c", Conversion {
-    table: "jobs",
-    field: "due",
-    target: :date,
-    started_by: "root",
-    started_at: now,
-  })
-
+  state.conversions.put("c", conversion_to(:date))
   group = group_id(shape)
   state.groups.put(("c", group), Group { shape })
   for at, text in texts {
@@ -183,11 +173,7 @@ fn upgraded(shape: Str, texts: [Str]) -> State {
 // Does what the background job does, for this many records and under the rules.
 fn catch_up(edit state: State, records: converter.BatchSize) {
   expect state.is_working("c")
-  before = copy state
-  converter.advance(edit state, "c", whole_field, now, records)
-  var tx = saved_state.fake_tx("", now, role: 0)
-  saved_state.run_rules(before, state, edit tx)
-  expect tx.broken_rule is none
+  changes.advance(edit state, "c", whole_field, records)
 }
 
 fn give(edit state: State, shape: Str, answer: Answer) {
@@ -260,17 +246,6 @@ fn numbered_answer(phrase: Phrase, number: Int) -> (Answer, Text) {
   (:set(:date(date)), "{date}")
 }
 
-// Does a batch of any one pass.
-fn work(edit state: State) {
-  due = state.passes.all().keys()
-  if due.is_empty() { return }
-  before = copy state
-  converter.advance(edit state, "c", due[Sim.below(due.size)].1, now, 2)
-  var tx = saved_state.fake_tx("", now, role: 0)
-  saved_state.run_rules(before, state, edit tx)
-  expect tx.broken_rule is none
-}
-
 test "an answer covers just the texts of the shape that it was given for, across upgrades" (
   saved: List<(Phrase, Bool)>,
   steps: List<Step>,
@@ -307,7 +282,7 @@ test "an answer covers just the texts of the shape that it was given for, across
         typed.push(phrase)
       }
       :work => work(edit state)
-      :finish_work => while state.is_working("c") { work(edit state) }
+      :finish_work => finish_work(edit state)
       :answer(phrase) => {
         (answer, shown) = numbered_answer(phrase, number)
         converter.answer_group(

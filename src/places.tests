@@ -2,13 +2,13 @@
 // model counts in hundred-thousandths, and its readings are written out by hand.
 import error
 import sim
-import server/saved_state
 import ./answer { Answer, Instruction }
+import ./changes { broken_rule, conversion_to, finish_work, new_state, now, small_batch, work }
 import ./converter { RecordAnswer }
 import ./entry { AnswerEntry }
 import ./shape { group_id }
-import ./state { Conversion, Field, State }
-import ./value { AmountType, Target }
+import ./state { State }
+import ./value { AmountType }
 
 type Places = Int where 0 <= it <= 5
 
@@ -130,9 +130,6 @@ fn Model.answer_group(edit self, shape: Str, said: Said) {
   @for_groups.push((shape, said))
 }
 
-const now = Moment.epoch()
-const small_batch = 2
-
 // Fails if an amount that's set has no room in the conversion's places.
 fn Said.answer(self, state: State) -> Answer {
   sent: AnswerEntry = match @saying {
@@ -159,18 +156,7 @@ fn attempt(
     return false
   }
 
-  var tx = saved_state.fake_tx(user, now, role)
-  saved_state.run_rules(before, state, edit tx)
-  expect tx.broken_rule is none
-  true
-}
-
-// Does a batch of any one pass. Returns false if there's none.
-fn work(edit state: State) -> Bool {
-  due = state.passes.all().keys()
-  if due.is_empty() { return false }
-  (id, group) = due[Sim.below(due.size)]
-  expect attempt(edit state, "", 0, it => converter.advance(edit it, id, group, now, small_batch))
+  expect broken_rule(before, state, user, role) == ""
   true
 }
 
@@ -215,8 +201,8 @@ fn take_step(edit state: State, edit model: Model, step: Step) {
       if model.typed.get(row) != price { _ = model.own.swap_remove(row) }
       model.typed[row] = price
     }
-    :work => _ = work(edit state)
-    :finish_work => while work(edit state) {}
+    :work => work(edit state)
+    :finish_work => finish_work(edit state)
     :answer_group(row, mark, may_round) => {
       shape = model.typed[row].shape
       said = model.next_said(if shape == "free" { :set_to_quarter } else { :read(mark, may_round) })
@@ -279,24 +265,15 @@ fn expect_agreement(state: State, model: Model) {
 
 // The record "z" keeps the conversion open until the steps are over.
 fn play(places: Places, prices: [Price; 5], steps: [Step]) {
-  var state = State {}, model = Model { places }
-  state.fields.put(("jobs", "due"), Field {})
+  var state = new_state(), model = Model { places }
   write(edit state, "z", "TBD")
   for at, row in Row.all {
     write(edit state, row.name, prices[at].text)
     model.typed[row] = prices[at]
   }
 
-  target: Target = :amount(AmountType { places })
-  converter.start(edit state, "c", Conversion {
-    table: "jobs",
-    field: "due",
-    target,
-    started_by: "root",
-    started_at: now,
-  })
-
-  while work(edit state) {}
+  converter.start(edit state, "c", conversion_to(:amount(AmountType { places })))
+  finish_work(edit state)
   for step in steps { take_step(edit state, edit model, step) }
 
   for row in Row.all {

@@ -1,26 +1,16 @@
 // These break each rule in `State.rules` on purpose. The routes never do, so nothing else would
 // notice if a rule were weakened or removed.
 import ./answer { Instruction }
+import ./changes { broken_rule, conversion_to, new_state, now }
 import ./converter
 import ./shape { group_id }
 import ./value { AmountType }
 
-const now = Moment.epoch()
-
 // The record "r" holds `text`, and the conversion "c" of its field has read it.
 fn converting(text: Str, target: Target = :date) -> State {
-  var state = State {}
-  state.fields.put(("jobs", "due"), Field {})
+  var state = new_state()
   state.cells.put(("jobs", "due", "r"), Cell { text })
-  conversion = Conversion {
-    table: "jobs",
-    field: "due",
-    target,
-    started_by: "root",
-    started_at: now,
-  }
-
-  converter.start(edit state, "c", conversion)
+  converter.start(edit state, "c", conversion_to(target))
   converter.advance(edit state, "c", whole_field, now)
   state
 }
@@ -28,10 +18,8 @@ fn converting(text: Str, target: Target = :date) -> State {
 // Returns the name of the rule that refuses this edit, or "". With no role, it's background work.
 fn refusal(before: State, role: Role?, make_edit: fn(edit State)) -> Text {
   var after = copy before
-  var tx = saved_state.fake_tx(role?.name else "", now, role?.rank else 0)
   make_edit(edit after)
-  saved_state.run_rules(before, after, edit tx)
-  if tx.broken_rule is some(rule) { "{rule.text()}" } else { "" }
+  broken_rule(before, after, role?.name else "", role?.rank else 0)
 }
 
 // Puts the conversion at this stage, and dates it to suit.
