@@ -33,6 +33,7 @@ test "edits that race with the last answer are in the switch, or are refused" wi
 // A client that repeats a request sends it under the same key.
 fn Team.keyed(self, key: Str) -> Team {
   Team {
+    ..self,
     admin: @admin.with_header("idempotency-key", key),
     steward: @steward.with_header("idempotency-key", key),
     editor: @editor.with_header("idempotency-key", key),
@@ -135,16 +136,27 @@ test "changes of places that race with the last answer are in the switch, or are
   })
 }
 
-// Takes a table through every route, and leaves a conversion open. Everyone is in the one team.
-fn set_up(name: Str) -> Customer {
-  admin = log_in("root")
-  for role in ["steward", "editor", "spare"] {
-    _ = scenes.add_member(admin, "{name}-{role}", if role == "spare" { "editor" } else { role })
-  }
+// Each customer has a table, a steward and an editor of their own, though all are in the one team.
+fn team_for(name: Str) -> Team {
+  Team { ..new_team("{name}-steward", "{name}-editor"), table: name }
+}
 
-  (steward, editor, spare) =
-    (log_in("{name}-steward"), log_in("{name}-editor"), log_in("{name}-spare"))
-  _ = spare.post(
+const two_questions: List<Str> = ["3/4/21", "TBD"]
+
+// Converts the field to dates, and answers one of `two_questions` for its group and one by itself.
+fn Team.convert_and_answer(self, ids: [Text]) -> Text {
+  conversion = @convert(to_date)
+  _ = @answer(conversion, "N/N/N", month_first)
+  _ = @answer_records(conversion, [(ids[1], "TBD", blank)])
+  conversion
+}
+
+// Takes a table through every route, and leaves a conversion open.
+fn set_up(name: Str) -> Customer {
+  team = team_for(name)
+  (admin, steward, editor) = (team.admin, team.steward, team.editor)
+  _ = scenes.add_member(admin, "{name}-spare", "editor")
+  _ = log_in("{name}-spare").post(
     "/password",
     json.object()
       .put("old_password", "{name}-spare password")
@@ -152,27 +164,19 @@ fn set_up(name: Str) -> Customer {
       .finish(),
   )
 
-  table = "/tables/{name}"
-  _ = admin.post("/tables", json.object().put("name", name).finish())
-  _ = admin.post("{table}/fields", `{"name":"due"}`)
-  convert = "{table}/fields/due/conversions"
-  undone = admin.post(convert, `{"to":{"type":"amount","places":2}}`).text_at("id")
-  _ = admin.post("/conversions/{undone}/undo", "")
-  added =
-    editor.post("{table}/records", `{"records":[{"due":{"text":"3/4/21"}},{"due":{"text":"TBD"}}]}`)
-  refitted = admin.post(convert, `{"to":{"type":"amount","places":2}}`).text_at("id")
-  _ = admin.post("/conversions/{refitted}/places", `{"places":4}`)
-  _ = admin.post("/conversions/{refitted}/cancel", "")
-  canceled = admin.post(convert, `{"to":{"type":"choice","options":["TBD"]}}`).text_at("id")
-  _ = admin.post("/conversions/{canceled}/cancel", "")
+  _ = team.fill([])
+  _ = admin.post("{team.convert(to_cents)}/undo", "")
+  ids = team.add(two_questions)
+  refitted = team.convert(to_cents)
+  _ = team.change_places(refitted, 4)
+  _ = admin.post("{refitted}/cancel", "")
+  _ = admin.post("{team.convert(`{"type":"choice","options":["TBD"]}`)}/cancel", "")
 
-  started = admin.post(convert, `{"to":{"type":"date"}}`)
-  conversion = "/conversions/{started.text_at("id")}"
-  team = Team { admin, steward, editor }
-  _ = team.answer(conversion, "N/N/N", month_first)
+  // A third question keeps the answers from switching the field.
+  _ = team.add(["soon"])
+  conversion = team.convert_and_answer(ids)
   _ = steward.delete("{group_path(conversion, "N/N/N")}/answers")
-  _ = team.answer_records(conversion, [(added.text_at("ids.1"), "TBD", blank)])
-  _ = editor.patch("{table}/records/{added.text_at("ids.1")}", `{"values":{"due":{"text":"soon"}}}`)
+  _ = team.retype(ids[1], "soon")
 
   for_admins = "POST DELETE /members/* /tables /tables/:table/fields/* /conversions/:id/places /conversions/:id/cancel /conversions/:id/undo"
   Customer {
@@ -189,24 +193,13 @@ test "each route keeps out strangers, and the roles that it isn't for" with scen
 // An administrator may use every route, and a short set-up keeps the search quick.
 fn set_up_alone(name: Str) -> Customer {
   admin = log_in("root")
-  table = "/tables/{name}"
-  _ = admin.post("/tables", json.object().put("name", name).finish())
-  _ = admin.post("{table}/fields", `{"name":"due"}`)
-  added =
-    admin.post("{table}/records", `{"records":[{"due":{"text":"3/4/21"}},{"due":{"text":"TBD"}}]}`)
-  started = admin.post("{table}/fields/due/conversions", `{"to":{"type":"date"}}`)
-  conversion = "/conversions/{started.text_at("id")}"
-  team = Team { admin, steward: admin, editor: admin }
-  _ = team.answer(conversion, "N/N/N", month_first)
-  _ = team.answer_records(conversion, [(added.text_at("ids.1"), "TBD", blank)])
+  dates = Team { admin, steward: admin, editor: admin, table: name }
+  _ = dates.convert_and_answer(dates.fill(two_questions))
 
-  _ = admin.post("{table}/fields", `{"name":"cost"}`)
-  _ = admin.post(
-    "{table}/records",
-    `{"records":[{"cost":{"text":"0.0375"}},{"cost":{"text":"TBD"}}]}`,
-  )
-  amounts = admin.post("{table}/fields/cost/conversions", `{"to":{"type":"amount","places":2}}`)
-  _ = team.change_places("/conversions/{amounts.text_at("id")}", 4)
+  amounts = Team { ..dates, field: "cost" }
+  amounts.add_field()
+  _ = amounts.add(["0.0375", "TBD"])
+  _ = amounts.change_places(amounts.convert(to_cents), 4)
   Customer { people: [admin] }
 }
 
@@ -218,25 +211,11 @@ test "no sequence of requests breaks a rule" (seed: request_search.Seed) with sc
 // The administrator only starts the conversion, since searching as all three takes three times as
 // long. One question is left open, so a single answer, edit or deletion can switch the field.
 fn set_up_team(name: Str) -> Customer {
-  admin = log_in("root")
-  for role in ["steward", "editor"] { _ = scenes.add_member(admin, "{name}-{role}", role) }
-  (steward, editor) = (log_in("{name}-steward"), log_in("{name}-editor"))
-
-  table = "/tables/{name}"
-  _ = admin.post("/tables", json.object().put("name", name).finish())
-  _ = admin.post("{table}/fields", `{"name":"due"}`)
-  texts = `{"records":[{"due":{"text":"3/4/21"}},{"due":{"text":"TBD"}},{"due":{"text":"soon"}}]}`
-  added = editor.post("{table}/records", texts)
-  started = admin.post("{table}/fields/due/conversions", `{"to":{"type":"date"}}`)
-  conversion = "/conversions/{started.text_at("id")}"
-  team = Team { admin, steward, editor }
-  _ = team.answer(conversion, "N/N/N", month_first)
-  _ = team.answer_records(conversion, [(added.text_at("ids.1"), "TBD", blank)])
-  _ = editor.patch(
-    "{table}/records/{added.text_at("ids.2")}",
-    `{"values":{"due":{"text":"later"}}}`,
-  )
-  Customer { people: [steward, editor] }
+  team = team_for(name)
+  ids = team.fill(two_questions + ["soon"])
+  _ = team.convert_and_answer(ids)
+  _ = team.retype(ids[2], "later")
+  Customer { people: [team.steward, team.editor] }
 }
 
 // A steward and an editor can't use these, or seldom do.

@@ -19,38 +19,55 @@ pub fn add_member(admin: TestClient, name: Str, role: Str) -> Reply {
   admin.post("/members", body.finish())
 }
 
-pub data Team { admin: TestClient, steward: TestClient, editor: TestClient }
-
-pub fn new_team() -> Team {
-  admin = log_in("root")
-  expect add_member(admin, "sue", "steward").status() == 201
-  expect add_member(admin, "ed", "editor").status() == 201
-  Team { admin, steward: log_in("sue"), editor: log_in("ed") }
+// Three people, and the field that they work on.
+pub data Team {
+  admin: TestClient,
+  steward: TestClient,
+  editor: TestClient,
+  table: Text = "jobs",
+  field: Text = "due",
 }
 
-// Makes the table "jobs", whose field "due" has these texts, and returns the records' ids.
+pub fn new_team(steward: Str = "sue", editor: Str = "ed") -> Team {
+  admin = log_in("root")
+  expect add_member(admin, steward, "steward").status() == 201
+  expect add_member(admin, editor, "editor").status() == 201
+  Team { admin, steward: log_in(steward), editor: log_in(editor) }
+}
+
+// Makes the table and its field, with these texts, and returns the records' ids.
 pub fn Team.fill(self, texts: [Str]) -> List<Text> {
-  expect @admin.post("/tables", `{"name":"jobs"}`).status() == 201
-  expect @admin.post("/tables/jobs/fields", `{"name":"due"}`).status() == 201
+  expect @admin.post("/tables", json.object().put("name", @table).finish()).status() == 201
+  @add_field()
   @add(texts)
+}
+
+pub fn Team.add_field(self) {
+  body = json.object().put("name", @field).finish()
+  expect @admin.post("/tables/{@table}/fields", body).status() == 201
 }
 
 data Ids is json.Json { ids: List<Text> }
 
-fn due_text(text: Str) -> Text { `{"due":{"text":` + json.quote(text) + `}}` }
+fn Team.in_field(self, entry: Str) -> Text { `{` + json.quote(@field) + `:` + entry + `}` }
+
+fn text_entry(text: Str) -> Text { json.object().put("text", text).finish() }
 
 pub fn Team.add(self, texts: [Str]) -> List<Text> {
-  records = texts.map(text => due_text(text)).join(",")
-  json.decode<Ids>(@editor.post("/tables/jobs/records", `{"records":[` + records + `]}`).body).ids
+  body = `{"records":[` + texts.map(text => @in_field(text_entry(text))).join(",") + `]}`
+  reply = @editor.post("/tables/{@table}/records", body)
+  json.try_decode<Ids>(reply.body)?.ids else panic("the records were refused")
 }
 
-pub fn Team.retype(self, id: Str, text: Str) -> Reply {
-  @editor.patch("/tables/jobs/records/{id}", `{"values":` + due_text(text) + `}`)
+pub fn Team.enter(self, id: Str, entry: Str) -> Reply {
+  @editor.patch("/tables/{@table}/records/{id}", `{"values":` + @in_field(entry) + `}`)
 }
+
+pub fn Team.retype(self, id: Str, text: Str) -> Reply { @enter(id, text_entry(text)) }
 
 // Returns a record's values as JSON.
 pub fn Team.values(self, id: Str) -> Text {
-  @editor.get("/tables/jobs/records/{id}").json_at("values")
+  @editor.get("/tables/{@table}/records/{id}").json_at("values")
 }
 
 pub fn date_values(date: Str) -> Text { `{"due":{"date":"` + date + `"}}` }
@@ -62,10 +79,10 @@ pub const to_cents = `{"type":"amount","places":2,"currency":["$"]}`
 pub const to_status = `{"type":"choice","options":["Open","Closed"]}`
 
 pub fn Team.ask_to_convert(self, target: Str) -> Reply {
-  @admin.post("/tables/jobs/fields/due/conversions", `{"to":` + target + `}`)
+  @admin.post("/tables/{@table}/fields/{@field}/conversions", `{"to":` + target + `}`)
 }
 
-// Starts a conversion of "due", and returns its path.
+// Starts a conversion of the field, and returns its path.
 pub fn Team.convert(self, target: Str) -> Text {
   "/conversions/{@ask_to_convert(target).text_at("id")}"
 }
@@ -119,10 +136,6 @@ pub fn Team.drafts(self, conversion: Str) -> List<Text> {
   members = @members()
   drafts = json.decode<Drafts>(@editor.get("{conversion}/records").body).items
   drafts.map(draft => "{draft.original}: {draft.outcome(members)}")
-}
-
-pub fn Team.enter(self, id: Str, entry: Str) -> Reply {
-  @editor.patch("/tables/jobs/records/{id}", `{"values":{"due":` + entry + `}}`)
 }
 
 pub fn group_path(conversion: Str, shape: Str) -> Text { "{conversion}/groups/{group_id(shape)}" }

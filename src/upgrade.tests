@@ -186,7 +186,7 @@ test "every form of text is read, grouped and proposed as in a new conversion" w
       upgraded = team.conversion_of(field)
       found = ["records", "groups"].map(list => team.editor.get("{upgraded}/{list}").body)
       target = team.admin.post("{upgraded}/cancel", "").json_at("to")
-      _ = team.admin.post("/tables/jobs/fields/{field}/conversions", `{"to":` + target + `}`)
+      _ = Team { ..team, field }.convert(target)
       new = team.conversion_of(field)
       expect new != upgraded
       expect found == ["records", "groups"].map(list => team.editor.get("{new}/{list}").body)
