@@ -2,7 +2,7 @@
 // convert the field "due" of the table "jobs".
 import sim
 import server/saved_state
-import ./converter
+import ./converter/passes
 import ./state { Conversion, Field, State }
 import ./value { Target }
 
@@ -28,9 +28,9 @@ pub fn broken_rule(before: State, after: State, user: Str = "", role: Int = 0) -
 }
 
 // Does a batch of this pass as the background job does, under the rules.
-pub fn advance(edit state: State, id: Str, group: Str, batch: converter.BatchSize) {
+pub fn advance(edit state: State, id: Str, group: Str, batch: passes.BatchSize) {
   before = copy state
-  converter.advance(edit state, id, group, now, batch)
+  passes.advance(edit state, id, group, now, batch)
   expect broken_rule(before, state) == ""
 }
 

@@ -10,6 +10,7 @@ import server/verbs { Verbs }
 import ./access { Admin, Member }
 import ./amount { Places }
 import ./converter
+import ./converter/passes
 import ./paging { Listing, Wanted, listing }
 import ./state { Conversion, database, Stage, State, whole_field }
 import ./value { Target }
@@ -27,7 +28,7 @@ pub fn add_routes(edit router: http.Router<Text>) {
 }
 
 fn advance(edit state: State, edit tx: Tx, pass: (Text, Text)) {
-  converter.advance(edit state, pass.0, pass.1, tx.now)
+  passes.advance(edit state, pass.0, pass.1, tx.now)
 }
 
 // Call this before serving, so that no request can switch a field with another build's readings.
@@ -103,7 +104,7 @@ fn start_conversion(
     converter.start(edit state, id, conversion)
 
     // The first batch is all that a small field needs.
-    converter.advance(edit state, id, whole_field, tx.now)
+    passes.advance(edit state, id, whole_field, tx.now)
     Created(view(state, id)).respond()
   })
 }

@@ -1,4 +1,5 @@
 import server/scenarios { becomes_true }
+import ./converter/passes
 import ./shape { group_id }
 import ./scenes {
   Team, amount_values, blank, by_comma, by_point, by_point_rounded, group_path, new_team, to_cents,
@@ -56,7 +57,7 @@ test "edits are converted again, and the last question's going switches the fiel
 test "a large field is read in the background" with scenarios {
   with_server(() => {
     team = new_team()
-    ids = team.fill(List.filled(2 * converter.batch_size + 1, "open"))
+    ids = team.fill(List.filled(2 * passes.batch_size + 1, "open"))
     started = team.ask_to_convert(to_status)
     expect started.text_at("stage") == "open" and started.json_at("is_working") == "true"
     expect becomes_true(10s, () => team.stage("/conversions/{started.text_at("id")}") == "switched")
@@ -89,7 +90,7 @@ test "a conversion needs an administrator, a field and a sound target" with scen
 test "a canceled conversion leaves the text alone, and another can start at once" with scenarios {
   with_server(() => {
     team = new_team()
-    ids = team.fill(List.filled(2 * converter.batch_size + 1, "1.5"))
+    ids = team.fill(List.filled(2 * passes.batch_size + 1, "1.5"))
     canceled = team.convert(to_date)
     expect team.steward.post("{canceled}/cancel", "").status() == 403
     expect team.admin.post("{canceled}/undo", "").text_at("error") == "not_switched"

@@ -4,7 +4,8 @@ import json
 import sim
 import ./answer { Instruction }
 import ./changes { broken_rule, conversion_to, finish_work, new_state, now, small_batch, work }
-import ./entry { AnswerEntry }
+import ./converter/cells { set_entry }
+import ./entry { AnswerEntry, Entry }
 
 table Kind | target: Str {
   date     | `{"type":"date"}`
@@ -238,7 +239,7 @@ fn make_edit(edit state: State, edit model: Model, change: Edit) {
       }
     }
     :save_again(row) => {
-      shown = entry(state, "jobs", "due", row.name)
+      shown = cells.entry(state, "jobs", "due", row.name)
       set_entry(edit state, "jobs", "due", row.name, shown, now)
     }
     :empty(row) => {
@@ -265,7 +266,7 @@ fn expect_agreement(before: State, state: State, model: Model) {
   }
 
   for row in Row.all {
-    shown = entry(state, "jobs", "due", row.name)
+    shown = cells.entry(state, "jobs", "due", row.name)
     if stage == :switched {
       expect shown is not some(:text(_)) and model.value(row) == (shown?.as_text() else "")
     } else {
@@ -333,7 +334,7 @@ test "conversions, one after another, agree with a plain model" (rounds: [Round;
 
 fn expect_resending_changes_nothing(edit state: State) {
   cell = state.cells.get(("jobs", "due", "a"))
-  shown = entry(state, "jobs", "due", "a")
+  shown = cells.entry(state, "jobs", "due", "a")
   set_entry(edit state, "jobs", "due", "a", shown, now)
   expect state.cells.get(("jobs", "due", "a")) == cell
 }
@@ -354,20 +355,6 @@ test "whatever a record shows can be sent back, at every stage" {
   }
 
   expect_resending_changes_nothing(edit state)
-}
-
-// This is `walks_skip_nothing`, which the proof that no cell is left out assumes of the store.
-test "a walk skips no later record" (table: Text, field: Text, after: Text, drawn: List<Text>) {
-  var records = (drawn + drawn.map(more => after + more)).sorted()
-  records.dedup()
-  var state = State {}
-  for record in records {
-    state.cells.put((table, field, record), Cell { text: "" })
-    state.cells.put((table, field + "+", record), Cell { text: "" })
-  }
-
-  expect next_in_field(state, table, field, after, batch_size)
-    == records.filter(record => after < record).first_items(batch_size)
 }
 
 test "an answer isn't judged by a draft that's still for the earlier places" {

@@ -4,6 +4,8 @@ import ./answer { Answer, CenturyStart, DayOfMonth, Instruction, Year }
 import ./candidate { Reading }
 import ./changes { conversion_to, finish_work, now, work }
 import ./converter
+import ./converter/cells
+import ./converter/passes
 import ./shape { group_id }
 import ./state { Cell, Field, Group, Pass, State, whole_field }
 import ./value { AmountType }
@@ -171,14 +173,14 @@ fn upgraded(shape: Str, texts: [Str]) -> State {
 }
 
 // Does what the background job does, for this many records and under the rules.
-fn catch_up(edit state: State, records: converter.BatchSize) {
+fn catch_up(edit state: State, records: passes.BatchSize) {
   expect state.is_working("c")
   changes.advance(edit state, "c", whole_field, records)
 }
 
 fn give(edit state: State, shape: Str, answer: Answer) {
   converter.answer_group(edit state, "c", group_id(shape), answer, "sue", now)
-  converter.advance(edit state, "c", group_id(shape), now)
+  passes.advance(edit state, "c", group_id(shape), now)
 }
 
 test "after an upgrade, a blank spares a text that has gained a reading" {
@@ -202,7 +204,7 @@ test "after an upgrade, a blank spares a text that has gained a reading" {
 
 test "until a conversion has been read again, it takes edits and answers, and doesn't switch" {
   var state = upgraded("NNNNN", ["44259", "44260"])
-  converter.set_entry(edit state, "jobs", "due", "0", :text("2021-01-01"), now)
+  cells.set_entry(edit state, "jobs", "due", "0", :text("2021-01-01"), now)
   answer: Answer = :read(Instruction { reading: :days_1900 })
   own = converter.RecordAnswer { record: "1", text: "44260", answer }
   converter.answer_records(edit state, "c", [own], "sue", now)
@@ -278,7 +280,7 @@ test "an answer covers just the texts of the shape that it was given for, across
   for number, step in steps + [:finish_work] {
     match step {
       :write(phrase) => {
-        converter.set_entry(edit state, "jobs", "due", "r{typed.size}", :text(phrase.text), now)
+        cells.set_entry(edit state, "jobs", "due", "r{typed.size}", :text(phrase.text), now)
         typed.push(phrase)
       }
       :work => work(edit state)

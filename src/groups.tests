@@ -1,6 +1,7 @@
 import json
 import tasks
 import server/scenarios { wait }
+import ./converter/passes
 import ./scenes {
   amount_values, blank, by_comma, by_point, date_values, day_first, group_path, month_first,
   new_team, to_cents, to_date, to_status, with_server,
@@ -205,10 +206,10 @@ test "a rounded amount is marked, and names who asked for that" with scenarios {
 test "a large group's answer is applied in the background, and can be taken back" with scenarios {
   with_server(() => {
     team = new_team()
-    ids = team.fill(List.filled(2 * converter.batch_size + 1, "3/4/21") + ["TBD"])
+    ids = team.fill(List.filled(2 * passes.batch_size + 1, "3/4/21") + ["TBD"])
     conversion = team.convert(to_date)
     wait(1s)
-    expect team.answer(conversion, "N/N/N", month_first).int_at("answered") == converter.batch_size
+    expect team.answer(conversion, "N/N/N", month_first).int_at("answered") == passes.batch_size
     expect team.steward.delete("{group_path(conversion, "N/N/N")}/answers").status() == 200
     wait(1s)
     expect team.editor.get(conversion).int_at("open") == ids.size

@@ -4,7 +4,7 @@ import tasks
 import server/access_test { Customer }
 import server/request_search
 import server/scenarios { becomes_true, wait }
-import ./converter { batch_size }
+import ./converter/passes { batch_size }
 import ./scenes {
   Team, amount_values, blank, date_values, day_first, group_path, log_in, month_first, new_team,
   to_cents, to_date, with_server,

@@ -5,6 +5,7 @@ import sim
 import ./answer { Answer, Instruction }
 import ./changes { broken_rule, conversion_to, finish_work, new_state, now, small_batch, work }
 import ./converter { RecordAnswer }
+import ./converter/cells
 import ./entry { AnswerEntry }
 import ./shape { group_id }
 import ./state { State }
@@ -165,7 +166,7 @@ fn write(edit state: State, record: Str, text: Str) {
     edit state,
     "ed",
     0,
-    it => converter.set_entry(edit it, "jobs", "due", record, :text(text), now),
+    it => cells.set_entry(edit it, "jobs", "due", record, :text(text), now),
   )
 }
 
@@ -284,7 +285,7 @@ fn play(places: Places, prices: [Price; 5], steps: [Step]) {
   take_step(edit state, edit model, :finish_work)
   expect state.conversion("c").stage == :switched
   for row in Row.all {
-    shown = converter.entry(state, "jobs", "due", row.name)
+    shown = cells.entry(state, "jobs", "due", row.name)
     expect shown is not some(:text(_)) and model.made(row)?.amount == (shown?.as_text() else "")
   }
 }

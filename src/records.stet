@@ -4,7 +4,7 @@ import json { Json }
 import server/http { Created, Reply, Request, Response }
 import server/verbs { Verbs }
 import ./access { Member }
-import ./converter
+import ./converter/cells
 import ./entry { Entry }
 import ./paging { Listing, Wanted, listing }
 import ./state { database, Record, State }
@@ -30,7 +30,7 @@ data RecordView is Json { id: Text, values: Map<Text, Entry> }
 fn view(state: State, table: Str, id: Str) -> RecordView {
   var values = Map<Text, Entry>()
   for (_, field) in state.fields.all().under(table).keys() {
-    values[field] = converter.entry(state, table, field, id) else continue
+    values[field] = cells.entry(state, table, field, id) else continue
   }
 
   RecordView { id, values }
@@ -45,7 +45,7 @@ fn apply(edit state: State, table: Str, id: Str, edits: Edits, now: Moment) {
 
   for field, entry in edits {
     _ = error.check_field(field, state.fields.get((table, field)), "isn't a field of this table")
-    converter.set_entry(edit state, table, field, id, entry, now) catch e {
+    cells.set_entry(edit state, table, field, id, entry, now) catch e {
       fail error.with_field(e, field)
     }
   }
@@ -120,7 +120,7 @@ fn remove(edit state: State, table: Str, id: Str, now: Moment) {
   claim carries_on(old state, state, now)
 
   for (_, field) in state.fields.all().under(table).keys() {
-    converter.set_cell(edit state, table, field, id, none, now)
+    cells.set_cell(edit state, table, field, id, none, now)
   }
 
   state.records.remove((table, id))

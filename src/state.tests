@@ -3,6 +3,8 @@
 import ./answer { Instruction }
 import ./changes { broken_rule, conversion_to, new_state, now }
 import ./converter
+import ./converter/cells
+import ./converter/passes
 import ./shape { group_id }
 import ./value { AmountType }
 
@@ -11,7 +13,7 @@ fn converting(text: Str, target: Target = :date) -> State {
   var state = new_state()
   state.cells.put(("jobs", "due", "r"), Cell { text })
   converter.start(edit state, "c", conversion_to(target))
-  converter.advance(edit state, "c", whole_field, now)
+  passes.advance(edit state, "c", whole_field, now)
   state
 }
 
@@ -114,7 +116,7 @@ test "a cell and its draft change together" {
   expect refusal(
     open,
     :editor,
-    state => converter.set_entry(edit state, "jobs", "due", "r", :text("soon"), now),
+    state => cells.set_entry(edit state, "jobs", "due", "r", :text("soon"), now),
   ) == ""
   expect refusal(open, :editor, state => state.cells.put(("jobs", "due", "r"), Cell {
     text: "tbd",

@@ -1,7 +1,7 @@
 // Starts the server on data that earlier versions saved. slow/save_earlier_data.py made it.
 import json { Json }
 import server/scenarios { becomes_true, kill, set_disk_fault, start, start_build, wait }
-import ./converter { batch_size }
+import ./converter/passes { batch_size }
 import ./main
 import ./scenes {
   Team, blank, by_comma, by_point_rounded, day_first, new_team, to_date, with_server,

@@ -131,6 +131,12 @@ pub spec fn has_switched(state: State, id: Str) -> Bool {
   state.conversions.row(id)?.stage is some(:switched | :undone)
 }
 
+// The id of the conversion that gave the field its type, or none for a text field.
+pub spec fn switched_by(state: State, table: Str, field: Str) -> Text? {
+  id = try state.fields.row((table, field))?.conversion
+  if state.conversions.row(id)?.stage == :switched { id } else { none }
+}
+
 // All that has happened to any conversion is that an open one may have switched at `now`.
 spec fn at_most_switches(before: State, after: State, now: Moment) -> Bool {
   every id: Text {
