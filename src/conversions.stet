@@ -1,16 +1,15 @@
 // The routes that start a conversion, follow it, change its places and end it.
 import error
 import json { Json }
-import runtime
 import server/http { Created, Reply, Request, Response }
 import server/jobs
-import server/rules
 import server/saved_state { Tx }
 import server/verbs { Verbs }
 import ./access { Admin, Member }
 import ./amount { Places }
 import ./converter
 import ./converter/passes
+import ./converter/places
 import ./paging { Listing, Wanted, listing }
 import ./state { Conversion, database, Stage, State, whole_field }
 import ./value { Target }
@@ -29,17 +28,6 @@ pub fn add_routes(edit router: http.Router<Text>) {
 
 fn advance(edit state: State, edit tx: Tx, pass: (Text, Text)) {
   passes.advance(edit state, pass.0, pass.1, tx.now)
-}
-
-// Call this before serving, so that no request can switch a field with another build's readings.
-// Any new build counts as an upgrade, so nobody has to say that they've changed a reader.
-pub fn notice_upgrade() {
-  build = runtime.read(:build_id) else panic("a built program has an id")
-  if database.state().build == build { return }
-  database.change(rules.no_caller(), (state, tx) => {
-    tx.allow_when_full()
-    converter.upgrade(edit state, build, tx.now)
-  })
 }
 
 data ConversionView is Json {
@@ -126,7 +114,7 @@ data NewPlaces is Json { places: Places }
 
 fn change_places(caller: Admin, request: Request, id: Str, new: NewPlaces) -> Response {
   database.write(request, caller, (state, tx) => {
-    converter.change_places(edit state, id, new.places, tx.now)
+    places.change_places(edit state, id, new.places, tx.now)
     http.json_of(200, view(state, id))
   })
 }

@@ -2,10 +2,15 @@
 // model's readings are written out by hand, and it works each value out afresh.
 import json
 import sim
-import ./answer { Instruction }
+import ./answer { Answer, Instruction }
 import ./changes { broken_rule, conversion_to, finish_work, new_state, now, small_batch, work }
+import ./converter/answers { RecordAnswer, answer_group, answer_records, reopen_group }
 import ./converter/cells { set_entry }
+import ./converter/places { change_places }
+import ./converter/upgrade { begin_upgrade }
 import ./entry { AnswerEntry, Entry }
+import ./shape { group_id }
+import ./value { Target }
 
 table Kind | target: Str {
   date     | `{"type":"date"}`
@@ -224,7 +229,7 @@ fn take_step(edit state: State, edit model: Model, step: Step) {
       cancel(edit state, id, now)
       begin(edit state, edit model)
     }
-    :upgrade => upgrade(edit state, 1, now)
+    :upgrade => begin_upgrade(edit state, 1, now)
   }
 }
 

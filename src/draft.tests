@@ -4,8 +4,10 @@ import ./answer { Answer, CenturyStart, DayOfMonth, Instruction, Year }
 import ./candidate { Reading }
 import ./changes { conversion_to, finish_work, now, work }
 import ./converter
+import ./converter/answers { RecordAnswer, answer_group, answer_records, reopen_group }
 import ./converter/cells
 import ./converter/passes
+import ./converter/upgrade { begin_upgrade }
 import ./shape { group_id }
 import ./state { Cell, Field, Group, Pass, State, whole_field }
 import ./value { AmountType }
@@ -168,7 +170,7 @@ fn upgraded(shape: Str, texts: [Str]) -> State {
     state.drafts.put(("c", "{at}"), Draft { original: text, group, candidates: [], outcome: :open })
   }
 
-  converter.upgrade(edit state, 1, now)
+  begin_upgrade(edit state, 1, now)
   state
 }
 
@@ -179,7 +181,7 @@ fn catch_up(edit state: State, records: passes.BatchSize) {
 }
 
 fn give(edit state: State, shape: Str, answer: Answer) {
-  converter.answer_group(edit state, "c", group_id(shape), answer, "sue", now)
+  answer_group(edit state, "c", group_id(shape), answer, "sue", now)
   passes.advance(edit state, "c", group_id(shape), now)
 }
 
@@ -206,8 +208,8 @@ test "until a conversion has been read again, it takes edits and answers, and do
   var state = upgraded("NNNNN", ["44259", "44260"])
   cells.set_entry(edit state, "jobs", "due", "0", :text("2021-01-01"), now)
   answer: Answer = :read(Instruction { reading: :days_1900 })
-  own = converter.RecordAnswer { record: "1", text: "44260", answer }
-  converter.answer_records(edit state, "c", [own], "sue", now)
+  own = RecordAnswer { record: "1", text: "44260", answer }
+  answer_records(edit state, "c", [own], "sue", now)
   expect state.count_drafts("c", :open) == 0 and state.conversion("c").stage == :open
 
   catch_up(edit state, 3)
@@ -287,14 +289,7 @@ test "an answer covers just the texts of the shape that it was given for, across
       :finish_work => finish_work(edit state)
       :answer(phrase) => {
         (answer, shown) = numbered_answer(phrase, number)
-        converter.answer_group(
-          edit state,
-          "c",
-          group_id(phrase.shape),
-          answer,
-          "sue",
-          now,
-        ) catch _ {
+        answer_group(edit state, "c", group_id(phrase.shape), answer, "sue", now) catch _ {
           // A steward who took an answer back can give another.
           expect state.is_working("c")
             or answers.has(phrase.shape)
@@ -307,10 +302,10 @@ test "an answer covers just the texts of the shape that it was given for, across
         _ = ever_answered.add(phrase.shape)
       }
       :take_back(phrase) => if state.groups.has(("c", group_id(phrase.shape))) {
-        converter.reopen_group(edit state, "c", group_id(phrase.shape), now)
+        reopen_group(edit state, "c", group_id(phrase.shape), now)
         _ = answers.swap_remove(phrase.shape)
       }
-      :upgrade => converter.upgrade(edit state, number, now)
+      :upgrade => begin_upgrade(edit state, number, now)
     }
 
     if state.is_working("c") { continue }

@@ -5,6 +5,7 @@ import server/http { Request, Response }
 import server/verbs { Verbs }
 import ./access { Member, Steward }
 import ./converter
+import ./converter/answers
 import ./converter/passes
 import ./draft { Status }
 import ./entry { AnswerEntry }
@@ -96,7 +97,7 @@ fn answer_group(
 ) -> Response {
   database.write(request, steward.caller, (state, tx) => {
     answer = new.answer.to_answer(converter.open_conversion(state, id).target)
-    converter.answer_group(edit state, id, group, answer, tx.user_id, tx.now)
+    answers.answer_group(edit state, id, group, answer, tx.user_id, tx.now)
     passes.advance(edit state, id, group, tx.now)
     http.json_of(200, view(state, id, group, state.group(id, group)))
   })
@@ -104,7 +105,7 @@ fn answer_group(
 
 fn reopen_group(steward: Steward, request: Request, id: Str, group: Str) -> Response {
   database.write(request, steward.caller, (state, tx) => {
-    converter.reopen_group(edit state, id, group, tx.now)
+    answers.reopen_group(edit state, id, group, tx.now)
     passes.advance(edit state, id, group, tx.now)
     http.json_of(200, view(state, id, group, state.group(id, group)))
   })

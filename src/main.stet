@@ -12,6 +12,7 @@ import server/saved_state
 import ./access { Role }
 import ./accounts
 import ./conversions
+import ./converter/upgrade { notice_upgrade }
 import ./groups
 import ./originals
 import ./records
@@ -42,7 +43,7 @@ pub fn main() {
   http_config.validate(host)
   with saved_state.Store = database.open() {
     members.add_admin_from_env("ADMIN_NAME", "ADMIN_PASSWORD", database, role: Role.admin.rank)
-    conversions.notice_upgrade()
+    notice_upgrade()
     cores.each(config.core_count(port), _ => {
       http.serve(
         host,

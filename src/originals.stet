@@ -6,7 +6,8 @@ import server/verbs { Verbs }
 import ./access { Member, Steward }
 import ./answer { Need, need_of }
 import ./candidate { Candidate, Reading }
-import ./converter { RecordAnswer }
+import ./converter
+import ./converter/answers { RecordAnswer }
 import ./draft { Draft, Status }
 import ./entry { AnswerEntry, Entry }
 import ./paging { Listing, PageSize, listing }
@@ -92,11 +93,11 @@ data NewAnswers is Json { answers: SentAnswers }
 fn answer_records(steward: Steward, request: Request, id: Str, new: NewAnswers) -> Response {
   database.write(request, steward.caller, (state, tx) => {
     target = converter.open_conversion(state, id).target
-    answers = new.answers.map(sent => {
+    given = new.answers.map(sent => {
       RecordAnswer { record: sent.record, text: sent.text, answer: sent.answer.to_answer(target) }
     })
 
-    converter.answer_records(edit state, id, answers, tx.user_id, tx.now)
+    answers.answer_records(edit state, id, given, tx.user_id, tx.now)
     http.empty(204)
   })
 }

@@ -4,8 +4,11 @@ import error
 import sim
 import ./answer { Answer, Instruction }
 import ./changes { broken_rule, conversion_to, finish_work, new_state, now, small_batch, work }
-import ./converter { RecordAnswer }
+import ./converter
+import ./converter/answers { RecordAnswer, answer_group, answer_records, reopen_group }
 import ./converter/cells
+import ./converter/places { change_places }
+import ./converter/upgrade { begin_upgrade }
 import ./entry { AnswerEntry }
 import ./shape { group_id }
 import ./state { State }
@@ -188,12 +191,8 @@ fn Model.next_said(edit self, saying: Saying) -> Said {
 fn take_step(edit state: State, edit model: Model, step: Step) {
   match step {
     :change_places(places) => {
-      is_done = attempt(
-        edit state,
-        "root",
-        2,
-        it => converter.change_places(edit it, "c", places, now, small_batch),
-      )
+      is_done =
+        attempt(edit state, "root", 2, it => change_places(edit it, "c", places, now, small_batch))
       expect is_done == model.has_room(places)
       if is_done { model.change_places(places) }
     }
@@ -218,19 +217,14 @@ fn take_step(edit state: State, edit model: Model, step: Step) {
         edit state,
         said.by,
         1,
-        it => converter.answer_group(edit it, "c", group_id(shape), said.answer(it), said.by, now),
+        it => answer_group(edit it, "c", group_id(shape), said.answer(it), said.by, now),
       )
       expect was_working or is_done == is_asked
       if is_done { model.answer_group(shape, said) }
     }
     :reopen(row) => {
       shape = model.typed[row].shape
-      expect attempt(
-        edit state,
-        "sue",
-        1,
-        it => converter.reopen_group(edit it, "c", group_id(shape), now),
-      )
+      expect attempt(edit state, "sue", 1, it => reopen_group(edit it, "c", group_id(shape), now))
       model.for_groups.retain(((other, _)) => other != shape)
       model.settled_by.retain((price, _) => price.shape != shape)
     }
@@ -238,13 +232,13 @@ fn take_step(edit state: State, edit model: Model, step: Step) {
       (price, said) = (model.typed[row], model.next_said(saying))
       is_done = attempt(edit state, said.by, 1, it => {
         own = RecordAnswer { record: row.name, text: price.text, answer: said.answer(it) }
-        converter.answer_records(edit it, "c", [own], said.by, now)
+        answer_records(edit it, "c", [own], said.by, now)
       })
 
       expect is_done == (said.makes(price, model.places) is not none)
       if is_done { model.own[row] = said }
     }
-    :upgrade => expect attempt(edit state, "", 0, it => converter.upgrade(edit it, 1, now))
+    :upgrade => expect attempt(edit state, "", 0, it => begin_upgrade(edit it, 1, now))
   }
 
   expect_agreement(state, model)

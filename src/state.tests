@@ -3,8 +3,10 @@
 import ./answer { Instruction }
 import ./changes { broken_rule, conversion_to, new_state, now }
 import ./converter
+import ./converter/answers { answer_group }
 import ./converter/cells
 import ./converter/passes
+import ./converter/places { change_places }
 import ./shape { group_id }
 import ./value { AmountType }
 
@@ -79,7 +81,7 @@ fn force_target(edit state: State, wanted: AmountType, first_places: Places?) {
 
 test "only the places change, by an administrator, and while the conversion is open" {
   (open, finer) = (converting("TBD", to_cents), AmountType { places: 4 })
-  expect refusal(open, :admin, state => converter.change_places(edit state, "c", 4, now)) == ""
+  expect refusal(open, :admin, state => change_places(edit state, "c", 4, now)) == ""
   expect refusal(open, each(none, :editor, :steward), state => force_target(edit state, finer, 2))
     == "only an administrator changes the places"
 
@@ -147,11 +149,8 @@ test "a switch can't leave a question or a record behind" {
 test "a choice has to be a steward's own" {
   (open, group) = (converting("TBD"), group_id("tbd"))
   for role in Role.all {
-    broken = refusal(
-      open,
-      role,
-      state => converter.answer_group(edit state, "c", group, :blank, "steward", now),
-    )
+    broken =
+      refusal(open, role, state => answer_group(edit state, "c", group, :blank, "steward", now))
     expect broken
       == if role == :steward { "" } else { "only a steward answers for a group, in their own name" }
   }
