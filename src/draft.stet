@@ -1,7 +1,7 @@
 // What a conversion makes of one record's text. Only this module can make or change a Draft.
 import unicode
 import server/store
-import ./answer { Answer, Decision, Instruction, Result }
+import ./answer { Decision, Instruction, Result }
 import ./candidate { Candidate, all_mean, sole_value }
 import ./earlier
 import ./readers/amounts
@@ -22,7 +22,7 @@ pub type Draft {
   pub readonly group: Text,
   pub readonly candidates: List<Candidate>,
   pub readonly outcome: Outcome,
-  waiting: Decision? = none,  // its own answer, while that would round further than was agreed
+  pub readonly waiting: Decision? = none,  // only for src/earlier.stet
 }
   // A text is only converted without a person if all of its readings give the same value.
   claim if @outcome is :certain(value) { sole_value(@candidates) == value }
@@ -30,7 +30,7 @@ pub type Draft {
 pub Draft is store.Row { removed = ["edition"] }
 pub Draft is Equal
 
-fn readings(text: Str, target: Target) -> List<Candidate> {
+pub fn readings(text: Str, target: Target) -> List<Candidate> {
   match target {
     :date => dates.candidates(text)
     :amount(wanted) => amounts.candidates(text, wanted)
@@ -145,17 +145,11 @@ pub fn Draft.settle(edit self, decision: Decision, target: Target) -> Bool {
   true
 }
 
-// Keeps an answer of its own that doesn't fit, if more places would let it. Only one that an
-// earlier version saved can be like that, since a change of places is refused otherwise.
+// Keeps an answer of its own without applying it. Only src/earlier.stet needs that.
 pub fn Draft.put_aside(edit self, decision: Decision) {
-  claim identical(self, Draft { ..old self, waiting: @waiting })
+  claim identical(self, Draft { ..old self, waiting: decision })
 
-  if @candidates.any(candidate => candidate.reading == decision.reading()) { @waiting = decision }
-}
-
-// False if a group's answer would read the text with another decimal mark than its own does.
-pub fn Draft.admits(self, answer: Answer) -> Bool {
-  @waiting is not some(own) or own.reading() == answer.reading()
+  @waiting = decision
 }
 
 // Returns none for an open question, as well as for a field that's left empty.
@@ -193,11 +187,6 @@ pub fn Draft.places_needed(self) -> Int {
 }
 
 pub fn Draft.is_unreadable_question(self) -> Bool { @outcome is :open and @candidates.is_empty() }
-
-// True of a question that an earlier version couldn't read, and that this one can.
-pub fn Draft.has_gained_reading(self, target: Target) -> Bool {
-  @is_unreadable_question() and not readings(@original, target).is_empty()
-}
 
 pub type Status = open | automatic | answered
 

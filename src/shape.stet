@@ -7,7 +7,7 @@ import ./value { Target }
 import ./words { Run }
 
 // Capitals stand for what varies within a group, and all the rest is in lower case. If you change a
-// text's shape, `earlier_shape` has to give its old one, or an upgrade will drop its answer.
+// text's shape, `earlier.former_shape` has to give its old one, or an upgrade will drop its answer.
 pub fn shape_of(text: Str, target: Target) -> Text {
   normalized = words.normalized(text)
   match target {
@@ -15,13 +15,6 @@ pub fn shape_of(text: Str, target: Target) -> Text {
     :amount(_) => words.runs(normalized).map(run => in_amount(run)).join("")
     :choice(_) => normalized
   }
-}
-
-// Weekdays were once words like any other. So an earlier version had next Friday in a group by
-// itself, which could be answered. Returns that group's shape, given the one that the text has now.
-pub fn earlier_shape(text: Str, shape: Str) -> Text? {
-  if not shape.contains("WEEKDAY") { return none }
-  words.normalized(text)
 }
 
 fn in_date(run: Run) -> Text {

@@ -100,10 +100,11 @@ pub DraftIndexes is store.Indexes<(Text, Text), Draft> {
 
 // A conversion's texts that have one shape. Each follows the first decision that fits it, of those
 // that are in force for it.
-pub data Group { shape: Text, decisions: List<Decision> = [], had_decisions: Bool = false }
-
-// True even if its answers have been taken back since.
-pub fn Group.was_answered(self) -> Bool { @had_decisions or not @decisions.is_empty() }
+pub data Group {
+  shape: Text,
+  decisions: List<Decision> = [],
+  had_decisions: Bool = false,  // only for src/earlier.stet
+}
 
 // By conversion, and then the places that an amount which was set for the group needs.
 pub data GroupIndexes { places_needed: store.Index<(Text, Int)> }

@@ -3,11 +3,10 @@ import error
 import /src/answer { Answer, Decision, Need }
 import /src/converter { open_conversion, switch_if_ready }
 import /src/draft { Draft, Status }
+import /src/earlier
 import /src/shape { group_id, is_one_text }
 import /src/state { Group, Pass, State }
 import /src/validity { carries_on }
-import /src/value { Target }
-import ./drafts { grouped_as }
 
 // Adds an answer for the group's open questions, and those that later edits bring. The group's pass
 // is then due.
@@ -27,7 +26,7 @@ pub fn answer_group(edit state: State, id: Str, group: Str, sent: Answer, by: St
     fail error.conflict("The group's last answer is still being applied.", code: "busy")
   }
 
-  if is_breaking_up(state, id, group, conversion.target) {
+  if earlier.is_breaking_up(state, id, group, conversion.target) {
     fail error.conflict("The group's texts are moving to another, after an upgrade.", code: "busy")
   }
 
@@ -37,12 +36,6 @@ pub fn answer_group(edit state: State, id: Str, group: Str, sent: Answer, by: St
 
   decision = Decision(answer, by, now, conversion.target)
   set_decisions(edit state, id, group, found.decisions + [decision], now)
-}
-
-// An answer wouldn't go with the texts that have left such a group.
-fn is_breaking_up(state: State, id: Str, group: Str, target: Target) -> Bool {
-  first = state.drafts.all_with_key(it => it.group, (id, group)).limit(1).values()
-  first.any(draft => group_id(grouped_as(state, id, draft.original, target)) != group)
 }
 
 // Returns what an answer means for a group of this shape, or none if the group can't take it.
@@ -63,14 +56,19 @@ pub fn reopen_group(edit state: State, id: Str, group: Str, now: Moment) {
 
 fn set_decisions(edit state: State, id: Str, group: Str, decisions: [Decision], now: Moment) {
   found = error.found(state.groups.get((id, group)))
-  state.groups.put((id, group), Group { ..found, decisions, had_decisions: found.was_answered() })
+  state.groups.put((id, group), Group {
+    ..found,
+    decisions,
+    had_decisions: earlier.was_answered(found),
+  })
+
   state.passes.put((id, group), Pass { due: now })
 }
 
 fn settles_something(state: State, id: Str, group: Str, answer: Answer) -> Bool {
   if answer is :blank_unreadable {
     first = state.drafts.all_with_key(it => it.unreadable, (id, group)).limit(1).values()
-    return first.any(draft => not draft.has_gained_reading(state.conversion(id).target))
+    return first.any(draft => not earlier.has_gained_reading(state, id, draft))
   }
 
   :read(instruction) = answer else return state.count_in_group(id, group, :open) > 0
@@ -78,11 +76,9 @@ fn settles_something(state: State, id: Str, group: Str, answer: Answer) -> Bool 
   // The first row of each walk fits, unless it's a leap day or has a weekday.
   Need.all.filter(need => instruction.meets(need)).any(need => {
     key = (id, instruction.reading.name, group, Status.open.name, need.name)
-    state.drafts
-      .all_with_key(it => it.reading, key)
-      .any(
-        row => row.value().admits(answer) and answer.applied_to(row.value().candidates) is not none
-      )
+    state.drafts.all_with_key(it => it.reading, key).any(row => {
+      answer.applied_to(row.value().candidates) is not none and earlier.admits(row.value(), answer)
+    })
   })
 }
 

@@ -2,10 +2,9 @@
 import /src/answer { Decision, in_force }
 import /src/draft { Draft }
 import /src/earlier
-import /src/shape { earlier_shape, group_id, shape_of }
+import /src/shape { group_id, shape_of }
 import /src/state { Conversion, Group, State }
 import /src/validity { changes_only_drafts }
-import /src/value { Target }
 
 // `own` is an answer that a steward has given for this record's text.
 pub fn put_draft(
@@ -23,25 +22,22 @@ pub fn put_draft(
   claim changes_only_drafts(old state, state, id)
 
   target = conversion.target
-  shape = grouped_as(state, id, text, target)
+  shape = earlier.shape_to_keep(state, id, text, shape_of(text, target))
   group = group_id(shape)
   if not state.groups.has((id, group)) { state.groups.insert((id, group), Group { shape }) }
   var draft = Draft(text, target, group)
-  if own is some(decision) and not draft.settle(decision, target) { draft.put_aside(decision) }
+  if own is some(decision) and not draft.settle(decision, target) {
+    earlier.keep_for_more_places(edit draft, decision)
+  }
+
   follow_group(edit draft, earlier.group_decisions(state.group(id, group), conversion), conversion)
   state.drafts.put((id, record), draft)
 }
 
-// Returns the shape of the text's group. One that was answered under an earlier shape keeps its
-// texts, even those typed later, so that the answer covers no more and no less than it did.
-pub fn grouped_as(state: State, id: Str, text: Str, target: Target) -> Text {
-  shape = shape_of(text, target)
-  had = earlier_shape(text, shape) else return shape
-  if state.groups.get((id, group_id(had)))?.was_answered() == true { had } else { shape }
-}
-
+// Applies the first of the group's decisions that fits. Once the places have changed, only some
+// count.
 pub fn follow_group(edit draft: Draft, decisions: [Decision], conversion: Conversion) {
   if not conversion.has_changed_places() { return draft.follow(decisions, conversion.target) }
-  admitted = decisions.filter(decision => draft.admits(decision.answer))
+  admitted = decisions.filter(decision => earlier.admits(draft, decision.answer))
   draft.follow(in_force(admitted, draft.candidates), conversion.target)
 }

@@ -142,9 +142,7 @@ fn review(edit state: State, id: Str, group: Str, after: Str, batch: BatchSize) 
   prove every key in keys { key.0 == id }
   for key in keys {
     draft = state.drafts.get(key) else panic("the index has just listed it")
-
-    // It may have a reading by now, and will follow the decisions once it has been read again.
-    if state.is_reading(id) and draft.has_gained_reading(conversion.target) { continue }
+    if earlier.has_gained_reading(state, id, draft) { continue }
     var reviewed = copy draft
     follow_group(edit reviewed, decisions, conversion)
     if reviewed != draft { state.drafts.put(key, reviewed) }
