@@ -1,5 +1,5 @@
 #!/usr/bin/env python3
-"""Writes whichever journals test/earlier_data/ lacks. src/upgrade.tests starts the server on them."""
+"""Writes whichever journals test/earlier_data/ lacks. src/converter/upgrade.tests uses them."""
 import pathlib
 import tempfile
 

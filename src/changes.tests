@@ -2,7 +2,9 @@
 // convert the field "due" of the table "jobs".
 import sim
 import server/saved_state
+import ./answer { Answer, Decision }
 import ./converter/passes
+import ./draft { Draft }
 import ./state { Conversion, Field, State }
 import ./value { Target }
 
@@ -44,4 +46,18 @@ pub fn work(edit state: State) {
 
 pub fn finish_work(edit state: State) {
   while state.passes.size() > 0 { work(edit state) }
+}
+
+pub fn decided(answer: Answer, target: Target = :date) -> Decision {
+  Decision(answer, "sue", now, target)
+}
+
+// Returns its value in the standard form, or "open" or "empty".
+pub fn shown(draft: Draft) -> Text {
+  match draft.value() {
+    some(:date(date)) => "{date}"
+    some(:amount(amount)) => amount.text()
+    some(:choice(option)) => option
+    none => if draft.status() == :open { "open" } else { "empty" }
+  }
 }

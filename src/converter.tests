@@ -2,11 +2,10 @@
 // model's readings are written out by hand, and it works each value out afresh.
 import json
 import sim
-import ./answer { Answer, Instruction }
-import ./changes { broken_rule, conversion_to, finish_work, new_state, now, small_batch, work }
+import ./answer { Answer }
+import ./changes { broken_rule, conversion_to, finish_work, new_state, now, work }
 import ./converter/answers { RecordAnswer, answer_group, answer_records, reopen_group }
 import ./converter/cells { set_entry }
-import ./converter/places { change_places }
 import ./converter/upgrade { begin_upgrade }
 import ./entry { AnswerEntry, Entry }
 import ./shape { group_id }
@@ -360,38 +359,4 @@ test "whatever a record shows can be sent back, at every stage" {
   }
 
   expect_resending_changes_nothing(edit state)
-}
-
-test "an answer isn't judged by a draft that's still for the earlier places" {
-  var state = new_state(), model = Model { kind: :amount }
-  for at, text in ["TBD", "1,250", "1,255", "1.255"] {
-    set_entry(edit state, "jobs", "due", Row.all[at].name, :text(text), now)
-  }
-
-  begin(edit state, edit model)
-  finish_work(edit state)
-  (id, group) = (model.id, group_id("N,N"))
-  by_point: Answer = :read(Instruction { reading: :decimal_point })
-  by_comma: Answer = :read(Instruction { reading: :decimal_comma })
-  answer_group(edit state, id, group, by_comma, "root", now)
-  finish_work(edit state)
-
-  // 1,255 still looks open, though the group's first answer fits it now.
-  change_places(edit state, id, 3, now, small_batch)
-  expect state.count_in_group(id, group, :open) == 1
-  expect answer_group(edit state, id, group, by_point, "root", now) fails error.Error {
-    status: 409,
-    ..,
-  }
-
-  finish_work(edit state)
-  expect state.count_in_group(id, group, :open) == 0
-
-  // 1.255 still looks as if it fits, and then as if it doesn't.
-  own = [RecordAnswer { record: "d", text: "1.255", answer: by_point }]
-  change_places(edit state, id, 2, now, small_batch)
-  expect answer_records(edit state, id, own, "root", now) fails error.Error { status: 409, .. }
-  finish_work(edit state)
-  change_places(edit state, id, 3, now, small_batch)
-  answer_records(edit state, id, own, "root", now)
 }

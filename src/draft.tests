@@ -1,42 +1,15 @@
-import time
 import ./amount { Amount, Places }
-import ./answer { Answer, CenturyStart, DayOfMonth, Instruction, Year }
+import ./answer { CenturyStart, DayOfMonth, Instruction, Year }
 import ./candidate { Reading }
-import ./changes { conversion_to, finish_work, now, work }
-import ./converter
-import ./converter/answers { RecordAnswer, answer_group, answer_records, reopen_group }
-import ./converter/cells
-import ./converter/passes
-import ./converter/upgrade { begin_upgrade }
-import ./shape { group_id }
-import ./state { Cell, Field, Group, Pass, State, whole_field }
+import ./changes { decided, shown }
 import ./value { AmountType }
 
 const money: Target = :amount(AmountType { places: 2 })
 
-fn decided(answer: Answer, target: Target = :date) -> Decision {
-  Decision(answer, "sue", now, target)
-}
-
-// A draft as versions up to 544f113 saved it, whose own answer doesn't name its places.
-pub fn without_places(draft: Draft) -> Draft {
-  :chosen(made, decision, scope) = draft.outcome else panic("it has been answered")
-  Draft { ..draft, outcome: :chosen(made, Decision { ..decision, places: none }, scope) }
-}
-
-fn Draft.shown(self) -> Text {
-  match @value() {
-    some(:date(date)) => "{date}"
-    some(:amount(amount)) => amount.text()
-    some(:choice(option)) => option
-    none => if @status() == :open { "open" } else { "empty" }
-  }
-}
-
 fn after(text: Str, target: Target, instructions: [Instruction]) -> Text {
   var draft = Draft(text, target, "")
   draft.follow(instructions.map(instruction => decided(:read(instruction), target)), target)
-  draft.shown()
+  shown(draft)
 }
 
 test "only a text with one reading, or only spaces, needs nobody" {
@@ -133,14 +106,14 @@ test "an amount is only rounded on request" {
 test "a group's answer can be taken back, and doesn't replace a record's own" {
   var draft = Draft("3/4/2021", :date, "")
   draft.follow([decided(:blank)], :date)
-  expect draft.shown() == "empty"
+  expect shown(draft) == "empty"
   draft.follow([], :date)
-  expect draft.shown() == "open"
+  expect shown(draft) == "open"
 
   expect not draft.settle(decided(:read(Instruction { reading: :year_first })), :date)
   expect draft.settle(decided(:read(Instruction { reading: :day_first })), :date)
   draft.follow([decided(:blank)], :date)
-  expect draft.shown() == "2021-04-03"
+  expect shown(draft) == "2021-04-03"
 }
 
 fn with_places(places: Places) -> Target { :amount(AmountType { places }) }
@@ -148,169 +121,24 @@ fn with_places(places: Places) -> Target { :amount(AmountType { places }) }
 test "an amount that was set takes the target's places, unless it would lose a digit" {
   set = decided(:set(:amount(Amount.read("-99.50") else panic("it's in the standard form"))))
   cases: List<(Places, Str)> = [(0, "open"), (1, "-99.5"), (2, "-99.50"), (4, "-99.5000")]
-  for (places, shown) in cases {
+  for (places, expected) in cases {
     target = with_places(places)
     var followed = Draft("call us", target, ""), settled = Draft("call us", target, "")
     followed.follow([set], target)
-    expect settled.settle(set, target) == (shown != "open")
-    expect followed.shown() == shown and settled.shown() == shown
+    expect settled.settle(set, target) == (expected != "open")
+    expect shown(followed) == expected and shown(settled) == expected
   }
 }
 
-// The open conversion "c" straight after an upgrade from a version that had no reading for these
-// texts of this shape. Its records' ids count from 0.
-fn upgraded(shape: Str, texts: [Str]) -> State {
-  var state = State {}
-  state.fields.put(("jobs", "due"), Field { conversion: "c" })
-  state.conversions.put("c", conversion_to(:date))
-  group = group_id(shape)
-  state.groups.put(("c", group), Group { shape })
-  for at, text in texts {
-    state.cells.put(("jobs", "due", "{at}"), Cell { text })
-    state.drafts.put(("c", "{at}"), Draft { original: text, group, candidates: [], outcome: :open })
-  }
+// Only this module can make a Draft, so these two stand in for earlier versions in other tests.
 
-  begin_upgrade(edit state, 1, now)
-  state
+// A question for which that version had no reading.
+pub fn unreadable(original: Str, group: Str) -> Draft {
+  Draft { original, group, candidates: [], outcome: :open }
 }
 
-// Does what the background job does, for this many records and under the rules.
-fn catch_up(edit state: State, records: passes.BatchSize) {
-  expect state.is_working("c")
-  changes.advance(edit state, "c", whole_field, records)
-}
-
-fn give(edit state: State, shape: Str, answer: Answer) {
-  answer_group(edit state, "c", group_id(shape), answer, "sue", now)
-  passes.advance(edit state, "c", group_id(shape), now)
-}
-
-test "after an upgrade, a blank spares a text that has gained a reading" {
-  shape = "N/N/NNNN N:N"
-  var state = upgraded(shape, ["3/4/2021 0:00", "3/4/2021 25:00", "5/6/2021 0:00", "0/0/0000 0:00"])
-  expect give(edit state, shape, :blank) fails
-
-  catch_up(edit state, 1)
-  give(edit state, shape, :blank)
-  expect state.count_drafts("c", :open) == 2
-
-  give(edit state, shape, :read(Instruction { reading: :month_first }))
-  catch_up(edit state, 2)
-  expect state.count_drafts("c", :open) == 0 and state.conversion("c").stage == :open
-
-  catch_up(edit state, 2)
-  expect state.conversion("c").stage == :switched
-  expect state.drafts.all().values().map(draft => draft.shown())
-    == ["2021-03-04", "empty", "2021-05-06", "empty"]
-}
-
-test "until a conversion has been read again, it takes edits and answers, and doesn't switch" {
-  var state = upgraded("NNNNN", ["44259", "44260"])
-  cells.set_entry(edit state, "jobs", "due", "0", :text("2021-01-01"), now)
-  answer: Answer = :read(Instruction { reading: :days_1900 })
-  own = RecordAnswer { record: "1", text: "44260", answer }
-  answer_records(edit state, "c", [own], "sue", now)
-  expect state.count_drafts("c", :open) == 0 and state.conversion("c").stage == :open
-
-  catch_up(edit state, 3)
-  expect state.conversion("c").stage == :switched
-  expect state.drafts.all().values().map(draft => draft.shown()) == ["2021-01-01", "2021-03-05"]
-}
-
-test "a text that's read again joins the group of its new shape" {
-  var state = upgraded("thu N/N/NNNN", ["Thu 3/4/2021"])
-  catch_up(edit state, 1)
-  expect state.count_in_group("c", group_id("WEEKDAY N/N/NNNN"), :open) == 1
-}
-
-test "a canceled conversion's outdated draft is discarded" {
-  var state = upgraded("NNNNN", ["44259"])
-  converter.cancel(edit state, "c", now)
-  catch_up(edit state, 2)
-  expect state.drafts.size() == 0
-}
-
-// `shape` is what the text had before weekdays were told apart from other words.
-table Phrase | text: Str       | shape: Str {
-  friday     | "next Friday"   | "next friday"
-  shouted    | " NEXT  FRIDAY" | "next friday"
-  shortened  | "next Fri"      | "next fri"
-  monday     | "Monday"        | "monday"
-  weekend    | "Sat/Sun (tbc)" | "sat/sun (tbc)"
-  unknown    | "TBD"           | "tbd"
-  impossible | "Mon 3/4/2021"  | "mon N/N/NNNN"
-}
-
-type Step = write(Phrase) | work | finish_work | answer(Phrase) | take_back(Phrase) | upgrade
-
-// An answer for the phrase's group, and what it shows. Each number gives another date.
-fn numbered_answer(phrase: Phrase, number: Int) -> (Answer, Text) {
-  if phrase == :impossible { return (:blank, "empty") }
-  date = time.Date { year: 2027, month: 1, day: 1 }.plus_days(number) else panic("it's small")
-  (:set(:date(date)), "{date}")
-}
-
-test "an answer covers just the texts of the shape that it was given for, across upgrades" (
-  saved: List<(Phrase, Bool)>,
-  steps: List<Step>,
-) {
-  var state = upgraded("??", ["??"])  // This question keeps the conversion open.
-  var typed = List<Phrase>(), answers = Map<Text, Text>(), ever_answered = Set<Text>()
-
-  // The earlier version was stopped before its answers had reached any record.
-  for (phrase, is_answered) in saved {
-    (record, shape, group) = ("r{typed.size}", phrase.shape, group_id(phrase.shape))
-    typed.push(phrase)
-    state.cells.put(("jobs", "due", record), Cell { text: phrase.text })
-    state.drafts.put(("c", record), Draft {
-      original: phrase.text,
-      group,
-      candidates: [],
-      outcome: :open,
-    })
-
-    if not state.groups.has(("c", group)) { state.groups.put(("c", group), Group { shape }) }
-    if is_answered and phrase != :impossible and not answers.has(shape) {
-      (answer, shown) = numbered_answer(phrase, -typed.size)
-      state.groups.put(("c", group), Group { shape, decisions: [decided(answer)] })
-      state.passes.put(("c", group), Pass { due: now })
-      answers[shape] = shown
-      _ = ever_answered.add(shape)
-    }
-  }
-
-  for number, step in steps + [:finish_work] {
-    match step {
-      :write(phrase) => {
-        cells.set_entry(edit state, "jobs", "due", "r{typed.size}", :text(phrase.text), now)
-        typed.push(phrase)
-      }
-      :work => work(edit state)
-      :finish_work => finish_work(edit state)
-      :answer(phrase) => {
-        (answer, shown) = numbered_answer(phrase, number)
-        answer_group(edit state, "c", group_id(phrase.shape), answer, "sue", now) catch _ {
-          // A steward who took an answer back can give another.
-          expect state.is_working("c")
-            or answers.has(phrase.shape)
-            or not ever_answered.has(phrase.shape)
-          continue
-        }
-
-        expect not answers.has(phrase.shape)
-        answers[phrase.shape] = shown
-        _ = ever_answered.add(phrase.shape)
-      }
-      :take_back(phrase) => if state.groups.has(("c", group_id(phrase.shape))) {
-        reopen_group(edit state, "c", group_id(phrase.shape), now)
-        _ = answers.swap_remove(phrase.shape)
-      }
-      :upgrade => begin_upgrade(edit state, number, now)
-    }
-
-    if state.is_working("c") { continue }
-    for at, phrase in typed {
-      expect state.drafts.get(("c", "r{at}"))?.shown() == (answers.get(phrase.shape) else "open")
-    }
-  }
+// The same draft, with an answer that doesn't name its places.
+pub fn without_places(draft: Draft) -> Draft {
+  :chosen(made, decision, scope) = draft.outcome else panic("it has been answered")
+  Draft { ..draft, outcome: :chosen(made, Decision { ..decision, places: none }, scope) }
 }

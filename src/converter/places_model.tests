@@ -2,17 +2,17 @@
 // model counts in hundred-thousandths, and its readings are written out by hand.
 import error
 import sim
-import ./answer { Answer, Instruction }
-import ./changes { broken_rule, conversion_to, finish_work, new_state, now, small_batch, work }
-import ./converter
-import ./converter/answers { RecordAnswer, answer_group, answer_records, reopen_group }
-import ./converter/cells
-import ./converter/places { change_places }
-import ./converter/upgrade { begin_upgrade }
-import ./entry { AnswerEntry }
-import ./shape { group_id }
-import ./state { State }
-import ./value { AmountType }
+import /src/answer { Answer, Instruction }
+import /src/changes { broken_rule, conversion_to, finish_work, new_state, now, small_batch, work }
+import /src/converter
+import /src/entry { AnswerEntry }
+import /src/shape { group_id }
+import /src/state { State }
+import /src/value { AmountType }
+import ./answers { RecordAnswer, answer_group, answer_records, reopen_group }
+import ./cells
+import ./places { change_places }
+import ./upgrade { begin_upgrade }
 
 type Places = Int where 0 <= it <= 5
 

@@ -1,21 +1,31 @@
-// Starts the server on data that earlier versions saved. slow/save_earlier_data.py made it.
+// The first of these tests start the server on data that earlier versions saved, which
+// slow/save_earlier_data.py made. The rest make such a State by hand, to act in mid-upgrade.
 import json { Json }
+import time
 import server/scenarios { becomes_true, kill, set_disk_fault, start, start_build, wait }
-import ./converter/passes { batch_size }
-import ./main
-import ./scenes {
+import /src/answer { Answer, Instruction }
+import /src/changes { conversion_to, decided, finish_work, now, shown, work }
+import /src/converter
+import /src/draft { unreadable }
+import /src/main
+import /src/scenes {
   Team, blank, by_comma, by_point_rounded, day_first, new_team, to_date, with_server,
 }
+import /src/shape { group_id }
+import /src/state { Cell, Field, Group }
+import ./answers { RecordAnswer, answer_group, answer_records, reopen_group }
+import ./cells
+import ./passes { batch_size }
 
-const misread_amounts: [u8] = embed "../test/earlier_data/misread_amounts"
-const far_dates: [u8] = embed "../test/earlier_data/far_dates"
-const weekdays: [u8] = embed "../test/earlier_data/weekdays"
-const rounded: [u8] = embed "../test/earlier_data/rounded"
-const named_places: [u8] = embed "../test/earlier_data/named_places"
-const rounded_on_the_way: [u8] = embed "../test/earlier_data/rounded_on_the_way"
-const both_marks: [u8] = embed "../test/earlier_data/both_marks"
-const first_readings: [u8] = embed "../test/earlier_data/first_readings"
-const later_readings: [u8] = embed "../test/earlier_data/later_readings"
+const misread_amounts: [u8] = embed "../../test/earlier_data/misread_amounts"
+const far_dates: [u8] = embed "../../test/earlier_data/far_dates"
+const weekdays: [u8] = embed "../../test/earlier_data/weekdays"
+const rounded: [u8] = embed "../../test/earlier_data/rounded"
+const named_places: [u8] = embed "../../test/earlier_data/named_places"
+const rounded_on_the_way: [u8] = embed "../../test/earlier_data/rounded_on_the_way"
+const both_marks: [u8] = embed "../../test/earlier_data/both_marks"
+const first_readings: [u8] = embed "../../test/earlier_data/first_readings"
+const later_readings: [u8] = embed "../../test/earlier_data/later_readings"
 
 const with_root = ["ADMIN_NAME=root", "ADMIN_PASSWORD=root password"]
 
@@ -235,4 +245,156 @@ test "whatever fails, an upgrade is noticed before an answer can switch the fiel
       expect team.drafts(conversion) == ["20111131: open", "TBD: empty by sue"]
     },
   )
+}
+
+// The open conversion "c" straight after an upgrade from a version that had no reading for these
+// texts of this shape. Its records' ids count from 0.
+fn upgraded(shape: Str, texts: [Str]) -> State {
+  var state = State {}
+  state.fields.put(("jobs", "due"), Field { conversion: "c" })
+  state.conversions.put("c", conversion_to(:date))
+  group = group_id(shape)
+  state.groups.put(("c", group), Group { shape })
+  for at, text in texts {
+    state.cells.put(("jobs", "due", "{at}"), Cell { text })
+    state.drafts.put(("c", "{at}"), unreadable(text, group))
+  }
+
+  begin_upgrade(edit state, 1, now)
+  state
+}
+
+// Does what the background job does, for this many records and under the rules.
+fn catch_up(edit state: State, records: passes.BatchSize) {
+  expect state.is_working("c")
+  changes.advance(edit state, "c", whole_field, records)
+}
+
+fn give(edit state: State, shape: Str, answer: Answer) {
+  answer_group(edit state, "c", group_id(shape), answer, "sue", now)
+  passes.advance(edit state, "c", group_id(shape), now)
+}
+
+test "after an upgrade, a blank spares a text that has gained a reading" {
+  shape = "N/N/NNNN N:N"
+  var state = upgraded(shape, ["3/4/2021 0:00", "3/4/2021 25:00", "5/6/2021 0:00", "0/0/0000 0:00"])
+  expect give(edit state, shape, :blank) fails
+
+  catch_up(edit state, 1)
+  give(edit state, shape, :blank)
+  expect state.count_drafts("c", :open) == 2
+
+  give(edit state, shape, :read(Instruction { reading: :month_first }))
+  catch_up(edit state, 2)
+  expect state.count_drafts("c", :open) == 0 and state.conversion("c").stage == :open
+
+  catch_up(edit state, 2)
+  expect state.conversion("c").stage == :switched
+  expect state.drafts.all().values().map(shown) == ["2021-03-04", "empty", "2021-05-06", "empty"]
+}
+
+test "until a conversion has been read again, it takes edits and answers, and doesn't switch" {
+  var state = upgraded("NNNNN", ["44259", "44260"])
+  cells.set_entry(edit state, "jobs", "due", "0", :text("2021-01-01"), now)
+  answer: Answer = :read(Instruction { reading: :days_1900 })
+  own = RecordAnswer { record: "1", text: "44260", answer }
+  answer_records(edit state, "c", [own], "sue", now)
+  expect state.count_drafts("c", :open) == 0 and state.conversion("c").stage == :open
+
+  catch_up(edit state, 3)
+  expect state.conversion("c").stage == :switched
+  expect state.drafts.all().values().map(shown) == ["2021-01-01", "2021-03-05"]
+}
+
+test "a text that's read again joins the group of its new shape" {
+  var state = upgraded("thu N/N/NNNN", ["Thu 3/4/2021"])
+  catch_up(edit state, 1)
+  expect state.count_in_group("c", group_id("WEEKDAY N/N/NNNN"), :open) == 1
+}
+
+test "a canceled conversion's outdated draft is discarded" {
+  var state = upgraded("NNNNN", ["44259"])
+  converter.cancel(edit state, "c", now)
+  catch_up(edit state, 2)
+  expect state.drafts.size() == 0
+}
+
+// `shape` is what the text had before weekdays were told apart from other words.
+table Phrase | text: Str       | shape: Str {
+  friday     | "next Friday"   | "next friday"
+  shouted    | " NEXT  FRIDAY" | "next friday"
+  shortened  | "next Fri"      | "next fri"
+  monday     | "Monday"        | "monday"
+  weekend    | "Sat/Sun (tbc)" | "sat/sun (tbc)"
+  unknown    | "TBD"           | "tbd"
+  impossible | "Mon 3/4/2021"  | "mon N/N/NNNN"
+}
+
+type Step = write(Phrase) | work | finish_work | answer(Phrase) | take_back(Phrase) | upgrade
+
+// An answer for the phrase's group, and what it shows. Each number gives another date.
+fn numbered_answer(phrase: Phrase, number: Int) -> (Answer, Text) {
+  if phrase == :impossible { return (:blank, "empty") }
+  date = time.Date { year: 2027, month: 1, day: 1 }.plus_days(number) else panic("it's small")
+  (:set(:date(date)), "{date}")
+}
+
+test "an answer covers just the texts of the shape that it was given for, across upgrades" (
+  saved: List<(Phrase, Bool)>,
+  steps: List<Step>,
+) {
+  var state = upgraded("??", ["??"])  // This question keeps the conversion open.
+  var typed = List<Phrase>(), answers = Map<Text, Text>(), ever_answered = Set<Text>()
+
+  // The earlier version was stopped before its answers had reached any record.
+  for (phrase, is_answered) in saved {
+    (record, shape, group) = ("r{typed.size}", phrase.shape, group_id(phrase.shape))
+    typed.push(phrase)
+    state.cells.put(("jobs", "due", record), Cell { text: phrase.text })
+    state.drafts.put(("c", record), unreadable(phrase.text, group))
+
+    if not state.groups.has(("c", group)) { state.groups.put(("c", group), Group { shape }) }
+    if is_answered and phrase != :impossible and not answers.has(shape) {
+      (answer, outcome) = numbered_answer(phrase, -typed.size)
+      state.groups.put(("c", group), Group { shape, decisions: [decided(answer)] })
+      state.passes.put(("c", group), Pass { due: now })
+      answers[shape] = outcome
+      _ = ever_answered.add(shape)
+    }
+  }
+
+  for number, step in steps + [:finish_work] {
+    match step {
+      :write(phrase) => {
+        cells.set_entry(edit state, "jobs", "due", "r{typed.size}", :text(phrase.text), now)
+        typed.push(phrase)
+      }
+      :work => work(edit state)
+      :finish_work => finish_work(edit state)
+      :answer(phrase) => {
+        (answer, outcome) = numbered_answer(phrase, number)
+        answer_group(edit state, "c", group_id(phrase.shape), answer, "sue", now) catch _ {
+          // A steward who took an answer back can give another.
+          expect state.is_working("c")
+            or answers.has(phrase.shape)
+            or not ever_answered.has(phrase.shape)
+          continue
+        }
+
+        expect not answers.has(phrase.shape)
+        answers[phrase.shape] = outcome
+        _ = ever_answered.add(phrase.shape)
+      }
+      :take_back(phrase) => if state.groups.has(("c", group_id(phrase.shape))) {
+        reopen_group(edit state, "c", group_id(phrase.shape), now)
+        _ = answers.swap_remove(phrase.shape)
+      }
+      :upgrade => begin_upgrade(edit state, number, now)
+    }
+
+    if state.is_working("c") { continue }
+    for at, phrase in typed {
+      expect state.drafts.get(("c", "r{at}")).map(shown) == (answers.get(phrase.shape) else "open")
+    }
+  }
 }
