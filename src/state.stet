@@ -1,13 +1,12 @@
-// The stored data, and the rules that every change to it has to follow.
+// The stored data, and the list of rules that every change to it has to follow.
 import server/saved_state { Tx }
 import server/store
-import ./access { Role }
 import ./amount { Places }
 import ./answer { Decision, need_of }
 import ./draft { Draft, Status }
-import ./shape { is_one_text }
+import ./rules
 import ./validity { is_valid }
-import ./value { AmountType, Target, Value }
+import ./value { Target, Value }
 
 const name_characters = ascii_set("abcdefghijklmnopqrstuvwxyz0123456789_-")
 
@@ -32,16 +31,6 @@ pub data Typed { conversion: Text, value: Value }
 
 // An open conversion is switched or canceled, and a switched one may be undone.
 pub type Stage = open | switched | canceled | undone
-
-// A small field may switch in the change that starts its conversion, which has no stage before it.
-pub table may_follow(earlier: Stage?, later: Stage?) -> Bool {
-  none            | some(:open) or some(:switched)   => true
-  some(:open)     | some(:open) or some(:switched) or some(:canceled) => true
-  some(:switched) | some(:switched) or some(:undone) => true
-  some(:canceled) | some(:canceled)                  => true
-  some(:undone)   | some(:undone)                    => true
-  _               | _                                => false
-}
 
 pub data Conversion {
   table: Text,
@@ -191,168 +180,104 @@ pub fn State.count_in_group(self, id: Str, group: Str, status: Status) -> Int {
   @drafts.count_by(it => it.group_status, (id, group, status.name))
 }
 
-// True if it's the one that was given, with at most the places that an earlier version left out.
-fn is_same_decision(decision: Decision, given: Decision) -> Bool {
-  decision == Decision { ..given, places: given.places else decision.places }
-}
-
 pub State is saved_state.Stored {
   keeps_members = true
 
   fn rules(before: State, after: State, edit tx: Tx) {
-    State { tables, fields, records: _, cells, conversions, drafts, groups, passes: _, build: _ } =
-      after
-    is_admin = tx.role >= Role.admin.rank
+    // A new table has to be named here, as a reminder to give it rules.
+    State {
+      tables: _,
+      fields: _,
+      records: _,
+      cells: _,
+      conversions: _,
+      drafts: _,
+      groups: _,
+      passes: _,
+      build: _,
+    } = after
 
-    tx.guard_rule(
-      "only an administrator adds a table",
-      tables.all_changes(before.tables, (_, _, _) => is_admin),
-    )
-
+    // Who may change what.
+    tx.guard_rule("only an administrator adds a table", rules.admins_add_tables(before, after, tx))
     tx.guard_rule(
       "only an administrator changes a field",
-      fields.all_changes(before.fields, (_, _, _) => is_admin),
+      rules.admins_change_fields(before, after, tx),
     )
-
-    // Background work has no user, so it can't touch what people typed.
     tx.guard_rule(
       "only a person changes what a record holds",
-      cells.all_changes(before.cells, (_, _, _) => tx.user_id != ""),
+      rules.people_change_cells(before, after, tx),
     )
 
-    stages_are_in_order = conversions.all_changes(before.conversions, (_, earlier, later) => {
-      may_follow(earlier?.stage, later?.stage)
-    })
-
-    tx.guard_rule("a conversion goes through its stages in order", stages_are_in_order)
-
-    targets_are_fixed = conversions.all_changes(before.conversions, (_, earlier, later) => {
-      (some(was), some(now)) = (earlier, later) else return true
-      kept = Conversion { ..was, stage: now.stage, switched_at: now.switched_at }
-      (:amount(had), :amount(has)) = (was.target, now.target) else return now == kept
-      if had.places == has.places { return now == kept }
-      now == Conversion {
-        ..kept,
-        target: :amount(AmountType { ..had, places: has.places }),
-        first_places: was.first_places else had.places,
-      }
-    })
-
+    // A conversion's course.
+    tx.guard_rule(
+      "a conversion goes through its stages in order",
+      rules.stages_are_in_order(before, after),
+    )
     tx.guard_rule(
       "a conversion keeps its field, its start and its target, apart from the places",
-      targets_are_fixed,
+      rules.terms_are_kept(before, after),
     )
-
-    places_change_while_open = conversions.all_changes(before.conversions, (_, earlier, later) => {
-      was = earlier else return true
-      later?.target == was.target or was.stage == :open
-    })
-
-    tx.guard_rule("the places only change while the conversion is open", places_change_while_open)
-
+    tx.guard_rule(
+      "the places only change while the conversion is open",
+      rules.places_change_while_open(before, after),
+    )
     tx.guard_rule(
       "only an administrator changes the places",
-      conversions.all_changes(before.conversions, (_, earlier, later) => {
-        is_admin or earlier is none or later?.target == earlier?.target
-      }),
+      rules.admins_change_places(before, after, tx),
+    )
+    tx.guard_rule(
+      "a switch is dated, and keeps its date",
+      rules.switch_dates_are_set_once(before, after, tx.now),
     )
 
-    switches_are_dated = conversions.all_changes(before.conversions, (_, earlier, later) => {
-      conversion = later else return true
-      expected: Moment? = match conversion.stage {
-        :open | :canceled => none
-        :switched | :undone => earlier?.switched_at else tx.now
-      }
+    // No edit and no original is lost.
+    tx.guard_rule(
+      "an edit during a conversion is converted again",
+      rules.edits_are_drafted(before, after),
+    )
+    tx.guard_rule(
+      "a draft is of its record's present text",
+      rules.drafts_match_cells(before, after),
+    )
+    tx.guard_rule(
+      "the originals never change after the switch",
+      rules.originals_are_kept(before, after),
+    )
+    tx.guard_rule(
+      "a field switches with every record, and no question",
+      rules.switches_when_ready(before, after),
+    )
 
-      conversion.switched_at == expected
-    })
-
-    tx.guard_rule("a switch is dated, and keeps its date", switches_are_dated)
-
-    edits_are_drafted = cells.all_changes(before.cells, ((table, field, record), _, cell) => {
-      (id, _) = before.conversion_of(table, field, :open) else return true
-      drafts.get((id, record))?.original == cell?.text
-    })
-
-    tx.guard_rule("an edit during a conversion is converted again", edits_are_drafted)
-
-    drafts_match = drafts.all_changes(before.drafts, ((id, record), _, draft) => {
-      conversion = conversions.get(id) else return false
-      if conversion.stage == :canceled { return draft is none }
-      draft?.original == cells.get((conversion.table, conversion.field, record))?.text
-    })
-
-    tx.guard_rule("a draft is of its record's present text", drafts_match)
-
-    originals_are_kept = drafts.all_changes(before.drafts, ((id, _), _, _) => {
-      before.conversions.get(id)?.switched_at is none
-    })
-
-    tx.guard_rule("the originals never change after the switch", originals_are_kept)
-
-    // With the rules above, equal counts mean that every cell has a draft of its present text.
-    switches_when_ready = conversions.all_changes(before.conversions, (id, earlier, later) => {
-      conversion = later else return false
-      if conversion.stage != :switched or earlier?.stage == :switched { return true }
-      after.count_drafts(id, :open) == 0
-        and not after.is_working(id)
-        and drafts.count_under(id) == cells.count_under((conversion.table, conversion.field))
-    })
-
-    tx.guard_rule("a field switches with every record, and no question", switches_when_ready)
-
-    is_steward = tx.role >= Role.steward.rank
-    stewards_decide = groups.all_changes(before.groups, ((id, _), earlier, later) => {
-      if later is none { return conversions.get(id)?.stage == :canceled }
-      (old_decisions, new_decisions) = (earlier?.decisions else [], later?.decisions else [])
-      new_decisions == old_decisions
-        or (is_steward and new_decisions.all(it => it.by == tx.user_id or old_decisions.has(it)))
-    })
-
-    tx.guard_rule("only a steward answers for a group, in their own name", stewards_decide)
-
-    choices_are_real = drafts.all_changes(before.drafts, ((id, _), earlier, later) => {
-      draft = later else return true
-      follows_its_group = draft.outcome is not :chosen(_, decision, :group)
-        or (groups.get((id, draft.group)) is some(group)
-          and group.decisions.any(given => is_same_decision(decision, given)))
-      own = draft.own_decision() else return follows_its_group
-      is_kept = earlier is some(was)
-        and was.original == draft.original
-        and was.own_decision() is some(given)
-        and is_same_decision(own, given)
-      follows_its_group and (is_kept or (is_steward and own.by == tx.user_id))
-    })
-
-    tx.guard_rule("a doubtful value is only converted by a steward's choice", choices_are_real)
-
-    readings_are_spared = drafts.all_changes(before.drafts, ((id, _), _, later) => {
-      draft = later else return true
-      :chosen(made, _, :group) = draft.outcome else return true
-      made.value is not none
-        or draft.candidates.is_empty()
-        or (groups.get((id, draft.group)) is some(group) and is_one_text(group.shape))
-    })
-
-    tx.guard_rule("blanking a mixed group spares each text that has a reading", readings_are_spared)
-
-    rounding_is_agreed = drafts.all_changes(before.drafts, ((id, _), _, later) => {
-      some(:chosen(made, decision, _)) = later?.outcome else return true
-      some(:amount(amount)) = made.value else return true
-      agreed = (decision.places else conversions.get(id)?.first_places) else return true
-      not made.is_rounded or amount.fraction.size >= agreed
-    })
-
-    tx.guard_rule("no amount is rounded to fewer places than were agreed to", rounding_is_agreed)
+    // A doubtful value is only converted as a steward chose.
+    tx.guard_rule(
+      "only a steward answers for a group, in their own name",
+      rules.stewards_answer_groups(before, after, tx),
+    )
+    tx.guard_rule(
+      "a draft only follows an answer that its group has",
+      rules.followed_answers_exist(before, after),
+    )
+    tx.guard_rule(
+      "only a steward answers for a record, in their own name",
+      rules.stewards_answer_records(before, after, tx),
+    )
+    tx.guard_rule(
+      "blanking a mixed group spares each text that has a reading",
+      rules.readings_are_spared(before, after),
+    )
+    tx.guard_rule(
+      "no amount is rounded to fewer places than were agreed to",
+      rules.rounding_is_agreed(before, after),
+    )
 
     // These are proved for every route and job. Only tests skip the proofs, to break a rule.
     if not tx.skips_proof {
       proved require if is_valid(before) { is_valid(after) }
-      proved require if is_valid(before) { stages_are_in_order }
-      proved require if is_valid(before) { targets_are_fixed }
-      proved require if is_valid(before) { places_change_while_open }
-      proved require if is_valid(before) { switches_are_dated }
-      proved require if is_valid(before) { originals_are_kept }
+      proved require if is_valid(before) { rules.stages_are_in_order(before, after) }
+      proved require if is_valid(before) { rules.terms_are_kept(before, after) }
+      proved require if is_valid(before) { rules.places_change_while_open(before, after) }
+      proved require if is_valid(before) { rules.switch_dates_are_set_once(before, after, tx.now) }
+      proved require if is_valid(before) { rules.originals_are_kept(before, after) }
     }
   }
 }

@@ -1,5 +1,6 @@
 // These break each rule in `State.rules` on purpose. The routes never do, so nothing else would
 // notice if a rule were weakened or removed.
+import ./access { Role }
 import ./answer { Instruction }
 import ./changes { broken_rule, conversion_to, new_state, now }
 import ./converter
@@ -146,7 +147,9 @@ test "a switch can't leave a question or a record behind" {
   expect refusal(unread, :admin, force_switch) == rule
 }
 
-test "a choice has to be a steward's own" {
+const own_answer_rule = "only a steward answers for a record, in their own name"
+
+test "an answer has to be a steward's own" {
   (open, group) = (converting("TBD"), group_id("tbd"))
   for role in Role.all {
     broken =
@@ -159,10 +162,10 @@ test "a choice has to be a steward's own" {
   var followed = Draft("TBD", :date, group), settled = Draft("TBD", :date, group)
   followed.follow([decision], :date)
   expect settled.settle(decision, :date)
-  rule = "a doubtful value is only converted by a steward's choice"
-  expect refusal(open, :steward, state => state.drafts.put(("c", "r"), followed)) == rule
+  expect refusal(open, :steward, state => state.drafts.put(("c", "r"), followed))
+    == "a draft only follows an answer that its group has"
   expect refusal(open, each(none, :editor, :admin), state => state.drafts.put(("c", "r"), settled))
-    == rule
+    == own_answer_rule
 }
 
 test "nor can an answer be put aside in a steward's name" {
@@ -173,7 +176,7 @@ test "nor can an answer be put aside in a steward's name" {
     converting("0.0375", to_cents),
     each(none, :admin),
     state => state.drafts.put(("c", "r"), forged),
-  ) == "a doubtful value is only converted by a steward's choice"
+  ) == own_answer_rule
 }
 
 test "a record's own answer is carried over only as it was, and for the same text" {
@@ -189,7 +192,7 @@ test "a record's own answer is carried over only as it was, and for the same tex
   expect refusal(before, :admin, state => {
     state.cells.put(("jobs", "due", "r"), Cell { text })
     state.drafts.put(("c", "r"), forged)
-  }) == "a doubtful value is only converted by a steward's choice"
+  }) == own_answer_rule
 }
 
 test "a mixed group's blank can't empty a text that has a reading" {
