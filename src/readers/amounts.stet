@@ -1,5 +1,5 @@
 // Reads amounts as people write them, such as $1,234.50, 1.234,50 €, (12) and ~12k (est).
-part proofs/amounts
+part specs/amounts, proofs/amounts
 
 import unicode
 import /src/amount { Amount, Places }
@@ -17,113 +17,6 @@ const known_currencies: List<Text> = [
 const group_separators: List<Text> = [" ", "\u{a0}", "\u{202f}", "'", "’"]
 
 type Mark = u8 where it == '.' or it == ','
-
-// True if the amount has each of the text's digits, `zeros` places to the left of where this
-// decimal mark puts it. Only zeros at either end may differ.
-spec fn has_every_digit(amount: Amount, text: Str, mark: Mark, zeros: Int) -> Bool {
-  written = as_written(text, mark, false)
-  every power: Int { amount.digit(power) == written.digit(power - zeros) }
-}
-
-spec fn loses_no_digit(candidate: Candidate, text: Str, zeros: Int) -> Bool {
-  mark: Mark = if candidate.reading == :decimal_point { '.' } else { ',' }
-  match candidate.meaning {
-    :exact(:amount(amount)) | :guess(:amount(amount)) | :too_precise(amount, _) =>
-      has_every_digit(amount, text, mark, zeros)
-    else => false
-  }
-}
-
-// The zeros that a k or an m at the start of this text stands for.
-spec fn zeros_of(text: [u8]) -> Int {
-  match text.first() {
-    some('k' | 'K') => 3
-    some('m' | 'M') => 6
-    else => 0
-  }
-}
-
-spec fn zeros_after_digits(text: [u8]) -> Int {
-  last = text.find_last_where(byte => byte.is_digit()) else return 0
-  zeros_of(text[last + 1..])
-}
-
-// True of a field whose own currency is written like K or kr.
-spec fn has_currency_like_multiplier(wanted: AmountType) -> Bool {
-  any own in wanted.currency { zeros_of(own) > 0 }
-}
-
-// True if the text's k or m adds these zeros, or may be the field's own currency and adds none.
-spec fn is_multiplier(zeros: Int, written: Int, wanted: AmountType) -> Bool {
-  zeros == written or (zeros == 0 and has_currency_like_multiplier(wanted))
-}
-
-spec fn has_stray_tilde(text: [u8], wanted: AmountType) -> Bool {
-  text.has('~') and every own in wanted.currency { not own.bytes.has('~') }
-}
-
-// The last of the three bytes of −, which is Unicode's minus sign.
-const end_of_minus: u8 = 0x92
-
-// Brackets count as a minus sign.
-spec fn has_minus(text: [u8]) -> Bool { text.has('-') or text.has('(') or text.contains("−") }
-
-spec fn keeps_the_sign(candidate: Candidate, text: Str) -> Bool {
-  match candidate.meaning {
-    :exact(:amount(amount))
-      | :guess(:amount(amount))
-      | :too_precise(amount, _) => if amount.is_negative {
-        has_minus(text)
-      } else {
-        amount.is_zero() or not has_minus(text)
-      }
-    else => false
-  }
-}
-
-spec fn is_numeric(byte: u8) -> Bool { byte is '0'..='9' | '.' | ',' }
-
-// The text's digits, points and commas.
-spec fn bare(text: [u8]) -> [u8] { text.filter(byte => is_numeric(byte)) }
-
-// True of a number like 1,250, 1234.500 or 001,250, whose mark may be for decimals or for
-// thousands. A lone zero, as in 0,500, is just how a fraction begins.
-spec fn has_doubtful_mark(number: [u8]) -> Bool {
-  number.size >= 5 and (number.size > 5 or number[0] != '0') and every at, byte in number {
-    if at == number.size - 4 { byte is '.' | ',' } else { byte.is_digit() }
-  }
-}
-
-// True if nothing else comes between the text's digits, points and commas.
-spec fn is_unbroken(text: [u8]) -> Bool {
-  every first in 0..text.size, last in first..text.size, at in first..last {
-    if is_numeric(text[first]) and is_numeric(text[last]) { is_numeric(text[at]) }
-  }
-}
-
-// True of such a number with anything around it. 1 500,000 isn't in doubt, since its space is what
-// separates thousands, but a number of up to six digits has no room for that.
-spec fn has_doubtful_number(text: [u8]) -> Bool {
-  has_doubtful_mark(bare(text)) and (is_unbroken(text) or bare(text).size <= 7)
-}
-
-spec fn is_nonzero(text: [u8]) -> Bool {
-  any byte in text { byte is '1'..='9' }
-}
-
-// True of a number like 10,0000, which is digits, one comma and four or more digits. A lone zero is
-// just how a fraction begins.
-spec fn has_stray_comma(number: [u8]) -> Bool {
-  any comma in 1..number.size - 4 {
-    (comma > 1 or number[0] != '0') and every at, byte in number {
-      if at == comma { byte == ',' } else { byte.is_digit() }
-    }
-  }
-}
-
-spec fn has_both_readings(found: [Candidate]) -> Bool {
-  found.size == 2 and found[0].reading == :decimal_point and found[1].reading == :decimal_comma
-}
 
 // Returns every valid reading of the text.
 pub fn candidates(text: Str, wanted: AmountType) -> List<Candidate> {
@@ -204,19 +97,6 @@ fn meaning(text: Str, mark: Mark, layout: Layout, wanted: AmountType) -> Meaning
   if is_guess { :guess(:amount(fitted)) } else { :exact(:amount(fitted)) }
 }
 
-// 10,0000 can only be read as ten, but is likelier to be 100,000 with its comma out of place.
-fn may_be_mistyped(number: Str) -> Bool {
-  claim if has_stray_comma(number) and is_nonzero(number) { result }
-
-  (whole, rest) = number.cut(',')
-  fraction = rest else return false
-  whole is not "" | "0"
-    and is_digits(whole)
-    and fraction.size >= 4
-    and is_digits(fraction)
-    and number.bytes.any(byte => byte is '1'..='9')
-}
-
 fn as_written(text: Str, mark: Mark, is_negative: Bool) -> Amount {
   // Every digit is there in order, and those after the mark are the fraction.
   claim result.whole + result.fraction == text.bytes.filter(byte => byte.is_digit())
@@ -233,10 +113,6 @@ fn as_written(text: Str, mark: Mark, is_negative: Bool) -> Amount {
 
 // A number, and what the characters around it say. `zeros` is 3 for thousands, and 6 for millions.
 data Layout { number: Str, zeros: Places, is_negative: Bool, is_guess: Bool }
-
-spec fn Layout.has_sign_of(self, text: [u8]) -> Bool {
-  if @is_negative { has_minus(text) } else { has_minus(@number) or not has_minus(text) }
-}
 
 fn layout_of(text: Str, wanted: AmountType) -> Layout? {
   claim if result is some(layout) { bare(layout.number) == bare(without_remark(text)) }
@@ -426,12 +302,17 @@ fn cut_sign(prefix: Str) -> (Sign?, Str) {
   (none, prefix)
 }
 
+// Unicode's minus sign, −, has three bytes. A number may hold its first, which ’ shares, but not
+// this last one. So a claim about single bytes can say that a number has no such sign.
+const end_of_minus: u8 = 0x92
+
 fn is_number(number: Str, mark: Mark) -> Bool {
   claim if has_doubtful_mark(number) { result }
   claim if result and has_doubtful_mark(bare(number)) and bare(number).size <= 7 {
     bare(number) == number
   }
 
+  // A number hides no minus, bracket or ~.
   claim if result {
     every byte in number.bytes { byte is not '-' | '(' | '~' and byte != end_of_minus }
   }
@@ -442,26 +323,37 @@ fn is_number(number: Str, mark: Mark) -> Bool {
     bare(whole).size <= bare(number).size - 4
   }
 
-  prove if has_doubtful_mark(bare(number)) and fraction is none {
-    bare(number).has(if mark == '.' { ',' } else { '.' })
-  }
-
-  prove if has_doubtful_mark(bare(number)) and fraction is none {
-    whole.bytes.has(if mark == '.' { ',' } else { '.' })
-  }
+  other_mark = if mark == '.' { "," } else { "." }
+  prove if has_doubtful_mark(bare(number)) and fraction is none { bare(number).has(other_mark[0]) }
+  prove if has_doubtful_mark(bare(number)) and fraction is none { whole.bytes.has(other_mark[0]) }
 
   is_digits(whole)
-    or is_grouped(whole, if mark == '.' { "," } else { "." })
+    or is_grouped(whole, other_mark)
     or group_separators.any(separator => is_grouped(whole, separator))
-    or has_one_group(number, if mark == '.' { ',' } else { '.' })
+    or has_one_group(number, other_mark[0])
 }
 
 // The writer of 1500,000 may have left a comma out. So a number's only mark may be for thousands,
 // however many digits come before it.
 fn has_one_group(number: Str, separator: Mark) -> Bool {
-  (first, rest) = number.cut(separator)
-  group = rest else return false
-  first is not "" | "0" and is_digits(first) and group.size == 3 and is_digits(group)
+  digits_after_only_mark(number, separator) == 3
+}
+
+// 10,0000 can only be read as ten, but is likelier to be 100,000 with its comma out of place.
+fn may_be_mistyped(number: Str) -> Bool {
+  claim if has_stray_comma(number) and is_nonzero(number) { result }
+
+  digits_after_only_mark(number, ',') is some(count)
+    and count >= 4
+    and number.bytes.any(byte => byte is '1'..='9')
+}
+
+// Counts them if the number is just digits, this mark and more digits. Returns none if the mark has
+// a lone zero or nothing before it, since that's just how a fraction begins.
+fn digits_after_only_mark(number: Str, mark: Mark) -> Int? {
+  (before, rest) = number.cut(mark)
+  after = try rest
+  if before is not "" | "0" and is_digits(before) and is_digits(after) { after.size } else { none }
 }
 
 fn is_digits(text: Str) -> Bool { text.bytes.all(byte => byte.is_digit()) }
