@@ -43,7 +43,7 @@ pub type Need = nothing | confirmation | years_from | year | day | round
 pub fn need_of(meaning: Meaning) -> Need {
   match meaning {
     :exact(_) => :nothing
-    :guess(_) => :confirmation
+    :unconfirmed(_) => :confirmation
     :short_year(_, _) => :years_from
     :no_year(_) => :year
     :no_day(_) => :day
@@ -67,7 +67,7 @@ pub data Result { value: Value?, is_rounded: Bool = false }
 // True if this is what the text means, with what it leaves unsaid taken from the instruction.
 spec fn Instruction.gives(self, meaning: Meaning, made: Result) -> Bool {
   match meaning {
-    :exact(value) | :guess(value) => made == Result { value }
+    :exact(value) | :unconfirmed(value) => made == Result { value }
     :short_year(short, day) => made.value is some(:date(date))
       and (date.month, date.day) == (day.month, day.day)
       and date.year % 100 == short
@@ -80,6 +80,8 @@ spec fn Instruction.gives(self, meaning: Meaning, made: Result) -> Bool {
       and (date.year, date.month) == (month.year, month.month)
       and @day is some(day)
       and date.day == if day == :first { 1 } else { time.days_in_month(month.year, month.month) }
+
+    // An amount is only rounded if the steward asked for that, and the result then says so.
     :too_precise(amount, places) =>
       @round and made.is_rounded and made.value == :amount(amount.rounded(places))
   }
@@ -143,7 +145,7 @@ pub fn Answer.applied_to(self, candidates: [Candidate]) -> Result? {
     (instruction.round and made.is_rounded) or any candidate in candidates {
       candidate.reading == instruction.reading
         and (candidate.meaning == :exact(:amount(amount))
-          or candidate.meaning == :guess(:amount(amount)))
+          or candidate.meaning == :unconfirmed(:amount(amount)))
     }
   }
 
@@ -160,13 +162,11 @@ pub fn Answer.applied_to(self, candidates: [Candidate]) -> Result? {
 }
 
 fn Instruction.complete(self, meaning: Meaning) -> Result? {
-  // An amount is only rounded if the steward asked for that, and the result then says so.
-  claim if meaning is :too_precise(_, _) and result is some(made) { @round and made.is_rounded }
-  claim if meaning is :exact(value) | :guess(value) { result == Result { value } }
+  claim if meaning is :exact(value) | :unconfirmed(value) { result == Result { value } }
   claim if result is some(made) { @gives(meaning, made) }
 
   match meaning {
-    :exact(value) | :guess(value) => Result { value }
+    :exact(value) | :unconfirmed(value) => Result { value }
     :short_year(short, day) => {
       first = try @years_from
       year = first + (short - first).floor_mod(100)
@@ -196,7 +196,7 @@ fn Decision.fits_in(self, places: Places, candidates: [Candidate]) -> Bool {
   candidates.any(candidate => {
     candidate.reading == instruction.reading
       and candidate.meaning is :exact(:amount(amount))
-        | :guess(:amount(amount))
+        | :unconfirmed(:amount(amount))
         | :too_precise(amount, _)
       and (@may_round_to(places) or amount.places_needed() <= places)
   })

@@ -1,6 +1,7 @@
 // The readings that a text can have, and the rule for when nobody has to choose among them.
 import json { Json }
 import time
+import server/store
 import ./amount { Amount, Places }
 import ./value { Target, Value, has_places_of }
 
@@ -24,16 +25,18 @@ pub type Weekday = Int where 1 <= it <= 7  // Monday is 1.
 // What a text says when it's read in one way. Only `exact` can do without a person.
 pub type Meaning =
   | exact(Value)
-  | guess(Value)  // such as a misspelled option, or an amount in another currency
+  | unconfirmed(Value)  // such as a misspelled option, another currency or a date with a time
   | short_year(ShortYear, DayOfYear)
   | no_year(DayOfYear)
   | no_day(time.YearMonth)
   | too_precise(Amount, Places)
 
+pub Meaning is store.Row { unconfirmed as "guess" }
+
 // True if any amount that comes of it has the target's places.
 pub spec fn Meaning.has_places_of(self, target: Target) -> Bool {
   match self {
-    :exact(value) | :guess(value) => has_places_of(value, target)
+    :exact(value) | :unconfirmed(value) => has_places_of(value, target)
     :too_precise(_, places) => if target is :amount(wanted) { places == wanted.places }
     :short_year(_, _) | :no_year(_) | :no_day(_) => true
   }
@@ -58,7 +61,7 @@ pub fn Candidate.allows(self, value: Value?) -> Bool {
 pub fn is_usual_year(year: Int) -> Bool { 1900 <= year <= 2099 }
 
 fn Candidate.is_far_off(self) -> Bool {
-  @meaning is :exact(:date(date)) | :guess(:date(date)) and not is_usual_year(date.year)
+  @meaning is :exact(:date(date)) | :unconfirmed(:date(date)) and not is_usual_year(date.year)
 }
 
 // True if it puts the text in a far century, and another of the text's readings doesn't.

@@ -25,7 +25,11 @@ fn candidate_view(candidate: Candidate) -> CandidateView {
   need = need_of(candidate.meaning)
   CandidateView {
     reading: candidate.reading,
-    value: if candidate.meaning is :exact(value) | :guess(value) { Entry.of(value) } else { none },
+    value: if candidate.meaning is :exact(value) | :unconfirmed(value) {
+      Entry.of(value)
+    } else {
+      none
+    },
     needs: if need == :nothing { none } else { need },
   }
 }

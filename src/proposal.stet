@@ -64,7 +64,7 @@ pub fn propose(state: State, id: Str, group: Str, shape: Str) -> Answer? {
 
   for draft in state.drafts.all_with_key(it => it.group, (id, group)).limit(1).values() {
     if draft.candidates.first()?.meaning
-        is some(:exact(:choice(option)) | :guess(:choice(option))) {
+        is some(:exact(:choice(option)) | :unconfirmed(:choice(option))) {
       return :set(:choice(option))
     }
   }

@@ -77,24 +77,27 @@ pub fn candidates(text: Str, wanted: AmountType) -> List<Candidate> {
 // The digits are taken from the whole text, and not from the layout, so that none can be left out.
 fn meaning(text: Str, mark: Mark, layout: Layout, wanted: AmountType) -> Meaning {
   claim match result {
-    :exact(:amount(amount)) | :guess(:amount(amount)) | :too_precise(amount, _) => has_every_digit(
-      amount, text, mark, layout.zeros,
-    )
-      and if amount.is_negative {
-        layout.is_negative
-      } else {
-        amount.is_zero() or not layout.is_negative
-      }
+    :exact(:amount(amount))
+      | :unconfirmed(:amount(amount))
+      | :too_precise(amount, _) => has_every_digit(amount, text, mark, layout.zeros)
+        and if amount.is_negative {
+          layout.is_negative
+        } else {
+          amount.is_zero() or not layout.is_negative
+        }
     else => false
   }
 
-  claim if result is :exact(_) { not layout.is_guess and not may_be_mistyped(layout.number) }
+  claim if result is :exact(_) {
+    not layout.needs_confirming and not may_be_mistyped(layout.number)
+  }
+
   claim result.has_places_of(:amount(wanted))
 
   written = as_written(text, mark, layout.is_negative).shifted(layout.zeros)
   fitted = written.with_places(wanted.places) else return :too_precise(written, wanted.places)
-  is_guess = layout.is_guess or may_be_mistyped(layout.number)
-  if is_guess { :guess(:amount(fitted)) } else { :exact(:amount(fitted)) }
+  needs_confirming = layout.needs_confirming or may_be_mistyped(layout.number)
+  if needs_confirming { :unconfirmed(:amount(fitted)) } else { :exact(:amount(fitted)) }
 }
 
 fn as_written(text: Str, mark: Mark, is_negative: Bool) -> Amount {
@@ -112,7 +115,7 @@ fn as_written(text: Str, mark: Mark, is_negative: Bool) -> Amount {
 }
 
 // A number, and what the characters around it say. `zeros` is 3 for thousands, and 6 for millions.
-data Layout { number: Str, zeros: Places, is_negative: Bool, is_guess: Bool }
+data Layout { number: Str, zeros: Places, is_negative: Bool, needs_confirming: Bool }
 
 fn layout_of(text: Str, wanted: AmountType) -> Layout? {
   claim if result is some(layout) { bare(layout.number) == bare(without_remark(text)) }
@@ -126,7 +129,7 @@ fn layout_of(text: Str, wanted: AmountType) -> Layout? {
     is_multiplier(layout.zeros, zeros_after_digits(text), wanted)
   }
 
-  claim if result is some(layout) and not layout.is_guess {
+  claim if result is some(layout) and not layout.needs_confirming {
     layout.zeros == 0
       and without_remark(text) == text
       and (not has_stray_tilde(text, wanted) or layout.number.has('~'))
@@ -134,12 +137,12 @@ fn layout_of(text: Str, wanted: AmountType) -> Layout? {
 
   figure = without_remark(text)
   if split(figure, wanted) is some(layout) {
-    return Layout { ..layout, is_guess: layout.is_guess or figure.size < text.size }
+    return Layout { ..layout, needs_confirming: layout.needs_confirming or figure.size < text.size }
   }
 
   // This is tried second, since ~ may be part of the field's own currency.
   layout = try split(try trim(figure).strip_prefix("~"), wanted)
-  Layout { ..layout, is_guess: true }
+  Layout { ..layout, needs_confirming: true }
 }
 
 fn split(text: Str, wanted: AmountType) -> Layout? {
@@ -151,7 +154,7 @@ fn split(text: Str, wanted: AmountType) -> Layout? {
     is_multiplier(layout.zeros, zeros_after_digits(text), wanted)
   }
 
-  claim if result is some(layout) and not layout.is_guess {
+  claim if result is some(layout) and not layout.needs_confirming {
     layout.zeros == 0 and (not has_stray_tilde(text, wanted) or layout.number.has('~'))
   }
 
@@ -187,8 +190,8 @@ fn split(text: Str, wanted: AmountType) -> Layout? {
   prove bare(inner) == bare(text)
 
   // Brackets usually mean a negative amount, but may just be an aside.
-  is_guess = bracketed is not none or is_foreign_before or is_foreign_after or zeros > 0
-  Layout { number, zeros, is_negative: sign == :minus or bracketed is not none, is_guess }
+  needs_confirming = bracketed is not none or is_foreign_before or is_foreign_after or zeros > 0
+  Layout { number, zeros, is_negative: sign == :minus or bracketed is not none, needs_confirming }
 }
 
 // Returns the zeros that a k or an m adds, and the rest of what follows the last digit.

@@ -1,8 +1,8 @@
 import /src/candidate { sole_value }
 import /src/value { CurrencySign, CurrencySigns }
 
-// Lists the readings of a text for a field of dollars and cents. A guess ends with ?, and an amount
-// that has too many places with !.
+// Lists the readings of a text for a field of dollars and cents. An unconfirmed one ends with ?,
+// and an amount that has too many places with !.
 fn read(text: Str) -> Text { read_in(["$", "USD", "Rs"], text) }
 
 fn read_in(currency: CurrencySigns, text: Str) -> Text {
@@ -15,7 +15,7 @@ fn read_as(wanted: AmountType, text: Str) -> Text {
   found
     .map(candidate => match candidate.meaning {
       :exact(:amount(amount)) => amount.text()
-      :guess(:amount(amount)) => "{amount.text()}?"
+      :unconfirmed(:amount(amount)) => "{amount.text()}?"
       :too_precise(amount, _) => "{amount.text()}!"
       else => panic("that isn't an amount")
     })
@@ -266,7 +266,7 @@ test "any digits, a comma and four or more keep their one reading, and need a pe
   } else if whole is "" | "0" or unpadded(whole + fraction) == "0" {
     expect only.meaning is :exact(_)
   } else {
-    expect only.meaning is :guess(_)
+    expect only.meaning is :unconfirmed(_)
   }
 }
 

@@ -3,11 +3,11 @@ import /src/candidate { Candidate }
 import /src/value { ChoiceType }
 import /src/words
 
-const max_guesses = 5
+const max_near_misses = 5
 
-spec fn is_guess_or_named(candidate: Candidate, typed: Str, wanted: ChoiceType) -> Bool {
+spec fn is_named_or_unconfirmed(candidate: Candidate, typed: Str, wanted: ChoiceType) -> Bool {
   any option in wanted.options {
-    candidate.meaning == :guess(:choice(option.shown))
+    candidate.meaning == :unconfirmed(:choice(option.shown))
       or (candidate.meaning == :exact(:choice(option.shown)) and option.key == typed)
   }
 }
@@ -15,19 +15,24 @@ spec fn is_guess_or_named(candidate: Candidate, typed: Str, wanted: ChoiceType) 
 // Returns the option that the text names, apart from case and spacing, or else the likeliest ones.
 pub fn candidates(text: Str, wanted: ChoiceType) -> List<Candidate> {
   // A near miss is never taken for an option without a person.
-  claim every candidate in result { is_guess_or_named(candidate, words.normalized(text), wanted) }
+  claim every candidate in result {
+    is_named_or_unconfirmed(candidate, words.normalized(text), wanted)
+  }
 
   typed = words.normalized(text)
-  var named = List<Candidate>(), guesses = List<Candidate>()
+  var named = List<Candidate>(), near_misses = List<Candidate>()
   for option in wanted.options {
     if option.key == typed {
       named.push(Candidate { reading: :option_name, meaning: :exact(:choice(option.shown)) })
-    } else if guesses.size < max_guesses and resembles(typed, option.key) {
-      guesses.push(Candidate { reading: :option_name, meaning: :guess(:choice(option.shown)) })
+    } else if near_misses.size < max_near_misses and resembles(typed, option.key) {
+      near_misses.push(Candidate {
+        reading: :option_name,
+        meaning: :unconfirmed(:choice(option.shown)),
+      })
     }
   }
 
-  if named.is_empty() { guesses } else { named }
+  if named.is_empty() { near_misses } else { named }
 }
 
 fn resembles(typed: Str, name: Str) -> Bool {

@@ -4,13 +4,13 @@ fn choice_of(names: [Str]) -> ChoiceType {
   ChoiceType { options: names.map(name => Label.read(name) else panic("that isn't a label")) }
 }
 
-// Lists the readings of a text. A guess ends with ?.
+// Lists the readings of a text. An unconfirmed one ends with ?.
 fn read(text: Str) -> Text {
   wanted = choice_of(["Open", "On hold", "Closed", "Closed early", "Écarté"])
   candidates(text, wanted)
     .map(candidate => match candidate.meaning {
       :exact(:choice(option)) => option
-      :guess(:choice(option)) => "{option}?"
+      :unconfirmed(:choice(option)) => "{option}?"
       else => panic("that isn't a choice")
     })
     .join(" or ")
@@ -22,7 +22,7 @@ test "case, spacing and how an accent was typed don't matter" {
   expect read("e\u{301}carté") == "Écarté"
 }
 
-test "a near miss is only a guess" {
+test "a near miss needs confirming" {
   expect read(each("opne", "opn", "opeen", "oben", "open!", "open again")) == "Open?"
   expect read("clos") == "Closed? or Closed early?"
   expect read(each("TBD", "not open", "oxxn")) == ""

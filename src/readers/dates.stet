@@ -30,7 +30,7 @@ pub fn candidates(text: Str) -> List<Candidate> {
   // Each reading keeps the text's weekday, and one that's a full date falls on it.
   claim every candidate in result {
     candidate.weekday == cut_weekday(words.normalized(text)).0
-      and if candidate.meaning is :exact(value) | :guess(value) {
+      and if candidate.meaning is :exact(value) | :unconfirmed(value) {
         falls_on(value, candidate.weekday)
       }
   }
@@ -58,8 +58,12 @@ pub fn candidates(text: Str) -> List<Candidate> {
 // none for a full date that falls on another weekday.
 fn to_confirm(bare: Candidate, weekday: Weekday?) -> Candidate? {
   candidate = Candidate { ..bare, weekday }
-  :exact(value) | :guess(value) = candidate.meaning else return candidate
-  if candidate.allows(value) { Candidate { ..candidate, meaning: :guess(value) } } else { none }
+  :exact(value) | :unconfirmed(value) = candidate.meaning else return candidate
+  if candidate.allows(value) {
+    Candidate { ..candidate, meaning: :unconfirmed(value) }
+  } else {
+    none
+  }
 }
 
 // The readings of a date that has nothing around it.
@@ -76,11 +80,13 @@ fn bare_readings(date: Str) -> List<Candidate> {
 
 // Five digits may be a spreadsheet's day number, or may not be a date at all.
 fn counted(days: Int) -> List<Candidate> {
-  claim every candidate in result { candidate.meaning is :guess(_) and candidate.weekday is none }
+  claim every candidate in result {
+    candidate.meaning is :unconfirmed(_) and candidate.weekday is none
+  }
 
   epochs.map(((reading, epoch)) => {
     date = epoch.plus_days(days) else panic("five digits count fewer than 300 years")
-    Candidate { reading, meaning: :guess(:date(date)) }
+    Candidate { reading, meaning: :unconfirmed(:date(date)) }
   })
 }
 
@@ -133,7 +139,7 @@ fn meaning(year: Part?, month: Part, day: Part) -> Meaning? {
   match year {
     some(:year(full)) => {
       date = try time.Date.of(full, month_number, day_number)
-      if is_usual_year(full) { :exact(:date(date)) } else { :guess(:date(date)) }
+      if is_usual_year(full) { :exact(:date(date)) } else { :unconfirmed(:date(date)) }
     }
     some(:small(short, 2)) => {
       // The 2000s have every leap day that the 1900s have.

@@ -6,7 +6,7 @@ fn read(text: Str) -> Text {
   found
     .map(candidate => match candidate.meaning {
       :exact(:date(date)) => "{date}"
-      :guess(:date(date)) => "{date}?"
+      :unconfirmed(:date(date)) => "{date}?"
       :short_year(year, day) => "??{year.zero_pad(2)}-{day.month.zero_pad(2)}-{day.day.zero_pad(2)}"
       :no_year(day) => "????-{day.month.zero_pad(2)}-{day.day.zero_pad(2)}"
       :no_day(month) => "{month}-??"

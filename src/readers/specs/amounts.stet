@@ -11,7 +11,7 @@ spec fn has_every_digit(amount: Amount, text: Str, mark: Mark, zeros: Int) -> Bo
 spec fn loses_no_digit(candidate: Candidate, text: Str, zeros: Int) -> Bool {
   mark: Mark = if candidate.reading == :decimal_point { '.' } else { ',' }
   match candidate.meaning {
-    :exact(:amount(amount)) | :guess(:amount(amount)) | :too_precise(amount, _) =>
+    :exact(:amount(amount)) | :unconfirmed(:amount(amount)) | :too_precise(amount, _) =>
       has_every_digit(amount, text, mark, zeros)
     else => false
   }
@@ -51,7 +51,7 @@ spec fn has_minus(text: [u8]) -> Bool { text.has('-') or text.has('(') or text.c
 spec fn keeps_the_sign(candidate: Candidate, text: Str) -> Bool {
   match candidate.meaning {
     :exact(:amount(amount))
-      | :guess(:amount(amount))
+      | :unconfirmed(:amount(amount))
       | :too_precise(amount, _) => if amount.is_negative {
         has_minus(text)
       } else {
