@@ -60,13 +60,13 @@ pub fn Candidate.allows(self, value: Value?) -> Bool {
 // A year outside these is likelier to be a slip of the finger than what was meant.
 pub fn is_usual_year(year: Int) -> Bool { 1900 <= year <= 2099 }
 
-fn Candidate.is_far_off(self) -> Bool {
+fn Candidate.is_in_far_century(self) -> Bool {
   @meaning is :exact(:date(date)) | :unconfirmed(:date(date)) and not is_usual_year(date.year)
 }
 
-// True if it puts the text in a far century, and another of the text's readings doesn't.
-pub fn Candidate.is_far_fetched(self, all: [Candidate]) -> Bool {
-  @is_far_off() and all.any(other => not other.is_far_off())
+// A reading in a far century only counts if all of the text's readings are like that.
+pub fn Candidate.counts_for_proposals(self, all: [Candidate]) -> Bool {
+  not @is_in_far_century() or all.all(other => other.is_in_far_century())
 }
 
 // True if there's a reading, and every reading gives just this value.

@@ -1,7 +1,8 @@
 // What the service proposes for a group. A proposal does nothing until a steward sends it back.
+import server/store
 import ./answer { Answer, CenturyStart, Instruction, Need }
 import ./candidate { Reading }
-import ./state { State }
+import ./state { ReadingKey, State }
 
 const placeholders: List<Text> = [
   "", "-", "--", "?", "??", "???", "n/a", "na", "none", "null", "tba", "tbc", "tbd", "unknown",
@@ -28,16 +29,19 @@ pub fn tallies(state: State, id: Str, group: Str) -> List<Tally> {
   })
 }
 
-// Texts that can only be read one way show how their neighbors were probably meant. This counts the
-// texts that speak for a reading, and then those that break a tie. No text speaks for a reading of
-// it that's far-fetched.
-fn support(state: State, id: Str, group: Str, tally: Tally) -> (Int, Int) {
-  reading = tally.reading.name
-  in_group =
-    tally.fits - state.drafts.all_by(it => it.far_fetched).under((id, reading, group)).count()
-  in_field = state.drafts.all_by(it => it.reading).under((id, reading)).count()
-    - state.drafts.all_by(it => it.far_fetched).under((id, reading)).count()
-  match tally.reading {
+// Counts the texts that speak for a reading. `among` is a conversion and the reading, and may go on
+// to a group and a status.
+fn votes(state: State, among: store.Prefix<ReadingKey>) -> Int {
+  state.drafts.all_by(it => it.reading).under(among).count()
+    - state.drafts.all_by(it => it.uncounted).under(among).count()
+}
+
+// Texts that can only be read one way show how their neighbors were probably meant. This returns
+// the votes that decide, and then those that break a tie.
+fn support(state: State, id: Str, group: Str, reading: Reading) -> (Int, Int) {
+  in_group = votes(state, (id, reading.name, group))
+  in_field = votes(state, (id, reading.name))
+  match reading {
     // Within the group, one stray 12,50 would outweigh any number of amounts like 44,730.
     :decimal_point | :decimal_comma => (in_field, 0)
     :month_first | :day_first => (in_group, in_field)
@@ -45,8 +49,8 @@ fn support(state: State, id: Str, group: Str, tally: Tally) -> (Int, Int) {
   }
 }
 
-fn suits_a_question(state: State, id: Str, group: Str, tally: Tally) -> Bool {
-  tally.open > state.drafts.count_by(it => it.far_fetched, (id, tally.reading.name, group, "open"))
+fn suits_a_question(state: State, id: Str, group: Str, reading: Reading) -> Bool {
+  votes(state, (id, reading.name, group, "open")) > 0
 }
 
 // Picks the reading with the most support, among those that an open question has. A tie goes to the
@@ -56,8 +60,8 @@ pub fn propose(state: State, id: Str, group: Str, shape: Str) -> Answer? {
   if not has_questions and state.count_in_group(id, group, :answered) > 0 { return none }
 
   useful = tallies(state, id, group)
-    .filter(tally => not has_questions or suits_a_question(state, id, group, tally))
-  if useful.max_by(tally => support(state, id, group, tally)) is some(best) {
+    .filter(tally => not has_questions or suits_a_question(state, id, group, tally.reading))
+  if useful.max_by(tally => support(state, id, group, tally.reading)) is some(best) {
     years_from: CenturyStart? = if best.needs.has(:years_from) { usual_years_from } else { none }
     return :read(Instruction { reading: best.reading, years_from })
   }

@@ -48,14 +48,17 @@ pub fn Conversion.has_changed_places(self) -> Bool { @first_places is not none }
 
 pub fn Conversion.starting_places(self) -> Places? { @first_places else @target.places() }
 
+// A conversion, and then a reading, a group, a status and a need.
+pub type ReadingKey = (Text, Text, Text, Text, Text)
+
 // Each key begins with the conversion's id. Statuses, readings and needs go by their names.
 pub data DraftIndexes {
   status: store.Index<(Text, Text)>,
   group: store.Index<(Text, Text)>,
   group_status: store.Index<(Text, Text, Text)>,
-  reading: store.Index<(Text, Text, Text, Text, Text)>,  // then reading, group, status and need
-  far_fetched: store.Index<(Text, Text, Text, Text)>,  // then reading, group and status
-  unreadable: store.Index<(Text, Text)>,  // then group, for the questions that have no reading
+  reading: store.Index<ReadingKey>,
+  uncounted: store.Index<ReadingKey>,       // the few of those that don't count for proposals
+  unreadable: store.Index<(Text, Text)>,    // then group, for the questions that have no reading
   places_needed: store.Index<(Text, Int)>,  // by a record's own answer
 }
 
@@ -76,13 +79,10 @@ pub DraftIndexes is store.Indexes<(Text, Text), Draft> {
     if draft.is_unreadable_question() { @unreadable.add((id, draft.group)) }
     if draft.places_needed() > 0 { @places_needed.add((id, draft.places_needed())) }
     for candidate in draft.candidates {
-      @reading.add(
+      reading: ReadingKey =
         (id, candidate.reading.name, draft.group, status, need_of(candidate.meaning).name)
-      )
-
-      if candidate.is_far_fetched(draft.candidates) {
-        @far_fetched.add((id, candidate.reading.name, draft.group, status))
-      }
+      if not candidate.counts_for_proposals(draft.candidates) { @uncounted.add(reading) }
+      @reading.add(reading)
     }
   }
 }
