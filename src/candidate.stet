@@ -37,7 +37,7 @@ pub Meaning is store.Row { unconfirmed as "guess" }
 pub spec fn Meaning.has_places_of(self, target: Target) -> Bool {
   match self {
     :exact(value) | :unconfirmed(value) => has_places_of(value, target)
-    :too_precise(_, places) => if target is :amount(wanted) { places == wanted.places }
+    :too_precise(_, places) => if target is :amount(amount_type) { places == amount_type.places }
     :short_year(_, _) | :no_year(_) | :no_day(_) => true
   }
 }

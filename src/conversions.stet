@@ -10,7 +10,7 @@ import ./amount { Places }
 import ./converter
 import ./converter/passes
 import ./converter/places
-import ./paging { Listing, Wanted, listing }
+import ./paging { Listing, PageQuery, listing }
 import ./state { Conversion, database, Stage, State, whole_field }
 import ./value { Target }
 
@@ -72,7 +72,7 @@ fn start_conversion(
   field: Str,
   new: NewConversion,
 ) -> Response {
-  if new.to is :choice(wanted) and not wanted.has_distinct_options() {
+  if new.to is :choice(choice_type) and not choice_type.has_distinct_options() {
     fail error.bad_request(
       "Options have to differ in more than case and spacing.",
       code: "same_options",
@@ -102,10 +102,10 @@ fn show_conversion(_: Member, request: Request, id: Str) -> ConversionView {
 }
 
 // The newest come first.
-fn list_conversions(_: Member, request: Request, wanted: Wanted) -> Listing<ConversionView> {
+fn list_conversions(_: Member, request: Request, query: PageQuery) -> Listing<ConversionView> {
   database.read(request, state => {
     listing(
-      state.conversions.all().reversed().page(wanted.from, wanted.limit, (id, _) => view(state, id))
+      state.conversions.all().reversed().page(query.from, query.limit, (id, _) => view(state, id))
     )
   })
 }

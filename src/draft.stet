@@ -33,8 +33,8 @@ pub Draft is Equal
 pub fn readings(text: Str, target: Target) -> List<Candidate> {
   match target {
     :date => dates.candidates(text)
-    :amount(wanted) => amounts.candidates(text, wanted)
-    :choice(wanted) => choices.candidates(text, wanted)
+    :amount(amount_type) => amounts.candidates(text, amount_type)
+    :choice(choice_type) => choices.candidates(text, choice_type)
   }
 }
 

@@ -67,18 +67,18 @@ pub fn Entry.to_value(self, target: Target) -> Value {
 
   match (self, target) {
     (:date(date), :date) => :date(date)
-    (:amount(text), :amount(wanted)) => {
+    (:amount(text), :amount(amount_type)) => {
       check_size(text)
       written = Amount.read(text)
         else fail error.bad_request("Write an amount like -1234.50.", code: "bad_amount")
-      fitted = written.with_places(wanted.places) else fail error.bad_request(
-        "The field has {wanted.places} decimal places.",
+      fitted = written.with_places(amount_type.places) else fail error.bad_request(
+        "The field has {amount_type.places} decimal places.",
         code: "too_precise",
       )
       :amount(fitted)
     }
-    (:choice(option), :choice(wanted)) => {
-      if not wanted.options.any(label => label.shown == option) {
+    (:choice(option), :choice(choice_type)) => {
+      if not choice_type.options.any(label => label.shown == option) {
         fail error.bad_request("That isn't one of the options.", code: "bad_choice")
       }
 

@@ -65,14 +65,14 @@ fn view(state: State, id: Str, group_id: Str, group: Group) -> GroupView {
   }
 }
 
-data Wanted is http.Query { status: Status?, from: Text = "", limit: PageSize = 100 }
+data GroupQuery is http.Query { status: Status?, from: Text = "", limit: PageSize = 100 }
 
 // Lists the groups that have a record, or one with the status that's asked for.
-fn list_groups(_: Member, request: Request, id: Str, wanted: Wanted) -> Listing<GroupView> {
-  statuses = Status.all.filter(status => wanted.status is none or wanted.status == status)
+fn list_groups(_: Member, request: Request, id: Str, query: GroupQuery) -> Listing<GroupView> {
+  statuses = Status.all.filter(status => query.status is none or query.status == status)
   database.read(request, state => {
     _ = error.found(state.conversions.get(id))
-    listing(state.groups.all().under(id).page(wanted.from, wanted.limit, ((_, group_id), group) => {
+    listing(state.groups.all().under(id).page(query.from, query.limit, ((_, group_id), group) => {
       if statuses.all(status => state.count_in_group(id, group_id, status) == 0) { return none }
       view(state, id, group_id, group)
     }))

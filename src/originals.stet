@@ -63,12 +63,17 @@ fn view(record: Str, draft: Draft) -> DraftView {
   shown
 }
 
-data Wanted is http.Query { group: Text?, status: Status?, from: Text = "", limit: PageSize = 100 }
+data DraftQuery is http.Query {
+  group: Text?,
+  status: Status?,
+  from: Text = "",
+  limit: PageSize = 100,
+}
 
-fn list_drafts(_: Member, request: Request, id: Str, wanted: Wanted) -> Listing<DraftView> {
+fn list_drafts(_: Member, request: Request, id: Str, query: DraftQuery) -> Listing<DraftView> {
   database.read(request, state => {
     _ = error.found(state.conversions.get(id))
-    rows = match (wanted.group, wanted.status) {
+    rows = match (query.group, query.status) {
       (some(group), some(status)) =>
         state.drafts.all_with_key(it => it.group_status, (id, group, status.name))
       (some(group), none) => state.drafts.all_with_key(it => it.group, (id, group))
@@ -76,12 +81,12 @@ fn list_drafts(_: Member, request: Request, id: Str, wanted: Wanted) -> Listing<
       (none, none) => {
         all = state.drafts.all().under(id)
         return listing(
-          all.page(wanted.from, wanted.limit, ((_, record), draft) => view(record, draft))
+          all.page(query.from, query.limit, ((_, record), draft) => view(record, draft))
         )
       }
     }
 
-    listing(rows.page(wanted.from, wanted.limit, ((_, record), draft) => view(record, draft)))
+    listing(rows.page(query.from, query.limit, ((_, record), draft) => view(record, draft)))
   })
 }
 

@@ -4,7 +4,7 @@ import server/http
 import server/store
 
 pub type PageSize = Int where 1 <= it <= 500
-pub data Wanted is http.Query { from: Text = "", limit: PageSize = 100 }
+pub data PageQuery is http.Query { from: Text = "", limit: PageSize = 100 }
 
 // `next` is the `from` of the following page.
 pub data Listing<T> { items: List<T>, next: Text? }

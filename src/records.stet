@@ -6,7 +6,7 @@ import server/verbs { Verbs }
 import ./access { Member }
 import ./converter/cells
 import ./entry { Entry }
-import ./paging { Listing, Wanted, listing }
+import ./paging { Listing, PageQuery, listing }
 import ./state { database, Record, State }
 import ./tables
 import ./validity { carries_on }
@@ -51,11 +51,11 @@ fn apply(edit state: State, table: Str, id: Str, edits: Edits, now: Moment) {
   }
 }
 
-fn list_records(_: Member, request: Request, table: Str, wanted: Wanted) -> Listing<RecordView> {
+fn list_records(_: Member, request: Request, table: Str, query: PageQuery) -> Listing<RecordView> {
   database.read(request, state => {
     tables.check_exists(state, table)
     rows = state.records.all().under(table)
-    listing(rows.page(wanted.from, wanted.limit, ((_, id), _) => view(state, table, id)))
+    listing(rows.page(query.from, query.limit, ((_, id), _) => view(state, table, id)))
   })
 }
 

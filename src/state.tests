@@ -72,10 +72,10 @@ test "a conversion can't be pointed at another field or type" {
 const target_rule = "a conversion keeps its field, its start and its target, apart from the places"
 const to_cents: Target = :amount(AmountType { places: 2 })
 
-fn force_target(edit state: State, wanted: AmountType, first_places: Places?) {
+fn force_target(edit state: State, amount_type: AmountType, first_places: Places?) {
   state.conversions.put("c", Conversion {
     ..state.conversion("c"),
-    target: :amount(wanted),
+    target: :amount(amount_type),
     first_places,
   })
 }

@@ -4,7 +4,7 @@ import json { Json }
 import server/http { Created, Reply, Request, Response }
 import server/verbs { Verbs }
 import ./access { Admin, Member }
-import ./paging { Listing, Wanted, listing }
+import ./paging { Listing, PageQuery, listing }
 import ./state { database, Field, Name, State, Table }
 
 const max_fields = 100
@@ -40,9 +40,9 @@ pub fn check_exists(state: State, table: Str) {
   if not state.tables.has(table) { fail error.not_found() }
 }
 
-fn list_tables(_: Member, request: Request, wanted: Wanted) -> Listing<TableView> {
+fn list_tables(_: Member, request: Request, query: PageQuery) -> Listing<TableView> {
   database.read(request, state => {
-    listing(state.tables.all().page(wanted.from, wanted.limit, (name, _) => view(state, name)))
+    listing(state.tables.all().page(query.from, query.limit, (name, _) => view(state, name)))
   })
 }
 

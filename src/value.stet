@@ -19,13 +19,13 @@ pub fn Target.type_name(self) -> Str {
 }
 
 pub fn Target.places(self) -> Places? {
-  if self is :amount(wanted) { wanted.places } else { none }
+  if self is :amount(amount_type) { amount_type.places } else { none }
 }
 
 // True unless it's an amount whose number of places isn't the target's.
 pub spec fn has_places_of(value: Value?, target: Target) -> Bool {
-  if value is some(:amount(amount)) and target is :amount(wanted) {
-    amount.fraction.size == wanted.places
+  if value is some(:amount(amount)) and target is :amount(amount_type) {
+    amount.fraction.size == amount_type.places
   }
 }
 
@@ -33,18 +33,18 @@ pub spec fn has_places_of(value: Value?, target: Target) -> Bool {
 pub fn Value.fitted_to(self, target: Target) -> Value? {
   claim has_places_of(result, target)
   claim if has_places_of(self, target) { result == self }
-  claim if self is :amount(amount) and target is :amount(wanted) {
+  claim if self is :amount(amount) and target is :amount(amount_type) {
     match result {
       some(:amount(fitted)) =>
         fitted.has_digits_of(amount) and (fitted == amount or fitted.has_sign_of(amount))
       some(_) => false
-      none => any at in wanted.places..amount.fraction.size { amount.fraction[at] != '0' }
+      none => any at in amount_type.places..amount.fraction.size { amount.fraction[at] != '0' }
     }
   }
 
-  (:amount(amount), :amount(wanted)) = (self, target) else return self
-  if amount.fraction.size == wanted.places { return self }
-  :amount(try amount.with_places(wanted.places))
+  (:amount(amount), :amount(amount_type)) = (self, target) else return self
+  if amount.fraction.size == amount_type.places { return self }
+  :amount(try amount.with_places(amount_type.places))
 }
 
 const number_characters = ascii_set("0123456789.,+-() ")

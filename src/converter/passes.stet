@@ -1,4 +1,5 @@
-// The work that's too long for one change, which goes through its records a batch at a time.
+// The work that's too long for one change, which goes through its records a batch at a time. The
+// whole field's pass reads every text, and a group's pass applies that group's answers.
 import /src/converter { switch_if_ready }
 import /src/earlier
 import /src/state { Conversion, Pass, State, whole_field }
@@ -28,9 +29,9 @@ pub fn advance(edit state: State, id: Str, group: Str, now: Moment, batch: Batch
   }
 
   done = if group == whole_field {
-    scan(edit state, id, pass.after, batch)
+    read_field_batch(edit state, id, pass.after, batch)
   } else {
-    review(edit state, id, group, pass.after, batch)
+    follow_group_batch(edit state, id, group, pass.after, batch)
   }
 
   if done.size == batch {
@@ -62,7 +63,7 @@ spec fn is_drafted(state: State, id: Str, record: Str, conversion: Conversion) -
 }
 
 // Drafts the next cells afresh, and returns their records.
-fn scan(edit state: State, id: Str, after: Str, batch: BatchSize) -> List<Text> {
+fn read_field_batch(edit state: State, id: Str, after: Str, batch: BatchSize) -> List<Text> {
   claim changes_only_drafts(old state, state, id)
   claim state.conversions.row(id) is some(conversion)
     and drafts_only_cells(old state, state, id, conversion)
@@ -131,7 +132,13 @@ spec fn changes_only_outcomes(before: State, after: State, id: Str) -> Bool {
 }
 
 // Brings a group's next drafts into line with its decisions, and returns their records.
-fn review(edit state: State, id: Str, group: Str, after: Str, batch: BatchSize) -> List<Text> {
+fn follow_group_batch(
+  edit state: State,
+  id: Str,
+  group: Str,
+  after: Str,
+  batch: BatchSize,
+) -> List<Text> {
   claim changes_only_drafts(old state, state, id)
   claim changes_only_outcomes(old state, state, id)
 
@@ -143,9 +150,9 @@ fn review(edit state: State, id: Str, group: Str, after: Str, batch: BatchSize) 
   for key in keys {
     draft = state.drafts.get(key) else panic("the index has just listed it")
     if earlier.has_gained_reading(state, id, draft) { continue }
-    var reviewed = copy draft
-    follow_group(edit reviewed, decisions, conversion)
-    if reviewed != draft { state.drafts.put(key, reviewed) }
+    var followed = copy draft
+    follow_group(edit followed, decisions, conversion)
+    if followed != draft { state.drafts.put(key, followed) }
   }
 
   keys.map(((_, record)) => record)

@@ -32,13 +32,13 @@ pub fn change_places(
   }
 
   conversion = open_conversion(state, id)
-  :amount(wanted) = conversion.target
+  :amount(amount_type) = conversion.target
     else fail error.conflict("The conversion isn't to amounts.", code: "wrong_type")
-  if places == wanted.places { return }
+  if places == amount_type.places { return }
   check_room_for_answers(state, id, places)
   state.conversions.put(id, Conversion {
     ..conversion,
-    target: :amount(AmountType { ..wanted, places }),
+    target: :amount(AmountType { ..amount_type, places }),
     first_places: conversion.starting_places(),
   })
 

@@ -19,22 +19,22 @@ const group_separators: List<Text> = [" ", "\u{a0}", "\u{202f}", "'", "’"]
 type Mark = u8 where it == '.' or it == ','
 
 // Returns every valid reading of the text.
-pub fn candidates(text: Str, wanted: AmountType) -> List<Candidate> {
+pub fn candidates(text: Str, amount_type: AmountType) -> List<Candidate> {
   claim every candidate in result {
     loses_no_digit(candidate, text, zeros_after_digits(text))
-      or (has_currency_like_multiplier(wanted) and loses_no_digit(candidate, text, 0))
+      or (has_currency_like_multiplier(amount_type) and loses_no_digit(candidate, text, 0))
   }
 
   claim every candidate in result { keeps_the_sign(candidate, without_remark(text)) }
 
-  claim every candidate in result { candidate.meaning.has_places_of(:amount(wanted)) }
+  claim every candidate in result { candidate.meaning.has_places_of(:amount(amount_type)) }
 
   // Nobody is spared the question by a remark, a multiplier or a ~.
   claim every candidate in result {
     if candidate.meaning is :exact(_) {
       without_remark(text) == text
         and loses_no_digit(candidate, text, 0)
-        and not has_stray_tilde(text, wanted)
+        and not has_stray_tilde(text, amount_type)
     }
   }
 
@@ -57,25 +57,31 @@ pub fn candidates(text: Str, wanted: AmountType) -> List<Candidate> {
     sole_value(result) is none
   }
 
-  layout = layout_of(text, wanted) else return []
+  layout = layout_of(text, amount_type) else return []
   prove if is_number(layout.number, '.') or is_number(layout.number, ',') {
     layout.is_negative == has_minus(without_remark(text))
   }
 
   var found = List<Candidate>()
   if is_number(layout.number, '.') {
-    found.push(Candidate { reading: :decimal_point, meaning: meaning(text, '.', layout, wanted) })
+    found.push(Candidate {
+      reading: :decimal_point,
+      meaning: meaning(text, '.', layout, amount_type),
+    })
   }
 
   if is_number(layout.number, ',') {
-    found.push(Candidate { reading: :decimal_comma, meaning: meaning(text, ',', layout, wanted) })
+    found.push(Candidate {
+      reading: :decimal_comma,
+      meaning: meaning(text, ',', layout, amount_type),
+    })
   }
 
   found
 }
 
 // The digits are taken from the whole text, and not from the layout, so that none can be left out.
-fn meaning(text: Str, mark: Mark, layout: Layout, wanted: AmountType) -> Meaning {
+fn meaning(text: Str, mark: Mark, layout: Layout, amount_type: AmountType) -> Meaning {
   claim match result {
     :exact(:amount(amount))
       | :unconfirmed(:amount(amount))
@@ -92,10 +98,11 @@ fn meaning(text: Str, mark: Mark, layout: Layout, wanted: AmountType) -> Meaning
     not layout.needs_confirming and not may_be_mistyped(layout.number)
   }
 
-  claim result.has_places_of(:amount(wanted))
+  claim result.has_places_of(:amount(amount_type))
 
   written = as_written(text, mark, layout.is_negative).shifted(layout.zeros)
-  fitted = written.with_places(wanted.places) else return :too_precise(written, wanted.places)
+  fitted =
+    written.with_places(amount_type.places) else return :too_precise(written, amount_type.places)
   needs_confirming = layout.needs_confirming or may_be_mistyped(layout.number)
   if needs_confirming { :unconfirmed(:amount(fitted)) } else { :exact(:amount(fitted)) }
 }
@@ -117,7 +124,7 @@ fn as_written(text: Str, mark: Mark, is_negative: Bool) -> Amount {
 // A number, and what the characters around it say. `zeros` is 3 for thousands, and 6 for millions.
 data Layout { number: Str, zeros: Places, is_negative: Bool, needs_confirming: Bool }
 
-fn layout_of(text: Str, wanted: AmountType) -> Layout? {
+fn layout_of(text: Str, amount_type: AmountType) -> Layout? {
   claim if result is some(layout) { bare(layout.number) == bare(without_remark(text)) }
   claim if result is some(layout) and is_unbroken(without_remark(text)) {
     layout.number.bytes == bare(without_remark(text))
@@ -126,36 +133,36 @@ fn layout_of(text: Str, wanted: AmountType) -> Layout? {
   claim if has_doubtful_mark(text) { result?.number == text }
   claim if result is some(layout) { layout.has_sign_of(without_remark(text)) }
   claim if result is some(layout) {
-    is_multiplier(layout.zeros, zeros_after_digits(text), wanted)
+    is_multiplier(layout.zeros, zeros_after_digits(text), amount_type)
   }
 
   claim if result is some(layout) and not layout.needs_confirming {
     layout.zeros == 0
       and without_remark(text) == text
-      and (not has_stray_tilde(text, wanted) or layout.number.has('~'))
+      and (not has_stray_tilde(text, amount_type) or layout.number.has('~'))
   }
 
   figure = without_remark(text)
-  if split(figure, wanted) is some(layout) {
+  if split(figure, amount_type) is some(layout) {
     return Layout { ..layout, needs_confirming: layout.needs_confirming or figure.size < text.size }
   }
 
   // This is tried second, since ~ may be part of the field's own currency.
-  layout = try split(try trim(figure).strip_prefix("~"), wanted)
+  layout = try split(try trim(figure).strip_prefix("~"), amount_type)
   Layout { ..layout, needs_confirming: true }
 }
 
-fn split(text: Str, wanted: AmountType) -> Layout? {
+fn split(text: Str, amount_type: AmountType) -> Layout? {
   claim if result is some(layout) { bare(layout.number) == bare(text) }
   claim if result is some(layout) and is_unbroken(text) { layout.number.bytes == bare(text) }
   claim if has_doubtful_mark(text) { result?.number == text }
   claim if result is some(layout) { layout.has_sign_of(text) }
   claim if result is some(layout) {
-    is_multiplier(layout.zeros, zeros_after_digits(text), wanted)
+    is_multiplier(layout.zeros, zeros_after_digits(text), amount_type)
   }
 
   claim if result is some(layout) and not layout.needs_confirming {
-    layout.zeros == 0 and (not has_stray_tilde(text, wanted) or layout.number.has('~'))
+    layout.zeros == 0 and (not has_stray_tilde(text, amount_type) or layout.number.has('~'))
   }
 
   trimmed = trim(text)
@@ -182,9 +189,9 @@ fn split(text: Str, wanted: AmountType) -> Layout? {
   (sign, before) = cut_sign(prefix)
   if sign is not none and bracketed is not none { return none }
 
-  (zeros, after) = cut_multiplier(suffix, wanted)
-  is_foreign_before = try is_foreign(before, wanted)
-  is_foreign_after = try is_foreign(after, wanted)
+  (zeros, after) = cut_multiplier(suffix, amount_type)
+  is_foreign_before = try is_foreign(before, amount_type)
+  is_foreign_after = try is_foreign(after, amount_type)
 
   prove bare(suffix).is_empty()
   prove bare(inner) == bare(text)
@@ -195,7 +202,7 @@ fn split(text: Str, wanted: AmountType) -> Layout? {
 }
 
 // Returns the zeros that a k or an m adds, and the rest of what follows the last digit.
-fn cut_multiplier(suffix: Str, wanted: AmountType) -> (Places, Str) {
+fn cut_multiplier(suffix: Str, amount_type: AmountType) -> (Places, Str) {
   claim result.0 == zeros_of(suffix) or (result.0 == 0 and result.1 == suffix)
   claim bare(result.1) == bare(suffix) and has_minus(result.1) == has_minus(suffix)
   claim if suffix == "" { result.1 == "" }
@@ -209,22 +216,25 @@ fn cut_multiplier(suffix: Str, wanted: AmountType) -> (Places, Str) {
 
   (letter, rest) = (suffix[..1], suffix[1..])
   begins_a_word = rest.bytes.decode_char(0) is some((next, _)) and unicode.is_letter(next)
-  if begins_a_word or is_own(letter, wanted) or is_own(trim(suffix), wanted) { return (0, suffix) }
+  if begins_a_word or is_own(letter, amount_type) or is_own(trim(suffix), amount_type) {
+    return (0, suffix)
+  }
+
   (zeros, rest)
 }
 
-fn is_own(currency: Str, wanted: AmountType) -> Bool {
-  wanted.currency.any(own => own.equals_no_case_ascii(currency))
+fn is_own(currency: Str, amount_type: AmountType) -> Bool {
+  amount_type.currency.any(own => own.equals_no_case_ascii(currency))
 }
 
 // Says whether what's beside a number is another currency. Returns none if it isn't a currency, or
 // just spaces.
-fn is_foreign(beside: Str, wanted: AmountType) -> Bool? {
+fn is_foreign(beside: Str, amount_type: AmountType) -> Bool? {
   claim if result is not none { bare(beside).is_empty() }
   claim if result is not none { not has_minus(beside) }
   claim if beside == "" { result is not none }
-  claim if result is not none { not has_stray_tilde(beside, wanted) }
-  claim if result is not none and zeros_of(beside) > 0 { has_currency_like_multiplier(wanted) }
+  claim if result is not none { not has_stray_tilde(beside, amount_type) }
+  claim if result is not none and zeros_of(beside) > 0 { has_currency_like_multiplier(amount_type) }
 
   // Even the field's own currency mustn't hide a minus or a digit.
   if beside.contains("−") or beside.chars.any(character => is_dash_or_numeral(character)) {
@@ -232,7 +242,7 @@ fn is_foreign(beside: Str, wanted: AmountType) -> Bool? {
   }
 
   currency = trim(beside)
-  if currency.is_empty() or is_own(currency, wanted) {
+  if currency.is_empty() or is_own(currency, amount_type) {
     prove every byte in currency.bytes { not is_numeric(byte) }
     return false
   }

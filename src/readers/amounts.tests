@@ -9,8 +9,8 @@ fn read_in(currency: CurrencySigns, text: Str) -> Text {
   read_as(AmountType { places: 2, currency }, text)
 }
 
-fn read_as(wanted: AmountType, text: Str) -> Text {
-  found = candidates(text, wanted)
+fn read_as(amount_type: AmountType, text: Str) -> Text {
+  found = candidates(text, amount_type)
   if sole_value(found) is some(:amount(amount)) { return amount.text() }
   found
     .map(candidate => match candidate.meaning {
@@ -60,7 +60,7 @@ test "any other number has its thousands in groups of three, or has none" {
 }
 
 test "a comma before four or more digits needs a person, unless it can only begin a fraction" {
-  wanted = AmountType { places: 4, currency: ["$"] }
+  amount_type = AmountType { places: 4, currency: ["$"] }
   (text, found) = each(
     ("-1,2345", "-1.2345?"),
     ("1,00000", "1.0000?"),
@@ -74,7 +74,7 @@ test "a comma before four or more digits needs a person, unless it can only begi
     ("12.5000", "12.5000"),
     ("1,25", "1.2500"),
   )
-  expect read_as(wanted, text) == found
+  expect read_as(amount_type, text) == found
 }
 
 test "brackets, another currency and extra places need a person" {

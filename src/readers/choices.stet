@@ -5,23 +5,23 @@ import /src/words
 
 const max_near_misses = 5
 
-spec fn is_named_or_unconfirmed(candidate: Candidate, typed: Str, wanted: ChoiceType) -> Bool {
-  any option in wanted.options {
+spec fn is_named_or_unconfirmed(candidate: Candidate, typed: Str, choice_type: ChoiceType) -> Bool {
+  any option in choice_type.options {
     candidate.meaning == :unconfirmed(:choice(option.shown))
       or (candidate.meaning == :exact(:choice(option.shown)) and option.key == typed)
   }
 }
 
 // Returns the option that the text names, apart from case and spacing, or else the likeliest ones.
-pub fn candidates(text: Str, wanted: ChoiceType) -> List<Candidate> {
+pub fn candidates(text: Str, choice_type: ChoiceType) -> List<Candidate> {
   // A near miss is never taken for an option without a person.
   claim every candidate in result {
-    is_named_or_unconfirmed(candidate, words.normalized(text), wanted)
+    is_named_or_unconfirmed(candidate, words.normalized(text), choice_type)
   }
 
   typed = words.normalized(text)
   var named = List<Candidate>(), near_misses = List<Candidate>()
-  for option in wanted.options {
+  for option in choice_type.options {
     if option.key == typed {
       named.push(Candidate { reading: :option_name, meaning: :exact(:choice(option.shown)) })
     } else if near_misses.size < max_near_misses and resembles(typed, option.key) {

@@ -6,8 +6,8 @@ fn choice_of(names: [Str]) -> ChoiceType {
 
 // Lists the readings of a text. An unconfirmed one ends with ?.
 fn read(text: Str) -> Text {
-  wanted = choice_of(["Open", "On hold", "Closed", "Closed early", "Écarté"])
-  candidates(text, wanted)
+  choice_type = choice_of(["Open", "On hold", "Closed", "Closed early", "Écarté"])
+  candidates(text, choice_type)
     .map(candidate => match candidate.meaning {
       :exact(:choice(option)) => option
       :unconfirmed(:choice(option)) => "{option}?"

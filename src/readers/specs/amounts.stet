@@ -32,17 +32,17 @@ spec fn zeros_after_digits(text: [u8]) -> Int {
 }
 
 // True of a field whose own currency is written like K or kr.
-spec fn has_currency_like_multiplier(wanted: AmountType) -> Bool {
-  any own in wanted.currency { zeros_of(own) > 0 }
+spec fn has_currency_like_multiplier(amount_type: AmountType) -> Bool {
+  any own in amount_type.currency { zeros_of(own) > 0 }
 }
 
 // True if the text's k or m adds these zeros, or may be the field's own currency and adds none.
-spec fn is_multiplier(zeros: Int, written: Int, wanted: AmountType) -> Bool {
-  zeros == written or (zeros == 0 and has_currency_like_multiplier(wanted))
+spec fn is_multiplier(zeros: Int, written: Int, amount_type: AmountType) -> Bool {
+  zeros == written or (zeros == 0 and has_currency_like_multiplier(amount_type))
 }
 
-spec fn has_stray_tilde(text: [u8], wanted: AmountType) -> Bool {
-  text.has('~') and every own in wanted.currency { not own.bytes.has('~') }
+spec fn has_stray_tilde(text: [u8], amount_type: AmountType) -> Bool {
+  text.has('~') and every own in amount_type.currency { not own.bytes.has('~') }
 }
 
 // Brackets count as a minus sign.
