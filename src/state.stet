@@ -197,6 +197,13 @@ pub State is saved_state.Stored {
       build: _,
     } = after
 
+    // These five are also proved, which takes a name for each result.
+    stages_are_in_order = rules.stages_are_in_order(before, after)
+    terms_are_kept = rules.terms_are_kept(before, after)
+    places_change_while_open = rules.places_change_while_open(before, after)
+    switch_dates_are_set_once = rules.switch_dates_are_set_once(before, after, tx.now)
+    originals_are_kept = rules.originals_are_kept(before, after)
+
     // Who may change what.
     tx.guard_rule("only an administrator adds a table", rules.admins_add_tables(before, after, tx))
     tx.guard_rule(
@@ -209,26 +216,17 @@ pub State is saved_state.Stored {
     )
 
     // A conversion's course.
-    tx.guard_rule(
-      "a conversion goes through its stages in order",
-      rules.stages_are_in_order(before, after),
-    )
+    tx.guard_rule("a conversion goes through its stages in order", stages_are_in_order)
     tx.guard_rule(
       "a conversion keeps its field, its start and its target, apart from the places",
-      rules.terms_are_kept(before, after),
+      terms_are_kept,
     )
-    tx.guard_rule(
-      "the places only change while the conversion is open",
-      rules.places_change_while_open(before, after),
-    )
+    tx.guard_rule("the places only change while the conversion is open", places_change_while_open)
     tx.guard_rule(
       "only an administrator changes the places",
       rules.admins_change_places(before, after, tx),
     )
-    tx.guard_rule(
-      "a switch is dated, and keeps its date",
-      rules.switch_dates_are_set_once(before, after, tx.now),
-    )
+    tx.guard_rule("a switch is dated, and keeps its date", switch_dates_are_set_once)
 
     // No edit and no original is lost.
     tx.guard_rule(
@@ -239,10 +237,7 @@ pub State is saved_state.Stored {
       "a draft is of its record's present text",
       rules.drafts_match_cells(before, after),
     )
-    tx.guard_rule(
-      "the originals never change after the switch",
-      rules.originals_are_kept(before, after),
-    )
+    tx.guard_rule("the originals never change after the switch", originals_are_kept)
     tx.guard_rule(
       "a field switches with every record, and no question",
       rules.switches_when_ready(before, after),
@@ -273,11 +268,11 @@ pub State is saved_state.Stored {
     // These are proved for every route and job. Only tests skip the proofs, to break a rule.
     if not tx.skips_proof {
       proved require if is_valid(before) { is_valid(after) }
-      proved require if is_valid(before) { rules.stages_are_in_order(before, after) }
-      proved require if is_valid(before) { rules.terms_are_kept(before, after) }
-      proved require if is_valid(before) { rules.places_change_while_open(before, after) }
-      proved require if is_valid(before) { rules.switch_dates_are_set_once(before, after, tx.now) }
-      proved require if is_valid(before) { rules.originals_are_kept(before, after) }
+      proved require if is_valid(before) { stages_are_in_order }
+      proved require if is_valid(before) { terms_are_kept }
+      proved require if is_valid(before) { places_change_while_open }
+      proved require if is_valid(before) { switch_dates_are_set_once }
+      proved require if is_valid(before) { originals_are_kept }
     }
   }
 }
