@@ -3,6 +3,7 @@
 import server/saved_state { Tx }
 import ./access { Role }
 import ./answer { Decision }
+import ./draft { Draft }
 import ./shape { is_one_text }
 import ./state { Conversion, Stage, State }
 import ./value { AmountType }
@@ -122,49 +123,40 @@ pub fn stewards_answer_groups(before: State, after: State, tx: Tx) -> Bool {
   })
 }
 
+// The rest are about one draft of the conversion `id`, which has been added or edited.
+
 // True if it's the one that was given, with at most the places that an earlier version left out.
 fn is_same_decision(decision: Decision, given: Decision) -> Bool {
   decision == Decision { ..given, places: given.places else decision.places }
 }
 
-pub fn followed_answers_exist(before: State, after: State) -> Bool {
-  after.drafts.all_changes(before.drafts, ((id, _), _, later) => {
-    draft = later else return true
-    :chosen(_, decision, :group) = draft.outcome else return true
-    after.groups.get((id, draft.group)) is some(group)
-      and group.decisions.any(given => is_same_decision(decision, given))
-  })
+pub fn followed_answer_exists(after: State, id: Str, draft: Draft) -> Bool {
+  :chosen(_, decision, :group) = draft.outcome else return true
+  after.groups.get((id, draft.group)) is some(group)
+    and group.decisions.any(given => is_same_decision(decision, given))
 }
 
 // Anyone's change may carry an answer over to a new draft of the same text.
-pub fn stewards_answer_records(before: State, after: State, tx: Tx) -> Bool {
-  after.drafts.all_changes(before.drafts, (_, earlier, later) => {
-    draft = later else return true
-    own = draft.own_decision() else return true
-    is_kept = earlier is some(was)
-      and was.original == draft.original
-      and was.own_decision() is some(given)
-      and is_same_decision(own, given)
-    is_kept or (is_steward(tx) and own.by == tx.user_id)
-  })
+pub fn steward_answers_record(earlier: Draft?, draft: Draft, tx: Tx) -> Bool {
+  own = draft.own_decision() else return true
+  is_kept = earlier is some(was)
+    and was.original == draft.original
+    and was.own_decision() is some(given)
+    and is_same_decision(own, given)
+  is_kept or (is_steward(tx) and own.by == tx.user_id)
 }
 
-pub fn readings_are_spared(before: State, after: State) -> Bool {
-  after.drafts.all_changes(before.drafts, ((id, _), _, later) => {
-    draft = later else return true
-    :chosen(made, _, :group) = draft.outcome else return true
-    made.value is not none
-      or draft.candidates.is_empty()
-      or (after.groups.get((id, draft.group)) is some(group) and is_one_text(group.shape))
-  })
+pub fn reading_is_spared(after: State, id: Str, draft: Draft) -> Bool {
+  :chosen(made, _, :group) = draft.outcome else return true
+  made.value is not none
+    or draft.candidates.is_empty()
+    or (after.groups.get((id, draft.group)) is some(group) and is_one_text(group.shape))
 }
 
 // An answer that an earlier version saved without its places is held to the conversion's first.
-pub fn rounding_is_agreed(before: State, after: State) -> Bool {
-  after.drafts.all_changes(before.drafts, ((id, _), _, later) => {
-    some(:chosen(made, decision, _)) = later?.outcome else return true
-    some(:amount(amount)) = made.value else return true
-    agreed = (decision.places else after.conversions.get(id)?.first_places) else return true
-    not made.is_rounded or amount.fraction.size >= agreed
-  })
+pub fn rounding_is_agreed(after: State, id: Str, draft: Draft) -> Bool {
+  :chosen(made, decision, _) = draft.outcome else return true
+  some(:amount(amount)) = made.value else return true
+  agreed = (decision.places else after.conversions.get(id)?.first_places) else return true
+  not made.is_rounded or amount.fraction.size >= agreed
 }

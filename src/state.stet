@@ -248,22 +248,28 @@ pub State is saved_state.Stored {
       "only a steward answers for a group, in their own name",
       rules.stewards_answer_groups(before, after, tx),
     )
-    tx.guard_rule(
-      "a draft only follows an answer that its group has",
-      rules.followed_answers_exist(before, after),
-    )
-    tx.guard_rule(
-      "only a steward answers for a record, in their own name",
-      rules.stewards_answer_records(before, after, tx),
-    )
-    tx.guard_rule(
-      "blanking a mixed group spares each text that has a reading",
-      rules.readings_are_spared(before, after),
-    )
-    tx.guard_rule(
-      "no amount is rounded to fewer places than were agreed to",
-      rules.rounding_is_agreed(before, after),
-    )
+
+    // Each walk through the changed drafts takes time, so these four share one.
+    _ = after.drafts.all_changes(before.drafts, ((id, _), earlier, later) => {
+      draft = later else return true
+      tx.guard_rule(
+        "a draft only follows an answer that its group has",
+        rules.followed_answer_exists(after, id, draft),
+      )
+      tx.guard_rule(
+        "only a steward answers for a record, in their own name",
+        rules.steward_answers_record(earlier, draft, tx),
+      )
+      tx.guard_rule(
+        "blanking a mixed group spares each text that has a reading",
+        rules.reading_is_spared(after, id, draft),
+      )
+      tx.guard_rule(
+        "no amount is rounded to fewer places than were agreed to",
+        rules.rounding_is_agreed(after, id, draft),
+      )
+      true
+    })
 
     // These are proved for every route and job. Only tests skip the proofs, to break a rule.
     if not tx.skips_proof {
